@@ -1,0 +1,122 @@
+// A load is a set of pots and where they stand. Both the next load and every past firing are one,
+// so the rules of placing hold for all of them.
+import json { Json }
+import ./kiln { Centimeters, Kiln, Spot }
+import ./pots { Pot }
+
+pub type PotId = Int
+
+pub type Refusal = no_such_spot | too_low(headroom: Centimeters) | taken | no_such_pot
+
+pub type Load {
+  pub readonly kiln: Kiln,
+  pub readonly pots: Map<PotId, Pot> = Map(),
+  next_id: PotId = 1,
+}
+  // No pot is on a shelf too low for it.
+  claim every _, pot in @pots {
+    if pot.spot is some(spot) {
+      @kiln.has(spot) and pot.height <= @kiln.headrooms[spot.shelf]
+    }
+  }
+  // No spot has two pots.
+  // allow(slow-guard): a load is one kiln full of pots, which is a few hundred at most.
+  claim every id, pot in @pots {
+    every other_id, other in @pots { id == other_id or pot.spot is none or pot.spot != other.spot }
+  }
+  claim every id, _ in @pots { id < @next_id }
+
+pub Load is Json
+
+pub fn Load.new(kiln: Kiln) -> Load { Load { kiln } }
+
+pub fn Load.pot_at(self, spot: Spot) -> PotId? {
+  claim (result is none) == (every _, pot in @pots { pot.spot != spot })
+  claim if result is some(id) { @pots.has(id) and @pots[id].spot == spot }
+
+  for id, pot in @pots {
+    if pot.spot == spot { return id }
+  }
+
+  none
+}
+
+pub fn Load.placed_count(self) -> Int { @pots.count((_, pot) => pot.spot is not none) }
+
+// Says why a pot of this height can't stand in a spot. A pot is never in its own way.
+pub fn Load.obstacle(self, id: PotId?, height: Centimeters, spot: Spot) -> Refusal? {
+  spec is_free = every other_id, other in @pots { other.spot != spot or id == other_id }
+  claim (result is none) == (@kiln.fits(height, spot) and is_free)
+
+  if not @kiln.has(spot) { return :no_such_spot }
+  if not @kiln.fits(height, spot) { return :too_low(@kiln.headrooms[spot.shelf]) }
+  if @pot_at(spot) is some(holder) and id != holder { return :taken }
+  none
+}
+
+spec fn Load.allows(self, id: PotId?, pot: Pot) -> Bool {
+  if pot.spot is some(spot) { @obstacle(id, pot.height, spot) is none } else { true }
+}
+
+pub fn Load.add(edit self, pot: Pot) -> ignorable PotId {
+  claim succeeds == (old self).allows(none, pot)
+  claim if fails { identical(self, old self) }
+  claim if succeeds {
+    not (old @pots).has(result) and identical(@pots[result], pot)
+  }
+
+  claim every id, other in old @pots { @pots.has(id) and identical(@pots[id], other) }
+
+  if pot.spot is some(spot) and @obstacle(none, pot.height, spot) is some(refusal) { fail refusal }
+  @pots[@next_id] = pot
+  @next_id += 1
+  @next_id - 1
+}
+
+pub fn Load.update(edit self, id: PotId, pot: Pot) {
+  claim succeeds == ((old @pots).has(id) and (old self).allows(id, pot))
+  claim if fails { identical(self, old self) } else { identical(@pots[id], pot) }
+  claim every other_id, other in old @pots { other_id == id or identical(@pots[other_id], other) }
+
+  if not @pots.has(id) { fail Refusal.no_such_pot }
+  if pot.spot is some(spot) and @obstacle(id, pot.height, spot) is some(refusal) { fail refusal }
+  @pots[id] = pot
+}
+
+// Moving a pot to none takes it out of the kiln, to wait on the bench.
+pub fn Load.move(edit self, id: PotId, spot: Spot?, is_pinned: Bool = false) {
+  pot = @pots.get(id) else fail Refusal.no_such_pot
+  @update(id, Pot { ..pot, spot, is_pinned })
+}
+
+pub fn Load.remove(edit self, id: PotId) { @pots.retain((other_id, _) => other_id != id) }
+
+pub fn is_displaced(pot: Pot, kiln: Kiln) -> Bool {
+  pot.spot is some(spot) and not kiln.fits(pot.height, spot)
+}
+
+// Changes the shelves. A pot that no longer fits where it stands goes back to the bench.
+pub fn Load.restack(edit self, kiln: Kiln) {
+  claim @kiln == kiln
+  claim every id, pot in old @pots {
+    @pots.has(id) and @pots[id].spot == (if is_displaced(pot, kiln) { none } else { pot.spot })
+  }
+
+  for _, edit pot in @pots {
+    if is_displaced(pot, kiln) { (pot.spot, pot.is_pinned) = (none, false) }
+  }
+
+  @kiln = kiln
+}
+
+// Takes out the pots that have a spot, as a load of their own, and leaves those on the bench.
+pub fn Load.take_placed(edit self) -> Load {
+  claim every id, pot in old @pots {
+    result.pots.has(id) == (pot.spot is not none) and @pots.has(id) == (pot.spot is none)
+  }
+
+  var placed = copy self
+  placed.pots.retain((_, pot) => pot.spot is not none)
+  @pots.retain((_, pot) => pot.spot is none)
+  placed
+}

@@ -1,0 +1,80 @@
+// A pot, and the words that the studio has for how one comes out.
+import json { Json }
+import ./kiln { Centimeters, Spot }
+
+pub table Form | label: Str  | usual_height: Centimeters {
+  maebyeong    | "Maebyeong" | 32
+  bottle       | "Bottle"    | 26
+  jar          | "Jar"       | 20
+  teapot       | "Teapot"    | 14
+  bowl         | "Bowl"      | 8
+  cup          | "Cup"       | 7
+  tile         | "Test tile" | 5
+}
+
+// What a pot is in the kiln for, which decides where it's recommended to stand.
+pub table Role | label: Str {
+  valuable     | "Valuable"
+  everyday     | "Everyday"
+  test         | "Test"
+}
+
+pub type Score = Int where 0 <= it <= 100
+
+// Celadon needs both heat and a lack of oxygen, so a poor color says which of the two it missed.
+pub type Trouble = air | cold
+
+pub table Shade | label: Str   | score: Score | trouble: Trouble? | meaning: Str {
+  jade          | "Jade"       | 100          | none              | "Bisaek, the prized green"
+  green         | "Soft green" | 80           | none              | "Hot and well reduced"
+  olive         | "Olive"      | 45           | :air              | "Some air got in"
+  straw         | "Straw"      | 10           | :air              | "Oxidized"
+  gray          | "Gray"       | 45           | :cold             | "A little too cool"
+  milky         | "Milky"      | 10           | :cold             | "Underfired"
+}
+
+pub table Fault | label: Str {
+  crack         | "Crack"
+  warp          | "Warping"
+  crawl         | "Crawling"
+  pinholes      | "Pinholes"
+  run           | "Glaze run"
+  debris        | "Debris"
+}
+
+// Whether a fault came from the firing, or was present before it.
+pub type Origin = firing | before
+
+pub data Pot {
+  name: Text,
+  form: Form,
+  height: Centimeters,
+  role: Role,
+  batch: Text,
+  spot: Spot? = none,
+
+  // A pot that someone placed by hand stays there when places are recommended.
+  is_pinned: Bool = false,
+
+  // This is none until the pot has been fired and looked at.
+  shade: Shade? = none,
+  faults: Map<Fault, Origin> = Map(),
+}
+
+pub Pot is Json
+
+// Marking a fault with none takes it off the pot.
+pub fn Pot.mark(edit self, fault: Fault, origin: Origin?) {
+  claim @faults.get(fault) == origin
+  claim every other: Fault {
+    other == fault or @faults.get(other) == (old @faults).get(other)
+  }
+
+  if origin is some(known) { @faults[fault] = known } else { _ = @faults.swap_remove(fault) }
+}
+
+pub fn Pot.faults_from(self, origin: Origin) -> List<Fault> {
+  claim every fault: Fault { result.has(fault) == (@faults.get(fault) == origin) }
+
+  Fault.all.filter(fault => @faults.get(fault) == origin)
+}
