@@ -1,4 +1,5 @@
 // Short ways to write the spots, pots and kilns of a test.
+import time { Date }
 import ./kiln { Centimeters, Kiln, Spot }
 import ./pots { Pot, Role }
 
@@ -14,3 +15,5 @@ pub fn pot(height: Centimeters, spot: Str? = none, role: Role = :everyday) -> Po
 
 // The bottom shelf is tall, and the top one is low.
 pub fn small_kiln() -> Kiln { Kiln { headrooms: [30, 10], rows: 2, columns: 4 } }
+
+pub fn day(text: Str) -> Date { Date.parse(text) else panic("not a date") }

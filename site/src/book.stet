@@ -1,0 +1,77 @@
+// The firing book: the load being prepared, the past firings, and the repairs between them.
+import json { Json }
+import time { Date }
+import ./kiln { Kiln }
+import ./loads { Load }
+
+pub type FiringId = Int
+pub type RepairId = Int
+
+// A firing's load has the shelves as they were stacked on that day.
+pub data Firing { key id: FiringId, date: Date, note: Text, load: Load }
+pub data Repair { key id: RepairId, date: Date, note: Text }
+
+// Repairs cut the kiln's life into periods. A period's number is the count of repairs before it.
+pub type Period = Int
+
+pub data Book {
+  next_load: Load,
+  firings: List<Firing> = [],
+  repairs: List<Repair> = [],
+  is_example: Bool = false,
+}
+
+pub Book is Json
+
+pub fn Book.new(kiln: Kiln) -> Book { Book { next_load: Load(kiln) } }
+
+pub fn Book.firing(self, id: FiringId) -> edit Firing? {
+  @firings.first_where(firing => firing.id == id)
+}
+
+// Firings on the same day stay in the order in which they were logged.
+pub fn Book.firings_by_date(self) -> List<Firing> { @firings.sorted_by(firing => firing.date) }
+
+pub fn Book.repairs_by_date(self) -> List<Repair> { @repairs.sorted_by(repair => repair.date) }
+
+pub fn Book.add_firing(edit self, date: Date, note: Str, load: Load) -> ignorable FiringId {
+  id = (@firings.map(firing => firing.id).max() else 0) + 1
+  @firings.push(Firing { id, date, note, load })
+  id
+}
+
+// Makes a firing of the pots that have a spot. Those on the bench wait for the load after it.
+pub fn Book.fire(edit self, date: Date, note: Str) -> FiringId {
+  placed = @next_load.take_placed()
+  @add_firing(date, note, placed)
+}
+
+pub fn Book.add_repair(edit self, date: Date, note: Str) -> ignorable RepairId {
+  id = (@repairs.map(repair => repair.id).max() else 0) + 1
+  @repairs.push(Repair { id, date, note })
+  id
+}
+
+// A firing on the day of a repair counts as after it.
+pub fn Book.period_of(self, date: Date) -> Period { @repairs.count(repair => repair.date <= date) }
+
+pub fn Book.latest_period(self) -> Period { @repairs.size }
+
+pub fn Book.firings_in(self, period: Period) -> List<Firing> {
+  @firings_by_date().filter(firing => @period_of(firing.date) == period)
+}
+
+// Lists the periods in which the kiln was fired, from the earliest on.
+pub fn Book.fired_periods(self) -> List<Period> {
+  Set.of(@firings.map(firing => @period_of(firing.date))).keys().sorted()
+}
+
+// Lists the glaze batches in the order of their first use.
+pub fn Book.batches(self) -> List<Text> {
+  var batches = Set<Text>()
+  for load in @firings_by_date().map(firing => firing.load) + [@next_load] {
+    for _, pot in load.pots { batches.add(pot.batch) }
+  }
+
+  batches.keys().filter(batch => not batch.is_empty())
+}

@@ -1,0 +1,23 @@
+import ./helpers { day, pot, small_kiln }
+
+test "firing takes the placed pots, and leaves those on the bench" {
+  var book = Book(small_kiln())
+  book.next_load.add(pot(20, "1-A1"))
+  book.next_load.add(pot(7))
+  id = book.fire(day("2026-05-01"), "")
+  expect book.firing(id)?.load.pots.values() == [pot(20, "1-A1")]
+  expect book.next_load.pots.values() == [pot(7)]
+}
+
+test "periods go by date and not by the order of logging, and a repair's own day is after it" {
+  var book = Book(small_kiln())
+  for date in ["2026-09-01", "2026-03-01", "2026-03-02"] { book.add_repair(day(date), "") }
+  for date in ["2026-04-01", "2026-02-28", "2026-03-02"] {
+    book.add_firing(day(date), "", Load(small_kiln()))
+  }
+
+  expect book.fired_periods() == [0, 2]
+  expect book.firings_in(0).map(firing => firing.id) == [2]
+  expect book.firings_in(2).map(firing => firing.id) == [3, 1]
+  expect book.latest_period() == 3
+}
