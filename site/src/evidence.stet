@@ -1,0 +1,165 @@
+// Pools the pots that were fired near a spot into a reading of that spot.
+import ./book { Firing, FiringId }
+import ./kiln { Spot }
+import ./loads { PotId }
+import ./pots { Fault, Pot, Shade, Trouble }
+
+// What one fired pot says about where it stood. The map, the shifts and the recommendations see
+// pots only as samples, and a sample has no place for a fault that was present before firing.
+pub data Sample { firing: FiringId, pot: PotId, spot: Spot, shade: Shade, faults: List<Fault> }
+
+// A pot is no evidence until its color has been logged.
+pub fn sample_of(firing: FiringId, id: PotId, pot: Pot) -> Sample? {
+  claim (result is none) == (pot.spot is none or pot.shade is none)
+  claim if result is some(sample) { pot.spot == sample.spot and pot.shade == sample.shade }
+  claim if result is some(sample) {
+    every fault: Fault {
+      sample.faults.has(fault) == (pot.faults.get(fault) == some(:firing))
+    }
+  }
+
+  Sample {
+    firing,
+    pot: id,
+    spot: try pot.spot,
+    shade: try pot.shade,
+    faults: pot.faults_from(:firing),
+  }
+}
+
+// A pot that came in with a fault says just what it would have said without it.
+pub proof fn earlier_faults_never_count(firing: FiringId, id: PotId, flawed: Pot, sound: Pot) {
+  require flawed.spot == sound.spot and flawed.shade == sound.shade
+  require every fault: Fault {
+    flawed.faults.get(fault) == sound.faults.get(fault)
+      or (flawed.faults.get(fault) == some(:before) and not sound.faults.has(fault))
+  }
+
+  claim sample_of(firing, id, flawed) == sample_of(firing, id, sound)
+}
+
+// Gives the samples of these firings, from one glaze batch or from all of them.
+pub fn samples_of(firings: [Firing], batch: Str? = none) -> List<Sample> {
+  var samples = List<Sample>()
+  for firing in firings {
+    for id, pot in firing.load.pots {
+      if batch is some(wanted) and pot.batch != wanted { continue }
+      if sample_of(firing.id, id, pot) is some(sample) { samples.push(sample) }
+    }
+  }
+
+  samples
+}
+
+// Two spots are near if they're the same, touch on one shelf, or are one right above the other.
+pub spec fn is_near(a: Spot, b: Spot) -> Bool {
+  if a.shelf == b.shelf {
+    -1 <= a.row - b.row <= 1 and -1 <= a.column - b.column <= 1
+  } else {
+    -1 <= a.shelf - b.shelf <= 1 and a.row == b.row and a.column == b.column
+  }
+}
+
+// The weight of a pot that stood in the very spot.
+pub const own_weight = 6
+
+// How much a pot that stood at `a` counts toward `b`.
+pub fn nearness(a: Spot, b: Spot) -> Int {
+  claim 0 <= result <= own_weight and (result > 0) == is_near(a, b)
+
+  match ((a.shelf - b.shelf).abs(), (a.row - b.row).abs(), (a.column - b.column).abs()) {
+    (0, 0, 0) => own_weight
+    (0, 0, 1) | (0, 1, 0) => 2
+    (0, 1, 1) | (1, 0, 0) => 1
+    else => 0
+  }
+}
+
+// What's known of a spot. There's no reading without a pot to base it on.
+pub type Reading { pub readonly spot: Spot, pub readonly nearby: List<Sample> }
+  claim @nearby.size > 0
+  claim every sample in @nearby { is_near(sample.spot, @spot) }
+
+// A spot is unknown, which is none, exactly when no pot was fired near it.
+pub fn reading_at(samples: [Sample], spot: Spot) -> Reading? {
+  claim (result is none) == (every sample in samples { not is_near(sample.spot, spot) })
+  claim if result is some(reading) {
+    reading.spot == spot and reading.nearby == samples.filter(it => nearness(it.spot, spot) > 0)
+  }
+
+  nearby = samples.filter(it => nearness(it.spot, spot) > 0)
+  if nearby.is_empty() { return none }
+  Reading { spot, nearby }
+}
+
+// Adds up a measure of each nearby pot, counting the nearest ones most.
+fn Reading.pooled(self, measure: fn(Sample) -> Int) -> Int {
+  @nearby.sum(sample => nearness(sample.spot, @spot) * measure(sample))
+}
+
+pub fn Reading.weight(self) -> Int { @pooled(_ => 1) }
+
+// The weighted mean of a measure, to the nearest whole number.
+pub fn Reading.mean(self, measure: fn(Sample) -> Int) -> Int {
+  rounded_mean(@pooled(measure), @weight())
+}
+
+pub fn rounded_mean(total: Int, count: Int) -> Int { (2 * total + count) / (2 * count) }
+
+fn Reading.percent(self, is_counted: fn(Sample) -> Bool) -> Int {
+  @mean(sample => if is_counted(sample) { 100 } else { 0 })
+}
+
+// How green the spot fires, from 10 for straw or milky to 100 for jade.
+pub fn Reading.score(self) -> Int { @mean(sample => sample.shade.score) }
+
+pub fn Reading.fault_percent(self) -> Int { @percent(sample => not sample.faults.is_empty()) }
+
+pub fn Reading.shade_percent(self, shade: Shade) -> Int { @percent(it => it.shade == shade) }
+
+// The samples that stood in the very spot.
+pub fn Reading.own(self) -> List<Sample> { @nearby.filter(sample => sample.spot == @spot) }
+
+// Knowledge is thin until it weighs as much as two pots in the very spot.
+pub fn Reading.is_thin(self) -> Bool { @weight() < 2 * own_weight }
+
+pub const green_score = 70
+pub const tolerable_fault_percent = 25
+
+pub fn Sample.is_good(self) -> Bool { @shade.score >= green_score and @faults.is_empty() }
+
+// Good neighbors aren't enough to prove a spot. It needs a record of its own as well.
+pub fn Reading.is_proven(self) -> Bool {
+  claim if result { @nearby.count(it => it.spot == @spot and it.is_good()) >= 2 }
+
+  own = @nearby.count(it => it.spot == @spot)
+  good = @nearby.count(it => it.spot == @spot and it.is_good())
+  has_own_record = good >= 2 and 4 * good >= 3 * own
+  has_own_record and @score() >= green_score and @fault_percent() <= tolerable_fault_percent
+}
+
+pub table Verdict | label: Str        | advice: Str {
+  unknown         | "Unknown"         | "Nothing has been fired here or next to it. A test tile would tell you."
+  thin            | "Thin evidence"   | "Too few pots have been fired near here to trust the figures."
+  proven          | "Proven"          | "Its own pots come out green and sound. Give it your best work."
+  faulty          | "Prone to faults" | "More than a quarter of the pots around here are harmed."
+  promising       | "Promising"       | "It's green around here, but its own pots haven't proven the spot."
+  airy            | "Too much air"    | "Oxygen reaches the glaze here, and turns it olive or straw."
+  cool            | "Too cool"        | "The glaze doesn't melt fully here, and stays gray or milky."
+}
+
+pub fn verdict_of(found: Reading?) -> Verdict {
+  claim (result == :unknown) == (found is none)
+
+  reading = found else return :unknown
+  if reading.is_proven() { return :proven }
+  if reading.is_thin() { return :thin }
+  if reading.fault_percent() > tolerable_fault_percent { return :faulty }
+  if reading.score() >= green_score { return :promising }
+  if reading.loss_to(:air) >= reading.loss_to(:cold) { :airy } else { :cool }
+}
+
+// How much of the missing green one trouble accounts for.
+fn Reading.loss_to(self, trouble: Trouble) -> Int {
+  @pooled(sample => if sample.shade.trouble == trouble { 100 - sample.shade.score } else { 0 })
+}
