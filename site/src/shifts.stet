@@ -1,0 +1,82 @@
+// Compares the kiln before and after a repair, spot by spot.
+import ./book { Book, Firing, Repair }
+import ./evidence { Reading, Sample, nearness, reading_at, samples_of }
+import ./kiln { Spot }
+
+pub table Measure | label: Str {
+  color           | "Color"
+  faults          | "Faults"
+}
+
+// Both measures run from 0 to 100, so one threshold serves for them.
+fn Measure.of(self, sample: Sample) -> Int {
+  match self {
+    :color => sample.shade.score
+    :faults => if sample.faults.is_empty() { 0 } else { 100 }
+  }
+}
+
+pub const least_shift = 20
+
+pub type Trend = better | worse | steady
+pub data Change { before: Int, after: Int, trend: Trend }
+
+pub data Comparison { before: List<Firing>, after: List<Firing> }
+
+// Finds the firings on each side of a repair, as far as the next repairs. Repairs that have no
+// firing between them can't be told apart, so they share a comparison.
+pub fn around(book: Book, repair: Repair) -> Comparison {
+  periods = book.fired_periods()
+  first_after = book.period_of(repair.date)
+  earlier = periods.last_where(period => period < first_after)
+  later = periods.first_where(period => period >= first_after)
+  Comparison {
+    before: earlier.map(period => book.firings_in(period)) else [],
+    after: later.map(period => book.firings_in(period)) else [],
+  }
+}
+
+// Has an entry for each of the spots that can be compared.
+pub fn Comparison.changes(self, spots: [Spot], measure: Measure) -> Map<Spot, Change> {
+  (before, after) = (samples_of(@before), samples_of(@after))
+  var changes = Map<Spot, Change>()
+  for spot in spots {
+    if change_at(before, after, spot, measure) is some(change) { changes[spot] = change }
+  }
+
+  changes
+}
+
+// A spot can only be compared if it's well known on both sides of the repair.
+fn change_at(earlier: [Sample], later: [Sample], spot: Spot, measure: Measure) -> Change? {
+  claim if reading_at(earlier, spot) is none or reading_at(later, spot) is none { result is none }
+  claim if result is some(change) and change.trend != :steady {
+    change.after - change.before >= least_shift or change.before - change.after >= least_shift
+  }
+
+  (old_reading, new_reading) = (try reading_at(earlier, spot), try reading_at(later, spot))
+  if old_reading.is_thin() or new_reading.is_thin() { return none }
+  (before, after) = (old_reading.mean(it => measure.of(it)), new_reading.mean(it => measure.of(it)))
+  gap = (after - before).abs()
+  if gap < least_shift or F64(gap) < chance_gap(old_reading, new_reading, measure) {
+    return Change { before, after, trend: :steady }
+  }
+
+  is_better = (after > before) == (measure == :color)
+  Change { before, after, trend: if is_better { :better } else { :worse } }
+}
+
+// Pots differ from firing to firing even when the kiln is the same. This is the gap that such luck
+// seldom exceeds: two standard errors of the difference between the two weighted means.
+fn chance_gap(before: Reading, after: Reading, measure: Measure) -> F64 {
+  values = (before.nearby + after.nearby).map(sample => F64(measure.of(sample)))
+  mean = values.sum() / F64(values.size)
+  variance = values.sum(value => (value - mean) * (value - mean)) / F64(values.size)
+  2.0 * (variance * (uncertainty(before) + uncertainty(after))).sqrt()
+}
+
+// For n pots of equal weight, this is 1/n.
+fn uncertainty(reading: Reading) -> F64 {
+  squares = reading.nearby.sum(sample => nearness(sample.spot, reading.spot).pow(2))
+  F64(squares) / F64(reading.weight().pow(2))
+}

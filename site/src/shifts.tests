@@ -1,0 +1,59 @@
+import ./helpers { at, day, sample, small_kiln }
+import ./loads { Load }
+import ./pots { Shade }
+
+fn color_change(before: [Shade], after: [Shade]) -> Change? {
+  earlier = before.map(shade => sample("1-A1", shade))
+  later = after.map(shade => sample("1-A1", shade))
+  change_at(earlier, later, at("1-A1"), :color)
+}
+
+test "a large and steady difference is a shift, in either direction" {
+  (poor, good) = (List.filled(3, Shade.straw), List.filled(3, Shade.jade))
+  expect color_change(poor, good) == Change { before: 10, after: 100, trend: :better }
+  expect color_change(good, poor) == Change { before: 100, after: 10, trend: :worse }
+}
+
+test "a difference that luck could explain isn't a shift" {
+  mixed = color_change([:jade, :straw, :straw], [:jade, :jade, :straw])
+  expect mixed == Change { before: 40, after: 70, trend: :steady }
+}
+
+test "a difference under 20 points isn't a shift, however sure it is" {
+  greens = List.filled(50, Shade.green)
+  expect color_change(greens, List.filled(50, Shade.jade))?.trend == some(:better)
+  nearly = List.filled(45, Shade.jade) + List.filled(5, Shade.green)
+  expect color_change(greens, nearly) == Change { before: 80, after: 98, trend: :steady }
+}
+
+test "a spot that's thinly known on either side isn't compared" {
+  expect color_change([:straw], [:jade, :jade, :jade]) is none
+  expect color_change([:straw, :straw, :straw], [:jade]) is none
+  expect color_change([], [:jade, :jade]) is none
+}
+
+test "more faults are a change for the worse" {
+  sound = List.filled(3, sample("1-A1", :jade))
+  cracked = List.filled(3, sample("1-A1", :jade, [:crack]))
+  change = change_at(sound, cracked, at("1-A1"), :faults)
+  expect change == Change { before: 0, after: 100, trend: :worse }
+}
+
+test "a repair is compared only as far as the repairs around it" {
+  var book = Book(small_kiln())
+  for month in [1, 3, 4, 7, 9] {
+    book.add_firing(day("2026-0{month}-01"), "", Load(small_kiln()))
+  }
+
+  for month in [2, 5, 6, 8] { book.add_repair(day("2026-0{month}-01"), "") }
+  book.add_repair(day("2099-01-01"), "")
+  sides = book.repairs.map(repair => {
+    comparison = around(book, repair)
+    (
+      comparison.before.map(it => "{it.id}").join(" "),
+      comparison.after.map(it => "{it.id}").join(" "),
+    )
+  })
+
+  expect sides == [("1", "2 3"), ("2 3", "4"), ("2 3", "4"), ("4", "5"), ("5", "")]
+}
