@@ -91,6 +91,17 @@ pub fn Load.move(edit self, id: PotId, spot: Spot?, is_pinned: Bool = false) {
 
 pub fn Load.remove(edit self, id: PotId) { @pots.retain((other_id, _) => other_id != id) }
 
+pub fn Load.take_out_unpinned(edit self) {
+  claim @kiln == old @kiln and (every id: PotId { @pots.has(id) == (old @pots).has(id) })
+  claim every id, pot in old @pots {
+    identical(@pots[id], Pot { ..pot, spot: if pot.is_pinned { pot.spot } else { none } })
+  }
+
+  for _, edit pot in @pots {
+    if not pot.is_pinned { pot.spot = none }
+  }
+}
+
 pub fn is_displaced(pot: Pot, kiln: Kiln) -> Bool {
   pot.spot is some(spot) and not kiln.fits(pot.height, spot)
 }

@@ -1,0 +1,199 @@
+// Recommends a place for each pot of the next load.
+import ./evidence { nearness }
+import ./kiln { Centimeters, Spot }
+import ./loads { Load, PotId }
+import ./pots { Pot, Role }
+import ./prospects { Prospect }
+
+spec fn is_open(load: Load, height: Centimeters, spot: Spot) -> Bool {
+  load.kiln.fits(height, spot) and (every _, other in load.pots { other.spot != spot })
+}
+
+spec fn has_proven_spot(pot: Pot, prospects: [Prospect]) -> Bool {
+  any it in prospects { it.verdict == :proven and pot.spot == it.spot }
+}
+
+// A pot is settled if it has a spot or there's none for it, and a valuable one only if no proven
+// spot that it could have had is left empty.
+spec fn is_settled(load: Load, pot: Pot, prospects: [Prospect]) -> Bool {
+  every it in prospects {
+    if is_open(load, pot.height, it.spot) {
+      pot.spot is not none
+        and (pot.role != :valuable or it.verdict != :proven or has_proven_spot(pot, prospects))
+    }
+  }
+}
+
+// Valuable pieces choose first, then tests, and everyday ware fills what's left.
+pub fn recommend(edit load: Load, prospects: [Prospect]) {
+  // The shelves and the pots stay as they were, and so does each place that was chosen by hand.
+  claim load.kiln == old load.kiln
+  claim every id, pot in old load.pots {
+    load.pots.has(id)
+      and identical(load.pots[id], Pot { ..pot, spot: load.pots[id].spot })
+      and (if pot.is_pinned and pot.spot is not none { load.pots[id].spot == pot.spot })
+  }
+
+  // No pot waits on the bench while there's an empty spot that it fits.
+  claim every _, pot in load.pots {
+    every it in prospects {
+      pot.spot is not none or not is_open(load, pot.height, it.spot)
+    }
+  }
+
+  // A valuable piece only goes without a proven spot if each one that it fits is held by another
+  // valuable piece, or by a pot that was placed by hand.
+  claim every _, pot in load.pots {
+    if pot.role == :valuable and not pot.is_pinned and not has_proven_spot(pot, prospects) {
+      every it in prospects {
+        if it.verdict == :proven and load.kiln.fits(pot.height, it.spot) {
+          any _, other in load.pots {
+            other.spot == it.spot and (other.is_pinned or other.role == :valuable)
+          }
+        }
+      }
+    }
+  }
+
+  load.take_out_unpinned()
+  place_all(edit load, prospects, :valuable)
+  prove every _, pot in load.pots { pot.spot is none or pot.is_pinned or pot.role == :valuable }
+  spec with_valuables = load
+  place_all(edit load, prospects, :test)
+  place_all(edit load, prospects, :everyday)
+
+  // The later rounds move nothing, so what was true for the valuable pieces still is.
+  prove every id, pot in with_valuables.pots {
+    if pot.spot is not none or pot.role == :valuable { identical(load.pots[id], pot) }
+  }
+
+  prove every _, pot in load.pots {
+    if pot.role == :valuable and not pot.is_pinned { is_settled(with_valuables, pot, prospects) }
+  }
+}
+
+// The two loads differ only in that some waiting pots of one role have been given a spot.
+spec fn has_only_placed(role: Role, before: Load, after: Load) -> Bool {
+  after.kiln == before.kiln
+    and (every id: PotId { after.pots.has(id) == before.pots.has(id) })
+    and (every id, pot in before.pots {
+      identical(after.pots[id], Pot { ..pot, spot: after.pots[id].spot })
+        and (if pot.spot is not none or pot.role != role { after.pots[id].spot == pot.spot })
+    })
+}
+
+fn place_all(edit load: Load, prospects: [Prospect], role: Role) {
+  claim has_only_placed(role, old load, load)
+  claim every height: Centimeters {
+    every spot: Spot {
+      if is_open(load, height, spot) { is_open(old load, height, spot) }
+    }
+  }
+
+  claim every id, pot in old load.pots {
+    if pot.spot is none and pot.role == role { is_settled(load, load.pots[id], prospects) }
+  }
+
+  queue = queue_of(load, role)
+  for done, id in queue {
+    invariant has_only_placed(role, old load, load)
+    invariant every earlier in queue[..done] { is_settled(load, load.pots[earlier], prospects) }
+    invariant every later in queue[done..] { load.pots[later].spot is none }
+
+    pot = copy load.pots[id]
+    if best_for(load, id, pot, prospects) is some(best) {
+      load.update(id, Pot { ..pot, spot: best.spot }) catch _ { panic("the spot was open") }
+    }
+  }
+}
+
+// The tallest pots go first, since any spot that they take would have suited a shorter one too.
+fn queue_of(load: Load, role: Role) -> List<PotId> {
+  claim every id: PotId {
+    result.has(id)
+      == (load.pots.has(id) and load.pots[id].spot is none and load.pots[id].role == role)
+  }
+
+  claim every i in 0..result.size {
+    every j in 0..i { result[i] != result[j] }
+  }
+
+  waiting = load.pots.keys().filter(id => load.pots[id].spot is none and load.pots[id].role == role)
+  waiting.sorted_by(id => -load.pots[id].height)
+}
+
+fn best_for(load: Load, id: PotId, pot: Pot, prospects: [Prospect]) -> Prospect? {
+  claim (result is none) == (every it in prospects { not is_open(load, pot.height, it.spot) })
+  claim if result is some(best) { prospects.has(best) and is_open(load, pot.height, best.spot) }
+  claim if pot.role == :valuable and result is some(best) and best.verdict != :proven {
+    every it in prospects {
+      it.verdict != :proven or not is_open(load, pot.height, it.spot)
+    }
+  }
+
+  open = prospects.filter(it => load.obstacle(none, pot.height, it.spot) is none)
+  match pot.role {
+    :valuable => safest(open, crowding_by_shelf(load, id))
+    :test => least_known(open, crowding_by_shelf(load, id), load)
+    :everyday => open.max_by(it => it.promise)
+  }
+}
+
+// Among proven spots, it's worth a little color to leave a tall shelf for the pots that need it.
+fn safest(open: [Prospect], crowding: [Int]) -> Prospect? {
+  proven = open.filter(it => it.verdict == :proven)
+  if proven.is_empty() { return open.max_by(it => it.promise) }
+  proven.min_by(it => (crowding[it.spot.shelf], -it.promise))
+}
+
+// The tests that are already placed count as knowledge to come, which spreads them through the
+// kiln.
+fn least_known(open: [Prospect], crowding: [Int], load: Load) -> Prospect? {
+  // A test passes over an unknown spot only if it would crowd out more pots there.
+  claim if result is some(best) and best.verdict != :unknown {
+    every it in open {
+      it.verdict != :unknown or crowding[it.spot.shelf] > crowding[best.spot.shelf]
+    }
+  }
+
+  tested = load.pots.values().filter_map(pot => if pot.role == :test { pot.spot } else { none })
+  open.min_by(it => {
+    to_come = tested.sum(spot => nearness(spot, it.spot))
+    (crowding[it.spot.shelf], it.verdict != :unknown, it.weight + to_come)
+  })
+}
+
+// For each shelf, how many of the other waiting pots would find no room if this one went there.
+fn crowding_by_shelf(load: Load, id: PotId) -> List<Int> {
+  var heights = List<Int>()
+  var free = List.filled(load.kiln.headrooms.size, load.kiln.rows * load.kiln.columns)
+  for other_id, other in load.pots {
+    if other.spot is some(spot) {
+      free[spot.shelf] -= 1
+    } else if other_id != id {
+      heights.push(other.height)
+    }
+  }
+
+  heights.sort_by(height => -height)
+  List.filled_by(free.size, shelf => {
+    var left = copy free
+    left[shelf] -= 1
+    shortfall(heights, load.kiln.headrooms, left)
+  })
+}
+
+// Counts the pots that can't be fitted in, given their heights from the tallest down.
+fn shortfall(heights: [Int], headrooms: [Centimeters], free: [Int]) -> Int {
+  var placed = 0
+  for height in heights {
+    var room = 0
+    for shelf, headroom in headrooms {
+      if height <= headroom { room += free[shelf] }
+    }
+
+    if placed < room { placed += 1 }
+  }
+
+  heights.size - placed
+}

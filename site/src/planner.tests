@@ -1,0 +1,96 @@
+import ./book { Book }
+import ./helpers { at, day, fired_pot, pot, small_kiln }
+import ./kiln { Kiln }
+import ./prospects { prospects_of }
+
+// Gives a book in which these pots have been fired twice, on May 1 and 2.
+fn book_with(fired: [Pot], kiln: Kiln = small_kiln()) -> Book {
+  var book = Book(kiln)
+  var load = Load(kiln)
+  for each_pot in fired { load.add(each_pot) }
+  for date in ["2026-05-01", "2026-05-02"] { book.add_firing(day(date), "", load) }
+  book
+}
+
+fn places(book: Book, waiting: [Pot]) -> List<Text> {
+  var load = copy book.next_load
+  for each_pot in waiting { load.add(each_pot) }
+  recommend(edit load, prospects_of(book))
+  load.pots.values().map(it => it.spot?.name() else "bench")
+}
+
+test "a valuable piece gets the proven spot, though everyday ware was listed first" {
+  book = book_with([fired_pot("1-B4", :jade), fired_pot("1-A1", :straw)])
+  expect places(book, [pot(5), pot(5, role: :valuable)])[1] == "1-B4"
+}
+
+test "a valuable piece that's too tall for the proven spot gets the best one that it fits" {
+  book = book_with([fired_pot("2-A4", :jade), fired_pot("1-A1", :straw)])
+  expect places(book, [pot(11, role: :valuable)]) == ["1-A4"]
+  expect places(book, [pot(31, role: :valuable)]) == ["bench"]
+}
+
+test "a short valuable piece leaves the tall proven spot to a tall one" {
+  book = book_with([fired_pot("1-A1", :jade), fired_pot("2-B4", :green)])
+  expect places(book, [pot(5, role: :valuable), pot(25, role: :valuable)]) == ["2-B4", "1-A1"]
+}
+
+test "tests go to unknown spots, and apart from each other" {
+  row = Kiln { headrooms: [10], rows: 1, columns: 6 }
+  book = book_with([fired_pot("1-A1", :jade)], kiln: row)
+  expect places(book, List.filled(2, pot(5, role: :test))) == ["1-A3", "1-A5"]
+}
+
+test "with nothing unknown, a test goes where the fewest pots have been" {
+  row = Kiln { headrooms: [10], rows: 1, columns: 4 }
+  book = book_with(["1-A1", "1-A2", "1-A3"].map(spot => fired_pot(spot, :olive)), kiln: row)
+  expect places(book, [pot(5, role: :test)]) == ["1-A4"]
+}
+
+test "neither a test nor a short valuable piece takes the only room that a tall jar has" {
+  stack = Kiln { headrooms: [30, 10, 10], rows: 1, columns: 1 }
+  top_known = book_with([fired_pot("3-A1", :jade)], kiln: stack)
+  expect places(top_known, [pot(5, role: :test), pot(25)]) == ["2-A1", "1-A1"]
+  both_proven = book_with([fired_pot("1-A1", :jade), fired_pot("3-A1", :green)], kiln: stack)
+  expect places(both_proven, [pot(5, role: :valuable), pot(25)]) == ["3-A1", "1-A1"]
+}
+
+test "a pot that was placed by hand stays, and the others are placed afresh" {
+  book = book_with([fired_pot("1-B4", :jade)])
+  pinned = Pot { ..pot(5, "2-A1", role: :valuable), is_pinned: true }
+  expect places(book, [pinned, pot(5, "2-A2", role: :valuable)]) == ["2-A1", "1-B4"]
+}
+
+test "after a repair nothing is proven, but a spot that used to be good is still the first guess" {
+  var book = book_with([fired_pot("1-B4", :jade)])
+  book.add_repair(day("2026-06-01"), "")
+  expect prospects_of(book).all(it => it.verdict == :unknown)
+  expect places(book, [pot(5, role: :valuable)]) == ["1-B4"]
+}
+
+test "a spot that harms its pots ranks below a duller one that doesn't" {
+  var cracked = fired_pot("1-A1", :jade)
+  cracked.mark(:crack, :firing)
+  expect places(book_with([cracked, fired_pot("1-B4", :green)]), [pot(20)]) == ["1-B4"]
+  cracked.mark(:crack, :before)
+  expect places(book_with([cracked, fired_pot("1-B4", :green)]), [pot(20)]) == ["1-A1"]
+}
+
+type Low = Int where 1 <= it <= 4
+
+test "with no valuable pieces, as many pots go in as any packing could manage" (
+  headrooms: (Low, Low, Low),
+  waiting: List<(Low, Bool)>,
+) {
+  kiln = Kiln { headrooms: [headrooms.0, headrooms.1, headrooms.2], rows: 1, columns: 2 }
+  pots =
+    waiting.map(((height, is_test)) => pot(height, role: if is_test { :test } else { :everyday }))
+
+  // The best packing gives each spot, from the lowest up, the shortest pot that's left.
+  var heights = pots.map(it => it.height).sorted(), most = 0
+  for headroom in kiln.spots().map(spot => kiln.headrooms[spot.shelf]).sorted() {
+    if heights.get(most) is some(height) and height <= headroom { most += 1 }
+  }
+
+  expect places(Book(kiln), pots).count(place => place != "bench") == most
+}
