@@ -78,3 +78,9 @@ pub fn Pot.faults_from(self, origin: Origin) -> List<Fault> {
 
   Fault.all.filter(fault => @faults.get(fault) == origin)
 }
+
+// Makes several pots like this one, and numbers their names. A single pot keeps its name.
+pub fn Pot.series(self, count: Int) -> List<Pot> {
+  if count == 1 { return [self] }
+  List.filled_by(count, index => Pot { ..self, name: "{@name} {index + 1}" })
+}
