@@ -6,7 +6,9 @@
   --font-heading: "Iowan Old Style", "Palatino Linotype", Palatino, Georgia, "Liberation Serif", serif;
   --radius: 10px;
   --gold: #f3c969;
-  --paper: light-dark(#f7f4ec, #161513);
+  --paper: #f7f4ec;
+
+  @media (prefers-color-scheme: dark) { --paper: #161513 }
 }
 
 body { background: var(--paper) }
@@ -47,3 +49,93 @@ main.flow { max-width: 78rem }
   &[data-verdict=proven] { box-shadow: inset 0 -2px 4px #0003, 0 0 0 2px #2a221d, 0 0 0 4px var(--gold) }
   &[data-verdict=thin] { scale: 0.74 }
 }
+
+.caption {
+  display: flex;
+  flex-wrap: wrap;
+  gap: 0.5rem 1rem;
+  align-items: center;
+
+  p { flex: 1 1 18rem; margin: 0; font-size: 0.85rem }
+}
+
+.panel {
+  --gap: 0.75rem;
+
+  h2, h3, p { margin: 0 }
+  h3 { margin-top: 0.5rem; font: 600 0.85rem var(--font-sans) }
+}
+
+.figures {
+  display: flex;
+  justify-content: space-between;
+  gap: 0.75rem;
+  margin: 0;
+
+  dt { color: var(--muted-foreground); font-size: 0.78rem }
+  dd { margin: 0; font: 1.7rem/1.2 var(--font-heading) }
+}
+
+.verdict {
+  &[data-verdict=proven] { color: #4a3505; background: var(--gold) }
+  &[data-verdict=promising] { color: #16362b; background: #bfe0c6 }
+  &[data-verdict=airy] { color: #45300c; background: #ecd3a4 }
+  &[data-verdict=faulty] { color: #55190a; background: #f5bba8 }
+}
+
+.swatch {
+  display: inline-block;
+  flex: none;
+  width: 1.05rem;
+  height: 1.05rem;
+  border-radius: 50%;
+  vertical-align: -0.2em;
+  background: radial-gradient(circle at 32% 25%, #fff8, transparent 50%), var(--glaze);
+  box-shadow: inset 0 0 0 1px #0002;
+}
+
+.shade-bar {
+  display: flex;
+  height: 0.8rem;
+  overflow: hidden;
+  border-radius: 4px;
+  background: var(--muted);
+
+  .swatch { flex-basis: 0; width: auto; height: auto; border-radius: 0; background: var(--glaze); box-shadow: none }
+}
+
+.shade-shares { font-size: 0.8rem }
+
+.legend, .tally {
+  display: grid;
+  gap: 0.45rem;
+  margin: 0;
+  padding: 0;
+  list-style: none;
+
+  li { display: flex; gap: 0.5rem; align-items: center; margin: 0 }
+  b { font-weight: 500 }
+  small { margin-left: auto; color: var(--muted-foreground) }
+}
+
+.tally {
+  grid-auto-flow: column;
+  padding: 0.9rem 0.5rem 0.7rem;
+  border-radius: var(--radius);
+  color: #f1e8dc;
+  background: #2a221d;
+
+  li { flex-direction: column }
+  .disc { width: 3.2rem; height: 1.5rem }
+}
+
+.best-spots { display: flex; flex-wrap: wrap; gap: 0.35rem }
+
+.pot-list {
+  margin: 0;
+
+  .pot { flex: none; width: 1.7rem; height: 1.7rem }
+  li > div { flex: 1; min-width: 0; overflow-wrap: anywhere }
+}
+
+.witnesses { max-height: 20rem; overflow: hidden auto; padding-right: 0.5rem }

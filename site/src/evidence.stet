@@ -144,8 +144,8 @@ pub table Verdict | label: Str        | advice: Str {
   proven          | "Proven"          | "Its own pots come out green and sound. Give it your best work."
   faulty          | "Prone to faults" | "More than a quarter of the pots around here are harmed."
   promising       | "Promising"       | "It's green around here, but its own pots haven't proven the spot."
-  airy            | "Too much air"    | "Oxygen reaches the glaze here, and turns it olive or straw."
-  cool            | "Too cool"        | "The glaze doesn't melt fully here, and stays gray or milky."
+  airy            | "Too much air"    | "Oxygen reaches the glaze here, and often turns it olive or straw."
+  cool            | "Too cool"        | "The glaze doesn't melt fully here, and often stays gray or milky."
 }
 
 pub fn verdict_of(found: Reading?) -> Verdict {

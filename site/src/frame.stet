@@ -1,5 +1,6 @@
 // What surrounds every screen.
 import widgets/tooltips
+import ./pot_figure { Gloss }
 
 pub view Frame(children: view()) {
   <div class="shell">
@@ -10,5 +11,6 @@ pub view Frame(children: view()) {
     </header>
     <main class="flow">children()</main>
     <tooltips.Tooltips/>
+    <Gloss/>
   </div>
 }

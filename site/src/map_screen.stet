@@ -1,10 +1,13 @@
 // The map of the kiln, through a choice of lenses.
-import ./evidence { Reading, Sample, Verdict, reading_at, samples_of, verdict_of }
+import ./book { Book, Period }
+import ./evidence { Reading, Verdict, reading_at, samples_of, verdict_of }
 import ./frame { Frame }
 import ./glaze
 import ./kiln { Spot }
 import ./kiln_view { Disc, KilnView, UnknownDisc }
+import ./spot_panel { KilnSummary, SpotPanel }
 import ./studio
+import ./words
 
 table Lens | label: Str | meaning: Str {
   color    | "Color"    | "Each spot has the mixed color of the pots near it, and a score from 10 to 100 for how green they were."
@@ -15,26 +18,44 @@ table Lens | label: Str | meaning: Str {
 pub view MapScreen() at "/" in Frame {
   var lens = Lens.color
   var selected: Spot? = none
-  live firings = studio.book.firings_in(studio.book.latest_period())
-  live samples = samples_of(@firings)
+  var chosen_period: Period? = none
+  var chosen_batch: Text? = none
+
+  // Undo or another tab can take away what was chosen, and the map then goes back to its default.
+  live periods = periods_to_offer(studio.book)
+  live period = if @chosen_period is some(it) and @periods.has(it) {
+    it
+  } else {
+    studio.book.latest_period()
+  }
+
+  live batches = studio.book.batches()
+  live batch = @batches.first_where(it => @chosen_batch == it)
+
+  live samples = samples_of(studio.book.firings_in(@period), batch: @batch)
+  live firing_count = Set.of(@samples.map(sample => sample.firing)).size
   live kiln = studio.book.next_load.kiln
 
   <title>"Map · Celadon Firing Book"</title>
   <header>
     <hgroup>
       <h1>"Where the green comes from"</h1>
-      <p>
-        "{@samples.size.with_noun("pot", "pots")} from {@firings.size.with_noun("firing", "firings")}"
-      </p>
+      <p>"Pooled from {words.pot_count(@samples.size)} in {words.firing_count(@firing_count)}"</p>
     </hgroup>
+    <div class="row">
+      <select aria-label="Period" value={@period} on.change={@chosen_period = value}>
+        for period in reverse @periods {
+          <option value="{period}">{words.period_name(studio.book, period)}</option>
+        }
+      </select>
+      <select aria-label="Glaze batch" value={@batch} on.change={@chosen_batch = value}>
+        <option value="">"All glaze batches"</option>
+        for batch in @batches { <option value={batch}>{batch}</option> }
+      </select>
+    </div>
   </header>
   <div class="workspace">
     <div class="stack">
-      <div class="segmented" role="group" aria-label="Lens">
-        for choice in Lens.all {
-          <button aria-pressed={@lens == choice} on.click={@lens = choice}>{choice.label}</button>
-        }
-      </div>
       <KilnView
         kiln={@kiln}
         selected={@selected}
@@ -45,9 +66,26 @@ pub view MapScreen() at "/" in Frame {
           <SpotDisc reading={reading_at(@samples, spot)} lens={@lens}/>
         }
       </KilnView>
-      <p class="muted">{@lens.meaning}</p>
+      <div class="caption">
+        <div class="segmented" role="group" aria-label="Lens">
+          for choice in Lens.all {
+            <button aria-pressed={@lens == choice} on.click={@lens = choice}>{choice.label}</button>
+          }
+        </div>
+        <p class="muted">{@lens.meaning}</p>
+      </div>
     </div>
+    if @selected is some(spot) and @kiln.has(spot) {
+      <SpotPanel spot={spot} samples={@samples} on.close={@selected = none}/>
+    } else {
+      <KilnSummary kiln={@kiln} samples={@samples} on.pick={@selected = value}/>
+    }
   </div>
+}
+
+// The present is always on offer, even if the kiln hasn't been fired since its last repair.
+fn periods_to_offer(book: Book) -> List<Period> {
+  book.fired_periods().filter(period => period != book.latest_period()) + [book.latest_period()]
 }
 
 fn describe(found: Reading?) -> Text {

@@ -1,5 +1,6 @@
 import test_tabs { css, open_tab }
-import ./page_helpers { open_book, shelf_figures, small_book, spot_label }
+import ./helpers { day }
+import ./page_helpers { click_spot, open_book, shelf_figures, small_book, spot_label }
 
 with test_tabs
 
@@ -37,4 +38,40 @@ test "the arrow keys move among the spots, and on to the next shelf" {
   tab.focus(css("[data-spot='1-A1']"))
   for key in ["left", "right", "up", "up"] { tab.press(key) }
   expect tab.is_focused(css("[data-spot='2-A2']"))
+}
+
+test "a spot's panel gives its figures, and the pots behind them" {
+  tab = open_book(small_book())
+  expect tab.texts(css(".tally li")) == ["1 proven", "7 thin", "? 8 unknown"]
+  expect tab.texts(css(".best-spots button")) == ["1-A1"]
+  tab.click("1-A1")
+  expect tab.texts(css(".figures dd")) == ["87", "14%", "2", "1"]
+  expect tab.texts(css(".shade-shares")) == ["Jade 86% · Straw 14%"]
+  expect tab.texts(css(".witnesses li")) == [
+    "Jade Pot at 1-A1, Jun 1, 2020 ×6",
+    "Jade (before firing: crack) Flawed jar at 1-A1, May 1, 2020 ×6",
+    "Straw, glaze run Runny jar at 1-A2, May 1, 2020 ×2",
+  ]
+
+  click_spot(tab, "2-B4")
+  expect tab.texts(css(".panel .verdict")) == ["Unknown"] and tab.count(css(".figures")) == 0
+}
+
+test "the map can be limited to one glaze batch" {
+  tab = open_book(small_book())
+  expect tab.is_visible("Pooled from 3 pots in 2 firings")
+  tab.type("Glaze batch", "B")
+  expect tab.is_visible("Pooled from 1 pot in 1 firing")
+  expect shelf_figures(tab, 1) == "10 10 10 ? 10 10 10 ?"
+  tab.type("Glaze batch", "All glaze batches")
+  expect tab.is_visible("Pooled from 3 pots in 2 firings")
+}
+
+test "a repair starts a fresh map, and the earlier one can still be seen" {
+  var book = small_book()
+  book.add_repair(day("2020-05-15"), "New door")
+  tab = open_book(book)
+  expect shelf_figures(tab, 1) == "100 100 ? ? 100 100 ? ?"
+  tab.type("Period", "Before the repair of May 15, 2020")
+  expect shelf_figures(tab, 1) == "70 40 10 ? 78 33 10 ?"
 }

@@ -1,0 +1,33 @@
+// Phrases that several screens use.
+import locale
+import unicode
+import ./book { Book, Period }
+import ./pots { Origin, Pot }
+
+pub fn pot_count(count: Int) -> Text { count.with_noun("pot", "pots") }
+
+pub fn firing_count(count: Int) -> Text { count.with_noun("firing", "firings") }
+
+pub fn fault_names(pot: Pot, origin: Origin) -> Text {
+  pot.faults_from(origin).map(fault => unicode.lower(fault.label)).join(", ")
+}
+
+// Says how a pot came out, as in "Jade, glaze run (before firing: crack)".
+pub fn outcome(pot: Pot) -> Text {
+  var text: Text = pot.shade?.label else "Not logged"
+  (harm, earlier) = (fault_names(pot, :firing), fault_names(pot, :before))
+  if not harm.is_empty() { text.add(", {harm}") }
+  if not earlier.is_empty() { text.add(" (before firing: {earlier})") }
+  text
+}
+
+pub fn period_name(book: Book, period: Period) -> Text {
+  repairs = book.repairs_by_date()
+  start = if period > 0 { repairs.get(period - 1)?.date } else { none }
+  match (start, repairs.get(period)?.date) {
+    (some(from), some(to)) => "{locale.date(from)} to {locale.date(to)}"
+    (some(from), none) => "Since the repair of {locale.date(from)}"
+    (none, some(to)) => "Before the repair of {locale.date(to)}"
+    (none, none) => "All firings"
+  }
+}
