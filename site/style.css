@@ -139,3 +139,52 @@ main.flow { max-width: 78rem }
 }
 
 .witnesses { max-height: 20rem; overflow: hidden auto; padding-right: 0.5rem }
+
+.tools { --gap: 0.15rem; flex-wrap: nowrap }
+
+.harmed {
+  position: absolute;
+  inset: auto auto -0.2rem 60%;
+  width: 0.95rem;
+  border-radius: 50%;
+  color: #fff;
+  font: 700 0.7rem/0.95rem var(--font-sans);
+  text-align: center;
+  background: #d23c1e;
+  box-shadow: 0 0 0 1px #211a16;
+}
+
+/* This keeps its height when a pot is chosen, so that the list doesn't move under the pointer. */
+.panel-top { --gap: 0.5rem; min-height: 7.4rem; overflow-wrap: anywhere }
+
+.load-list {
+  max-height: 29rem;
+  margin-inline: -0.5rem;
+  overflow: hidden auto;
+  border-top: 1px solid var(--border);
+
+  h3 { margin: 0.8rem 0.5rem 0.2rem }
+  ul { padding: 0; list-style: none }
+  li { margin: 0 }
+}
+
+.pot-row {
+  display: flex;
+  gap: 0.6rem;
+  align-items: center;
+  width: 100%;
+  padding: 0.3rem 0.5rem;
+  border-radius: 8px;
+  text-align: start;
+
+  &:hover { background: var(--muted) }
+  &[aria-pressed=true] { background: var(--accent); box-shadow: inset 0 0 0 2px var(--primary) }
+}
+
+.pot-name {
+  flex: 1;
+  min-width: 0;
+  overflow-wrap: anywhere;
+
+  small { display: block; color: var(--muted-foreground) }
+}

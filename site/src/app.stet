@@ -1,5 +1,6 @@
 // Celadon Firing Book: a potter's record of what came out of each spot in the kiln.
 import ./frame { Frame }
+import ./load_screen
 import ./map_screen
 
 view NotFound() at else in Frame {

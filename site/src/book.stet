@@ -29,6 +29,15 @@ pub fn Book.firing(self, id: FiringId) -> edit Firing? {
   @firings.first_where(firing => firing.id == id)
 }
 
+pub type WhichLoad = next | fired(FiringId)
+
+pub fn Book.load(self, which: WhichLoad) -> edit Load? {
+  match which {
+    :next => @next_load
+    :fired(id) => (try @firing(id)).load
+  }
+}
+
 // Firings on the same day stay in the order in which they were logged.
 pub fn Book.firings_by_date(self) -> List<Firing> { @firings.sorted_by(firing => firing.date) }
 

@@ -129,3 +129,32 @@
   &:hover :global(.disc) { filter: brightness(1.15) }
   &[aria-pressed=true] { background: #fff3; box-shadow: 0 0 0 2px #fff }
 }
+
+/* A pot rises over the rows behind it, so only its own outline takes the pointer. */
+.spot {
+  & :global(.standing) {
+    position: absolute;
+    inset: auto 0 36%;
+    display: flex;
+    justify-content: center;
+    pointer-events: none;
+  }
+
+  & :global(.pot) {
+    height: calc((14 + min(var(--height), 45) * 1.25) * var(--unit));
+    max-width: 70%;
+    overflow: visible;
+    filter: drop-shadow(0 1px 1.5px #000c);
+
+    @media (prefers-reduced-motion: no-preference) { animation: set-down 0.35s ease-out }
+  }
+
+  & :global(.pot path) { pointer-events: auto }
+  & :global(.valuable path) { stroke: var(--gold); stroke-width: 2px; vector-effect: non-scaling-stroke }
+  & :global(.disc.faint) { opacity: 0.55 }
+  & :global(.disc.too-low) { opacity: 0.1 }
+}
+
+@keyframes set-down {
+  from { opacity: 0; transform: translateY(-14px) }
+}

@@ -104,4 +104,4 @@ pub view Disc(color: Rgb, children: view(), ...span) {
   </span>
 }
 
-pub view UnknownDisc() { <span class="disc unknown">"?"</span> }
+pub view UnknownDisc(...span) {<span class="disc unknown" ...>"?"</span>}

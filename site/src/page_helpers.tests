@@ -45,3 +45,5 @@ pub fn spot_label(tab: BrowserTab, name: Str) -> Text {
 pub fn shelf_figures(tab: BrowserTab, shelf: Int) -> Text {
   tab.texts(css("[aria-label='Shelf {shelf}'] .disc")).join(" ")
 }
+
+pub fn click_pot(tab: BrowserTab, name: Str) { tab.click(css(".pot-row", showing: name)) }

@@ -42,6 +42,14 @@ pub view PotFigure(pot: Pot) {
   </svg>
 }
 
+// A pot on a shelf, with a mark if it's valuable and another if the firing harmed it.
+pub view StandingPot(pot: Pot) {
+  <span class="standing" class.valuable={pot.role == :valuable}>
+    <PotFigure pot={pot}/>
+    if not pot.faults_from(:firing).is_empty() { <span class="harmed">"!"</span> }
+  </span>
+}
+
 // Every pot shares this shine, so the page draws it once.
 pub view Gloss() {
   <svg class="sr-only" aria-hidden="true">

@@ -1,7 +1,42 @@
-// The book as it's kept in this browser.
+// The book as it's kept in this browser. Every change goes through here, and can be undone.
 import storage
+import extra/undo
+import ./book { Book, WhichLoad }
 import ./example
+import ./loads { Load, Refusal }
 
-live saved = storage.slot("firing-book", example.example_book())
+const undo_steps = 50
+
+var history = undo.History<Book>.new(max_steps: undo_steps)
+
+// Undoing after another tab's change would erase that tab's work, so the history is dropped.
+live saved =
+  storage.slot("firing-book", example.example_book(), on.outside_change: @history.clear())
 
 pub live book = @saved.value
+pub live can_undo = @history.can_undo()
+pub live can_redo = @history.can_redo()
+
+pub fn change<R: Owned, E>(make_change: pure fn(edit Book) -> R fails E) -> R fails E {
+  before = copy @book
+  answer = @saved.change(make_change)
+  if @book != before { @history.record(before) }
+  answer
+}
+
+pub fn change_load(which: WhichLoad, make_change: pure fn(edit Load) fails Refusal) {
+  change(book => {
+    edit load = book.load(which) else fail Refusal.no_such_pot
+    make_change(edit load)
+  })
+}
+
+pub fn step_back() {
+  var restored = copy @book
+  if @history.undo(edit restored) { @saved.set(restored) }
+}
+
+pub fn step_forward() {
+  var restored = copy @book
+  if @history.redo(edit restored) { @saved.set(restored) }
+}

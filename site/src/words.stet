@@ -2,6 +2,7 @@
 import locale
 import unicode
 import ./book { Book, Period }
+import ./loads { Refusal }
 import ./pots { Origin, Pot }
 
 pub fn pot_count(count: Int) -> Text { count.with_noun("pot", "pots") }
@@ -29,5 +30,14 @@ pub fn period_name(book: Book, period: Period) -> Text {
     (some(from), none) => "Since the repair of {locale.date(from)}"
     (none, some(to)) => "Before the repair of {locale.date(to)}"
     (none, none) => "All firings"
+  }
+}
+
+pub fn explain(refusal: Refusal) -> Text {
+  match refusal {
+    :no_such_spot => "The kiln has no such spot."
+    :too_low(headroom) => "That shelf is too low. It takes pots up to {headroom} cm."
+    :taken => "That spot already has a pot."
+    :no_such_pot => "That pot is no longer in the book."
   }
 }
