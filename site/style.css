@@ -188,3 +188,25 @@ main.flow { max-width: 78rem }
 
   small { display: block; color: var(--muted-foreground) }
 }
+
+dialog:has(form) { width: min(34rem, 100vw - 1.5rem); max-width: none }
+
+.pair { display: grid; grid-template-columns: repeat(2, minmax(0, 1fr)); gap: 0.8rem 1rem }
+
+.forms { display: grid; grid-template-columns: repeat(auto-fit, minmax(3.9rem, 1fr)); gap: 0.2rem }
+
+.choice {
+  display: flex;
+  flex-direction: column;
+  gap: 0.3rem;
+  align-items: center;
+  padding: 0.5rem 0;
+  border-radius: 8px;
+  font-size: 0.75rem;
+
+  .pot { width: 2.2rem; height: 2.2rem }
+  &:hover { background: var(--muted) }
+  &[aria-pressed=true] { background: var(--accent); box-shadow: inset 0 0 0 2px var(--primary) }
+}
+
+.earlier-faults { display: grid; grid-template-columns: repeat(3, minmax(0, 1fr)); gap: 0.4rem }

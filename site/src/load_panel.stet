@@ -4,6 +4,7 @@ import widgets/toasts
 import ./evidence { Verdict }
 import ./kiln { Kiln, Spot }
 import ./loads { Load, PotId }
+import ./pot_dialog { remove_pot }
 import ./pot_figure { PotFigure }
 import ./pots { Pot, Role }
 import ./spot_panel { VerdictBadge }
@@ -39,9 +40,14 @@ pub view LoadFigures(load: Load, verdicts: Map<Spot, Verdict>) {
   </p>
 }
 
-pub view HeldPot(id: PotId, pot: Pot, on.release) {
+pub view HeldPot(id: PotId, pot: Pot, on.edit, on.release) {
   fn move_unpinned(spot: Spot?) {
     move_pot(id, spot)
+    on.release()
+  }
+
+  fn remove() {
+    remove_pot(:next, id)
     on.release()
   }
 
@@ -51,12 +57,14 @@ pub view HeldPot(id: PotId, pot: Pot, on.release) {
   </div>
   <p class="muted">"Choose an empty spot with {pot.height} cm of room."</p>
   <div class="row">
+    <button class="small" on.click={on.edit()}>"Edit"</button>
     if pot.spot is not none {
       <button class="small" on.click={move_unpinned(none)}>"Take out"</button>
     }
     if pot.is_pinned {
       <button class="small" on.click={move_unpinned(pot.spot)}>"Unpin"</button>
     }
+    <button class="small" on.click={remove()}>"Remove"</button>
   </div>
 }
 
@@ -89,5 +97,6 @@ fn whereabouts(pot: Pot, kiln: Kiln) -> Text {
   is_too_tall = kiln.headrooms.all(headroom => pot.height > headroom)
   place: Text =
     pot.spot?.name() else (if is_too_tall { "too tall for every shelf" } else { "on the bench" })
-  "{pot.height} cm, {place}"
+  flaws = words.fault_names(pot, :before)
+  "{pot.height} cm, {place}" + (if flaws.is_empty() { "" } else { " (has {flaws})" })
 }

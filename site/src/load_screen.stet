@@ -9,6 +9,7 @@ import ./kiln_view { Disc, KilnView, UnknownDisc }
 import ./load_panel { HeldPot, LoadFigures, PotList, move_pot }
 import ./loads { Load, PotId }
 import ./planner
+import ./pot_dialog { PotDialog, Subject }
 import ./pot_figure { StandingPot }
 import ./prospects { prospects_of }
 import ./studio
@@ -16,6 +17,7 @@ import ./words
 
 pub view LoadScreen() at "/load" in Frame {
   var held_id: PotId? = none
+  var editing: Subject? = none
   live load = studio.book.next_load
   live held = @load.pots.get(@held_id else -1)
   live samples = samples_of(studio.book.firings_in(studio.book.latest_period()))
@@ -28,7 +30,9 @@ pub view LoadScreen() at "/load" in Frame {
   fn pick(spot: Spot) {
     if @load.pot_at(spot) is some(id) {
       hold(id)
-    } else if @held is not none and @held_id is some(id) and move_pot(id, spot, is_pinned: true) {
+    } else if @held is none {
+      @editing = :new(spot)
+    } else if @held_id is some(id) and move_pot(id, spot, is_pinned: true) {
       @held_id = none
     }
   }
@@ -42,6 +46,7 @@ pub view LoadScreen() at "/load" in Frame {
       <p>"Valuable pieces get proven spots, and tests go where the least is known."</p>
     </hgroup>
     <div class="row">
+      <button on.click={@editing = :new(none)}><Icon name={icons.plus}/>"Add pots"</button>
       <button class="primary" disabled={@load.pots.is_empty()} on.click={recommend()}>
         <Icon name={icons.sparkles}/>"Recommend places"
       </button>
@@ -73,7 +78,12 @@ pub view LoadScreen() at "/load" in Frame {
     <aside class="card stack panel" aria-label="Pots to load">
       <div class="stack panel-top">
         if @held_id is some(id) and @held is some(pot) {
-          <HeldPot id={id} pot={pot} on.release={@held_id = none}/>
+          <HeldPot
+            id={id}
+            pot={pot}
+            on.edit={@editing = :existing(id)}
+            on.release={@held_id = none}
+          />
         } else {
           <LoadFigures load={@load} verdicts={@verdicts}/>
         }
@@ -81,6 +91,9 @@ pub view LoadScreen() at "/load" in Frame {
       <PotList load={@load} verdicts={@verdicts} held={@held_id} on.hold={hold(value)}/>
     </aside>
   </div>
+  if @editing is some(subject) {
+    <PotDialog which={:next} subject={subject} on.close={@editing = none}/>
+  }
 }
 
 fn occupant(load: Load, spot: Spot) -> Text {

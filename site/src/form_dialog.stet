@@ -1,0 +1,23 @@
+// A dialog that holds one form. A stray click outside doesn't close it, so nothing typed is lost.
+import widgets/dialog
+
+pub view FormDialog(
+  title: Str,
+  accept: Str,
+  problem: Str? = none,
+  children: view(),
+  on.submit,
+  on.close,
+) {
+  <dialog.AlertDialog role="dialog" aria-label={title} on.close={on.close()}>
+    <form on.submit={on.submit()}>
+      <h2>{title}</h2>
+      children()
+      if problem is some(message) { <p class="alert danger" role="alert">{message}</p> }
+      <footer>
+        <button type="button" on.click={on.close()}>"Cancel"</button>
+        <button class="primary">{accept}</button>
+      </footer>
+    </form>
+  </dialog.AlertDialog>
+}

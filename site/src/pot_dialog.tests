@@ -1,0 +1,80 @@
+import test_tabs { BrowserTab, css }
+import ./page_helpers { click_pot, click_spot, open_book, small_book, spot_label }
+
+with test_tabs
+
+fn open_load() -> BrowserTab { open_book(small_book(), address: "/load") }
+
+fn listed(tab: BrowserTab) -> List<Text> { tab.texts(css(".pot-name")) }
+
+test "several pots are added at once, with their form's usual height and role" {
+  tab = open_load()
+  expect tab.is_disabled("Recommend places")
+  tab.click("Add pots")
+  tab.click("Test tile")
+  tab.type("How many", "2")
+  tab.click("Add")
+  expect listed(tab) == ["Test tile 1 5 cm, on the bench", "Test tile 2 5 cm, on the bench"]
+  expect tab.texts(css(".load-list h3")) == ["Test"]
+}
+
+test "a height that was typed outlasts a change of form" {
+  tab = open_load()
+  tab.click("Add pots")
+  tab.type("Height in cm", "12")
+  tab.click("Jar")
+  expect tab.value("Height in cm") == "12"
+}
+
+test "a pot needs a real height, and a canceled one leaves nothing behind" {
+  tab = open_load()
+  tab.click("Add pots")
+  tab.type("Name", "Half done")
+  for height in ["", "0", "201", "tall"] {
+    tab.type("Height in cm", height)
+    tab.click("Add")
+    expect tab.count(css("dialog")) == 1 and listed(tab).is_empty()
+  }
+
+  tab.click("Cancel")
+  tab.click("Add pots")
+  expect tab.value("Name") == "" and tab.value("Height in cm") == "8"
+}
+
+test "a pot can't be added to a low shelf, or grow past the one that it's on" {
+  tab = open_load()
+  click_spot(tab, "2-A1")
+  tab.type("Height in cm", "11")
+  tab.click("Add")
+  expect tab.is_visible("That shelf is too low. It takes pots up to 10 cm.")
+  tab.type("Height in cm", "10")
+  tab.click("Crack")
+  tab.click("Add")
+  click_pot(tab, "Bowl")
+  tab.click("Edit")
+  tab.type("Height in cm", "11")
+  tab.click("Save")
+  expect tab.is_visible("That shelf is too low. It takes pots up to 10 cm.")
+  expect listed(tab) == ["Bowl 10 cm, 2-A1 (has crack)"]
+}
+
+test "a removed pot frees its spot, and Undo brings it back" {
+  tab = open_load()
+  click_spot(tab, "1-A1")
+  tab.click("Add")
+  click_spot(tab, "1-A1")
+  tab.click("Remove")
+  expect spot_label(tab, "1-A1") == "1-A1: Empty. Proven"
+  tab.click("Undo")
+  expect spot_label(tab, "1-A1") == "1-A1: Bowl. Proven"
+}
+
+test "a batch that's typed in another case is the same batch" {
+  tab = open_load()
+  tab.click("Add pots")
+  tab.type("Glaze batch", " b ")
+  tab.press("tab")
+  tab.click("Add")
+  tab.click("Map")
+  expect tab.texts(css("[aria-label='Glaze batch'] option")) == ["All glaze batches", "A", "B"]
+}
