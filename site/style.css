@@ -210,3 +210,23 @@ dialog:has(form) { width: min(34rem, 100vw - 1.5rem); max-width: none }
 }
 
 .earlier-faults { display: grid; grid-template-columns: repeat(3, minmax(0, 1fr)); gap: 0.4rem }
+
+.disc.bare { background: #0003; box-shadow: none }
+
+.shades {
+  display: grid;
+  grid-template-columns: repeat(3, 1fr);
+  gap: 0.2rem;
+
+  .swatch { width: 2rem; height: 2rem }
+}
+
+.fault-rows {
+  display: grid;
+  grid-template-columns: 1fr auto;
+  gap: 0.3rem;
+  align-items: center;
+
+  [aria-pressed=true][data-origin=firing] { color: #fff; background: #b8371c }
+  [aria-pressed=true][data-origin=before] { color: #fff; background: #5d6470 }
+}

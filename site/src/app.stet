@@ -1,4 +1,5 @@
 // Celadon Firing Book: a potter's record of what came out of each spot in the kiln.
+import ./firing_screen
 import ./frame { Frame }
 import ./load_screen
 import ./map_screen

@@ -1,6 +1,8 @@
 // The next load: where each pot will stand, by recommendation or by hand.
 import icons { Icon }
+import router
 import widgets/toasts
+import ./entry_dialog { Entry, EntryDialog }
 import ./evidence { reading_at, samples_of, verdict_of }
 import ./frame { Frame }
 import ./glaze
@@ -18,6 +20,7 @@ import ./words
 pub view LoadScreen() at "/load" in Frame {
   var held_id: PotId? = none
   var editing: Subject? = none
+  var is_firing = false
   live load = studio.book.next_load
   live held = @load.pots.get(@held_id else -1)
   live samples = samples_of(studio.book.firings_in(studio.book.latest_period()))
@@ -49,6 +52,9 @@ pub view LoadScreen() at "/load" in Frame {
       <button on.click={@editing = :new(none)}><Icon name={icons.plus}/>"Add pots"</button>
       <button class="primary" disabled={@load.pots.is_empty()} on.click={recommend()}>
         <Icon name={icons.sparkles}/>"Recommend places"
+      </button>
+      <button disabled={@load.placed_count() == 0} on.click={@is_firing = true}>
+        <Icon name={icons.flame}/>"Fire this load"
       </button>
     </div>
   </header>
@@ -94,6 +100,15 @@ pub view LoadScreen() at "/load" in Frame {
   if @editing is some(subject) {
     <PotDialog which={:next} subject={subject} on.close={@editing = none}/>
   }
+  if @is_firing {
+    <EntryDialog
+      title="Fire {words.pot_count(@load.placed_count())}"
+      accept="Fire"
+      hint="They go in the book as a firing, for you to log once the kiln has cooled. Any pots on the bench wait for the next one."
+      on.save={fire(value)}
+      on.close={@is_firing = false}
+    />
+  }
 }
 
 fn occupant(load: Load, spot: Spot) -> Text {
@@ -110,4 +125,9 @@ fn recommend() {
   if waiting > 0 {
     toasts.show("There's no room for {words.pot_count(waiting)}.", kind: :warning)
   }
+}
+
+fn fire(entry: Entry) {
+  id = studio.change(book => book.fire(entry.date, entry.note))
+  router.push("/firings/{id}")
 }

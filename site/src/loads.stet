@@ -43,6 +43,18 @@ pub fn Load.pot_at(self, spot: Spot) -> PotId? {
 
 pub fn Load.placed_count(self) -> Int { @pots.count((_, pot) => pot.spot is not none) }
 
+// Finds the next pot that has no color yet, going round the kiln from a spot and stopping short of
+// it.
+pub fn Load.next_unlogged(self, from: Spot?) -> Spot? {
+  spots = @kiln.spots()
+  in_turn = match spots.find_where(spot => from == spot) {
+    some(at) => spots[at + 1..] + spots[..at]
+    none => spots
+  }
+
+  in_turn.first_where(spot => @pot_at(spot) is some(id) and @pots[id].shade is none)
+}
+
 // Says why a pot of this height can't stand in a spot. A pot is never in its own way.
 pub fn Load.obstacle(self, id: PotId?, height: Centimeters, spot: Spot) -> Refusal? {
   spec is_free = every other_id, other in @pots { other.spot != spot or id == other_id }

@@ -9,6 +9,12 @@ pub fn pot_count(count: Int) -> Text { count.with_noun("pot", "pots") }
 
 pub fn firing_count(count: Int) -> Text { count.with_noun("firing", "firings") }
 
+pub fn figure(number: Int?) -> Text { number.map(it => "{it}") else "–" }
+
+pub fn batch_name(batch: Str) -> Text {
+  if batch.is_empty() { "No batch" } else { batch }
+}
+
 pub fn fault_names(pot: Pot, origin: Origin) -> Text {
   pot.faults_from(origin).map(fault => unicode.lower(fault.label)).join(", ")
 }

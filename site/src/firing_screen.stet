@@ -1,0 +1,164 @@
+// One firing: the kiln as it was loaded, and how each pot came out.
+import locale
+import router
+import widgets/shortcuts { Command }
+import widgets/toasts
+import ./book { Firing, FiringId }
+import ./entry_dialog { Entry, EntryDialog }
+import ./frame { Frame }
+import ./kiln { Spot }
+import ./kiln_view { KilnView }
+import ./loads { Load, PotId }
+import ./pot_dialog { PotDialog, Subject }
+import ./pot_figure { StandingPot }
+import ./pot_log { PotLog, set_shade }
+import ./pots { Shade }
+import ./studio
+import ./swatches { ShadeBar, Swatch }
+import ./tally { Tally }
+import ./words
+
+pub view FiringScreen(id: Int) at "/firings/{id}" in Frame {
+  <title>"Firing · Celadon Firing Book"</title>
+  if studio.book.firing(id) is some(firing) {
+    <FiringHeader firing={firing}/>
+    <Unloading firing={firing.id} load={firing.load}/>
+  } else {
+    <div class="empty"><p>"This firing isn't in the book."</p><a href="/">"Go to the map"</a></div>
+  }
+}
+
+view FiringHeader(firing: Firing) {
+  var is_editing = false
+
+  <header>
+    <hgroup>
+      <h1>"Firing of {locale.date(firing.date)}"</h1>
+      if not firing.note.is_empty() { <p>{firing.note}</p> }
+    </hgroup>
+    <div class="row">
+      <button class="ghost" on.click={@is_editing = true}>"Date and note"</button>
+      <button class="ghost" on.click={delete_firing(firing.id)}>"Delete firing"</button>
+    </div>
+  </header>
+  if @is_editing {
+    <EntryDialog
+      title="Edit firing"
+      accept="Save"
+      hint="The date decides which side of a repair the firing is on."
+      entry={Entry { date: firing.date, note: firing.note }}
+      on.save={redate(firing.id, value)}
+      on.close={@is_editing = false}
+    />
+  }
+}
+
+fn redate(id: FiringId, entry: Entry) {
+  studio.change(book => if edit book.firing(id) is some(firing) {
+    (firing.date, firing.note) = (entry.date, entry.note)
+  })
+}
+
+fn delete_firing(id: FiringId) {
+  studio.change(book => book.firings.retain(firing => firing.id != id))
+  toasts.show("The firing was deleted. Undo brings it back.")
+  router.replace("/")
+}
+
+type Key = shade(Shade) | next
+
+const keys: List<Command<Key>> = Shade.all.map(shade => Command {
+  id: Key.shade(shade),
+  label: shade.label,
+  keys: "{Int(shade) + 1}",
+}) + [Command { id: Key.next, label: "Next pot", keys: "n" }]
+
+view Unloading(firing: FiringId, load: Load) {
+  var chosen_spot: Spot? = none
+  var editing: Subject? = none
+  var listener = shortcuts.Listener()
+  live chosen = load.pot_at(try @chosen_spot)
+
+  // An empty spot asks for its pot, which is then the chosen one.
+  fn pick(spot: Spot) {
+    @chosen_spot = spot
+    if load.pot_at(spot) is none { @editing = :new(spot) }
+  }
+
+  fn run(key: Key) {
+    match key {
+      :shade(shade) => if @chosen is some(id) { set_shade(firing, id, shade) }
+      :next => @chosen_spot = load.next_unlogged(@chosen_spot)
+    }
+  }
+
+  <div
+    class="workspace"
+    tabindex="-1"
+    on.keydown={if @listener.press(event, keys) is some(key) { run(key) }}
+  >
+    <KilnView
+      kiln={load.kiln}
+      selected={@chosen.map(id => load.pots[id].spot) else none}
+      describe={spot => describe(load, spot)}
+      on.pick={pick(value)}
+    >
+      view content(spot) {
+        <span class="disc bare"></span>
+        if load.pot_at(spot) is some(id) { <StandingPot pot={load.pots[id]}/> }
+      }
+    </KilnView>
+    <aside class="card stack panel" aria-label="Log">
+      if @chosen is some(id) {
+        <PotLog
+          firing={firing}
+          load={load}
+          id={id}
+          pot={load.pots[id]}
+          on.move={@chosen_spot = value}
+          on.next={run(:next)}
+          on.edit={@editing = :existing(id)}
+          on.close={@chosen_spot = none}
+        />
+      } else {
+        <FiringSummary tally={Tally(load.pots.values())} on.start={run(:next)}/>
+      }
+    </aside>
+  </div>
+  if @editing is some(subject) {
+    <PotDialog which={:fired(firing)} subject={subject} on.close={@editing = none}/>
+  }
+}
+
+fn describe(load: Load, spot: Spot) -> Text {
+  pot = load.pots[load.pot_at(spot) else return "Empty"]
+  "{pot.name}. {words.outcome(pot)}"
+}
+
+view FiringSummary(tally: Tally, on.start) {
+  <h2>"How it came out"</h2>
+  <dl class="figures">
+    <div><dt>"Logged"</dt><dd>"{tally.logged()}/{tally.pots}"</dd></div>
+    <div><dt>"Color"</dt><dd>{words.figure(tally.score())}</dd></div>
+    <div><dt>"Harmed in firing"</dt><dd>"{tally.harmed}"</dd></div>
+  </dl>
+  <ShadeBar amount_of={shade => tally.count_of(shade)}/>
+  <ul class="legend">
+    for shade in Shade.all {
+      <li>
+        <Swatch shade={shade}/><b>{shade.label}</b>" "<small>"{tally.count_of(shade)}"</small>
+      </li>
+    }
+  </ul>
+  <p class="muted">
+    "Choose a pot to log it, or an empty spot to add one. A pot joins the map once it has a color."
+  </p>
+  if tally.logged() < tally.pots {
+    <button class="primary" on.click={on.start()}>
+      "Log {words.pot_count(tally.pots - tally.logged())}"
+    </button>
+    <small class="muted wide-only">
+      "The keys 1 to 6 give a pot its color, and N goes to the next."
+    </small>
+  }
+}

@@ -1,0 +1,106 @@
+import test_tabs { BrowserTab, css }
+import ./book { Book }
+import ./helpers { pot }
+import ./page_helpers { click_spot, load_of, open_book, small_book, spot_label }
+
+with test_tabs
+
+// Fires pots at 1-A4, 1-B4 and 2-B4, far from the small book's, and leaves one on the bench.
+fn open_fresh_firing() -> BrowserTab {
+  next_load = load_of([pot(20, "1-A4"), pot(5, "2-B4"), pot(5, "1-B4"), pot(9)])
+  tab = open_book(Book { ..small_book(), next_load }, address: "/load")
+  tab.click("Fire this load")
+  tab.type("Date", "2020-07-01")
+  tab.click("Fire")
+  tab
+}
+
+fn figures(tab: BrowserTab) -> List<Text> { tab.texts(css(".figures dd")) }
+
+test "firing a load opens its log, and nothing reaches the map until it's logged" {
+  tab = open_fresh_firing()
+  expect tab.texts(css("h1")) == ["Firing of Jul 1, 2020"] and figures(tab) == ["0/3", "–", "0"]
+  tab.click("Map")
+  expect spot_label(tab, "1-A4") == "1-A4: Unknown"
+  tab.click("Next load")
+  expect tab.texts(css(".pot-name small")) == ["9 cm, on the bench"]
+  expect tab.is_disabled("Fire this load")
+}
+
+test "the log goes from pot to pot, by buttons or keys, and ends with the totals" {
+  tab = open_fresh_firing()
+  tab.click("Log 3 pots")
+  tab.press("1")
+  tab.press("n")
+  expect tab.value("Spot") == "1-B4"
+  tab.click("Olive")
+  tab.click("Warping: In firing")
+  tab.click("Next pot")
+  tab.click("Soft green")
+  tab.click("Crack: Before")
+  tab.click("Next pot")
+  expect figures(tab) == ["3/3", "75", "1"]
+  expect tab.texts(css(".legend small")) == ["1", "1", "1", "0", "0", "0"]
+  expect spot_label(tab, "2-B4") == "2-B4: Pot. Soft green (before firing: crack)"
+  expect tab.count(css(".harmed")) == 1 and tab.count(css("[data-spot='1-B4'] .harmed")) == 1
+}
+
+test "a fault counts against the spot only while it's marked as from the firing" {
+  tab = open_fresh_firing()
+  for (answer, percent) in [("In firing", 100), ("Before", 0), ("No", 0)] {
+    click_spot(tab, "1-A4")
+    tab.press("1")
+    tab.click("Crack: {answer}")
+    tab.click("Map")
+    expect spot_label(tab, "1-A4") == "1-A4: Thin evidence, color 100, faults {percent}%"
+    tab.back()
+  }
+}
+
+test "a pot that was logged in the wrong place can move only to an empty spot that it fits" {
+  tab = open_fresh_firing()
+  click_spot(tab, "1-A4")
+  expect tab.texts(css("[aria-label=Spot] option")).join(" ")
+    == "1-A1 1-A2 1-A3 1-A4 1-B1 1-B2 1-B3"
+  tab.type("Spot", "1-B2")
+  tab.click("Gray")
+  expect spot_label(tab, "1-B2") == "1-B2: Pot. Gray" and spot_label(tab, "1-A4") == "1-A4: Empty"
+}
+
+test "a pot can be added to a firing, edited, unlogged and removed" {
+  tab = open_book(small_book(), address: "/firings/2")
+  click_spot(tab, "2-A3")
+  tab.type("Name", "Cup 1")
+  tab.click("Add")
+  tab.click("Milky")
+  tab.click("Edit")
+  tab.type("Name", "Cup 2")
+  tab.click("Save")
+  expect spot_label(tab, "2-A3") == "2-A3: Cup 2. Milky"
+  tab.click("Milky")
+  expect spot_label(tab, "2-A3") == "2-A3: Cup 2. Not logged"
+  tab.click("Remove")
+  expect figures(tab) == ["1/1", "100", "0"]
+}
+
+test "a firing's date can be changed, but not to the future" {
+  tab = open_book(small_book(), address: "/firings/2")
+  tab.click("Date and note")
+  tab.type("Date", "2999-01-01")
+  tab.click("Save")
+  expect tab.is_visible("That day hasn't come yet.")
+  tab.type("Date", "2020-06-02")
+  tab.click("Save")
+  expect tab.texts(css("hgroup > *")) == ["Firing of Jun 2, 2020", "Windy"]
+}
+
+test "a deleted firing is gone, and Undo brings it back" {
+  tab = open_book(small_book(), address: "/firings/2")
+  tab.click("Delete firing")
+  tab.click("Map")
+  expect tab.is_visible("Pooled from 2 pots in 1 firing")
+  tab.click("Undo")
+  expect tab.is_visible("Pooled from 3 pots in 2 firings")
+  tab.visit("/firings/9")
+  expect tab.is_visible("This firing isn't in the book.")
+}

@@ -1,0 +1,23 @@
+// Plain totals for a group of pots, such as a firing or a glaze batch.
+import ./evidence { rounded_mean }
+import ./pots { Pot, Shade }
+
+// As on the map, a pot only counts once its color has been logged.
+pub data Tally { pots: Int, shades: List<Shade>, harmed: Int }
+
+pub fn Tally.new(pots: [Pot]) -> Tally {
+  Tally {
+    pots: pots.size,
+    shades: pots.filter_map(pot => pot.shade),
+    harmed: pots.count(pot => pot.shade is not none and not pot.faults_from(:firing).is_empty()),
+  }
+}
+
+pub fn Tally.logged(self) -> Int { @shades.size }
+
+pub fn Tally.count_of(self, shade: Shade) -> Int { @shades.count(it => it == shade) }
+
+pub fn Tally.score(self) -> Int? {
+  if @shades.is_empty() { return none }
+  rounded_mean(@shades.sum(shade => Int(shade.score)), @shades.size)
+}
