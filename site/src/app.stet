@@ -1,6 +1,7 @@
 // Celadon Firing Book: a potter's record of what came out of each spot in the kiln.
 import ./firing_screen
 import ./frame { Frame }
+import ./history_screen
 import ./load_screen
 import ./map_screen
 

@@ -11,8 +11,9 @@ pub fn usual_kiln() -> Kiln { Kiln { headrooms: [36, 27, 16, 10], rows: 3, colum
 
 const notes: List<Text> = [
   "First firing of the year", "", "Damp pine, slow to climb", "", "Cold draft at the door",
-  "First firing with the new door", "", "Monsoon week", "", "For the Chuseok fair",
-  "First firing with the higher wall", "", "Long soak at the top", "", "First snow", "",
+  "First firing with the new door", "", "Monsoon week", "", "",
+  "First firing with the higher wall", "For the Chuseok fair", "Long soak at the top", "",
+  "First snow", "",
 ]
 
 pub fn example_book() -> Book {
@@ -61,7 +62,7 @@ fn fired_load(edit rng: Rng, index: Int, repairs: Int) -> Load {
 fn is_avoided(spot: Spot) -> Bool { spot.shelf + spot.column >= 6 and spot.shelf >= 2 }
 
 fn form_for(edit rng: Rng, headroom: Int) -> Form {
-  suited = Form.all.filter(form => headroom / 3 < form.usual_height <= headroom)
+  suited = Form.all.filter(form => headroom * 2 / 5 < form.usual_height <= headroom)
   rng.choice(suited) else panic("some form suits each shelf")
 }
 

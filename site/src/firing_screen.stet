@@ -24,7 +24,9 @@ pub view FiringScreen(id: Int) at "/firings/{id}" in Frame {
     <FiringHeader firing={firing}/>
     <Unloading firing={firing.id} load={firing.load}/>
   } else {
-    <div class="empty"><p>"This firing isn't in the book."</p><a href="/">"Go to the map"</a></div>
+    <div class="empty">
+      <p>"This firing isn't in the book."</p><a href="/firings">"See all firings"</a>
+    </div>
   }
 }
 
@@ -62,7 +64,7 @@ fn redate(id: FiringId, entry: Entry) {
 fn delete_firing(id: FiringId) {
   studio.change(book => book.firings.retain(firing => firing.id != id))
   toasts.show("The firing was deleted. Undo brings it back.")
-  router.replace("/")
+  router.replace("/firings")
 }
 
 type Key = shade(Shade) | next

@@ -15,12 +15,13 @@ pub view Frame(children: view()) {
         <img src="/icon.svg" alt="" width="28" height="28"/>"Celadon Firing Book"
       </a>
       <nav>
-        <a href="/" aria-current={if @section == "" { "page" }}>
-          <Icon name={icons.map}/>"Map"
-        </a>
-        <a href="/load" aria-current={if @section == "load" { "page" }}>
+        <Section href="/" is_current={@section == ""}><Icon name={icons.map}/>"Map"</Section>
+        <Section href="/load" is_current={@section == "load"}>
           <Icon name={icons.amphora}/>"Next load"
-        </a>
+        </Section>
+        <Section href="/firings" is_current={@section == "firings"}>
+          <Icon name={icons.flame}/>"Firings"
+        </Section>
       </nav>
       <div class="row tools">
         <button
@@ -48,4 +49,10 @@ pub view Frame(children: view()) {
     <tooltips.Tooltips/>
     <Gloss/>
   </div>
+}
+
+view Section(href: Href, is_current: Bool, children: view()) {
+  <a href={href} aria-current={if is_current { "page" }}>
+    children()
+  </a>
 }

@@ -1,7 +1,7 @@
 // Phrases that several screens use.
 import locale
 import unicode
-import ./book { Book, Period }
+import ./book { Book, Period, Repair }
 import ./loads { Refusal }
 import ./pots { Origin, Pot }
 
@@ -13,6 +13,10 @@ pub fn figure(number: Int?) -> Text { number.map(it => "{it}") else "–" }
 
 pub fn batch_name(batch: Str) -> Text {
   if batch.is_empty() { "No batch" } else { batch }
+}
+
+pub fn repair_name(repair: Repair) -> Text {
+  if repair.note.is_empty() { "Repair" } else { repair.note }
 }
 
 pub fn fault_names(pot: Pot, origin: Origin) -> Text {
