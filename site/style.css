@@ -230,3 +230,14 @@ dialog:has(form) { width: min(34rem, 100vw - 1.5rem); max-width: none }
   [aria-pressed=true][data-origin=firing] { color: #fff; background: #b8371c }
   [aria-pressed=true][data-origin=before] { color: #fff; background: #5d6470 }
 }
+
+.disc.steady { color: #c4b6a6; font-weight: 400; background: #0003; box-shadow: none }
+
+.repair-list {
+  margin: 0 -0.5rem;
+  padding: 0;
+
+  li { display: flex; gap: 0.1rem; align-items: center; margin: 0 0 0.2rem }
+  .pot-row { flex: 1; width: auto; min-width: 0 }
+  .icon { flex: none }
+}

@@ -4,6 +4,7 @@ import ./frame { Frame }
 import ./history_screen
 import ./load_screen
 import ./map_screen
+import ./repairs_screen
 
 view NotFound() at else in Frame {
   <title>"Not found · Celadon Firing Book"</title>

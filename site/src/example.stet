@@ -1,5 +1,5 @@
-// A made-up year at a studio, so that a first visit has a map to look at. Its kiln is hot by the
-// firebox and toward the top, and its door leaks air until the first repair.
+// A made-up year at a studio, so that a first visit has a map to look at. Its kiln is hot and
+// airy by the firebox, and cool by the chimney. Its door leaks air until the first repair.
 import random { Rng }
 import time { Date }
 import ./book { Book }
@@ -66,10 +66,10 @@ fn form_for(edit rng: Rng, headroom: Int) -> Form {
   rng.choice(suited) else panic("some form suits each shelf")
 }
 
-// The higher bag wall throws the flame further along the kiln, and over the floor's near end.
+// The flame runs along the floor, until the higher bag wall throws it up to the top shelves.
 fn heat_at(spot: Spot, repairs: Int) -> F64 {
   (shelf, column) = (F64(spot.shelf), F64(spot.column))
-  if repairs < 2 { return 0.9 - 0.13 * column + 0.06 * shelf }
+  if repairs < 2 { return 1.06 - 0.1 * column - 0.14 * shelf }
   0.72 - 0.085 * column + 0.14 * shelf
 }
 

@@ -22,6 +22,9 @@ pub view Frame(children: view()) {
         <Section href="/firings" is_current={@section == "firings"}>
           <Icon name={icons.flame}/>"Firings"
         </Section>
+        <Section href="/repairs" is_current={@section == "repairs"}>
+          <Icon name={icons.hammer}/>"Repairs"
+        </Section>
       </nav>
       <div class="row tools">
         <button

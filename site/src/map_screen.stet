@@ -2,18 +2,12 @@
 import ./book { Book, Period }
 import ./evidence { Reading, Verdict, reading_at, samples_of, verdict_of }
 import ./frame { Frame }
-import ./glaze
 import ./kiln { Spot }
-import ./kiln_view { Disc, KilnView, UnknownDisc }
+import ./kiln_view { KilnView }
+import ./lenses { Lens, SpotDisc }
 import ./spot_panel { KilnSummary, SpotPanel }
 import ./studio
 import ./words
-
-table Lens | label: Str | meaning: Str {
-  color    | "Color"    | "Each spot has the mixed color of the pots near it, and a score from 10 to 100 for how green they were."
-  faults   | "Faults"   | "Each spot has the share of nearby pots that the firing harmed. Faults from before the firing aren't counted."
-  evidence | "Evidence" | "Each spot has the number of pots that were fired in it or next to it. The bluer it is, the more is known."
-}
 
 pub view MapScreen() at "/" in Frame {
   var lens = Lens.color
@@ -91,17 +85,4 @@ fn periods_to_offer(book: Book) -> List<Period> {
 fn describe(found: Reading?) -> Text {
   reading = found else return Verdict.unknown.label
   "{verdict_of(reading).label}, color {reading.score()}, faults {reading.fault_percent()}%"
-}
-
-view SpotDisc(reading: Reading?, lens: Lens) {
-  if reading is some(known) {
-    (color, figure) = match lens {
-      :color => (glaze.blend(known), "{known.score()}")
-      :faults => (glaze.tint(glaze.ember, 2 * known.fault_percent()), "{known.fault_percent()}%")
-      :evidence => (glaze.tint(glaze.cobalt, 2 * known.weight()), "{known.nearby.size}")
-    }
-    <Disc color={color} data-verdict={verdict_of(known)}>{figure}</Disc>
-  } else {
-    <UnknownDisc/>
-  }
 }

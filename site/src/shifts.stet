@@ -18,7 +18,12 @@ fn Measure.of(self, sample: Sample) -> Int {
 
 pub const least_shift = 20
 
-pub type Trend = better | worse | steady
+pub table Trend | label: Str {
+  better        | "Better"
+  worse         | "Worse"
+  steady        | "Steady"
+}
+
 pub data Change { before: Int, after: Int, trend: Trend }
 
 pub data Comparison { before: List<Firing>, after: List<Firing> }
@@ -79,4 +84,19 @@ fn chance_gap(before: Reading, after: Reading, measure: Measure) -> F64 {
 fn uncertainty(reading: Reading) -> F64 {
   squares = reading.nearby.sum(sample => nearness(sample.spot, reading.spot).pow(2))
   F64(squares) / F64(reading.weight().pow(2))
+}
+
+pub table Finding | label: Str {
+  too_soon        | "Too little to compare"
+  steady          | "No clear shift"
+  slight          | "A few spots changed"
+  shifted         | "The pattern shifted"
+}
+
+// Among many spots, a few will seem to change by luck. So a shift takes at least one in ten.
+pub fn finding_of(changes: [Change]) -> Finding {
+  changed = changes.count(change => change.trend != :steady)
+  if changes.is_empty() { return :too_soon }
+  if changed == 0 { return :steady }
+  if 10 * changed < changes.size { :slight } else { :shifted }
 }

@@ -57,3 +57,11 @@ test "a repair is compared only as far as the repairs around it" {
 
   expect sides == [("1", "2 3"), ("2 3", "4"), ("2 3", "4"), ("4", "5"), ("5", "")]
 }
+
+test "the pattern has shifted once a tenth of the spots have" {
+  same = Change { before: 50, after: 50, trend: :steady }
+  worse = Change { before: 90, after: 50, trend: :worse }
+  expect finding_of([]) == :too_soon and finding_of([same]) == :steady
+  expect finding_of(List.filled(10, same) + [worse]) == :slight
+  expect finding_of(List.filled(9, same) + [worse]) == :shifted
+}
