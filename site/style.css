@@ -241,3 +241,5 @@ dialog:has(form) { width: min(34rem, 100vw - 1.5rem); max-width: none }
   .pot-row { flex: 1; width: auto; min-width: 0 }
   .icon { flex: none }
 }
+
+.headrooms { display: grid; grid-template-columns: repeat(auto-fill, minmax(4.2rem, 1fr)); gap: 0.5rem }

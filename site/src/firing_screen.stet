@@ -1,4 +1,5 @@
 // One firing: the kiln as it was loaded, and how each pot came out.
+import icons { Icon }
 import locale
 import router
 import widgets/shortcuts { Command }
@@ -13,6 +14,7 @@ import ./pot_dialog { PotDialog, Subject }
 import ./pot_figure { StandingPot }
 import ./pot_log { PotLog, set_shade }
 import ./pots { Shade }
+import ./shelves_dialog { ShelvesButton, ShelvesDialog }
 import ./studio
 import ./swatches { ShadeBar, Swatch }
 import ./tally { Tally }
@@ -32,6 +34,7 @@ pub view FiringScreen(id: Int) at "/firings/{id}" in Frame {
 
 view FiringHeader(firing: Firing) {
   var is_editing = false
+  var is_restacking = false
 
   <header>
     <hgroup>
@@ -39,10 +42,18 @@ view FiringHeader(firing: Firing) {
       if not firing.note.is_empty() { <p>{firing.note}</p> }
     </hgroup>
     <div class="row">
-      <button class="ghost" on.click={@is_editing = true}>"Date and note"</button>
-      <button class="ghost" on.click={delete_firing(firing.id)}>"Delete firing"</button>
+      <ShelvesButton on.click={@is_restacking = true}/>
+      <button class="ghost" on.click={@is_editing = true}>
+        <Icon name={icons.pencil}/>"Date and note"
+      </button>
+      <button class="ghost" on.click={delete_firing(firing.id)}>
+        <Icon name={icons.trash_2}/>"Delete firing"
+      </button>
     </div>
   </header>
+  if @is_restacking {
+    <ShelvesDialog which={:fired(firing.id)} load={firing.load} on.close={@is_restacking = false}/>
+  }
   if @is_editing {
     <EntryDialog
       title="Edit firing"

@@ -14,6 +14,7 @@ import ./planner
 import ./pot_dialog { PotDialog, Subject }
 import ./pot_figure { StandingPot }
 import ./prospects { prospects_of }
+import ./shelves_dialog { ShelvesButton, ShelvesDialog }
 import ./studio
 import ./words
 
@@ -21,6 +22,7 @@ pub view LoadScreen() at "/load" in Frame {
   var held_id: PotId? = none
   var editing: Subject? = none
   var is_firing = false
+  var is_restacking = false
   live load = studio.book.next_load
   live held = @load.pots.get(@held_id else -1)
   live samples = samples_of(studio.book.firings_in(studio.book.latest_period()))
@@ -49,6 +51,7 @@ pub view LoadScreen() at "/load" in Frame {
       <p>"Valuable pieces get proven spots, and tests go where the least is known."</p>
     </hgroup>
     <div class="row">
+      <ShelvesButton on.click={@is_restacking = true}/>
       <button on.click={@editing = :new(none)}><Icon name={icons.plus}/>"Add pots"</button>
       <button class="primary" disabled={@load.pots.is_empty()} on.click={recommend()}>
         <Icon name={icons.sparkles}/>"Recommend places"
@@ -99,6 +102,9 @@ pub view LoadScreen() at "/load" in Frame {
   </div>
   if @editing is some(subject) {
     <PotDialog which={:next} subject={subject} on.close={@editing = none}/>
+  }
+  if @is_restacking {
+    <ShelvesDialog which={:next} load={@load} on.close={@is_restacking = false}/>
   }
   if @is_firing {
     <EntryDialog

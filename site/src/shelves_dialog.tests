@@ -1,0 +1,46 @@
+import test_tabs { css }
+import ./book { Book }
+import ./helpers { pot }
+import ./page_helpers { load_of, open_book, small_book, spot_label }
+
+with test_tabs
+
+test "lowering a shelf warns, and sends back the pot that no longer fits" {
+  next_load = load_of([pot(25, "1-A1"), pot(20, "1-A2")])
+  tab = open_book(Book { ..small_book(), next_load }, address: "/load")
+  tab.click("Shelves")
+  tab.type("Shelf 1 takes", "20")
+  expect tab.is_visible("1 pot will go back to the bench.")
+  tab.click("Save")
+  expect tab.texts(css(".pot-name small")) == ["25 cm, too tall for every shelf", "20 cm, 1-A2"]
+  tab.visit("/firings/1")
+  expect tab.texts(css(".shelf-name")) == ["Shelf 2 10 cm", "Shelf 1 30 cm"]
+}
+
+test "a larger kiln keeps its evidence, and a shelf needs a height" {
+  tab = open_book(small_book(), address: "/load")
+  tab.click("Shelves")
+  tab.type("Spots from firebox to chimney", "5")
+  tab.click("Add a shelf")
+  tab.type("Shelf 3 takes", "")
+  tab.click("Save")
+  expect tab.count(css("dialog")) == 1
+  tab.type("Shelf 3 takes", "12")
+  tab.click("Save")
+  tab.click("Map")
+  expect tab.count(css(".spot")) == 30 and spot_label(tab, "3-A1") == "3-A1: Unknown"
+  expect spot_label(tab, "1-A1") == "1-A1: Proven, color 87, faults 14%"
+}
+
+test "a past firing's shelves have to hold its pots" {
+  tab = open_book(small_book(), address: "/firings/1")
+  tab.click("Shelves")
+  tab.type("Shelf 1 takes", "4")
+  tab.click("Save")
+  expect tab.is_visible("2 pots of this firing wouldn't fit these shelves.")
+  tab.type("Shelf 1 takes", "5")
+  tab.click("Remove the top shelf")
+  expect tab.is_disabled("Remove the top shelf")
+  tab.click("Save")
+  expect tab.texts(css(".shelf-name")) == ["Shelf 1 5 cm"] and tab.count(css(".spot .pot")) == 2
+}
