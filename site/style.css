@@ -243,3 +243,10 @@ dialog:has(form) { width: min(34rem, 100vw - 1.5rem); max-width: none }
 }
 
 .headrooms { display: grid; grid-template-columns: repeat(auto-fill, minmax(4.2rem, 1fr)); gap: 0.5rem }
+
+.example-note {
+  max-width: none;
+  margin-block: -1.25rem -0.5rem;
+  color: var(--muted-foreground);
+  font-size: 0.85rem;
+}

@@ -25,6 +25,12 @@ pub Book is Json
 
 pub fn Book.new(kiln: Kiln) -> Book { Book { next_load: Load(kiln) } }
 
+// The page only makes books like this, but a file may have been edited by hand.
+pub fn Book.has_distinct_ids(self) -> Bool {
+  Set.of(@firings.map(firing => firing.id)).size == @firings.size
+    and Set.of(@repairs.map(repair => repair.id)).size == @repairs.size
+}
+
 pub fn Book.firing(self, id: FiringId) -> edit Firing? {
   @firings.first_where(firing => firing.id == id)
 }

@@ -1,12 +1,18 @@
 // What surrounds every screen.
 import icons { Icon }
 import router
+import widgets/dialog
 import widgets/toasts
 import widgets/tooltips
+import ./backups { BackupsDialog }
+import ./new_book_dialog { NewBookDialog }
 import ./pot_figure { Gloss }
 import ./studio
 
+type Question = backups | new_book
+
 pub view Frame(children: view()) {
+  var question: Question? = none
   live section = router.segments().first() else ""
 
   <div class="shell">
@@ -27,27 +33,40 @@ pub view Frame(children: view()) {
         </Section>
       </nav>
       <div class="row tools">
-        <button
-          class="ghost icon"
-          aria-label="Undo"
-          data-tip="Undo"
-          disabled={not studio.can_undo}
-          on.click={studio.step_back()}
-        >
+        <Tool label="Undo" disabled={not studio.can_undo} on.click={studio.step_back()}>
           <Icon name={icons.undo_2}/>
-        </button>
-        <button
-          class="ghost icon"
-          aria-label="Redo"
-          data-tip="Redo"
-          disabled={not studio.can_redo}
-          on.click={studio.step_forward()}
-        >
+        </Tool>
+        <Tool label="Redo" disabled={not studio.can_redo} on.click={studio.step_forward()}>
           <Icon name={icons.redo_2}/>
-        </button>
+        </Tool>
+        <Tool label="Your book" on.click={@question = :backups}>
+          <Icon name={icons.book_open}/>
+        </Tool>
       </div>
     </header>
-    <main class="flow">children()</main>
+    <main class="flow">
+      if studio.is_unreadable {
+        <p class="alert danger" role="alert">
+          "The book that's saved in this browser couldn't be read. You can restore a backup from “Your book”."
+        </p>
+      }
+      if studio.book.is_example {
+        <p class="example-note">
+          "This is an example studio's book, so try anything. "
+          <button class="link" on.click={@question = :new_book}>"Start your own"</button>
+        </p>
+      }
+      children()
+    </main>
+    match @question {
+      some(:backups) => <BackupsDialog
+        on.new_book={@question = :new_book}
+        on.close={@question = none}
+      />
+      some(:new_book) => <NewBookDialog on.close={@question = none}/>
+      none => {}
+    }
+    <dialog.ConfirmDialog/>
     <toasts.ToastList/>
     <tooltips.Tooltips/>
     <Gloss/>
@@ -58,4 +77,8 @@ view Section(href: Href, is_current: Bool, children: view()) {
   <a href={href} aria-current={if is_current { "page" }}>
     children()
   </a>
+}
+
+view Tool(label: Str, children: view(), ...button) {
+  <button class="ghost icon" aria-label={label} data-tip={label} ...>children()</button>
 }

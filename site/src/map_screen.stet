@@ -48,6 +48,18 @@ pub view MapScreen() at "/" in Frame {
       </select>
     </div>
   </header>
+  if @samples.is_empty() and @batch is none {
+    <p class="alert" role="status">
+      <span>
+        "No pot has been logged"
+        if @period > 0 { " since the repair" }
+        ", so every spot is unknown. "
+        <a href="/load">"Plan a load"</a>
+        " with some test tiles, or "
+        <a href="/firings">"log a firing"</a>"."
+      </span>
+    </p>
+  }
   <div class="workspace">
     <div class="stack">
       <KilnView

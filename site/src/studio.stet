@@ -14,6 +14,7 @@ live saved =
   storage.slot("firing-book", example.example_book(), on.outside_change: @history.clear())
 
 pub live book = @saved.value
+pub live is_unreadable = @saved.is_unreadable
 pub live can_undo = @history.can_undo()
 pub live can_redo = @history.can_redo()
 
@@ -30,6 +31,8 @@ pub fn change_load(which: WhichLoad, make_change: pure fn(edit Load) fails Refus
     make_change(edit load)
   })
 }
+
+pub fn replace_book(other: Book) { change(book => book = other) }
 
 pub fn step_back() {
   var restored = copy @book
