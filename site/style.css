@@ -250,3 +250,13 @@ dialog:has(form) { width: min(34rem, 100vw - 1.5rem); max-width: none }
   color: var(--muted-foreground);
   font-size: 0.85rem;
 }
+
+.carried {
+  position: fixed;
+  z-index: 10;
+  translate: -50% -90%;
+  filter: drop-shadow(0 6px 5px #0008);
+  pointer-events: none;
+
+  .pot { display: block; height: calc(18px + min(var(--height), 45) * 1.3px) }
+}

@@ -148,7 +148,7 @@ pub table Verdict | label: Str        | advice: Str {
   cool            | "Too cool"        | "The glaze doesn't melt fully here, and often stays gray or milky."
 }
 
-pub fn verdict_of(found: Reading?) -> Verdict {
+pub fn verdict_of(found: read Reading?) -> Verdict {
   claim (result == :unknown) == (found is none)
 
   reading = found else return :unknown

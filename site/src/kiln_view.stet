@@ -1,4 +1,5 @@
 // Draws the kiln as seen through its open door, with a button for each spot.
+import page
 import ./glaze { Rgb }
 import ./kiln { Kiln, Spot, row_name }
 
@@ -65,6 +66,14 @@ pub view KilnView(
       <span>"← Firebox"</span><span>"Row A is by the door"</span><span>"Chimney →"</span>
     </p>
   </div>
+}
+
+// Finds the spot that's drawn at a point in the window.
+pub fn spot_under(kiln: Kiln, x: F64, y: F64) -> Spot? {
+  kiln.spots().first_where(spot => {
+    box = page.rect("[data-spot='{spot.name()}']") else return false
+    box.x <= x < box.x + box.width and box.y <= y < box.y + box.height
+  })
 }
 
 // Up and Down go through a shelf's rows, and then on to the next shelf, as they're drawn.

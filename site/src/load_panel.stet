@@ -36,7 +36,7 @@ pub view LoadFigures(load: Load, verdicts: Map<Spot, Verdict>) {
     <div><dt>"Tests in gaps"</dt><dd>{share_on([:unknown, :thin], :test, load, verdicts)}</dd></div>
   </dl>
   <p class="muted">
-    "To place a pot yourself, choose it and then an empty spot. It then stays put when places are recommended."
+    "To place a pot yourself, drag it, or choose it and then a spot. Recommendations then leave it there."
   </p>
 }
 
@@ -68,7 +68,13 @@ pub view HeldPot(id: PotId, pot: Pot, on.edit, on.release) {
   </div>
 }
 
-pub view PotList(load: Load, verdicts: Map<Spot, Verdict>, held: PotId?, on.hold: PotId) {
+pub view PotList(
+  load: Load,
+  verdicts: Map<Spot, Verdict>,
+  held: PotId?,
+  on.hold: PotId,
+  on.press: (PotId, EventHandle),
+) {
   <div class="load-list">
     if load.pots.is_empty() {
       <p class="empty">"Nothing is waiting. Add the pots that you've glazed."</p>
@@ -78,7 +84,12 @@ pub view PotList(load: Load, verdicts: Map<Spot, Verdict>, held: PotId?, on.hold
       <ul class="pot-list">
         for id, pot in load.pots if pot.role == role key id {
           <li>
-            <button class="plain pot-row" aria-pressed={held == id} on.click={on.hold(id)}>
+            <button
+              class="plain pot-row"
+              aria-pressed={held == id}
+              on.click={on.hold(id)}
+              on.pointerdown={on.press((id, event.handle))}
+            >
               <PotFigure pot={pot}/>
               <span class="pot-name">{pot.name}<small>{whereabouts(pot, load.kiln)}</small></span>
               if pot.is_pinned {

@@ -1,4 +1,4 @@
-import test_tabs { BrowserTab, css, open_tab }
+import test_tabs { BrowserTab, css, open_tab, wait }
 import ./book { Book }
 import ./helpers { pot }
 import ./page_helpers { click_pot, click_spot, load_of, open_book, small_book, spot_label }
@@ -89,4 +89,36 @@ test "two tabs share the load, and neither can undo the other's work" {
   click_spot(second, "2-B3")
   expect places(first)[1..3] == ["5 cm, 2-B4", "8 cm, 2-B3"]
   expect first.is_disabled("Undo") and not second.is_disabled("Undo")
+}
+
+fn spot(name: Str) -> Text { css("[data-spot='{name}']") }
+
+test "a pot is dragged from the list to a spot, and on to another" {
+  tab = open_load()
+  tab.resize(1300, 900)
+  tab.drag(css(".pot-row", showing: "Vase"), spot("1-B2"))
+  expect places(tab)[0] == "25 cm, 1-B2"
+  wait(1s)
+  tab.drag(css(".spot .pot"), spot("1-A4"))
+  expect places(tab)[0] == "25 cm, 1-A4" and tab.count(css("dialog, .carried, .panel h2")) == 0
+}
+
+test "a drag onto a low shelf or a taken spot, or one that's given up, moves nothing" {
+  tab = open_load()
+  tab.resize(1300, 900)
+  tab.click("Recommend places")
+  before = places(tab)
+  vase = css(".pot-row", showing: "Vase")
+  tab.drag(vase, spot("2-A2"))
+  expect tab.is_visible("That shelf is too low. It takes pots up to 10 cm.")
+  tab.drag(vase, spot("1-A4"))
+  expect tab.is_visible("That spot already has a pot.")
+  tab.drag(vase, css("h1"))
+  tab.point_at(vase, 20.0, 10.0)
+  tab.pointer_down()
+  tab.point_at(spot("1-B3"), 30.0, 10.0)
+  expect tab.count(css(".carried")) == 1
+  tab.press("escape")
+  tab.pointer_up()
+  expect places(tab) == before and tab.count(css("dialog, .carried")) == 0
 }

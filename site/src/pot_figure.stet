@@ -43,8 +43,8 @@ pub view PotFigure(pot: Pot) {
 }
 
 // A pot on a shelf, with a mark if it's valuable and another if the firing harmed it.
-pub view StandingPot(pot: Pot) {
-  <span class="standing" class.valuable={pot.role == :valuable}>
+pub view StandingPot(pot: Pot, ...span) {
+  <span class="standing" class.valuable={pot.role == :valuable} ...>
     <PotFigure pot={pot}/>
     if not pot.faults_from(:firing).is_empty() { <span class="harmed">"!"</span> }
   </span>
