@@ -23,8 +23,25 @@ main.flow { max-width: 78rem }
   grid-template-columns: minmax(0, 1fr) 22rem;
   gap: 1.5rem;
   align-items: start;
+}
 
-  @media (max-width: 60rem) { grid-template-columns: minmax(0, 1fr) }
+@media screen and (max-width: 60rem) {
+  .workspace { display: flex; flex-direction: column; align-items: stretch }
+
+  /* The panel is now below the kiln, so one that's about a chosen spot rises into view. */
+  .panel.risen {
+    position: sticky;
+    bottom: 4rem;
+    max-height: 42dvh;
+    overflow-y: auto;
+    box-shadow: 0 -4px 24px #0006;
+
+    > * { flex: none }
+  }
+}
+
+@media (max-width: 40rem) {
+  h1 { font-size: 1.6rem }
 }
 
 .disc {
@@ -50,14 +67,7 @@ main.flow { max-width: 78rem }
   &[data-verdict=thin] { scale: 0.74 }
 }
 
-.caption {
-  display: flex;
-  flex-wrap: wrap;
-  gap: 0.5rem 1rem;
-  align-items: center;
-
-  p { flex: 1 1 18rem; margin: 0; font-size: 0.85rem }
-}
+.caption { max-width: none; margin: 0; font-size: 0.85rem }
 
 .panel {
   --gap: 0.75rem;
@@ -244,11 +254,17 @@ dialog:has(form) { width: min(34rem, 100vw - 1.5rem); max-width: none }
 
 .headrooms { display: grid; grid-template-columns: repeat(auto-fill, minmax(4.2rem, 1fr)); gap: 0.5rem }
 
+main > .alert { max-width: none; border: 1px solid var(--border) }
+
+.backups { --gap: 0.6rem; button { width: 100% } }
+
 .example-note {
   max-width: none;
-  margin-block: -1.25rem -0.5rem;
-  color: var(--muted-foreground);
+  margin-block: -0.5rem 1rem;
+  padding: 0.4rem 0.8rem;
+  border-radius: 8px;
   font-size: 0.85rem;
+  background: color-mix(in srgb, var(--primary) 13%, transparent);
 }
 
 .carried {

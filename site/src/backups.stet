@@ -40,7 +40,7 @@ pub view BackupsDialog(on.new_book, on.close) {
   }
 
   <dialog.Dialog aria-label="Your book" on.close={on.close()}>
-    <div class="stack">
+    <div class="stack backups">
       <h2>"Your book"</h2>
       <p>
         "It's kept in this browser alone. Download a backup after each firing, or to move it to another device."

@@ -47,7 +47,7 @@ view FiringHeader(firing: Firing) {
         <Icon name={icons.pencil}/>"Date and note"
       </button>
       <button class="ghost" on.click={delete_firing(firing.id)}>
-        <Icon name={icons.trash_2}/>"Delete firing"
+        <Icon name={icons.trash_2}/>"Delete"
       </button>
     </div>
   </header>
@@ -121,7 +121,7 @@ view Unloading(firing: FiringId, load: Load) {
         if load.pot_at(spot) is some(id) { <StandingPot pot={load.pots[id]}/> }
       }
     </KilnView>
-    <aside class="card stack panel" aria-label="Log">
+    <aside class="card stack panel" class.risen={@chosen is not none} aria-label="Log">
       if @chosen is some(id) {
         <PotLog
           firing={firing}

@@ -96,7 +96,7 @@ test "a firing's date can be changed, but not to the future" {
 
 test "a deleted firing is gone, and Undo brings it back" {
   tab = open_book(small_book(), address: "/firings/2")
-  tab.click("Delete firing")
+  tab.click("Delete")
   tab.click("Map")
   expect tab.is_visible("Pooled from 2 pots in 1 firing")
   tab.click("Undo")

@@ -1,6 +1,7 @@
 /* Lengths go by the kiln's own width, so that the drawing keeps its shape on a phone. */
 .kiln {
   container-type: inline-size;
+  isolation: isolate;
   position: relative;
   color: #e9dfd2;
   color-scheme: dark;
@@ -75,6 +76,9 @@
   color: #c4b6a6;
   font-size: 0.72rem;
   line-height: 1;
+  z-index: 1;
+  text-shadow: 0 0 3px #000, 0 0 3px #000;
+  pointer-events: none;
 
   b { color: #f1e8dc }
 }

@@ -37,6 +37,11 @@ pub view MapScreen() at "/" in Frame {
       <p>"Pooled from {words.pot_count(@samples.size)} in {words.firing_count(@firing_count)}"</p>
     </hgroup>
     <div class="row">
+      <div class="segmented" role="group" aria-label="Lens">
+        for choice in Lens.all {
+          <button aria-pressed={@lens == choice} on.click={@lens = choice}>{choice.label}</button>
+        }
+      </div>
       <select aria-label="Period" value={@period} on.change={@chosen_period = value}>
         for period in reverse @periods {
           <option value="{period}">{words.period_name(studio.book, period)}</option>
@@ -52,7 +57,7 @@ pub view MapScreen() at "/" in Frame {
     <p class="alert" role="status">
       <span>
         "No pot has been logged"
-        if @period > 0 { " since the repair" }
+        if not studio.book.repairs.is_empty() { " in this period" }
         ", so every spot is unknown. "
         <a href="/load">"Plan a load"</a>
         " with some test tiles, or "
@@ -72,14 +77,7 @@ pub view MapScreen() at "/" in Frame {
           <SpotDisc reading={reading_at(@samples, spot)} lens={@lens}/>
         }
       </KilnView>
-      <div class="caption">
-        <div class="segmented" role="group" aria-label="Lens">
-          for choice in Lens.all {
-            <button aria-pressed={@lens == choice} on.click={@lens = choice}>{choice.label}</button>
-          }
-        </div>
-        <p class="muted">{@lens.meaning}</p>
-      </div>
+      <p class="muted caption">{@lens.meaning}</p>
     </div>
     if @selected is some(spot) and @kiln.has(spot) {
       <SpotPanel spot={spot} samples={@samples} on.close={@selected = none}/>

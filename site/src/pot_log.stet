@@ -59,7 +59,14 @@ pub view PotLog(
     <select aria-label="Spot" value={pot.spot?.name() else ""} on.change={move(value)}>
       for spot in @open_spots key spot { <option value={spot.name()}>{spot.name()}</option> }
     </select>
-    <span class="muted">"{pot.height} cm, {words.batch_name(pot.batch)}"</span>
+    <button
+      class="primary end"
+      data-tip="Go to a pot that isn't logged"
+      data-tip-keys="N"
+      on.click={on.next()}
+    >
+      "Next pot"
+    </button>
   </div>
   <div class="shades" role="group" aria-label="Color">
     for shade in Shade.all {
@@ -98,13 +105,6 @@ pub view PotLog(
   <div class="row">
     <button class="ghost small" on.click={on.edit()}>"Edit"</button>
     <button class="ghost small" on.click={remove_pot(:fired(firing), id)}>"Remove"</button>
-    <button
-      class="primary end"
-      data-tip="Go to a pot that isn't logged"
-      data-tip-keys="N"
-      on.click={on.next()}
-    >
-      "Next pot"
-    </button>
+    <span class="muted end">"{pot.height} cm, {words.batch_name(pot.batch)}"</span>
   </div>
 }

@@ -28,6 +28,20 @@ pub view ShiftView(repair: Repair, children: view()) {
 
   <div class="workspace">
     <div class="stack">
+      <div class="row">
+        <div class="segmented" role="group" aria-label="Time">
+          for side in Side.all {
+            <button aria-pressed={@side == side} on.click={@side = side}>{side.label}</button>
+          }
+        </div>
+        <div class="segmented" role="group" aria-label="Measure">
+          for measure in Measure.all {
+            <button aria-pressed={@measure == measure} on.click={@measure = measure}>
+              {measure.label}
+            </button>
+          }
+        </div>
+      </div>
       <KilnView
         kiln={@kiln}
         selected={@selected}
@@ -42,20 +56,6 @@ pub view ShiftView(repair: Repair, children: view()) {
           }
         }
       </KilnView>
-      <div class="caption">
-        <div class="segmented" role="group" aria-label="Time">
-          for side in Side.all {
-            <button aria-pressed={@side == side} on.click={@side = side}>{side.label}</button>
-          }
-        </div>
-        <div class="segmented" role="group" aria-label="Measure">
-          for measure in Measure.all {
-            <button aria-pressed={@measure == measure} on.click={@measure = measure}>
-              {measure.label}
-            </button>
-          }
-        </div>
-      </div>
     </div>
     <aside class="card stack panel" aria-label="Shift">
       <h2>{finding_of(@changes.values()).label}</h2>

@@ -18,7 +18,7 @@ pub view SpotPanel(spot: Spot, samples: [Sample], on.close) {
   live reading = reading_at(samples, spot)
   live verdict = verdict_of(@reading)
 
-  <aside class="card stack panel" aria-label="Spot {spot.name()}">
+  <aside class="card stack panel risen" aria-label="Spot {spot.name()}">
     <div class="row">
       <h2>"Spot {spot.name()}"</h2>
       <VerdictBadge verdict={@verdict}/>
@@ -77,7 +77,9 @@ pub view KilnSummary(kiln: Kiln, samples: [Sample], on.pick: Spot) {
 
   <aside class="card stack panel" aria-label="Summary">
     <h2>"Reading the map"</h2>
-    <p>"Choose a spot to see the pots behind its figures."</p>
+    <p>
+      "Celadon turns green only where the kiln is hot and starved of oxygen. Choose a spot to see the pots behind its figures."
+    </p>
     <ul class="tally">
       <li>
         <Disc color={glaze.color_of(:jade)} data-verdict="proven">""</Disc>"{@proven.size} proven"
