@@ -1,7 +1,10 @@
 import test_tabs { css, open_tab }
 import ./book { Book }
-import ./helpers { pot }
-import ./page_helpers { click_spot, load_of, open_book, small_book }
+import ./helpers { day, fired_pot, pot }
+import ./kiln { Kiln }
+import ./loads { Load }
+import ./page_helpers { click_spot, load_of, open_book, small_book, spot_label }
+import ./pots { Role }
 
 with test_tabs
 
@@ -31,4 +34,26 @@ test "clicking and typing at random breaks nothing" {
   next_load = load_of([pot(25, "1-A1"), pot(5), pot(8, role: :valuable)])
   tab = open_book(Book { ..small_book(), next_load }, address: address)
   tab.run_random_steps(60)
+}
+
+test "years of firings in the largest kiln are mapped, planned and logged" {
+  set_time_limit(120s)
+  kiln = Kiln { headrooms: [30, 30, 20, 20, 10, 10], rows: 4, columns: 8 }
+  var book = Book(kiln)
+  var full = Load(kiln)
+  for spot in kiln.spots() {
+    full.add(fired_pot(spot.name(), :jade))
+    book.next_load.add(pot(5 + 5 * spot.shelf, role: Role.all[spot.column % 3]))
+  }
+
+  for _ in 0..40 { book.add_firing(day("2020-01-01"), "", full) }
+  tab = open_book(book)
+  expect tab.is_visible("Pooled from 7,680 pots in 40 firings")
+  tab.click("Next load")
+  tab.click("Recommend places")
+  expect tab.texts(css(".figures dd"))[1] == "72/72"
+  tab.visit("/firings/40")
+  click_spot(tab, "1-A1")
+  tab.click("Olive")
+  expect spot_label(tab, "1-A1") == "1-A1: Pot. Olive"
 }
