@@ -104,3 +104,23 @@ test "a deleted firing is gone, and Undo brings it back" {
   tab.visit("/firings/9")
   expect tab.is_visible("This firing isn't in the book.")
 }
+
+test "a pot is drawn as bisque until it has a color, and its faults only count from then" {
+  tab = open_fresh_firing()
+  body = css("[data-spot='1-A4'] path:first-child")
+  click_spot(tab, "1-A4")
+  tab.click("Crack: In firing")
+  tab.click("Close")
+  expect tab.attribute(body, "fill") == "rgb(222 184 164)" and figures(tab) == ["0/3", "–", "0"]
+  click_spot(tab, "1-A4")
+  tab.click("Jade")
+  tab.click("Close")
+  expect tab.attribute(body, "fill") == "rgb(92 184 160)" and figures(tab) == ["1/3", "100", "1"]
+}
+
+test "the last pot in the kiln leads round to one that was skipped" {
+  tab = open_fresh_firing()
+  click_spot(tab, "2-B4")
+  tab.click("Next pot")
+  expect tab.value("Spot") == "1-A4"
+}

@@ -1,6 +1,6 @@
 import test_tabs { BrowserTab, css }
 import ./book { Book }
-import ./helpers { day, pot, small_kiln }
+import ./helpers { day, fired_pot, pot, small_kiln }
 import ./page_helpers { load_of, open_book, small_book }
 
 with test_tabs
@@ -43,4 +43,15 @@ test "an empty book offers to log a past firing, which starts as an empty kiln" 
   tab.click("Start logging")
   expect tab.texts(css("h1")) == ["Firing of Mar 4, 2019"]
   expect tab.count(css(".spot")) == 16 and tab.count(css(".spot .pot")) == 0
+}
+
+test "a firing's column is split in proportion to its colors" {
+  var book = Book(small_kiln())
+  load = load_of([fired_pot("1-A1", :jade), fired_pot("1-A2", :jade), fired_pot("1-A3", :gray)])
+  book.add_firing(day("2020-01-01"), "", load)
+  tab = open_book(book, address: "/firings")
+  for (shade, share) in [("jade", 2), ("gray", 1)] {
+    style = tab.attribute(css(".timeline [data-shade={shade}]"), "style") else ""
+    expect style.contains("flex-grow: {share}")
+  }
 }

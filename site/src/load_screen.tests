@@ -122,3 +122,12 @@ test "a drag onto a low shelf or a taken spot, or one that's given up, moves not
   tab.pointer_up()
   expect places(tab) == before and tab.count(css("dialog, .carried")) == 0
 }
+
+test "a test is in a gap on a thin spot too, but not on a well-known one" {
+  tab = open_load()
+  for (name, share) in [("1-B3", "1/1"), ("1-A1", "0/1")] {
+    click_pot(tab, "Tile")
+    click_spot(tab, name)
+    expect tab.texts(css(".figures dd"))[2] == share
+  }
+}

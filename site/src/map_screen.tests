@@ -1,6 +1,7 @@
 import test_tabs { css, open_tab }
-import ./helpers { day }
-import ./page_helpers { click_spot, open_book, shelf_figures, small_book, spot_label }
+import ./book { Book }
+import ./helpers { day, fired_pot, small_kiln }
+import ./page_helpers { click_spot, load_of, open_book, shelf_figures, small_book, spot_label }
 
 with test_tabs
 
@@ -74,4 +75,11 @@ test "a repair starts a fresh map, and the earlier one can still be seen" {
   expect shelf_figures(tab, 1) == "100 100 ? ? 100 100 ? ?"
   tab.type("Period", "Before the repair of May 15, 2020")
   expect shelf_figures(tab, 1) == "70 40 10 ? 78 33 10 ?"
+}
+
+test "the best spots are the proven ones, with the greenest first" {
+  var book = Book(small_kiln())
+  load = load_of([fired_pot("1-A1", :green), fired_pot("1-B4", :jade), fired_pot("2-B2", :gray)])
+  for date in ["2020-01-01", "2020-02-01"] { book.add_firing(day(date), "", load) }
+  expect open_book(book).texts(css(".best-spots button")) == ["1-B4", "1-A1"]
 }

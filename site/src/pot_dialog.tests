@@ -78,3 +78,11 @@ test "a batch that's typed in another case is the same batch" {
   tab.click("Map")
   expect tab.texts(css("[aria-label='Glaze batch'] option")) == ["All glaze batches", "A", "B"]
 }
+
+test "a pot that's added at a spot stays there when places are recommended" {
+  tab = open_load()
+  click_spot(tab, "1-A3")
+  tab.click("Add")
+  tab.click("Recommend places")
+  expect listed(tab) == ["Bowl 8 cm, 1-A3"]
+}

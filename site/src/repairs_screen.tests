@@ -42,6 +42,8 @@ test "the kiln can be seen as it was on each side of the repair" {
   expect tab.texts(css("[data-spot='1-A1'] .disc")) == ["10"]
   tab.click("After")
   expect tab.texts(css("[data-spot='1-A1'] .disc")) == ["100"]
+  tab.click("Faults")
+  expect tab.texts(css("[data-spot='1-A1'] .disc")) == ["100%"]
 }
 
 test "a new repair has nothing to compare and clears the map, until it's deleted" {
