@@ -276,3 +276,6 @@ main > .alert { max-width: none; border: 1px solid var(--border) }
 
   .pot { display: block; height: calc(18px + min(var(--height), 45) * 1.3px) }
 }
+
+/* A spot's tooltip lies over the row in front, and mustn't take the clicks that are meant for it. */
+.tip { pointer-events: none }

@@ -124,3 +124,11 @@ test "the last pot in the kiln leads round to one that was skipped" {
   tab.click("Next pot")
   expect tab.value("Spot") == "1-A4"
 }
+
+test "a color's key doesn't move the pot while the list of spots has the focus" {
+  tab = open_fresh_firing()
+  click_spot(tab, "2-B4")
+  tab.focus("Spot")
+  tab.press("1")
+  expect tab.value("Spot") == "2-B4"
+}

@@ -68,7 +68,7 @@ pub view Frame(children: view()) {
     }
     <dialog.ConfirmDialog/>
     <toasts.ToastList/>
-    <tooltips.Tooltips/>
+    <tooltips.Tooltips popup_class="tip"/>
     <Gloss/>
   </div>
 }
