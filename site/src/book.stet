@@ -2,7 +2,7 @@
 import json { Json }
 import time { Date }
 import ./kiln { Kiln }
-import ./loads { Load }
+import ./loads { Load, is_split }
 
 pub type FiringId = Int
 pub type RepairId = Int
@@ -50,6 +50,10 @@ pub fn Book.firings_by_date(self) -> List<Firing> { @firings.sorted_by(firing =>
 pub fn Book.repairs_by_date(self) -> List<Repair> { @repairs.sorted_by(repair => repair.date) }
 
 pub fn Book.add_firing(edit self, date: Date, note: Str, load: Load) -> ignorable FiringId {
+  claim identical(self, Book { ..old self, firings: @firings })
+  claim identical(@firings, old @firings + [Firing { id: result, date, note, load }])
+  claim every firing in old @firings { firing.id != result }
+
   id = (@firings.map(firing => firing.id).max() else 0) + 1
   @firings.push(Firing { id, date, note, load })
   id
@@ -57,11 +61,25 @@ pub fn Book.add_firing(edit self, date: Date, note: Str, load: Load) -> ignorabl
 
 // Makes a firing of the pots that have a spot. Those on the bench wait for the load after it.
 pub fn Book.fire(edit self, date: Date, note: Str) -> FiringId {
+  // The new firing is found by its id, and each pot in it is just as it was loaded.
+  claim @firing(result) is some(firing)
+    and firing.date == date
+    and firing.note == note
+    and is_split(old @next_load, firing.load, @next_load)
+
+  // The rest of the record stays as it was.
+  claim @firings.size == old @firings.size + 1
+  claim identical(@firings[..@firings.size - 1], old @firings) and @repairs == old @repairs
+
   placed = @next_load.take_placed()
   @add_firing(date, note, placed)
 }
 
 pub fn Book.add_repair(edit self, date: Date, note: Str) -> ignorable RepairId {
+  claim identical(self, Book { ..old self, repairs: @repairs })
+  claim @repairs == old @repairs + [Repair { id: result, date, note }]
+  claim every repair in old @repairs { repair.id != result }
+
   id = (@repairs.map(repair => repair.id).max() else 0) + 1
   @repairs.push(Repair { id, date, note })
   id

@@ -1,4 +1,5 @@
 import ./helpers { day, pot, small_kiln }
+import ./pots { Pot }
 
 test "firing takes the placed pots, and leaves those on the bench" {
   var book = Book(small_kiln())
@@ -7,6 +8,15 @@ test "firing takes the placed pots, and leaves those on the bench" {
   id = book.fire(day("2026-05-01"), "")
   expect book.firing(id)?.load.pots.values() == [pot(20, "1-A1")]
   expect book.next_load.pots.values() == [pot(7)]
+}
+
+test "a fired pot keeps its spot, its batch and the faults that it came in with" {
+  var book = Book(small_kiln())
+  var flawed = Pot { ..pot(20, "1-B3", role: :valuable), batch: "Oak ash" }
+  flawed.mark(:crack, :before)
+  book.next_load.add(flawed)
+  id = book.fire(day("2026-05-01"), "")
+  expect book.firing(id)?.load.pots.values() == [flawed]
 }
 
 test "periods go by date and not by the order of logging, and a repair's own day is after it" {

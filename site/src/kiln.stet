@@ -34,6 +34,12 @@ pub fn Kiln.has(self, spot: Spot) -> Bool {
 }
 
 pub fn Kiln.fits(self, height: Centimeters, spot: Spot) -> Bool {
+  claim result
+    == (@headrooms.get(spot.shelf) is some(headroom)
+      and height <= headroom
+      and spot.row < @rows
+      and spot.column < @columns)
+
   @has(spot) and height <= @headrooms[spot.shelf]
 }
 

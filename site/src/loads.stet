@@ -78,6 +78,7 @@ pub fn Load.add(edit self, pot: Pot) -> ignorable PotId {
   }
 
   claim every id, other in old @pots { @pots.has(id) and identical(@pots[id], other) }
+  claim @kiln == old @kiln
 
   if pot.spot is some(spot) and @obstacle(none, pot.height, spot) is some(refusal) { fail refusal }
   @pots[@next_id] = pot
@@ -89,6 +90,7 @@ pub fn Load.update(edit self, id: PotId, pot: Pot) {
   claim succeeds == ((old @pots).has(id) and (old self).allows(id, pot))
   claim if fails { identical(self, old self) } else { identical(@pots[id], pot) }
   claim every other_id, other in old @pots { other_id == id or identical(@pots[other_id], other) }
+  claim @kiln == old @kiln
 
   if not @pots.has(id) { fail Refusal.no_such_pot }
   if pot.spot is some(spot) and @obstacle(id, pot.height, spot) is some(refusal) { fail refusal }
@@ -97,11 +99,25 @@ pub fn Load.update(edit self, id: PotId, pot: Pot) {
 
 // Moving a pot to none takes it out of the kiln, to wait on the bench.
 pub fn Load.move(edit self, id: PotId, spot: Spot?, is_pinned: Bool = false) {
+  claim succeeds
+    == ((old @pots).get(id) is some(pot) and (old self).allows(id, Pot { ..pot, spot }))
+  claim if fails { identical(self, old self) }
+  claim if succeeds {
+    identical(@pots[id], Pot { ..(old @pots)[id], spot, is_pinned })
+  }
+
+  claim every other_id, other in old @pots { other_id == id or identical(@pots[other_id], other) }
+
   pot = @pots.get(id) else fail Refusal.no_such_pot
   @update(id, Pot { ..pot, spot, is_pinned })
 }
 
-pub fn Load.remove(edit self, id: PotId) { @pots.retain((other_id, _) => other_id != id) }
+pub fn Load.remove(edit self, id: PotId) {
+  claim not @pots.has(id)
+  claim every other_id, other in old @pots { other_id == id or identical(@pots[other_id], other) }
+
+  @pots.retain((other_id, _) => other_id != id)
+}
 
 pub fn Load.take_out_unpinned(edit self) {
   claim @kiln == old @kiln and (every id: PotId { @pots.has(id) == (old @pots).has(id) })
@@ -115,6 +131,9 @@ pub fn Load.take_out_unpinned(edit self) {
 }
 
 pub fn is_displaced(pot: Pot, kiln: Kiln) -> Bool {
+  claim result
+    == (pot.spot is some(at) and (not kiln.has(at) or pot.height > kiln.headrooms[at.shelf]))
+
   pot.spot is some(spot) and not kiln.fits(pot.height, spot)
 }
 
@@ -125,6 +144,14 @@ pub fn Load.restack(edit self, kiln: Kiln) {
     @pots.has(id) and @pots[id].spot == (if is_displaced(pot, kiln) { none } else { pot.spot })
   }
 
+  claim every id, pot in old @pots {
+    identical(@pots[id], Pot {
+      ..pot,
+      spot: @pots[id].spot,
+      is_pinned: pot.is_pinned and not is_displaced(pot, kiln),
+    })
+  }
+
   for _, edit pot in @pots {
     if is_displaced(pot, kiln) { (pot.spot, pot.is_pinned) = (none, false) }
   }
@@ -132,11 +159,21 @@ pub fn Load.restack(edit self, kiln: Kiln) {
   @kiln = kiln
 }
 
+// The pots that had a spot are in `placed`, and the others in `bench`. Each is just as it was, with
+// its spot, its batch and its marks, and neither load has any other pot or other shelves.
+pub spec fn is_split(whole: Load, placed: Load, bench: Load) -> Bool {
+  placed.kiln == whole.kiln
+    and bench.kiln == whole.kiln
+    and (every id, pot in whole.pots {
+      placed.pots.has(id) == (pot.spot is not none) and bench.pots.has(id) == (pot.spot is none)
+    })
+    and (every id, pot in placed.pots { whole.pots.has(id) and identical(pot, whole.pots[id]) })
+    and (every id, pot in bench.pots { whole.pots.has(id) and identical(pot, whole.pots[id]) })
+}
+
 // Takes out the pots that have a spot, as a load of their own, and leaves those on the bench.
 pub fn Load.take_placed(edit self) -> Load {
-  claim every id, pot in old @pots {
-    result.pots.has(id) == (pot.spot is not none) and @pots.has(id) == (pot.spot is none)
-  }
+  claim is_split(old self, result, self)
 
   var placed = copy self
   placed.pots.retain((_, pot) => pot.spot is not none)
