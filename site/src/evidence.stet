@@ -3,6 +3,10 @@ import ./book { Firing, FiringId }
 import ./kiln { Spot }
 import ./loads { PotId }
 import ./pots { Fault, Pot, Shade, Trouble }
+import ./standards {
+  color_near, deserves_proven, faults_near, good_count, is_near, is_rounded, times_counted,
+  weight_near,
+}
 
 // What one fired pot says about where it stood. The map, the shifts and the recommendations see
 // pots only as samples, and a sample has no place for a fault that was present before firing.
@@ -51,21 +55,13 @@ pub fn samples_of(firings: [Firing], batch: Str? = none) -> List<Sample> {
   samples
 }
 
-// Two spots are near if they're the same, touch on one shelf, or are one right above the other.
-pub spec fn is_near(a: Spot, b: Spot) -> Bool {
-  if a.shelf == b.shelf {
-    -1 <= a.row - b.row <= 1 and -1 <= a.column - b.column <= 1
-  } else {
-    -1 <= a.shelf - b.shelf <= 1 and a.row == b.row and a.column == b.column
-  }
-}
-
 // The weight of a pot that stood in the very spot.
 pub const own_weight = 6
 
 // How much a pot that stood at `a` counts toward `b`.
 pub fn nearness(a: Spot, b: Spot) -> Int {
   claim 0 <= result <= own_weight and (result > 0) == is_near(a, b)
+  claim result == times_counted(a, b)
 
   match ((a.shelf - b.shelf).abs(), (a.row - b.row).abs(), (a.column - b.column).abs()) {
     (0, 0, 0) => own_weight
@@ -97,23 +93,39 @@ fn Reading.pooled(self, measure: fn(Sample) -> Int) -> Int {
   @nearby.sum(sample => nearness(sample.spot, @spot) * measure(sample))
 }
 
-pub fn Reading.weight(self) -> Int { @pooled(_ => 1) }
+pub fn Reading.weight(self) -> Int {
+  claim result == weight_near(@nearby, @spot) and result > 0
+
+  @pooled(_ => 1)
+}
 
 // The weighted mean of a measure, to the nearest whole number.
 pub fn Reading.mean(self, measure: fn(Sample) -> Int) -> Int {
   rounded_mean(@pooled(measure), @weight())
 }
 
-pub fn rounded_mean(total: Int, count: Int) -> Int { (2 * total + count) / (2 * count) }
+pub fn rounded_mean(total: Int, count: Int) -> Int {
+  claim if total >= 0 and count > 0 { is_rounded(result, total, count) }
+
+  (2 * total + count) / (2 * count)
+}
 
 fn Reading.percent(self, is_counted: fn(Sample) -> Bool) -> Int {
   @mean(sample => if is_counted(sample) { 100 } else { 0 })
 }
 
 // How green the spot fires, from 10 for straw or milky to 100 for jade.
-pub fn Reading.score(self) -> Int { @mean(sample => sample.shade.score) }
+pub fn Reading.score(self) -> Int {
+  claim is_rounded(result, color_near(@nearby, @spot), weight_near(@nearby, @spot))
 
-pub fn Reading.fault_percent(self) -> Int { @percent(sample => not sample.faults.is_empty()) }
+  @mean(sample => sample.shade.score)
+}
+
+pub fn Reading.fault_percent(self) -> Int {
+  claim is_rounded(result, faults_near(@nearby, @spot), weight_near(@nearby, @spot))
+
+  @percent(sample => not sample.faults.is_empty())
+}
 
 pub fn Reading.shade_percent(self, shade: Shade) -> Int { @percent(it => it.shade == shade) }
 
@@ -121,7 +133,11 @@ pub fn Reading.shade_percent(self, shade: Shade) -> Int { @percent(it => it.shad
 pub fn Reading.own(self) -> List<Sample> { @nearby.filter(sample => sample.spot == @spot) }
 
 // Knowledge is thin until it weighs as much as two pots in the very spot.
-pub fn Reading.is_thin(self) -> Bool { @weight() < 2 * own_weight }
+pub fn Reading.is_thin(self) -> Bool {
+  claim result == (weight_near(@nearby, @spot) < 12)
+
+  @weight() < 2 * own_weight
+}
 
 pub const green_score = 70
 pub const tolerable_fault_percent = 25
@@ -131,6 +147,7 @@ pub fn Sample.is_good(self) -> Bool { @shade.score >= green_score and @faults.is
 // Good neighbors aren't enough to prove a spot. It needs a record of its own as well.
 pub fn Reading.is_proven(self) -> Bool {
   claim if result { @nearby.count(it => it.spot == @spot and it.is_good()) >= 2 }
+  claim result == deserves_proven(@nearby, @spot)
 
   own = @nearby.count(it => it.spot == @spot)
   good = @nearby.count(it => it.spot == @spot and it.is_good())
@@ -150,6 +167,8 @@ pub table Verdict | label: Str        | advice: Str {
 
 pub fn verdict_of(found: read Reading?) -> Verdict {
   claim (result == :unknown) == (found is none)
+  claim (result == :proven) == (found is some(it) and deserves_proven(it.nearby, it.spot))
+  claim (result == :thin) == (found is some(it) and weight_near(it.nearby, it.spot) < 12)
 
   reading = found else return :unknown
   if reading.is_proven() { return :proven }
@@ -157,6 +176,30 @@ pub fn verdict_of(found: read Reading?) -> Verdict {
   if reading.fault_percent() > tolerable_fault_percent { return :faulty }
   if reading.score() >= green_score { return :promising }
   if reading.loss_to(:air) >= reading.loss_to(:cold) { :airy } else { :cool }
+}
+
+// Leaving out the distant pots changes nothing, so these hold of all that's being pooled.
+pub proof fn verdicts_are_deserved(samples: [Sample], spot: Spot) {
+  spec verdict = verdict_of(reading_at(samples, spot))
+  claim (verdict == :unknown) == (every sample in samples { not is_near(sample.spot, spot) })
+  claim (verdict == :thin) == (0 < weight_near(samples, spot) < 12)
+  claim (verdict == :proven) == deserves_proven(samples, spot)
+  claim if reading_at(samples, spot) is some(reading) {
+    reading.weight() == weight_near(samples, spot)
+      and is_rounded(reading.score(), color_near(samples, spot), reading.weight())
+      and is_rounded(reading.fault_percent(), faults_near(samples, spot), reading.weight())
+  }
+
+  distant_pots_add_nothing(samples, spot)
+}
+
+proof fn distant_pots_add_nothing(samples: [Sample], spot: Spot) {
+  spec nearby = samples.filter(it => nearness(it.spot, spot) > 0)
+  claim weight_near(nearby, spot) == weight_near(samples, spot)
+  claim color_near(nearby, spot) == color_near(samples, spot)
+  claim faults_near(nearby, spot) == faults_near(samples, spot)
+  claim good_count(nearby, spot) == good_count(samples, spot)
+  claim nearby.count(it => it.spot == spot) == samples.count(it => it.spot == spot)
 }
 
 // How much of the missing green one trouble accounts for.
