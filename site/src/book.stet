@@ -3,6 +3,7 @@ import json { Json }
 import time { Date }
 import ./kiln { Kiln }
 import ./loads { Load, is_split }
+import ./standards { fired_in }
 
 pub type FiringId = Int
 pub type RepairId = Int
@@ -91,11 +92,22 @@ pub fn Book.period_of(self, date: Date) -> Period { @repairs.count(repair => rep
 pub fn Book.latest_period(self) -> Period { @repairs.size }
 
 pub fn Book.firings_in(self, period: Period) -> List<Firing> {
+  claim is_permutation(result, fired_in(self, period))
+  claim every i in 1..result.size { result[i - 1].date <= result[i].date }
+
   @firings_by_date().filter(firing => @period_of(firing.date) == period)
 }
 
 // Lists the periods in which the kiln was fired, from the earliest on.
 pub fn Book.fired_periods(self) -> List<Period> {
+  claim every period: Period {
+    result.has(period) == (any firing in @firings { @period_of(firing.date) == period })
+  }
+
+  claim every j in 0..result.size {
+    every i in 0..j { result[i] < result[j] }
+  }
+
   Set.of(@firings.map(firing => @period_of(firing.date))).keys().sorted()
 }
 

@@ -1,12 +1,15 @@
 // Pools the pots that were fired near a spot into a reading of that spot.
-import ./book { Firing, FiringId }
+import ./book { Book, Firing, FiringId, Period }
 import ./kiln { Spot }
 import ./loads { PotId }
 import ./pots { Fault, Pot, Shade, Trouble }
 import ./standards {
-  color_near, deserves_proven, faults_near, good_count, is_near, is_rounded, times_counted,
-  weight_near,
+  came_out_well, color_near, deserves_proven, faults_near, fired_in, is_since_last_repair,
+  result_of, results_in, results_of, results_since_repair, good_count, good_pots_at, has_pot_near,
+  is_near, is_rounded, times_counted, weight_near,
 }
+
+part proofs/evidence
 
 // What one fired pot says about where it stood. The map, the shifts and the recommendations see
 // pots only as samples, and a sample has no place for a fault that was present before firing.
@@ -14,6 +17,7 @@ pub data Sample { firing: FiringId, pot: PotId, spot: Spot, shade: Shade, faults
 
 // A pot is no evidence until its color has been logged.
 pub fn sample_of(firing: FiringId, id: PotId, pot: Pot) -> Sample? {
+  claim identical(result, result_of(firing, id, pot))
   claim (result is none) == (pot.spot is none or pot.shade is none)
   claim if result is some(sample) { pot.spot == sample.spot and pot.shade == sample.shade }
   claim if result is some(sample) {
@@ -44,6 +48,8 @@ pub proof fn earlier_faults_never_count(firing: FiringId, id: PotId, flawed: Pot
 
 // Gives the samples of these firings, from one glaze batch or from all of them.
 pub fn samples_of(firings: [Firing], batch: Str? = none) -> List<Sample> {
+  claim identical(result, results_in(firings, batch))
+
   var samples = List<Sample>()
   for firing in firings {
     for id, pot in firing.load.pots {
@@ -53,6 +59,22 @@ pub fn samples_of(firings: [Firing], batch: Str? = none) -> List<Sample> {
   }
 
   samples
+}
+
+// Gives what a period's map is drawn from.
+pub fn samples_in(book: Book, period: Period, batch: Str? = none) -> List<Sample> {
+  claim is_permutation(result, results_in(fired_in(book, period), batch))
+
+  firings = book.firings_in(period)
+  proof reordered_results(firings, fired_in(book, period), batch)
+  samples_of(firings, batch: batch)
+}
+
+// Gives what's known of the kiln as it is now, which is what the next load goes by.
+pub fn recent_samples(book: Book) -> List<Sample> {
+  claim is_permutation(result, results_since_repair(book))
+
+  samples_in(book, book.latest_period())
 }
 
 // The weight of a pot that stood in the very spot.
@@ -193,13 +215,18 @@ pub proof fn verdicts_are_deserved(samples: [Sample], spot: Spot) {
   distant_pots_add_nothing(samples, spot)
 }
 
-proof fn distant_pots_add_nothing(samples: [Sample], spot: Spot) {
-  spec nearby = samples.filter(it => nearness(it.spot, spot) > 0)
-  claim weight_near(nearby, spot) == weight_near(samples, spot)
-  claim color_near(nearby, spot) == color_near(samples, spot)
-  claim faults_near(nearby, spot) == faults_near(samples, spot)
-  claim good_count(nearby, spot) == good_count(samples, spot)
-  claim nearby.count(it => it.spot == spot) == samples.count(it => it.spot == spot)
+// The same, from a book's pots all the way to its map, for any period and any glaze batch.
+pub proof fn map_goes_by_pots(book: Book, period: Period, batch: Str?, spot: Spot) {
+  spec verdict = verdict_of(reading_at(samples_in(book, period, batch: batch), spot))
+  spec firings = fired_in(book, period)
+  claim (verdict == :unknown) == not has_pot_near(firings, batch, spot)
+  claim (verdict == :proven) == deserves_proven(results_in(firings, batch), spot)
+  claim if verdict == :proven { good_pots_at(firings, spot) >= 2 }
+
+  verdicts_are_deserved(samples_in(book, period, batch: batch), spot)
+  order_is_ignored(samples_in(book, period, batch: batch), results_in(firings, batch), spot)
+  results_are_pots(firings, batch, spot)
+  good_results_are_good_pots(firings, batch, spot)
 }
 
 // How much of the missing green one trouble accounts for.

@@ -1,6 +1,6 @@
 // The kiln as it's being loaded. A pot is moved by dragging it, or by choosing it and then a spot.
 import extra/sortable/dragging
-import ./evidence { Reading, reading_at, samples_of, verdict_of }
+import ./evidence { Reading, reading_at, recent_samples, verdict_of }
 import ./glaze
 import ./kiln { Spot }
 import ./kiln_view { Disc, KilnView, UnknownDisc, spot_under }
@@ -14,7 +14,7 @@ pub view Loading(load: Load, on.edit: Subject) {
   var held_id: PotId? = none
   var aimed_at: Spot? = none
   live held = load.pots.get(try @held_id)
-  live samples = samples_of(studio.book.firings_in(studio.book.latest_period()))
+  live samples = recent_samples(studio.book)
   live readings = Map.of(load.kiln.spots(), spot => (spot, reading_at(@samples, spot)))
   live verdicts = Map.of(load.kiln.spots(), spot => (spot, verdict_of(@readings[spot])))
   live drag = dragging.drag<PotId>(

@@ -1,6 +1,6 @@
 // The map of the kiln, through a choice of lenses.
 import ./book { Book, Period }
-import ./evidence { Reading, Verdict, reading_at, samples_of, verdict_of }
+import ./evidence { Reading, Verdict, reading_at, samples_in, verdict_of }
 import ./frame { Frame }
 import ./kiln { Spot }
 import ./kiln_view { KilnView }
@@ -26,7 +26,7 @@ pub view MapScreen() at "/" in Frame {
   live batches = studio.book.batches()
   live batch = @batches.first_where(it => @chosen_batch == it)
 
-  live samples = samples_of(studio.book.firings_in(@period), batch: @batch)
+  live samples = samples_in(studio.book, @period, batch: @batch)
   live firing_count = Set.of(@samples.map(sample => sample.firing)).size
   live kiln = studio.book.next_load.kiln
 

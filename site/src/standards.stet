@@ -1,8 +1,44 @@
 // README.md's rules for judging a spot, as the claims of other files state them. The numbers are
 // written out, and none of the code is called, so that one slip can't change both.
+import ./book { Book, Firing, FiringId }
 import ./evidence { Sample }
 import ./kiln { Spot }
-import ./pots { Shade }
+import ./loads { PotId }
+import ./pots { Fault, Pot, Shade }
+
+// Each repair starts a period, and a firing on the day of a repair is after it.
+pub spec fn fired_in(book: Book, period: Int) -> List<Firing> {
+  book.firings.filter(firing => book.repairs.count(repair => repair.date <= firing.date) == period)
+}
+
+pub spec fn is_since_last_repair(book: Book, firing: Firing) -> Bool {
+  every repair in book.repairs { repair.date <= firing.date }
+}
+
+// A pot has a result once it has a spot and a color. Only the firing's own faults are part of it.
+pub spec fn result_of(firing: FiringId, id: PotId, pot: Pot) -> Sample? {
+  (some(spot), some(shade)) = (pot.spot, pot.shade) else return none
+  faults = Fault.all.filter(fault => pot.faults.get(fault) == some(:firing))
+  Sample { firing, pot: id, spot, shade, faults }
+}
+
+pub spec fn results_of(firing: Firing, batch: Str?) -> List<Sample> {
+  firing.load.pots.entry_list().filter_map(it => {
+    if batch is none or batch == it.value.batch {
+      result_of(firing.id, it.key, it.value)
+    } else {
+      none
+    }
+  })
+}
+
+pub spec fn results_in(firings: [Firing], batch: Str?) -> List<Sample> {
+  firings.flat_map(firing => results_of(firing, batch))
+}
+
+pub spec fn results_since_repair(book: Book) -> List<Sample> {
+  results_in(book.firings.filter(firing => is_since_last_repair(book, firing)), none)
+}
 
 // Two spots are near if they're the same, touch on one shelf, or are one right above the other.
 pub spec fn is_near(a: Spot, b: Spot) -> Bool {
@@ -61,4 +97,28 @@ pub spec fn deserves_proven(samples: [Sample], spot: Spot) -> Bool {
     and 4 * good_count(samples, spot) >= 3 * samples.count(it => it.spot == spot)
     and 10 * color_near(samples, spot) >= 695 * weight_near(samples, spot)
     and 10 * faults_near(samples, spot) < 255 * weight_near(samples, spot)
+}
+
+// These two ask the pots themselves, and not their results.
+pub spec fn has_pot_near(firings: [Firing], batch: Str?, spot: Spot) -> Bool {
+  any firing in firings {
+    any _, pot in firing.load.pots {
+      pot.spot is some(stood)
+        and is_near(stood, spot)
+        and pot.shade is not none
+        and (batch is none or batch == pot.batch)
+    }
+  }
+}
+
+pub spec fn good_pots_at(firings: [Firing], spot: Spot) -> Int {
+  firings.sum(
+    firing => firing.load.pots.entry_list()
+      .count(it => it.value.spot == spot and came_out_well(it.value))
+  )
+}
+
+pub spec fn came_out_well(pot: Pot) -> Bool {
+  (pot.shade == some(:jade) or pot.shade == some(:green))
+    and (every fault: Fault { pot.faults.get(fault) != some(:firing) })
 }

@@ -1,0 +1,78 @@
+// The lemmas that evidence.stet's proofs use.
+part of evidence
+
+proof fn distant_pots_add_nothing(samples: [Sample], spot: Spot) {
+  spec nearby = samples.filter(it => nearness(it.spot, spot) > 0)
+  claim weight_near(nearby, spot) == weight_near(samples, spot)
+  claim color_near(nearby, spot) == color_near(samples, spot)
+  claim faults_near(nearby, spot) == faults_near(samples, spot)
+  claim good_count(nearby, spot) == good_count(samples, spot)
+  claim nearby.count(it => it.spot == spot) == samples.count(it => it.spot == spot)
+}
+
+proof fn reordered_results(a: [Firing], b: [Firing], batch: Str?) {
+  require is_permutation(a, b)
+  claim is_permutation(results_in(a, batch), results_in(b, batch))
+
+  prove every sample in results_in(a, batch) + results_in(b, batch) {
+    results_in(a, batch).count_of(sample) == results_in(b, batch).count_of(sample)
+  } by {
+    counted_by_firing(a, batch, sample)
+    counted_by_firing(b, batch, sample)
+  }
+}
+
+proof fn counted_by_firing(firings: [Firing], batch: Str?, sample: Sample) {
+  claim results_in(firings, batch).count_of(sample)
+    == firings.sum(firing => results_of(firing, batch).count_of(sample))
+}
+
+pub proof fn order_is_ignored(a: [Sample], b: [Sample], spot: Spot) {
+  require is_permutation(a, b)
+  claim (any it in a { is_near(it.spot, spot) }) == (any it in b { is_near(it.spot, spot) })
+  claim weight_near(a, spot) == weight_near(b, spot)
+  claim deserves_proven(a, spot) == deserves_proven(b, spot)
+}
+
+pub proof fn results_are_pots(firings: [Firing], batch: Str?, spot: Spot) {
+  claim (any it in results_in(firings, batch) { is_near(it.spot, spot) })
+    == has_pot_near(firings, batch, spot)
+}
+
+pub proof fn good_results_are_good_pots(firings: [Firing], batch: Str?, spot: Spot) {
+  claim good_count(results_in(firings, batch), spot) <= good_pots_at(firings, spot)
+
+  if firings.last() is some(last) {
+    good_results_are_good_pots(firings[..firings.size - 1], batch, spot)
+    good_in_one_firing(last.id, last.load.pots.entry_list(), batch, spot)
+    prove identical(
+      results_in(firings, batch),
+      results_in(firings[..firings.size - 1], batch) + results_of(last, batch),
+    )
+  }
+}
+
+proof fn good_in_one_firing(
+  firing: FiringId,
+  pots: [MapEntry<PotId, Pot>],
+  batch: Str?,
+  spot: Spot,
+) {
+  spec results = pots.filter_map(it => {
+    if batch is none or batch == it.value.batch {
+      result_of(firing, it.key, it.value)
+    } else {
+      none
+    }
+  })
+
+  claim good_count(results, spot)
+    <= pots.count(it => it.value.spot == spot and came_out_well(it.value))
+
+  if pots.last() is some(last) {
+    good_in_one_firing(firing, pots[..pots.size - 1], batch, spot)
+    prove if result_of(firing, last.key, last.value) is some(sample) and sample.faults.size == 0 {
+      every fault: Fault { last.value.faults.get(fault) != some(:firing) }
+    }
+  }
+}
