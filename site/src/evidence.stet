@@ -4,9 +4,9 @@ import ./kiln { Spot }
 import ./loads { PotId }
 import ./pots { Fault, Pot, Shade, Trouble }
 import ./standards {
-  came_out_well, color_near, deserves_proven, faults_near, fired_in, is_since_last_repair,
-  result_of, results_in, results_of, results_since_repair, good_count, good_pots_at, has_pot_near,
-  is_near, is_rounded, times_counted, weight_near,
+  came_out_well, color_near, deserves_proven, faults_near, fired_in, fired_since_repair, result_of,
+  results_in, results_of, good_count, good_pots_at, has_pot_near, is_near, is_rounded,
+  times_counted, weight_near,
 }
 
 part proofs/evidence
@@ -72,7 +72,7 @@ pub fn samples_in(book: Book, period: Period, batch: Str? = none) -> List<Sample
 
 // Gives what's known of the kiln as it is now, which is what the next load goes by.
 pub fn recent_samples(book: Book) -> List<Sample> {
-  claim is_permutation(result, results_since_repair(book))
+  claim is_permutation(result, results_in(fired_since_repair(book), none))
 
   samples_in(book, book.latest_period())
 }

@@ -45,6 +45,8 @@ pub fn Kiln.fits(self, height: Centimeters, spot: Spot) -> Bool {
 
 // Lists the spots from the bottom shelf up, and on each shelf from the door back.
 pub fn Kiln.spots(self) -> List<Spot> {
+  claim every spot: Spot { result.has(spot) == @has(spot) }
+
   var spots = List<Spot>()
   for shelf in 0..@headrooms.size {
     for row in 0..@rows {

@@ -1,7 +1,13 @@
 // What the book leads one to expect of each spot in the next firing.
 import ./book { Book }
-import ./evidence { Sample, Verdict, own_weight, reading_at, samples_of, verdict_of }
+import ./evidence {
+  Sample, Verdict, own_weight, reading_at, recent_samples, samples_in, verdict_of,
+}
 import ./kiln { Spot }
+import ./standards {
+  deserves_proven, fired_since_repair, is_near, is_proven_now, is_unknown_now, results_in,
+  weight_near, weight_now,
+}
 
 // `weight` is how much is known of the spot, and `promise` is how well a pot should do there.
 pub data Prospect { spot: Spot, verdict: Verdict, weight: Int, promise: Int }
@@ -11,14 +17,37 @@ const middling_promise = 50
 // Only the firings since the last repair can prove a spot, or make it known. The ones before that
 // are a first guess, which fresh evidence soon outweighs.
 pub fn prospects_of(book: Book) -> List<Prospect> {
-  latest = book.latest_period()
-  recent = samples_of(book.firings_in(latest))
-  previous = book.fired_periods().last_where(period => period < latest)
-  earlier = previous.map(period => samples_of(book.firings_in(period))) else []
+  claim every spot: Spot {
+    book.next_load.kiln.has(spot) == (any it in result { it.spot == spot })
+  }
+
+  claim every it in result {
+    (it.verdict == :proven) == is_proven_now(book, it.spot)
+      and (it.verdict == :unknown) == is_unknown_now(book, it.spot)
+      and it.weight == weight_now(book, it.spot)
+  }
+
+  recent = recent_samples(book)
+  prove every spot: Spot {
+    deserves_proven(recent, spot) == is_proven_now(book, spot)
+      and (every it in recent { not is_near(it.spot, spot) }) == is_unknown_now(book, spot)
+      and weight_near(recent, spot) == weight_now(book, spot)
+  } by {
+    evidence.order_is_ignored(recent, results_in(fired_since_repair(book), none), spot)
+    evidence.results_are_pots(fired_since_repair(book), none, spot)
+  }
+
+  previous = book.fired_periods().last_where(period => period < book.latest_period())
+  earlier = previous.map(period => samples_in(book, period)) else []
   book.next_load.kiln.spots().map(spot => prospect_at(spot, recent, earlier))
 }
 
 fn prospect_at(spot: Spot, recent: [Sample], earlier: [Sample]) -> Prospect {
+  claim result.spot == spot and result.weight == weight_near(recent, spot)
+  claim (result.verdict == :proven) == deserves_proven(recent, spot)
+  claim (result.verdict == :unknown) == (every it in recent { not is_near(it.spot, spot) })
+
+  proof evidence.verdicts_are_deserved(recent, spot)
   reading = reading_at(recent, spot)
   first_guess = promise_at(spot, earlier, middling_promise)
   Prospect {

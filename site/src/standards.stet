@@ -11,8 +11,8 @@ pub spec fn fired_in(book: Book, period: Int) -> List<Firing> {
   book.firings.filter(firing => book.repairs.count(repair => repair.date <= firing.date) == period)
 }
 
-pub spec fn is_since_last_repair(book: Book, firing: Firing) -> Bool {
-  every repair in book.repairs { repair.date <= firing.date }
+pub spec fn fired_since_repair(book: Book) -> List<Firing> {
+  book.firings.filter(firing => book.repairs.all(repair => repair.date <= firing.date))
 }
 
 // A pot has a result once it has a spot and a color. Only the firing's own faults are part of it.
@@ -34,10 +34,6 @@ pub spec fn results_of(firing: Firing, batch: Str?) -> List<Sample> {
 
 pub spec fn results_in(firings: [Firing], batch: Str?) -> List<Sample> {
   firings.flat_map(firing => results_of(firing, batch))
-}
-
-pub spec fn results_since_repair(book: Book) -> List<Sample> {
-  results_in(book.firings.filter(firing => is_since_last_repair(book, firing)), none)
 }
 
 // Two spots are near if they're the same, touch on one shelf, or are one right above the other.
@@ -121,4 +117,18 @@ pub spec fn good_pots_at(firings: [Firing], spot: Spot) -> Int {
 pub spec fn came_out_well(pot: Pot) -> Bool {
   (pot.shade == some(:jade) or pot.shade == some(:green))
     and (every fault: Fault { pot.faults.get(fault) != some(:firing) })
+}
+
+// What the next load has to go by: the pots of every batch that were fired since the last repair.
+
+pub spec fn is_proven_now(book: Book, spot: Spot) -> Bool {
+  deserves_proven(results_in(fired_since_repair(book), none), spot)
+}
+
+pub spec fn is_unknown_now(book: Book, spot: Spot) -> Bool {
+  not has_pot_near(fired_since_repair(book), none, spot)
+}
+
+pub spec fn weight_now(book: Book, spot: Spot) -> Int {
+  weight_near(results_in(fired_since_repair(book), none), spot)
 }
