@@ -7,7 +7,6 @@ import ./frame { Frame }
 import ./loading { Loading }
 import ./planner
 import ./pot_dialog { PotDialog, Subject }
-import ./prospects { prospects_of }
 import ./shelves_dialog { ShelvesButton, ShelvesDialog }
 import ./studio
 import ./words
@@ -54,11 +53,7 @@ pub view LoadScreen() at "/load" in Frame {
 }
 
 fn recommend() {
-  studio.change(book => {
-    prospects = prospects_of(book)
-    planner.recommend(edit book.next_load, prospects)
-  })
-
+  studio.change(book => planner.recommend(edit book))
   waiting = studio.book.next_load.pots.size - studio.book.next_load.placed_count()
   if waiting > 0 {
     toasts.show("There's no room for {words.pot_count(waiting)}.", kind: :warning)

@@ -1,9 +1,92 @@
 // Recommends a place for each pot of the next load.
+import ./book { Book }
 import ./evidence { nearness }
 import ./kiln { Centimeters, Spot }
 import ./loads { Load, PotId }
 import ./pots { Pot, Role }
-import ./prospects { Prospect }
+import ./prospects { Prospect, prospects_of }
+import ./standards { is_proven_now }
+
+part proofs/planner
+
+// Recommends places for the book's next load, by what the book itself knows of each spot.
+pub fn recommend(edit book: Book) {
+  spec before = old book.next_load
+
+  // Nothing changes but where the pots of the next load stand, and none that was placed by hand
+  // moves.
+  claim identical(book, Book { ..old book, next_load: book.next_load })
+  claim book.next_load.kiln == before.kiln
+  claim every id: PotId { book.next_load.pots.has(id) == before.pots.has(id) }
+  claim every id, pot in book.next_load.pots {
+    identical(pot, Pot { ..before.pots[id], spot: pot.spot })
+      and (if is_by_hand(before.pots[id]) { pot.spot == before.pots[id].spot })
+  }
+
+  // No pot waits on the bench while it could have a spot.
+  claim every id, pot in book.next_load.pots {
+    every spot: Spot {
+      if could_have(before, book.next_load, id, spot) { pot.spot is not none }
+    }
+  }
+
+  // A valuable piece that could have a proven spot has one.
+  claim every id, pot in book.next_load.pots {
+    every spot: Spot {
+      if pot.role == :valuable
+          and could_have(before, book.next_load, id, spot)
+          and is_proven_now(old book, spot) {
+        pot.spot is some(own) and is_proven_now(old book, own)
+      }
+    }
+  }
+
+  // The harm: a valuable piece never loses its place to lesser ware, or its proven spot to a
+  // shorter piece, unless someone put that there by hand.
+  claim every _, piece in book.next_load.pots {
+    every _, rival in book.next_load.pots {
+      if piece.role == :valuable
+          and not piece.is_pinned
+          and not rival.is_pinned
+          and (rival.role != :valuable or rival.height < piece.height)
+          and rival.spot is some(taken)
+          and before.kiln.fits(piece.height, taken) {
+        piece.spot is some(own)
+          and (is_proven_now(old book, own) or not is_proven_now(old book, taken))
+      }
+    }
+  }
+
+  prospects = prospects_of(book)
+  arrange(edit book.next_load, prospects)
+}
+
+spec fn is_by_hand(pot: Pot) -> Bool { pot.is_pinned and pot.spot is not none }
+
+// Valuable pieces go ahead of tests, and tests ahead of everyday ware. Within a role, a pot doesn't
+// give way to a shorter one.
+spec fn may_go_ahead(pot: Pot, of: Pot) -> Bool {
+  if pot.role == of.role {
+    pot.height >= of.height
+  } else {
+    pot.role == :valuable or of.role == :everyday
+  }
+}
+
+// A pot could have any spot that it fits, unless another was placed there by hand, or may go ahead
+// of it.
+spec fn could_have(before: Load, after: Load, id: PotId, spot: Spot) -> Bool {
+  pot = before.pots.get(id) else return false
+  not is_by_hand(pot)
+    and before.kiln.fits(pot.height, spot)
+    and (every other_id, other in after.pots {
+      if other.spot == spot and other_id != id {
+        before.pots.has(other_id)
+          and not is_by_hand(before.pots[other_id])
+          and not may_go_ahead(other, pot)
+      }
+    })
+}
 
 spec fn is_open(load: Load, height: Centimeters, spot: Spot) -> Bool {
   load.kiln.fits(height, spot) and (every _, other in load.pots { other.spot != spot })
@@ -25,7 +108,7 @@ spec fn is_settled(load: Load, pot: Pot, prospects: [Prospect]) -> Bool {
 }
 
 // Valuable pieces choose first, then tests, and everyday ware fills what's left.
-pub fn recommend(edit load: Load, prospects: [Prospect]) {
+fn arrange(edit load: Load, prospects: [Prospect]) {
   // The shelves and the pots stay as they were, and so does each place that was chosen by hand.
   claim load.kiln == old load.kiln
   claim every id, pot in old load.pots {
@@ -55,12 +138,26 @@ pub fn recommend(edit load: Load, prospects: [Prospect]) {
     }
   }
 
+  claim every id: PotId { load.pots.has(id) == (old load).pots.has(id) }
+  claim every id, pot in load.pots {
+    every it in prospects {
+      if could_have(old load, load, id, it.spot) { is_content(pot, it, prospects) }
+    }
+  }
+
   load.take_out_unpinned()
+  spec cleared = load
   place_all(edit load, prospects, :valuable)
   prove every _, pot in load.pots { pot.spot is none or pot.is_pinned or pot.role == :valuable }
   spec with_valuables = load
   place_all(edit load, prospects, :test)
+  spec with_tests = load
   place_all(edit load, prospects, :everyday)
+  proof {
+    round_stands(:valuable, old load, cleared, with_valuables, load, prospects)
+    round_stands(:test, old load, with_valuables, with_tests, load, prospects)
+    round_stands(:everyday, old load, with_tests, load, load, prospects)
+  }
 
   // The later rounds move nothing, so what was true for the valuable pieces still is.
   prove every id, pot in with_valuables.pots {
@@ -70,6 +167,12 @@ pub fn recommend(edit load: Load, prospects: [Prospect]) {
   prove every _, pot in load.pots {
     if pot.role == :valuable and not pot.is_pinned { is_settled(with_valuables, pot, prospects) }
   }
+}
+
+// The pot has no reason to want the other spot in place of its own.
+spec fn is_content(pot: Pot, other: Prospect, prospects: [Prospect]) -> Bool {
+  pot.spot is not none
+    and (pot.role != :valuable or other.verdict != :proven or has_proven_spot(pot, prospects))
 }
 
 // The two loads differ only in that some waiting pots of one role have been given a spot.
@@ -94,13 +197,23 @@ fn place_all(edit load: Load, prospects: [Prospect], role: Role) {
     if pot.spot is none and pot.role == role { is_settled(load, load.pots[id], prospects) }
   }
 
+  claim every id, pot in old load.pots {
+    if pot.spot is none and pot.role == role { had_its_pick(old load, load, id, prospects) }
+  }
+
   queue = queue_of(load, role)
   for done, id in queue {
     invariant has_only_placed(role, old load, load)
     invariant every earlier in queue[..done] { is_settled(load, load.pots[earlier], prospects) }
+    invariant every earlier in queue[..done] { had_its_pick(old load, load, earlier, prospects) }
     invariant every later in queue[done..] { load.pots[later].spot is none }
 
     pot = copy load.pots[id]
+    prove every other_id, other in load.pots {
+      other.spot == (old load).pots[other_id].spot
+        or (other.role == role and other.height >= pot.height)
+    }
+
     if best_for(load, id, pot, prospects) is some(best) {
       load.update(id, Pot { ..pot, spot: best.spot }) catch _ { panic("the spot was open") }
     }
@@ -116,6 +229,10 @@ fn queue_of(load: Load, role: Role) -> List<PotId> {
 
   claim every i in 0..result.size {
     every j in 0..i { result[i] != result[j] }
+  }
+
+  claim every i in 0..result.size {
+    every j in 0..i { load.pots[result[j]].height >= load.pots[result[i]].height }
   }
 
   waiting = load.pots.keys().filter(id => load.pots[id].spot is none and load.pots[id].role == role)

@@ -13,10 +13,10 @@ fn book_with(fired: [Pot], kiln: Kiln = small_kiln()) -> Book {
 }
 
 fn places(book: Book, waiting: [Pot]) -> List<Text> {
-  var load = copy book.next_load
-  for each_pot in waiting { load.add(each_pot) }
-  recommend(edit load, prospects_of(book))
-  load.pots.values().map(it => it.spot?.name() else "bench")
+  var planned = copy book
+  for each_pot in waiting { planned.next_load.add(each_pot) }
+  recommend(edit planned)
+  planned.next_load.pots.values().map(it => it.spot?.name() else "bench")
 }
 
 test "a valuable piece gets the proven spot, though everyday ware was listed first" {
@@ -33,6 +33,12 @@ test "a valuable piece that's too tall for the proven spot gets the best one tha
 test "a short valuable piece leaves the tall proven spot to a tall one" {
   book = book_with([fired_pot("1-A1", :jade), fired_pot("2-B4", :green)])
   expect places(book, [pot(5, role: :valuable), pot(25, role: :valuable)]) == ["2-B4", "1-A1"]
+}
+
+test "when room is short, valuable pieces go in first, then tests, however they were listed" {
+  two_spots = Book(Kiln { headrooms: [30], rows: 1, columns: 2 })
+  waiting = [pot(25), pot(5, role: :test), pot(5, role: :valuable)]
+  expect places(two_spots, waiting) == ["bench", "1-A2", "1-A1"]
 }
 
 test "tests go to unknown spots, and apart from each other" {
