@@ -1,11 +1,11 @@
 // Recommends a place for each pot of the next load.
 import ./book { Book }
 import ./evidence { nearness }
-import ./kiln { Centimeters, Spot }
+import ./kiln { Centimeters, Kiln, Spot }
 import ./loads { Load, PotId }
 import ./pots { Pot, Role }
 import ./prospects { Prospect, prospects_of }
-import ./standards { is_proven_now }
+import ./standards { is_near, is_proven_now, is_unknown_now, weight_now }
 
 part proofs/planner
 
@@ -37,6 +37,22 @@ pub fn recommend(edit book: Book) {
           and could_have(before, book.next_load, id, spot)
           and is_proven_now(old book, spot) {
         pot.spot is some(own) and is_proven_now(old book, own)
+      }
+    }
+  }
+
+  // A test that could have an unknown spot has one, and it knows no less of any spot that it could
+  // have, unless another test is by that one. It may pass a spot over to leave it for a taller pot.
+  claim every id, pot in book.next_load.pots {
+    every spot: Spot {
+      if pot.role == :test
+          and could_have(before, book.next_load, id, spot)
+          and pot.spot is some(own)
+          and not is_left_for_taller(before, spot, own) {
+        (is_unknown_now(old book, own) or not is_unknown_now(old book, spot))
+          and (is_unknown_now(old book, own)
+            or weight_now(old book, own) <= weight_now(old book, spot)
+            or has_test_near(book.next_load, id, spot))
       }
     }
   }
@@ -86,6 +102,25 @@ spec fn could_have(before: Load, after: Load, id: PotId, spot: Spot) -> Bool {
           and not may_go_ahead(other, pot)
       }
     })
+}
+
+// Some everyday pot that's to be placed fits the one spot, and is too tall for the other.
+spec fn is_left_for_taller(before: Load, passed: Spot, taken: Spot) -> Bool {
+  any _, pot in before.pots {
+    pot.role == :everyday
+      and not is_by_hand(pot)
+      and fits_only(before.kiln, pot.height, passed, taken)
+  }
+}
+
+spec fn fits_only(kiln: Kiln, height: Centimeters, spot: Spot, and_not: Spot) -> Bool {
+  kiln.fits(height, spot) and not kiln.fits(height, and_not)
+}
+
+spec fn has_test_near(load: Load, besides: PotId, spot: Spot) -> Bool {
+  any id, pot in load.pots {
+    id != besides and pot.role == :test and pot.spot is some(stands) and is_near(stands, spot)
+  }
 }
 
 spec fn is_open(load: Load, height: Centimeters, spot: Spot) -> Bool {
@@ -145,6 +180,14 @@ fn arrange(edit load: Load, prospects: [Prospect]) {
     }
   }
 
+  claim every id, pot in load.pots {
+    every it in prospects {
+      if pot.role == :test and could_have(old load, load, id, it.spot) and pot.spot is some(own) {
+        is_left_for_taller(old load, it.spot, own) or teaches_as_much(load, id, own, it, prospects)
+      }
+    }
+  }
+
   load.take_out_unpinned()
   spec cleared = load
   place_all(edit load, prospects, :valuable)
@@ -157,6 +200,7 @@ fn arrange(edit load: Load, prospects: [Prospect]) {
     round_stands(:valuable, old load, cleared, with_valuables, load, prospects)
     round_stands(:test, old load, with_valuables, with_tests, load, prospects)
     round_stands(:everyday, old load, with_tests, load, load, prospects)
+    gaps_stand(old load, with_valuables, with_tests, load, prospects)
   }
 
   // The later rounds move nothing, so what was true for the valuable pieces still is.
@@ -173,6 +217,23 @@ fn arrange(edit load: Load, prospects: [Prospect]) {
 spec fn is_content(pot: Pot, other: Prospect, prospects: [Prospect]) -> Bool {
   pot.spot is not none
     and (pot.role != :valuable or other.verdict != :proven or has_proven_spot(pot, prospects))
+}
+
+spec fn teaches_as_much(
+  load: Load,
+  id: PotId,
+  spot: Spot,
+  other: Prospect,
+  prospects: [Prospect],
+) -> Bool {
+  any own in prospects {
+    own.spot == spot and is_less_known(own, other, has_test_near(load, id, other.spot))
+  }
+}
+
+spec fn is_less_known(own: Prospect, other: Prospect, is_other_tested: Bool) -> Bool {
+  own.verdict == :unknown
+    or (other.verdict != :unknown and (own.weight <= other.weight or is_other_tested))
 }
 
 // The two loads differ only in that some waiting pots of one role have been given a spot.
@@ -201,11 +262,21 @@ fn place_all(edit load: Load, prospects: [Prospect], role: Role) {
     if pot.spot is none and pot.role == role { had_its_pick(old load, load, id, prospects) }
   }
 
+  claim every id, pot in old load.pots {
+    if pot.spot is none and pot.role == role and role == :test {
+      tests_a_gap(old load, load, id, prospects)
+    }
+  }
+
   queue = queue_of(load, role)
   for done, id in queue {
     invariant has_only_placed(role, old load, load)
     invariant every earlier in queue[..done] { is_settled(load, load.pots[earlier], prospects) }
     invariant every earlier in queue[..done] { had_its_pick(old load, load, earlier, prospects) }
+    invariant every earlier in queue[..done] {
+      role != :test or tests_a_gap(old load, load, earlier, prospects)
+    }
+
     invariant every later in queue[done..] { load.pots[later].spot is none }
 
     pot = copy load.pots[id]
@@ -214,8 +285,31 @@ fn place_all(edit load: Load, prospects: [Prospect], role: Role) {
         or (other.role == role and other.height >= pot.height)
     }
 
-    if best_for(load, id, pot, prospects) is some(best) {
+    spec before = load
+    found = best_for(load, id, pot, prospects)
+    if found is some(best) {
       load.update(id, Pot { ..pot, spot: best.spot }) catch _ { panic("the spot was open") }
+    }
+
+    prove has_only_placed(role, before, load)
+    prove every other_id, other in before.pots {
+      other_id == id or identical(load.pots[other_id], other)
+    }
+
+    prove if role == :test { tests_a_gap(old load, load, id, prospects) } by {
+      prove every other_id, other in before.pots {
+        if other.role == :test and other.spot is none and other.height > before.pots[id].height {
+          queue[..done].has(other_id)
+        }
+      }
+
+      goes_in_a_gap(old load, before, load, id, found, prospects)
+    }
+
+    prove every earlier in queue[..done] {
+      if role == :test { tests_a_gap(old load, load, earlier, prospects) }
+    } by {
+      stays_in_its_gap(role, old load, before, load, earlier, prospects)
     }
   }
 }
@@ -248,6 +342,15 @@ fn best_for(load: Load, id: PotId, pot: Pot, prospects: [Prospect]) -> Prospect?
     }
   }
 
+  claim if pot.role == :test and result is some(best) {
+    every it in prospects {
+      if is_open(load, pot.height, it.spot) {
+        has_taller_waiting(load, it.spot, best.spot)
+          or is_less_known(best, it, is_tested(load, it.spot))
+      }
+    }
+  }
+
   open = prospects.filter(it => load.obstacle(none, pot.height, it.spot) is none)
   match pot.role {
     :valuable => safest(open, crowding_by_shelf(load, id))
@@ -273,6 +376,13 @@ fn least_known(open: [Prospect], crowding: [Int], load: Load) -> Prospect? {
     }
   }
 
+  claim if result is some(best) {
+    every it in open {
+      crowding[it.spot.shelf] > crowding[best.spot.shelf]
+        or is_less_known(best, it, is_tested(load, it.spot))
+    }
+  }
+
   tested = load.pots.values().filter_map(pot => if pot.role == :test { pot.spot } else { none })
   open.min_by(it => {
     to_come = tested.sum(spot => nearness(spot, it.spot))
@@ -282,6 +392,16 @@ fn least_known(open: [Prospect], crowding: [Int], load: Load) -> Prospect? {
 
 // For each shelf, how many of the other waiting pots would find no room if this one went there.
 fn crowding_by_shelf(load: Load, id: PotId) -> List<Int> {
+  // One shelf is only more crowded than another if a waiting pot fits it and not the other.
+  claim result.size == load.kiln.headrooms.size
+  claim every a, high in load.kiln.headrooms {
+    every b, low in load.kiln.headrooms {
+      if result[a] > result[b] {
+        any _, other in load.pots { other.spot is none and low < other.height <= high }
+      }
+    }
+  }
+
   var heights = List<Int>()
   var free = List.filled(load.kiln.headrooms.size, load.kiln.rows * load.kiln.columns)
   for other_id, other in load.pots {
@@ -293,6 +413,21 @@ fn crowding_by_shelf(load: Load, id: PotId) -> List<Int> {
   }
 
   heights.sort_by(height => -height)
+  prove every height in heights {
+    any _, other in load.pots { other.spot is none and other.height == height }
+  }
+
+  prove every a, high in load.kiln.headrooms {
+    every b, low in load.kiln.headrooms {
+      if every height in heights { not (low < height <= high) } {
+        fitted(heights, load.kiln.headrooms, free.with_item_at(a, free[a] - 1))
+          >= fitted(heights, load.kiln.headrooms, free.with_item_at(b, free[b] - 1))
+      }
+    }
+  } by {
+    no_more_crowded(heights, load.kiln.headrooms, free, a, b)
+  }
+
   List.filled_by(free.size, shelf => {
     var left = copy free
     left[shelf] -= 1
@@ -302,10 +437,17 @@ fn crowding_by_shelf(load: Load, id: PotId) -> List<Int> {
 
 // Counts the pots that can't be fitted in, given their heights from the tallest down.
 fn shortfall(heights: [Int], headrooms: [Centimeters], free: [Int]) -> Int {
+  proved require free.size == headrooms.size
+  claim result == heights.size - fitted(heights, headrooms, free)
+
   var placed = 0
-  for height in heights {
+  for at, height in heights {
+    invariant placed == fitted(heights[..at], headrooms, free)
+
     var room = 0
     for shelf, headroom in headrooms {
+      invariant room == room_for(height, headrooms, free, shelf)
+
       if height <= headroom { room += free[shelf] }
     }
 

@@ -66,3 +66,195 @@ proof fn round_stands(
     }
   }
 }
+
+spec fn is_tested(load: Load, spot: Spot) -> Bool {
+  any _, pot in load.pots {
+    pot.role == :test and pot.spot is some(stands) and is_near(stands, spot)
+  }
+}
+
+spec fn has_taller_waiting(load: Load, passed: Spot, taken: Spot) -> Bool {
+  any _, pot in load.pots {
+    pot.spot is none and fits_only(load.kiln, pot.height, passed, taken)
+  }
+}
+
+spec fn has_taller_ware(start: Load, passed: Spot, taken: Spot) -> Bool {
+  any _, pot in start.pots {
+    pot.spot is none and pot.role != :test and fits_only(start.kiln, pot.height, passed, taken)
+  }
+}
+
+spec fn tests_a_gap(start: Load, load: Load, id: PotId, prospects: [Prospect]) -> Bool {
+  opaque
+  load.pots.has(id) and every it in prospects {
+    if was_left_for(start, load, id, it.spot) {
+      load.pots[id].spot is some(own)
+        and (has_taller_ware(start, it.spot, own) or teaches_as_much(load, id, own, it, prospects))
+    }
+  }
+}
+
+// Placing other pots takes nothing from a test that has had its turn.
+proof fn stays_in_its_gap(
+  role: Role,
+  start: Load,
+  before: Load,
+  after: Load,
+  id: PotId,
+  prospects: [Prospect],
+) {
+  require tests_a_gap(start, before, id, prospects), has_only_placed(role, before, after)
+  require before.pots.has(id), after.pots[id].spot == before.pots[id].spot
+  claim tests_a_gap(start, after, id, prospects)
+
+  unfold tests_a_gap(start, before, id, prospects)
+  unfold tests_a_gap(start, after, id, prospects)
+  prove every spot: Spot {
+    if was_left_for(start, after, id, spot) { was_left_for(start, before, id, spot) }
+  }
+
+  prove every spot: Spot {
+    if has_test_near(before, id, spot) { has_test_near(after, id, spot) }
+  }
+}
+
+// A test's turn takes the load from `before` to `after`.
+proof fn goes_in_a_gap(
+  start: Load,
+  before: Load,
+  after: Load,
+  id: PotId,
+  best: Prospect?,
+  prospects: [Prospect],
+) {
+  require has_only_placed(:test, start, before), has_only_placed(:test, before, after)
+  require start.pots.has(id), start.pots[id].role == :test, before.pots[id].spot is none
+
+  spec height = start.pots[id].height
+
+  require every other_id, other in before.pots {
+    other.spot == start.pots[other_id].spot or (other.role == :test and other.height >= height)
+  }
+
+  require every _, other in before.pots {
+    if other.role == :test and other.spot is none and other.height > height {
+      is_settled(before, other, prospects)
+    }
+  }
+
+  require every it in prospects {
+    if is_open(before, height, it.spot) {
+      best is some(own)
+        and prospects.has(own)
+        and after.pots[id].spot == own.spot
+        and (has_taller_waiting(before, it.spot, own.spot)
+          or is_less_known(own, it, is_tested(before, it.spot)))
+    }
+  }
+
+  claim tests_a_gap(start, after, id, prospects)
+
+  unfold tests_a_gap(start, after, id, prospects)
+  prove every spot: Spot {
+    if was_left_for(start, after, id, spot) { is_open(before, height, spot) }
+  }
+
+  prove every spot: Spot {
+    if is_tested(before, spot) { has_test_near(after, id, spot) }
+  }
+
+  prove every it in prospects {
+    if is_open(before, height, it.spot)
+        and best is some(own)
+        and has_taller_waiting(before, it.spot, own.spot) {
+      has_taller_ware(start, it.spot, own.spot)
+    }
+  }
+}
+
+// The taller pot that a test made way for is everyday ware, since no valuable piece was left
+// waiting for an open spot.
+proof fn gaps_stand(first: Load, start: Load, end: Load, last: Load, prospects: [Prospect]) {
+  require has_same_pots(first, start), has_same_pots(first, last)
+  require has_only_placed(:test, start, end), has_only_placed(:everyday, end, last)
+  require every id, pot in first.pots {
+    (start.pots[id].spot is none or is_by_hand(pot) or pot.role == :valuable)
+      and (not is_by_hand(pot) or start.pots[id].spot is not none)
+  }
+
+  require every _, pot in start.pots {
+    if pot.spot is none and pot.role == :valuable { is_settled(start, pot, prospects) }
+  }
+
+  require every id, pot in start.pots {
+    if pot.spot is none and pot.role == :test { tests_a_gap(start, end, id, prospects) }
+  }
+
+  claim every id, pot in last.pots {
+    every it in prospects {
+      if pot.role == :test and could_have(first, last, id, it.spot) and pot.spot is some(own) {
+        is_left_for_taller(first, it.spot, own) or teaches_as_much(last, id, own, it, prospects)
+      }
+    }
+  }
+
+  prove every id, pot in start.pots {
+    if pot.spot is none and pot.role == :test { tests_a_gap(start, last, id, prospects) }
+  } by {
+    stays_in_its_gap(:everyday, start, end, last, id, prospects)
+  }
+
+  prove every id, pot in last.pots {
+    every spot: Spot {
+      if pot.role == :test and could_have(first, last, id, spot) {
+        start.pots[id].spot is none and was_left_for(start, last, id, spot)
+      }
+    }
+  }
+
+  prove every it in prospects {
+    every own: Spot {
+      if (every _, other in start.pots { other.spot != it.spot })
+          and has_taller_ware(start, it.spot, own) {
+        is_left_for_taller(first, it.spot, own)
+      }
+    }
+  }
+}
+
+// The free spots that take this height, on the first so many shelves.
+spec fn room_for(height: Int, headrooms: [Int], free: [Int], shelves: Int) -> Int {
+  if shelves <= 0 or shelves > headrooms.size or shelves > free.size { return 0 }
+  room_for(height, headrooms, free, shelves - 1)
+    + (if height <= headrooms[shelves - 1] { free[shelves - 1] } else { 0 })
+}
+
+spec fn fitted(heights: [Int], headrooms: [Int], free: [Int]) -> Int {
+  height = heights.last() else return 0
+  placed = fitted(heights[..heights.size - 1], headrooms, free)
+  if placed < room_for(height, headrooms, free, headrooms.size) { placed + 1 } else { placed }
+}
+
+// Taking a spot on shelf `a` crowds out no more than one on `b`, if each pot that fits `a` fits
+// `b`.
+proof fn no_more_crowded(heights: [Int], headrooms: [Int], free: [Int], a: Int, b: Int) {
+  require free.size == headrooms.size, 0 <= a < free.size, 0 <= b < free.size
+  claim if every height in heights { not (headrooms[b] < height <= headrooms[a]) } {
+    fitted(heights, headrooms, free.with_item_at(a, free[a] - 1))
+      >= fitted(heights, headrooms, free.with_item_at(b, free[b] - 1))
+  }
+
+  if heights.last() is some(height) {
+    no_more_crowded(heights[..heights.size - 1], headrooms, free, a, b)
+    one_spot_less(height, headrooms, free, a, free.size)
+    one_spot_less(height, headrooms, free, b, free.size)
+  }
+}
+
+proof fn one_spot_less(height: Int, headrooms: [Int], free: [Int], shelf: Int, shelves: Int) {
+  require free.size == headrooms.size, 0 <= shelf < free.size, 0 <= shelves <= free.size
+  claim room_for(height, headrooms, free.with_item_at(shelf, free[shelf] - 1), shelves)
+    == room_for(height, headrooms, free, shelves)
+      - Int(shelf < shelves and height <= headrooms[shelf])
+}
