@@ -1,6 +1,7 @@
 import ./book { Book }
 import ./helpers { at, day, fired_pot, pot, small_kiln }
 import ./kiln { Kiln }
+import ./made_up { made_up_book }
 import ./prospects { prospects_of }
 
 // Gives a book in which these pots have been fired twice, on May 1 and 2.
@@ -92,11 +93,65 @@ test "with no valuable pieces, as many pots go in as any packing could manage" (
   pots =
     waiting.map(((height, is_test)) => pot(height, role: if is_test { :test } else { :everyday }))
 
-  // The best packing gives each spot, from the lowest up, the shortest pot that's left.
+  most = most_that_fit(pots, kiln.spots(), kiln)
+  expect places(Book(kiln), pots).count(place => place != "bench") == most
+}
+
+// The proof lets a test pass over a spot whenever a taller pot might need it. These two check that
+// the spot really was needed.
+test "a test only passes over an unknown spot that ends up with a pot which needed it" (seed: u32) {
+  var book = made_up_book(seed)
+  unknown = prospects_of(book).filter(it => it.verdict == :unknown).map(it => it.spot)
+  recommend(edit book)
+  load = book.next_load
+  for _, tile in load.pots {
+    own = tile.spot else continue
+    if tile.role != :test or tile.is_pinned or unknown.has(own) { continue }
+    for spot in unknown.filter(it => load.kiln.fits(tile.height, it)) {
+      expect load.pot_at(spot).map(id => load.pots[id]) is some(holder)
+        and (holder.is_pinned or holder.role != :everyday or not load.kiln.fits(holder.height, own))
+    }
+  }
+}
+
+test "tests don't stand together while a lonely unknown spot that they fit stays empty" (
+  seed: u32,
+) {
+  var book = made_up_book(seed)
+  unknown = prospects_of(book).filter(it => it.verdict == :unknown).map(it => it.spot)
+  recommend(edit book)
+  load = book.next_load
+  tiles = load.pots.values().filter(it => it.role == :test)
+  tested = tiles.filter_map(it => it.spot)
+  for spot in unknown {
+    if load.pot_at(spot) is not none or tested.any(it => nearness(it, spot) > 0) { continue }
+    free_to_go = tiles.filter(it => not it.is_pinned and load.kiln.fits(it.height, spot))
+    stands = free_to_go.filter_map(it => it.spot)
+    expect stands.all(a => stands.all(b => a == b or nearness(a, b) == 0))
+  }
+}
+
+// The best packing gives each spot, from the lowest up, the shortest pot that's left.
+fn most_that_fit(pots: [Pot], spots: [Spot], kiln: Kiln) -> Int {
   var heights = pots.map(it => it.height).sorted(), most = 0
-  for headroom in kiln.spots().map(spot => kiln.headrooms[spot.shelf]).sorted() {
+  for headroom in spots.map(spot => kiln.headrooms[spot.shelf]).sorted() {
     if heights.get(most) is some(height) and height <= headroom { most += 1 }
   }
 
-  expect places(Book(kiln), pots).count(place => place != "bench") == most
+  most
+}
+
+test "as many valuable pieces go in, and onto proven spots, as any packing could manage" (
+  seed: u32,
+) {
+  var book = made_up_book(seed)
+  pinned = book.next_load.pots.values().filter(it => it.is_pinned).filter_map(it => it.spot)
+  free = prospects_of(book).filter(it => not pinned.has(it.spot))
+  proven = free.filter(it => it.verdict == :proven).map(it => it.spot)
+  recommend(edit book)
+  kiln = book.next_load.kiln
+  pieces = book.next_load.pots.values().filter(it => it.role == :valuable and not it.is_pinned)
+  stands = pieces.filter_map(it => it.spot)
+  expect stands.size == most_that_fit(pieces, free.map(it => it.spot), kiln)
+  expect stands.count(spot => proven.has(spot)) == most_that_fit(pieces, proven, kiln)
 }
