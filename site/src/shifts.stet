@@ -63,7 +63,7 @@ fn change_at(earlier: [Sample], later: [Sample], spot: Spot, measure: Measure) -
   if old_reading.is_thin() or new_reading.is_thin() { return none }
   (before, after) = (old_reading.mean(it => measure.of(it)), new_reading.mean(it => measure.of(it)))
   gap = (after - before).abs()
-  if gap < least_shift or F64(gap) < chance_gap(old_reading, new_reading, measure) {
+  if gap < least_shift or not is_beyond_luck(gap, old_reading, new_reading, measure) {
     return Change { before, after, trend: :steady }
   }
 
@@ -71,19 +71,33 @@ fn change_at(earlier: [Sample], later: [Sample], spot: Spot, measure: Measure) -
   Change { before, after, trend: if is_better { :better } else { :worse } }
 }
 
-// Pots differ from firing to firing even when the kiln is the same. This is the gap that such luck
-// seldom exceeds: two standard errors of the difference between the two weighted means.
-fn chance_gap(before: Reading, after: Reading, measure: Measure) -> F64 {
-  values = (before.nearby + after.nearby).map(sample => F64(measure.of(sample)))
-  mean = values.sum() / F64(values.size)
-  variance = values.sum(value => (value - mean) * (value - mean)) / F64(values.size)
-  2.0 * (variance * (uncertainty(before) + uncertainty(after))).sqrt()
+// Pots differ from firing to firing even when the kiln is the same, but such luck seldom makes a
+// gap of two standard errors of the difference between the two weighted means. That's when
+//
+//     gap² ≥ 4 × variance × (the uncertainty before + the uncertainty after)
+//
+// It's multiplied out into whole numbers, since floats can round a tie the wrong way.
+fn is_beyond_luck(gap: Int, before: Reading, after: Reading, measure: Measure) -> Bool {
+  variance = variance_of(before.nearby + after.nearby, measure)
+  (early, late) = (uncertainty(before), uncertainty(after))
+  variance.under * early.under * late.under * gap * gap
+    >= 4 * variance.over * (early.over * late.under + late.over * early.under)
+}
+
+data Fraction { over: i128, under: i128 }
+
+fn variance_of(samples: [Sample], measure: Measure) -> Fraction {
+  count = i128(samples.size)
+  total = i128(samples.sum(it => measure.of(it)))
+  squares = samples.sum(it => measure.of(it) * measure.of(it))
+  Fraction { over: count * squares - total * total, under: count * count }
 }
 
 // For n pots of equal weight, this is 1/n.
-fn uncertainty(reading: Reading) -> F64 {
+fn uncertainty(reading: Reading) -> Fraction {
   squares = reading.nearby.sum(sample => nearness(sample.spot, reading.spot).pow(2))
-  F64(squares) / F64(reading.weight().pow(2))
+  weight = i128(reading.weight())
+  Fraction { over: squares, under: weight * weight }
 }
 
 pub table Finding | label: Str {

@@ -19,6 +19,14 @@ test "a difference that luck could explain isn't a shift" {
   expect mixed == Change { before: 40, after: 70, trend: :steady }
 }
 
+// The variance is 60,000/49 and the uncertainties are 1/6 and 4/25, so the standard error is 20.
+test "a difference of exactly two standard errors is a shift" {
+  (cracked, beside) = (sample("1-A1", :jade, [:crack]), sample("1-A2", :jade, [:crack]))
+  later = [sample("1-A1", :jade), sample("1-A2", :jade)] + List.filled(6, beside)
+  change = change_at(List.filled(6, cracked), later, at("1-A1"), :faults)
+  expect change == Change { before: 100, after: 60, trend: :better }
+}
+
 test "a difference under 20 points isn't a shift, however sure it is" {
   greens = List.filled(50, Shade.green)
   expect color_change(greens, List.filled(50, Shade.jade))?.trend == some(:better)
