@@ -1,7 +1,11 @@
 // Compares the kiln before and after a repair, spot by spot.
+import time { Date }
 import ./book { Book, Firing, Repair }
 import ./evidence { Reading, Sample, nearness, reading_at, samples_of }
 import ./kiln { Spot }
+import ./standards { fired_in, fired_just_after, fired_just_before, has_repair_between }
+
+part proofs/shifts
 
 pub table Measure | label: Str {
   color           | "Color"
@@ -31,10 +35,20 @@ pub data Comparison { before: List<Firing>, after: List<Firing> }
 // Finds the firings on each side of a repair, as far as the next repairs. Repairs that have no
 // firing between them can't be told apart, so they share a comparison.
 pub fn around(book: Book, repair: Repair) -> Comparison {
+  claim if book.repairs.has(repair) {
+    is_permutation(result.before, fired_just_before(book, repair.date))
+      and is_permutation(result.after, fired_just_after(book, repair.date))
+  }
+
   periods = book.fired_periods()
   first_after = book.period_of(repair.date)
   earlier = periods.last_where(period => period < first_after)
   later = periods.first_where(period => period >= first_after)
+  proof if book.repairs.has(repair) {
+    last_period_before(book, repair, earlier)
+    first_period_after(book, repair, later)
+  }
+
   Comparison {
     before: earlier.map(period => book.firings_in(period)) else [],
     after: later.map(period => book.firings_in(period)) else [],
@@ -109,6 +123,11 @@ pub table Finding | label: Str {
 
 // Among many spots, a few will seem to change by luck. So a shift takes at least one in ten.
 pub fn finding_of(changes: [Change]) -> Finding {
+  spec moved = changes.count(it => it.trend == :better or it.trend == :worse)
+  claim (result == :too_soon) == (changes.size == 0)
+  claim (result == :steady) == (changes.size > 0 and moved == 0)
+  claim (result == :shifted) == (moved > 0 and moved * 10 >= changes.size)
+
   changed = changes.count(change => change.trend != :steady)
   if changes.is_empty() { return :too_soon }
   if changed == 0 { return :steady }

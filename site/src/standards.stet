@@ -1,5 +1,6 @@
 // README.md's rules for judging a spot, as the claims of other files state them. The numbers are
 // written out, and none of the code is called, so that one slip can't change both.
+import time { Date }
 import ./book { Book, Firing, FiringId }
 import ./evidence { Sample }
 import ./kiln { Spot }
@@ -131,4 +132,28 @@ pub spec fn is_unknown_now(book: Book, spot: Spot) -> Bool {
 
 pub spec fn weight_now(book: Book, spot: Spot) -> Int {
   weight_near(results_in(fired_since_repair(book), none), spot)
+}
+
+// What a repair is compared by.
+
+pub spec fn has_repair_between(book: Book, early: Date, late: Date) -> Bool {
+  any repair in book.repairs { early < repair.date and repair.date <= late }
+}
+
+// The firings before a day, back from the last of them as far as the repair before that one.
+pub spec fn fired_just_before(book: Book, day: Date) -> List<Firing> {
+  book.firings.filter(
+    firing => firing.date < day and book.firings.all(other => {
+      other.date >= day or not has_repair_between(book, firing.date, other.date)
+    })
+  )
+}
+
+// The firings from a day on, from the first of them as far as the repair after that one.
+pub spec fn fired_just_after(book: Book, day: Date) -> List<Firing> {
+  book.firings.filter(
+    firing => firing.date >= day and book.firings.all(other => {
+      other.date < day or not has_repair_between(book, other.date, firing.date)
+    })
+  )
 }
