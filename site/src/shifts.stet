@@ -3,7 +3,11 @@ import time { Date }
 import ./book { Book, Firing, Repair }
 import ./evidence { Reading, Sample, nearness, reading_at, samples_of }
 import ./kiln { Spot }
-import ./standards { fired_in, fired_just_after, fired_just_before, has_repair_between }
+import ./standards {
+  Side, fired_in, fired_just_after, fired_just_before, has_repair_between, is_fair_report, is_near,
+  is_rounded, is_two_standard_errors, points, points_near, results_in, side_at, times_counted,
+  weight_near,
+}
 
 part proofs/shifts
 
@@ -14,10 +18,16 @@ pub table Measure | label: Str {
 
 // Both measures run from 0 to 100, so one threshold serves for them.
 fn Measure.of(self, sample: Sample) -> Int {
+  claim result == points(sample, self)
+
   match self {
     :color => sample.shade.score
     :faults => if sample.faults.is_empty() { 0 } else { 100 }
   }
+}
+
+fn Measure.mean_of(self, reading: Reading) -> Int {
+  if self == :color { reading.score() } else { reading.fault_percent() }
 }
 
 pub const least_shift = 20
@@ -57,6 +67,18 @@ pub fn around(book: Book, repair: Repair) -> Comparison {
 
 // Has an entry for each of the spots that can be compared.
 pub fn Comparison.changes(self, spots: [Spot], measure: Measure) -> Map<Spot, Change> {
+  claim every spot in spots {
+    is_fair_report(
+      result.get(spot),
+      results_in(@before, none),
+      results_in(@after, none),
+      spot,
+      measure,
+    )
+  }
+
+  claim every spot, _ in result { spots.has(spot) }
+
   (before, after) = (samples_of(@before), samples_of(@after))
   var changes = Map<Spot, Change>()
   for spot in spots {
@@ -73,9 +95,16 @@ fn change_at(earlier: [Sample], later: [Sample], spot: Spot, measure: Measure) -
     change.after - change.before >= least_shift or change.before - change.after >= least_shift
   }
 
+  claim is_fair_report(result, earlier, later, spot, measure)
+
+  proof {
+    nearby_is_enough(earlier, spot, measure)
+    nearby_is_enough(later, spot, measure)
+  }
+
   (old_reading, new_reading) = (try reading_at(earlier, spot), try reading_at(later, spot))
   if old_reading.is_thin() or new_reading.is_thin() { return none }
-  (before, after) = (old_reading.mean(it => measure.of(it)), new_reading.mean(it => measure.of(it)))
+  (before, after) = (measure.mean_of(old_reading), measure.mean_of(new_reading))
   gap = (after - before).abs()
   if gap < least_shift or not is_beyond_luck(gap, old_reading, new_reading, measure) {
     return Change { before, after, trend: :steady }
@@ -85,6 +114,30 @@ fn change_at(earlier: [Sample], later: [Sample], spot: Spot, measure: Measure) -
   Change { before, after, trend: if is_better { :better } else { :worse } }
 }
 
+// The harm: however the pots scatter, a move of 50 points isn't put down to luck once each side
+// weighs as much as eight pots in the spot.
+pub proof fn large_moves_are_reported(
+  report: Change?,
+  earlier: [Sample],
+  later: [Sample],
+  spot: Spot,
+  measure: Measure,
+) {
+  require is_fair_report(report, earlier, later, spot, measure)
+  require weight_near(earlier, spot) >= 48, weight_near(later, spot) >= 48
+  claim report is some(change)
+    and (change.trend != :steady or -50 < change.after - change.before < 50)
+
+  side_is_bounded(earlier, spot, measure)
+  side_is_bounded(later, spot, measure)
+  if report is some(change) {
+    gap = max(change.after - change.before, change.before - change.after)
+    if gap >= 50 {
+      luck_is_bounded(gap, side_at(earlier, spot, measure), side_at(later, spot, measure))
+    }
+  }
+}
+
 // Pots differ from firing to firing even when the kiln is the same, but such luck seldom makes a
 // gap of two standard errors of the difference between the two weighted means. That's when
 //
@@ -92,8 +145,27 @@ fn change_at(earlier: [Sample], later: [Sample], spot: Spot, measure: Measure) -
 //
 // It's multiplied out into whole numbers, since floats can round a tie the wrong way.
 fn is_beyond_luck(gap: Int, before: Reading, after: Reading, measure: Measure) -> Bool {
+  claim result == is_two_standard_errors(
+    gap,
+    side_at(before.nearby, before.spot, measure),
+    side_at(after.nearby, after.spot, measure),
+  )
+
+  proof {
+    all_are_near(before.nearby, before.spot, measure)
+    all_are_near(after.nearby, after.spot, measure)
+  }
+
   variance = variance_of(before.nearby + after.nearby, measure)
   (early, late) = (uncertainty(before), uncertainty(after))
+  proof multiplied_out(
+    gap,
+    side_at(before.nearby, before.spot, measure),
+    side_at(after.nearby, after.spot, measure),
+    variance,
+    early,
+    late,
+  )
   variance.under * early.under * late.under * gap * gap
     >= 4 * variance.over * (early.over * late.under + late.over * early.under)
 }
@@ -101,6 +173,12 @@ fn is_beyond_luck(gap: Int, before: Reading, after: Reading, measure: Measure) -
 data Fraction { over: i128, under: i128 }
 
 fn variance_of(samples: [Sample], measure: Measure) -> Fraction {
+  spec points_total = samples.sum(it => points(it, measure))
+  claim result.over
+    == samples.size * samples.sum(it => points(it, measure) * points(it, measure))
+      - points_total * points_total
+  claim result.under == samples.size * samples.size
+
   count = i128(samples.size)
   total = i128(samples.sum(it => measure.of(it)))
   squares = samples.sum(it => measure.of(it) * measure.of(it))
@@ -109,6 +187,11 @@ fn variance_of(samples: [Sample], measure: Measure) -> Fraction {
 
 // For n pots of equal weight, this is 1/n.
 fn uncertainty(reading: Reading) -> Fraction {
+  claim result.over == reading.nearby.sum(
+    it => times_counted(it.spot, reading.spot) * times_counted(it.spot, reading.spot)
+  )
+  claim result.under == reading.weight() * reading.weight()
+
   squares = reading.nearby.sum(sample => nearness(sample.spot, reading.spot).pow(2))
   weight = i128(reading.weight())
   Fraction { over: squares, under: weight * weight }

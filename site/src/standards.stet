@@ -6,6 +6,7 @@ import ./evidence { Sample }
 import ./kiln { Spot }
 import ./loads { PotId }
 import ./pots { Fault, Pot, Shade }
+import ./shifts { Change, Measure }
 
 // Each repair starts a period, and a firing on the day of a repair is after it.
 pub spec fn fired_in(book: Book, period: Int) -> List<Firing> {
@@ -156,4 +157,59 @@ pub spec fn fired_just_after(book: Book, day: Date) -> List<Firing> {
       other.date < day or not has_repair_between(book, other.date, firing.date)
     })
   )
+}
+
+pub spec fn points(sample: Sample, measure: Measure) -> Int {
+  if measure == :color { color_points(sample.shade) } else { fault_points(sample) }
+}
+
+pub spec fn points_near(samples: [Sample], spot: Spot, measure: Measure) -> Int {
+  if measure == :color { color_near(samples, spot) } else { faults_near(samples, spot) }
+}
+
+// What one side of a repair adds to a standard error. `total` and `squares` take each nearby pot
+// once.
+pub spec data Side { pots: Int, total: Int, squares: Int, weight: Int, squared_weights: Int }
+
+pub spec fn side_at(samples: [Sample], spot: Spot, measure: Measure) -> Side {
+  Side {
+    pots: samples.count(it => is_near(it.spot, spot)),
+    total: samples.sum(it => if is_near(it.spot, spot) { points(it, measure) } else { 0 }),
+    squares: samples.sum(it => if is_near(it.spot, spot) {
+      points(it, measure) * points(it, measure)
+    } else {
+      0
+    }),
+    weight: weight_near(samples, spot),
+    squared_weights: samples.sum(it => times_counted(it.spot, spot) * times_counted(it.spot, spot)),
+  }
+}
+
+// gap² ≥ 4 × variance × (Σw²/(Σw)² before + Σw²/(Σw)² after), with the divisions multiplied out.
+pub spec fn is_two_standard_errors(gap: Int, a: Side, b: Side) -> Bool {
+  opaque
+  (pots, total) = (a.pots + b.pots, a.total + b.total)
+  (a_scale, b_scale) = (a.weight * a.weight, b.weight * b.weight)
+  spread = pots * (a.squares + b.squares) - total * total
+  pots * pots * a_scale * b_scale * gap * gap
+    >= 4 * spread * (a.squared_weights * b_scale + b.squared_weights * a_scale)
+}
+
+// All that's to be said of a spot, given the results on each side of a repair.
+pub spec fn is_fair_report(
+  report: Change?,
+  earlier: [Sample],
+  later: [Sample],
+  spot: Spot,
+  measure: Measure,
+) -> Bool {
+  (a, b) = (side_at(earlier, spot, measure), side_at(later, spot, measure))
+  change = report else return a.weight < 12 or b.weight < 12
+  gain = if measure == :color { change.after - change.before } else { change.before - change.after }
+  a.weight >= 12
+    and b.weight >= 12
+    and is_rounded(change.before, points_near(earlier, spot, measure), a.weight)
+    and is_rounded(change.after, points_near(later, spot, measure), b.weight)
+    and (change.trend == :better) == (gain >= 20 and is_two_standard_errors(gain, a, b))
+    and (change.trend == :worse) == (gain <= -20 and is_two_standard_errors(-gain, a, b))
 }
