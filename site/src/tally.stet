@@ -1,11 +1,20 @@
 // Plain totals for a group of pots, such as a firing or a glaze batch.
 import ./evidence { rounded_mean }
-import ./pots { Pot, Shade }
+import ./pots { Fault, Pot, Shade }
 
 // As on the map, a pot only counts once its color has been logged.
 pub data Tally { pots: Int, shades: List<Shade>, harmed: Int }
 
 pub fn Tally.new(pots: [Pot]) -> Tally {
+  claim result.pots == pots.size
+  claim every shade: Shade {
+    result.shades.count(it => it == shade) == pots.count(pot => pot.shade == shade)
+  }
+
+  claim result.harmed == pots.count(
+    pot => pot.shade is not none and Fault.all.any(fault => pot.faults.get(fault) == some(:firing))
+  )
+
   Tally {
     pots: pots.size,
     shades: pots.filter_map(pot => pot.shade),
