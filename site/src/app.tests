@@ -4,7 +4,7 @@ import ./helpers { day, fired_pot, pot }
 import ./kiln { Kiln }
 import ./loads { Load }
 import ./page_helpers { click_spot, load_of, open_book, small_book, spot_label }
-import ./pots { Role }
+import ./pots { Role, Shade }
 
 with test_tabs
 
@@ -56,4 +56,19 @@ test "years of firings in the largest kiln are mapped, planned and logged" {
   click_spot(tab, "1-A1")
   tab.click("Olive")
   expect spot_label(tab, "1-A1") == "1-A1: Pot. Olive"
+}
+
+test "years of firings on each side of a repair are compared" {
+  set_time_limit(120s)
+  kiln = Kiln { headrooms: [30, 30, 20, 20, 10, 10], rows: 4, columns: 8 }
+  var book = Book(kiln)
+  book.add_repair(day("2020-06-01"), "")
+  for (date, shade) in [("2020-01-01", Shade.olive), ("2021-01-01", :jade)] {
+    var full = Load(kiln)
+    for spot in kiln.spots() { full.add(fired_pot(spot.name(), shade)) }
+    for _ in 0..20 { book.add_firing(day(date), "", full) }
+  }
+
+  tab = open_book(book, address: "/repairs")
+  expect tab.texts(css(".figures dd")) == ["192", "0", "0", "0"]
 }

@@ -57,6 +57,22 @@ test "a fault counts against the spot only while it's marked as from the firing"
   }
 }
 
+test "a fault that's ticked on the bench is still from before once the pot has been fired" {
+  tab = open_book(small_book(), address: "/load")
+  click_spot(tab, "2-B4")
+  tab.click("Crack")
+  tab.type("Glaze batch", "Pine ash")
+  tab.click("Add")
+  tab.click("Fire this load")
+  tab.click("Fire")
+  click_spot(tab, "2-B4")
+  tab.click("Jade")
+  expect spot_label(tab, "2-B4") == "2-B4: Bowl. Jade (before firing: crack)"
+  tab.click("Map")
+  tab.type("Glaze batch", "Pine ash")
+  expect spot_label(tab, "2-B4") == "2-B4: Thin evidence, color 100, faults 0%"
+}
+
 test "a pot that was logged in the wrong place can move only to an empty spot that it fits" {
   tab = open_fresh_firing()
   click_spot(tab, "1-A4")

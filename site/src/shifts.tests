@@ -27,6 +27,21 @@ test "a difference of exactly two standard errors is a shift" {
   expect change == Change { before: 100, after: 60, trend: :better }
 }
 
+// Before, 4 of 8 are cracked, and after, 0 or 1 of 8. Two standard errors are 43.3, and then 46.4.
+test "a difference is steady short of two standard errors, and a shift past them" {
+  (sound, cracked) = (sample("1-A1", :jade), sample("1-A1", :jade, [:crack]))
+  half = List.filled(4, sound) + List.filled(4, cracked)
+  expect change_at(half, List.filled(8, sound), at("1-A1"), :faults)?.trend == some(:better)
+  nearly = change_at(half, List.filled(7, sound) + [cracked], at("1-A1"), :faults)
+  expect nearly == Change { before: 50, after: 13, trend: :steady }
+}
+
+test "thousands of pots on each side of a repair are compared without overflow" {
+  mixed = List.filled(10_000, Shade.jade) + List.filled(10_000, Shade.straw)
+  change = color_change(mixed, List.filled(20_000, Shade.straw))
+  expect change == Change { before: 55, after: 10, trend: :worse }
+}
+
 test "a difference under 20 points isn't a shift, however sure it is" {
   greens = List.filled(50, Shade.green)
   expect color_change(greens, List.filled(50, Shade.jade))?.trend == some(:better)

@@ -1,6 +1,7 @@
 // Plain totals for a group of pots, such as a firing or a glaze batch.
 import ./evidence { rounded_mean }
 import ./pots { Fault, Pot, Shade }
+import ./standards { color_points, is_rounded }
 
 // As on the map, a pot only counts once its color has been logged.
 pub data Tally { pots: Int, shades: List<Shade>, harmed: Int }
@@ -27,6 +28,9 @@ pub fn Tally.logged(self) -> Int { @shades.size }
 pub fn Tally.count_of(self, shade: Shade) -> Int { @shades.count(it => it == shade) }
 
 pub fn Tally.score(self) -> Int? {
+  claim (result is none) == (@shades.size == 0)
+  claim if result is some(score) { is_rounded(score, @shades.sum(color_points), @shades.size) }
+
   if @shades.is_empty() { return none }
   rounded_mean(@shades.sum(shade => Int(shade.score)), @shades.size)
 }

@@ -1,0 +1,105 @@
+// Compares what the page says of each spot with a slow, plain reading of README.md, which starts
+// from the book's pots and calls none of the page's rules.
+import test_tabs { css }
+import ./book { Book }
+import ./evidence { reading_at, samples_in, verdict_of }
+import ./kiln { Spot }
+import ./made_up { made_up_book }
+import ./page_helpers { open_book, spot_label }
+import ./pots { Pot, Shade }
+
+fn logged_pots(book: Book, period: Int, batch: Str?) -> List<Pot> {
+  firings =
+    book.firings.filter(firing => book.repairs.count(it => not (it.date > firing.date)) == period)
+  pots = firings.flat_map(firing => firing.load.pots.values())
+  pots.filter(pot => pot.shade is not none and (batch is none or batch == pot.batch))
+}
+
+fn times_counted(pot: Pot, spot: Spot) -> Int {
+  stood = pot.spot else return 0
+  across = (stood.row - spot.row).pow(2) + (stood.column - spot.column).pow(2)
+  if stood.shelf == spot.shelf { return [6, 2, 1].get(across) else 0 }
+  if across == 0 and (stood.shelf - spot.shelf).abs() == 1 { 1 } else { 0 }
+}
+
+table points(shade: Shade?) -> Int {
+  some(:jade)                 => 100
+  some(:green)                => 80
+  some(:olive) or some(:gray) => 45
+  else                        => 10
+}
+
+fn is_harmed(pot: Pot) -> Bool { pot.faults.values().has(:firing) }
+
+// Gives the verdict, the color and the share of faults.
+fn judge(pots: [Pot], spot: Spot) -> (Text, Int, Int)? {
+  votes = pots.flat_map(pot => List.filled(times_counted(pot, spot), pot))
+  if votes.is_empty() { return none }
+  color = (10 * votes.sum(pot => points(pot.shade)) / votes.size + 5) / 10
+  faults = (1000 * votes.count(is_harmed) / votes.size + 5) / 10
+  own = pots.filter(pot => pot.spot == spot)
+  good = own.count(pot => points(pot.shade) >= 80 and not is_harmed(pot))
+  lost_to_air =
+    votes.sum(pot => if pot.shade is some(:olive | :straw) { 100 - points(pot.shade) } else { 0 })
+  lost_to_cold =
+    votes.sum(pot => if pot.shade is some(:gray | :milky) { 100 - points(pot.shade) } else { 0 })
+  if votes.size < 12 { return ("Thin evidence", color, faults) }
+  if faults > 25 { return ("Prone to faults", color, faults) }
+  if color < 70 {
+    return (if lost_to_cold > lost_to_air { "Too cool" } else { "Too much air" }, color, faults)
+  }
+
+  (if good >= 2 and 3 * (own.size - good) <= good { "Proven" } else { "Promising" }, color, faults)
+}
+
+test "each spot's verdict and figures are what a plain count of the pots gives" (seed: u32) {
+  book = made_up_book(seed)
+  batches: List<Text?> = [none, "A", "B"]
+  for period in 0..=book.repairs.size {
+    for batch in batches {
+      (samples, pots) = (samples_in(book, period, batch: batch), logged_pots(book, period, batch))
+      for spot in book.next_load.kiln.spots() {
+        found = reading_at(samples, spot)
+          .map(it => (Text(verdict_of(it).label), it.score(), it.fault_percent()))
+        expect found == judge(pots, spot)
+      }
+    }
+  }
+}
+
+fn map_label(pots: [Pot], spot: Spot) -> Text {
+  (verdict, color, faults) = judge(pots, spot) else return "{spot.name()}: Unknown"
+  "{spot.name()}: {verdict}, color {color}, faults {faults}%"
+}
+
+test "the map and the next load show what's been fired since the last repair" with test_tabs {
+  book = made_up_book(each(33, 47, 108, 120))
+  spots = book.next_load.kiln.spots()
+  pots = logged_pots(book, book.repairs.size, none)
+  unknown = spots.count(spot => judge(pots, spot) is none)
+  proven = spots.count(spot => judge(pots, spot)?.0 == "Proven")
+
+  // These books were chosen for having both kinds of spot, and one that a repair made unknown.
+  expect unknown > 0 and proven > 0
+  expect spots.any(
+    it => judge(pots, it) is none and judge(logged_pots(book, 0, none), it) is not none
+  )
+
+  tab = open_book(book)
+  for spot in spots { expect spot_label(tab, spot.name()) == map_label(pots, spot) }
+  expect tab.texts(css(".spot .disc")).count(it => it == "?") == unknown
+  expect tab.texts(css(".tally li"))[0] == "{proven} proven"
+
+  tab.type("Glaze batch", "A")
+  of_batch = logged_pots(book, book.repairs.size, "A")
+  for spot in spots {
+    expect spot_label(tab, spot.name()) == map_label(of_batch, spot)
+  }
+
+  tab.click("Next load")
+  for spot in spots {
+    expect spot_label(tab, spot.name()).ends_with(". {judge(pots, spot)?.0 else "Unknown"}")
+  }
+
+  expect tab.texts(css(".spot .disc")).count(it => it == "?") == unknown
+}
