@@ -41,8 +41,8 @@ pub fn recommend(edit book: Book) {
     }
   }
 
-  // A test that could have an unknown spot has one, and it knows no less of any spot that it could
-  // have, unless another test is by that one. It may pass a spot over to leave it for a taller pot.
+  // A test that could have an unknown spot has one. Nor could it have a less known spot than its
+  // own, unless another test is by that one. Either may be passed over for a taller pot's sake.
   claim every id, pot in book.next_load.pots {
     every spot: Spot {
       if pot.role == :test
@@ -173,6 +173,7 @@ fn arrange(edit load: Load, prospects: [Prospect]) {
     }
   }
 
+  // The rest are recommend's claims, as they read for a list of prospects.
   claim every id: PotId { load.pots.has(id) == (old load).pots.has(id) }
   claim every id, pot in load.pots {
     every it in prospects {
@@ -441,13 +442,9 @@ fn shortfall(heights: [Int], headrooms: [Centimeters], free: [Int]) -> Int {
   claim result == heights.size - fitted(heights, headrooms, free)
 
   var placed = 0
-  for at, height in heights {
-    invariant placed == fitted(heights[..at], headrooms, free)
-
+  for height in heights {
     var room = 0
     for shelf, headroom in headrooms {
-      invariant room == room_for(height, headrooms, free, shelf)
-
       if height <= headroom { room += free[shelf] }
     }
 

@@ -1,5 +1,4 @@
 // Compares the kiln before and after a repair, spot by spot.
-import time { Date }
 import ./book { Book, Firing, Repair }
 import ./evidence { Reading, Sample, nearness, reading_at, samples_of }
 import ./kiln { Spot }
@@ -129,7 +128,7 @@ pub proof fn large_moves_are_reported(
     and (change.trend != :steady or -50 < change.after - change.before < 50)
 
   side_is_bounded(earlier, spot, measure)
-  side_is_bounded(later, spot, measure)
+  side_is_bounded(later, spot, measure)  // The same bounds hold on both sides.
   if report is some(change) {
     gap = max(change.after - change.before, change.before - change.after)
     if gap >= 50 {

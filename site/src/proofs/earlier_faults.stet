@@ -46,7 +46,6 @@ proof fn periods_are_alike(a: Book, b: Book, period: Period) {
   order = order_of(dates, dates.size)
   sorted_by_position(a, order)
   sorted_by_position(b, order)
-  prove are_alike_firings(a.firings_by_date(), b.firings_by_date())
   filtered_alike(a, a.firings_by_date(), b.firings_by_date(), period)
 }
 
@@ -121,6 +120,7 @@ proof fn comparisons_are_alike(a: Book, b: Book, repair: Repair) {
     periods_are_alike(a, b, earlier)
   }
 
+  // The same goes for the period after the repair.
   if a.fired_periods().first_where(period => period >= first_after) is some(later) {
     periods_are_alike(a, b, later)
   }

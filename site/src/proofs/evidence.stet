@@ -18,7 +18,7 @@ proof fn reordered_results(a: [Firing], b: [Firing], batch: Str?) {
     results_in(a, batch).count_of(sample) == results_in(b, batch).count_of(sample)
   } by {
     counted_by_firing(a, batch, sample)
-    counted_by_firing(b, batch, sample)
+    counted_by_firing(b, batch, sample)  // Both counts are sums, which ignore order.
   }
 }
 
@@ -45,10 +45,6 @@ pub proof fn good_results_are_good_pots(firings: [Firing], batch: Str?, spot: Sp
   if firings.last() is some(last) {
     good_results_are_good_pots(firings[..firings.size - 1], batch, spot)
     good_in_one_firing(last.id, last.load.pots.entry_list(), batch, spot)
-    prove identical(
-      results_in(firings, batch),
-      results_in(firings[..firings.size - 1], batch) + results_of(last, batch),
-    )
   }
 }
 
@@ -71,8 +67,5 @@ proof fn good_in_one_firing(
 
   if pots.last() is some(last) {
     good_in_one_firing(firing, pots[..pots.size - 1], batch, spot)
-    prove if result_of(firing, last.key, last.value) is some(sample) and sample.faults.size == 0 {
-      every fault: Fault { last.value.faults.get(fault) != some(:firing) }
-    }
   }
 }

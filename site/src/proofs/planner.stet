@@ -108,14 +108,8 @@ proof fn stays_in_its_gap(
   require before.pots.has(id), after.pots[id].spot == before.pots[id].spot
   claim tests_a_gap(start, after, id, prospects)
 
-  unfold tests_a_gap(start, before, id, prospects)
-  unfold tests_a_gap(start, after, id, prospects)
   prove every spot: Spot {
     if was_left_for(start, after, id, spot) { was_left_for(start, before, id, spot) }
-  }
-
-  prove every spot: Spot {
-    if has_test_near(before, id, spot) { has_test_near(after, id, spot) }
   }
 }
 

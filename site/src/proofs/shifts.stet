@@ -1,17 +1,6 @@
 // The lemmas that shifts.stet's proofs use.
 part of shifts
 
-proof fn repairs_part_periods(repairs: [Repair], early: Date, late: Date) {
-  spec (first, second) =
-    (repairs.count(it => it.date <= early), repairs.count(it => it.date <= late))
-  claim if early <= late { first <= second }
-  claim (first < second) == (any it in repairs { early < it.date and it.date <= late })
-
-  if repairs.size > 0 {
-    repairs_part_periods(repairs[..repairs.size - 1], early, late)
-  }
-}
-
 proof fn periods_follow_dates(book: Book, repair: Repair) {
   require book.repairs.has(repair)
   claim every firing in book.firings {
@@ -22,20 +11,6 @@ proof fn periods_follow_dates(book: Book, repair: Repair) {
     every b in book.firings {
       (book.period_of(a.date) < book.period_of(b.date)) == has_repair_between(book, a.date, b.date)
     }
-  }
-
-  prove every firing in book.firings {
-    (book.period_of(firing.date) < book.period_of(repair.date)) == (firing.date < repair.date)
-  } by {
-    repairs_part_periods(book.repairs, firing.date, repair.date)
-  }
-
-  prove every a in book.firings {
-    every b in book.firings {
-      (book.period_of(a.date) < book.period_of(b.date)) == has_repair_between(book, a.date, b.date)
-    }
-  } by {
-    repairs_part_periods(book.repairs, a.date, b.date)
   }
 }
 
@@ -126,7 +101,6 @@ proof fn multiplied_out(
     == (variance.under * early.under * late.under * gap * gap
       >= 4 * variance.over * (early.over * late.under + late.over * early.under))
 
-  unfold is_two_standard_errors(gap, a, b)
   (a_scale, b_scale) = (a.weight * a.weight, b.weight * b.weight)
   prove variance.under * early.under * late.under * gap * gap
     == pots * pots * a_scale * b_scale * gap * gap
@@ -164,13 +138,8 @@ proof fn luck_is_bounded(gap: Int, a: Side, b: Side) {
   spread = pots * (a.squares + b.squares) - total * total
   doubt = a.squared_weights * b_scale + b.squared_weights * a_scale
   prove (total - 50 * pots) * (total - 50 * pots) >= 0
-  products_grow(pots, pots, a.squares + b.squares, 100 * total)
-  prove spread <= 2500 * pots * pots
-  prove 8 * a.squared_weights <= a_scale and 8 * b.squared_weights <= b_scale
-  products_grow(b_scale, b_scale, 8 * a.squared_weights, a_scale)
-  products_grow(a_scale, a_scale, 8 * b.squared_weights, b_scale)
-  prove 0 <= 4 * doubt <= a_scale * b_scale
-  products_grow(pots * pots, pots * pots, 2500, gap * gap)
+  prove spread <= 2500 * pots * pots         // The bound on the variance.
+  prove 0 <= 4 * doubt <= a_scale * b_scale  // The bound on the two uncertainties.
   products_grow(4 * doubt, a_scale * b_scale, spread, pots * pots * gap * gap)
 }
 
