@@ -1,4 +1,5 @@
 import test_tabs { BrowserTab, css, open_blank_tab, open_tab }
+import ./helpers { day }
 import ./page_helpers { open_book, small_book }
 
 with test_tabs
@@ -62,6 +63,14 @@ test "a file that isn't a book, or that breaks a rule, changes nothing" {
   }
 
   expect tab.is_disabled("Undo")
+}
+
+test "a backup in which two repairs share an id is refused" {
+  var book = small_book()
+  book.add_repair(day("2020-05-15"), "New door")
+  expect read_backup(json.encode(book)) == book
+  book.repairs.push(copy book.repairs[0])
+  expect read_backup(json.encode(book)) is none
 }
 
 test "a saved book that can't be read is reported" {

@@ -103,6 +103,15 @@ test "a pot is dragged from the list to a spot, and on to another" {
   expect places(tab)[0] == "25 cm, 1-A4" and tab.count(css("dialog, .carried, .panel h2")) == 0
 }
 
+test "a pot that was dragged stays there when places are recommended" {
+  tab = open_load()
+  tab.resize(1300, 900)
+  tab.drag(css(".pot-row", showing: "Vase"), spot("1-B2"))
+  wait(1s)
+  tab.click("Recommend places")
+  expect places(tab)[0] == "25 cm, 1-B2" and tab.texts(css(".figures dd"))[0] == "3/4"
+}
+
 test "a drag onto a low shelf or a taken spot, or one that's given up, moves nothing" {
   tab = open_load()
   tab.resize(1300, 900)

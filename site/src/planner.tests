@@ -25,6 +25,12 @@ test "a valuable piece gets the proven spot, though everyday ware was listed fir
   expect places(book, [pot(5), pot(5, role: :valuable)])[1] == "1-B4"
 }
 
+test "of several proven spots, a valuable piece gets the greenest" {
+  row = Kiln { headrooms: [10], rows: 1, columns: 5 }
+  fired = [fired_pot("1-A1", :green), fired_pot("1-A3", :jade), fired_pot("1-A5", :green)]
+  expect places(book_with(fired, kiln: row), [pot(5, role: :valuable)]) == ["1-A3"]
+}
+
 test "a valuable piece that's too tall for the proven spot gets the best one that it fits" {
   book = book_with([fired_pot("2-A4", :jade), fired_pot("1-A1", :straw)])
   expect places(book, [pot(11, role: :valuable)]) == ["1-A4"]
@@ -73,6 +79,15 @@ test "after a repair nothing is proven, but a spot that used to be good is still
   book.add_repair(day("2026-06-01"), "")
   expect prospects_of(book).all(it => it.verdict == :unknown)
   expect places(book, [pot(5, role: :valuable)]) == ["1-B4"]
+}
+
+test "after several repairs, the first guess comes from the last firings and not the first" {
+  var book = book_with([fired_pot("1-B4", :jade)])
+  var load = Load(small_kiln())
+  load.add(fired_pot("1-A2", :green))
+  book.add_firing(day("2026-07-01"), "", load)
+  for date in ["2026-06-01", "2026-08-01", "2026-09-01"] { book.add_repair(day(date), "") }
+  expect places(book, [pot(5, role: :valuable)]) == ["1-A2"]
 }
 
 test "a spot that harms its pots ranks below a duller one that doesn't" {
@@ -154,4 +169,17 @@ test "as many valuable pieces go in, and onto proven spots, as any packing could
   stands = pieces.filter_map(it => it.spot)
   expect stands.size == most_that_fit(pieces, free.map(it => it.spot), kiln)
   expect stands.count(spot => proven.has(spot)) == most_that_fit(pieces, proven, kiln)
+}
+
+test "a shelf's crowding is what the best packing of the other pots would leave out" (seed: u32) {
+  load = made_up_book(seed).next_load
+  empty = load.kiln.spots().filter(spot => load.pot_at(spot) is none)
+  waiting = load.pots.keys().filter(id => load.pots[id].spot is none)
+  [id, ..] = waiting else return
+  others = waiting[1..].map(other => load.pots[other])
+  crowding = crowding_by_shelf(load, id)
+  for taken in empty {
+    most = most_that_fit(others, empty.filter(spot => spot != taken), load.kiln)
+    expect crowding[taken.shelf] == others.size - most
+  }
 }
