@@ -25,7 +25,7 @@ The last 50 changes can be undone, until the page is reloaded or another tab cha
 - **A shelf that's "too low"** is taken to mean one with too little headroom for the pot, and not one that's low in the kiln.
 - **Nearby** means the spot itself (a pot there counts 6 times), a spot beside it (2), and one that's diagonal to it or right above or below it (1). Evidence is **thin** while that adds up to less than 12.
 - **Color** scores 100 for jade, 80 for soft green, 45 for olive or gray, and 10 for straw or milky. A pot is evidence only once it has a color.
-- **A proven spot** has given at least two green pots with no fault from the firing, and those are at least three in four of its own. Its pooled color is 70 or more, and its pooled faults are 25% or less.
+- **A proven spot** has given at least two green pots with no fault from the firing, and those are at least three in four of its own. Its pooled color is 70 or more, and its pooled faults are 25% or less, once both are rounded as they're shown.
 - **Every repair starts a fresh map,** and a firing on the same day counts as after it. Earlier firings can't prove a spot, and only give the recommendation a first guess. Dates in the future are refused.
 - **A spot has changed** if it moved by at least 20 points and two standard errors, and isn't thin on either side. The pattern has shifted if a tenth of the compared spots have. That's a rule of thumb, and doesn't allow for a change of glaze batch.
 - **When room is short,** valuable pieces choose first, then tests, and then everyday ware. Recommendations pool all glaze batches.
@@ -33,25 +33,39 @@ The last 50 changes can be undone, until the page is reloaded or another tab cha
 
 ## The rules, and what's proved
 
-These are proved for every input:
+These are proved for every input. The claims give the weights, scores and thresholds above in their own words (standards.stet), apart from the code.
 
 - **No pot is on a shelf too low for it, and no spot has two pots.** That holds for the next load and for every past firing, however they're changed. A pot that fits an empty spot is never refused it. (loads.stet)
-- **A spot is unknown exactly when none of the results that are being pooled is near it.** Gathering the results of a period or a batch, and drawing the question mark, are only tested. (evidence.stet)
-- **A fault from before the firing never counts against a spot.** A pot with one gives just the same result to pool as it would without it. That the map, the shifts and the recommendations go by those results alone is only tested. (evidence.stet)
-- **A spot is never called proven without two good pots of its own.** The other thresholds above are only tested. (evidence.stet)
-- **A valuable piece is recommended a proven spot,** unless each one that it fits is held by another valuable piece, or by a pot that was placed by hand. Recommending leaves no pot waiting while an empty spot fits it, and moves none that was placed by hand. Making the list of spots and verdicts that it chooses from is only tested. (planner.stet)
+- **Firing a load loses nothing.** Each placed pot goes into the new firing just as it was, with its spot, its batch and its marks of "Before". The others stay on the bench, and earlier firings are left alone. (book.stet)
+- **A map pools each logged pot of its period and batch once, and no others.** A spot is unknown exactly when none of those pots stood near it. Its color and its share of faults are the weighted means, to the nearest whole number. (evidence.stet)
+- **A spot is called proven exactly when it meets the standard above,** so never without two green, sound pots of its own, and thin exactly when its evidence is. The choice among the other four verdicts is only tested. (evidence.stet)
+- **A fault from before the firing never counts against a spot.** Two books that differ only in their fired pots' marks of "Before" have the same maps, shifts and recommendations, and those marks change no total of a firing or a batch. That the marks on waiting pots don't move them is only tested. (earlier_faults.stet)
+- **Recommending goes by every spot of the kiln, and only the pots since the last repair make one proven or known.** It changes nothing but where the next load's pots stand, and moves none that was placed by hand. Below, any other pot *could have* each spot that it fits, unless that's held by a pot that was placed by hand, by one whose role chooses earlier, or by one of its own role that's at least as tall. (planner.stet)
+  - No pot waits on the bench if it could have a spot. So a valuable piece never waits while a test or everyday ware is recommended a spot that it fits.
+  - A valuable piece that could have a proven spot has one. So it never goes without while a shorter piece is recommended a proven spot that it fits.
+  - A test that could have an unknown spot has one. Nor could it have a spot that's less known than its own, unless another test is in or near that one. Both have one exception: it may pass over a spot that some everyday pot of the load fits, if that pot is too tall for the test's own.
+- **A spot is reported as changed exactly when it has,** by the rule above, and as better only if it's greener or has fewer faults. A move of 50 points is always reported once each side weighs as much as eight pots in the spot. A repair is compared by the nearest firings on each side of it, as far as the next repairs, and the pattern is said to have shifted exactly when a tenth of the compared spots have changed. (shifts.stet)
+
+The proofs stop at the page: none says what a view draws, or that it asks for the right period, batch or repair. They also say nothing of a call that panics, as on an overflow.
 
 These are only tested:
 
-- Tests go to unknown spots and then to the least known, apart from each other, unless that would crowd out more pots. Just one step of that is proved, which is the preference for an unknown spot.
-- The scores, percentages, totals and shifts, against answers that were worked out by hand.
-- What the page draws, its forms, dragging, Undo, two tabs at once, and backups, including the refusal of one that breaks a rule.
+- That a test passes over an unknown spot only if a taller pot does need it, that tests stand apart from each other, and that as many valuable pieces go in, and onto proven spots, as any packing could manage. These run on made-up books (made_up.tests).
+- Which of the spots that are left a pot prefers, including the first guess from before a repair.
+- That the map and the next load show the verdicts that a plain count of the pots gives, with a question mark for unknown (plain_map.tests). The other figures on the page are compared with answers that were worked out by hand.
+- The forms, dragging, Undo, two tabs at once, and backups.
+
+These are checked as the page runs, and the checks are tested:
+
+- A saved book or a backup is refused if it has a pot on too low a shelf or two in one spot, and a backup also if two firings or two repairs share an id.
+- A past firing's shelves can't be changed so that one of its pots no longer fits.
+- The forms refuse a date in the future. A backup's dates aren't checked.
 
 `stet prove --thorough` and `stet test --thorough --scripts` check all of this. The page's tests need Chromium.
 
 ## The code
 
-In site/src, the rules are kiln, pots, loads, book, evidence, shifts, prospects, planner and tally, which have no vars or views. studio has the saved book and Undo, example makes the first visit's book, and the rest draws the page.
+In site/src, the rules are kiln, pots, loads, book, evidence, shifts, prospects, planner and tally, which have no vars or views. standards and earlier_faults are there for the claims, and proofs/ has the lemmas. studio has the saved book and Undo, example makes the first visit's book, and the rest draws the page.
 
 It uses Stet's look, data tables, dialogs, toasts, tabs, tooltips, combobox, shortcuts, icons, file button, undo and dragging. It leaves out these:
 
