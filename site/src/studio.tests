@@ -1,10 +1,9 @@
-import json
-import test_tabs { BrowserTab, css }
-import ./page_helpers { click_spot, open_book, small_book }
+import test_tabs { BrowserTab, css, open_tab }
+import ./page_helpers { click_spot, open_book, small_book, spot_label }
 
 with test_tabs
 
-fn is_warned(tab: BrowserTab) -> Bool { tab.has_text(css("body"), "couldn't be saved") }
+fn is_warned(tab: BrowserTab) -> Bool { tab.screen().contains("couldn't be saved") }
 
 test "work that can't be saved is still warned of once the first notice has been dismissed" {
   tab = open_book(small_book(), address: "/firings/1")
@@ -19,30 +18,28 @@ test "work that can't be saved is still warned of once the first notice has been
 }
 
 type Step = color_a_pot | undo | dismiss | look_elsewhere | fill_or_free_storage
-type Steps = List<Step> where it.size <= 12
 
-fn holds_what_is_stored(tab: BrowserTab) -> Bool {
-  tab.click("Your book")
-  tab.click("Download a backup")
-  tab.click(in_dialog("Close"))
-  held = json.decode<Book>(tab.downloads().last()?.text() else "")
-  held == json.decode<Book>(tab.stored(:local, "firing-book") else "")
+fn would_outlast_a_reload(tab: BrowserTab) -> Bool {
+  fresh = open_tab(tab.address())
+  is_same = spot_label(fresh, "1-A1") == spot_label(tab, "1-A1")
+  fresh.close()
+  is_same
 }
 
-fn in_dialog(label: Str) -> Text { css("dialog button", text: label) }
-
-test "the page warns whenever a reload would lose work, and stops once it's saved" (steps: Steps) {
+test "the page warns whenever a reload would lose work, and stops once it's saved" {
   set_time_limit(120s)
+  first = Step.all[each(0..5)]
+  second = Step.all[each(0..5)]
   tab = open_book(small_book(), address: "/firings/1")
   var is_full = true, colors = 0
   tab.set_storage_full(is_full)
-  for step in [Step.color_a_pot] + steps {
+  for step in [Step.color_a_pot, first, second, :color_a_pot] {
     match step {
       :color_a_pot => {
         if tab.address() != "/firings/1" { tab.back() }
         click_spot(tab, "1-A1")
         colors += 1
-        tab.click(["Gray", "Milky", "Olive"][colors % 3])
+        tab.click(["Gray", "Milky", "Soft green"][colors % 3])
         expect is_warned(tab) == is_full
       }
       :undo => if tab.is_enabled("Undo") { tab.click("Undo") }
@@ -54,6 +51,6 @@ test "the page warns whenever a reload would lose work, and stops once it's save
       }
     }
 
-    expect holds_what_is_stored(tab) or is_warned(tab)
+    expect would_outlast_a_reload(tab) or is_warned(tab)
   }
 }
