@@ -45,6 +45,12 @@ pub view Frame(children: view()) {
       </div>
     </header>
     <main class="flow">
+      // The slot has a notice too, but that doesn't come back once it has been dismissed.
+      if studio.is_unsaved {
+        <p class="alert danger" role="alert">
+          "Your latest changes couldn't be saved in this browser, and will be lost when the page closes. Download a backup from “Your book” to keep them."
+        </p>
+      }
       if studio.is_unreadable {
         <p class="alert danger" role="alert">
           "The book that's saved in this browser couldn't be read. You can restore a backup from “Your book”."
