@@ -1,4 +1,4 @@
-import test_tabs { BrowserTab, css }
+import test_tabs { BrowserTab, css, open_tab }
 import ./page_helpers { click_pot, click_spot, open_book, small_book, spot_label }
 
 with test_tabs
@@ -85,4 +85,17 @@ test "a pot that's added at a spot stays there when places are recommended" {
   tab.click("Add")
   tab.click("Recommend places")
   expect listed(tab) == ["Bowl 8 cm, 1-A3"]
+}
+
+test "renaming a pot keeps the color and the fault that another tab has logged meanwhile" {
+  renaming = open_book(small_book(), address: "/firings/2")
+  click_spot(renaming, "1-A1")
+  renaming.click("Edit")
+  logging = open_tab("/firings/2")
+  click_spot(logging, "1-A1")
+  logging.click("Straw")
+  logging.click("Warping: In firing")
+  renaming.type("Name", "Moon jar")
+  renaming.click("Save")
+  expect spot_label(logging, "1-A1") == "1-A1: Moon jar. Straw, warping"
 }
