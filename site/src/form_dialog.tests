@@ -1,0 +1,86 @@
+// Each form that edits something stays open while another tab changes that same thing.
+import json
+import test_tabs { BrowserTab, css }
+import ./book { Book }
+import ./helpers { at, day, pot }
+import ./kiln { Kiln }
+import ./loads { Load }
+import ./page_helpers { click_spot, load_of, open_book, small_book }
+import ./pots { Pot }
+
+with test_tabs
+
+type Target = waiting_pot | fired_pot | firing | repair | next_shelves | fired_shelves
+
+fn first_book() -> Book {
+  var book = Book { ..small_book(), next_load: load_of([pot(5, "1-A1")]) }
+  book.add_repair(day("2020-05-15"), "Door")
+  book
+}
+
+fn open_form(target: Target) -> BrowserTab {
+  (address, button) = match target {
+    :waiting_pot => ("/load", "Edit")
+    :fired_pot => ("/firings/2", "Edit")
+    :firing => ("/firings/2", "Date and note")
+    :repair => ("/repairs", "Edit Door")
+    :next_shelves => ("/load", "Shelves")
+    :fired_shelves => ("/firings/2", "Shelves")
+  }
+
+  tab = open_book(first_book(), address: address)
+  if button == "Edit" { click_spot(tab, "1-A1") }
+  tab.click(button)
+  tab
+}
+
+// Changes every part of the target but one, which is the one that's typed in the form.
+fn change_the_rest(edit book: Book, target: Target) {
+  var changed = Pot { ..pot(9, "2-B2", role: :valuable), form: :cup, batch: "C", is_pinned: true }
+
+  changed.mark(:crawl, :before)
+  kiln = Kiln { headrooms: [30, 10], rows: 3, columns: 5 }
+  match target {
+    :waiting_pot => book.next_load.update(1, changed)
+    :fired_pot => {
+      changed.mark(:warp, :firing)
+      book.firings[1].load.update(1, Pot { ..changed, shade: :straw })
+    }
+    :firing => book.firings[1].date = day("2020-05-02")
+    :repair => book.repairs[0].date = day("2020-07-01")
+    :next_shelves => book.next_load.restack(kiln)
+    :fired_shelves => book.firings[1].load.restack(kiln)
+  }
+}
+
+fn change_one_part(edit book: Book, target: Target) {
+  match target {
+    :waiting_pot => book.next_load.update(1, Pot { ..book.next_load.pots[1], name: "25" })
+    :fired_pot => book.firings[1].load.update(1, Pot { ..book.firings[1].load.pots[1], name: "25" })
+    :firing => book.firings[1].note = "25"
+    :repair => book.repairs[0].note = "25"
+    :next_shelves => book.next_load.restack(Kiln { ..book.next_load.kiln, headrooms: [25, 10] })
+    :fired_shelves =>
+      book.firings[1].load.restack(Kiln { ..book.firings[1].load.kiln, headrooms: [25, 10] })
+  }
+}
+
+table field_of(target: Target) -> Str {
+  :waiting_pot or :fired_pot      => "Name"
+  :firing or :repair              => "Note"
+  :next_shelves or :fired_shelves => "Shelf 1 takes"
+}
+
+test "a form saves what was typed in it, and keeps all else that another tab has changed" {
+  target = Target.all[each(0..6)]
+  is_typed_here = each(true, false)
+  tab = open_form(target)
+  var book = first_book()
+  change_the_rest(edit book, target)
+  if is_typed_here { tab.type(field_of(target), "25") } else { change_one_part(edit book, target) }
+  tab.store(:local, "firing-book", json.encode(book))
+  tab.click("Save")
+  change_one_part(edit book, target)
+  expect tab.count(css("dialog")) == 0
+  expect json.decode<Book>(tab.stored(:local, "firing-book") else "") == book
+}
