@@ -2,6 +2,7 @@
 import locale
 import time { Date }
 import unicode
+import ./edits { merged }
 import ./form_dialog { FormDialog }
 
 pub data Entry { date: Date, note: Text }
@@ -16,9 +17,18 @@ pub view EntryDialog(
   on.save: Entry,
   on.close,
 ) {
+  var opened = entry
   var date: Date? = if entry is some(known) { known.date } else { today() }
   var note: Text = entry?.note else ""
   var problem: Text? = none
+
+  fn to_save(typed: Entry) -> Entry {
+    (some(first), some(current)) = (@opened, entry) else return typed
+    Entry {
+      date: merged(first.date, typed.date, current.date),
+      note: merged(first.note, typed.note, current.note),
+    }
+  }
 
   // A mistyped year would otherwise stay the newest thing in the book, and mislead the map.
   fn submit() {
@@ -28,7 +38,7 @@ pub view EntryDialog(
       return
     }
 
-    on.save(Entry { date: day, note: unicode.trim(@note) })
+    on.save(to_save(Entry { date: day, note: unicode.trim(@note) }))
     on.close()
   }
 

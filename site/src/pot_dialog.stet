@@ -4,9 +4,10 @@ import unicode
 import widgets/combobox { Combobox }
 import widgets/toasts
 import ./book { WhichLoad }
+import ./edits { merged_pot }
 import ./form_dialog { FormDialog }
 import ./kiln { Centimeters, Spot }
-import ./loads { PotId }
+import ./loads { PotId, Refusal }
 import ./pot_figure { PotFigure }
 import ./pots { Fault, Form, Pot, Role }
 import ./studio
@@ -17,7 +18,8 @@ pub type Subject = new(Spot?) | existing(PotId)
 type Count = Int where 1 <= it <= 60, "Add from 1 to 60 at a time."
 
 pub view PotDialog(which: WhichLoad, subject: Subject, on.close) {
-  var draft = first_draft(which, subject)
+  var opened = first_draft(which, subject)
+  var draft = @opened
   var height: Centimeters? = @draft.height
   var count: Count? = 1
   var problem: Text? = none
@@ -32,7 +34,7 @@ pub view PotDialog(which: WhichLoad, subject: Subject, on.close) {
 
   fn submit() {
     pot = tidied(Pot { ..@draft, height: @height else return })
-    save(which, subject, pot, @count else return) catch refusal {
+    save(which, subject, @opened, pot, @count else return) catch refusal {
       @problem = words.explain(refusal)
       return
     }
@@ -138,9 +140,12 @@ fn tidied(pot: Pot) -> Pot {
   Pot { ..pot, name: if name.is_empty() { pot.form.label } else { name }, batch: known else batch }
 }
 
-fn save(which: WhichLoad, subject: Subject, pot: Pot, count: Count) {
+fn save(which: WhichLoad, subject: Subject, opened: Pot, pot: Pot, count: Count) {
   studio.change_load(which, load => match subject {
-    :existing(id) => load.update(id, pot)
+    :existing(id) => {
+      current = load.pots.get(id) else fail Refusal.no_such_pot
+      load.update(id, merged_pot(opened, pot, current))
+    }
     :new(spot) => for made in pot.series(count) {
       load.add(Pot { ..made, is_pinned: spot is not none })
     }

@@ -1,6 +1,7 @@
 // Describes the kiln's shelves, for the next load or as they were in a past firing.
 import icons { Icon }
 import ./book { WhichLoad }
+import ./edits { merged_kiln }
 import ./form_dialog { FormDialog }
 import ./kiln { Centimeters, ColumnCount, Kiln, RowCount, max_columns, max_rows, max_shelves }
 import ./loads { Load, is_displaced }
@@ -77,9 +78,10 @@ pub view ShelvesButton(on.click) {
 }
 
 pub view ShelvesDialog(which: WhichLoad, load: Load, on.close) {
+  var opened = load.kiln
   var draft = KilnDraft(load.kiln)
-  live displaced =
-    @draft.finished().map(kiln => load.pots.count((_, pot) => is_displaced(pot, kiln))) else 0
+  live to_save = @draft.finished().map(typed => merged_kiln(@opened, typed, load.kiln))
+  live displaced = @to_save.map(kiln => load.pots.count((_, pot) => is_displaced(pot, kiln))) else 0
 
   // A fired pot has no bench to go back to, so a past firing's shelves have to hold all of its
   // pots.
@@ -87,7 +89,7 @@ pub view ShelvesDialog(which: WhichLoad, load: Load, on.close) {
 
   fn submit() {
     if @is_refused { return }
-    restack(which, @draft.finished() else return)
+    restack(which, @to_save else return)
     on.close()
   }
 

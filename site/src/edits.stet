@@ -1,0 +1,41 @@
+// A form can stay open while another tab changes the book, so it saves only what was changed in it.
+// `opened` is what the form began with, `typed` is what it holds, and `current` is the book's.
+import ./kiln { Kiln }
+import ./pots { Fault, Pot }
+
+pub fn merged<T: Equal + Copy>(opened: T, typed: T, current: T) -> T {
+  if typed == opened { current } else { typed }
+}
+
+pub fn merged_pot(opened: Pot, typed: Pot, current: Pot) -> Pot {
+  var pot = Pot {
+    ..current,
+    name: merged(opened.name, typed.name, current.name),
+    form: merged(opened.form, typed.form, current.form),
+    height: merged(opened.height, typed.height, current.height),
+    role: merged(opened.role, typed.role, current.role),
+    batch: merged(opened.batch, typed.batch, current.batch),
+  }
+
+  for fault in Fault.all {
+    origin = typed.faults.get(fault)
+    if origin != opened.faults.get(fault) { pot.mark(fault, origin) }
+  }
+
+  pot
+}
+
+pub fn merged_kiln(opened: Kiln, typed: Kiln, current: Kiln) -> Kiln {
+  Kiln {
+    headrooms: merged(opened.headrooms, typed.headrooms, current.headrooms),
+    rows: merged(opened.rows, typed.rows, current.rows),
+    columns: merged(opened.columns, typed.columns, current.columns),
+  }
+}
+
+test "if nothing else has changed, all that was typed is saved" (opened: Pot, typed: Pot) {
+  saved = merged_pot(opened, typed, opened)
+  expect Fault.all.all(fault => saved.faults.get(fault) == typed.faults.get(fault))
+  expect Pot { ..saved, faults: typed.faults }
+    == Pot { ..typed, spot: opened.spot, is_pinned: opened.is_pinned, shade: opened.shade }
+}
