@@ -68,6 +68,11 @@ test "neither a test nor a short valuable piece takes the only room that a tall 
   expect places(both_proven, [pot(5, role: :valuable), pot(25)]) == ["3-A1", "1-A1"]
 }
 
+test "with nothing to choose between two spots, a valuable cup leaves the tall one to a jar" {
+  new_book = Book(Kiln { headrooms: [30, 10], rows: 1, columns: 1 })
+  expect places(new_book, [pot(5, role: :valuable), pot(25)]) == ["2-A1", "1-A1"]
+}
+
 test "a pot that was placed by hand stays, and the others are placed afresh" {
   book = book_with([fired_pot("1-B4", :jade)])
   pinned = Pot { ..pot(5, "2-A1", role: :valuable), is_pinned: true }
