@@ -176,6 +176,28 @@ test "as many valuable pieces go in, and onto proven spots, as any packing could
   expect stands.count(spot => proven.has(spot)) == most_that_fit(pieces, proven, kiln)
 }
 
+test "no pot waits for a spot whose holder could move to an empty one and lose nothing" (
+  seed: u32,
+) {
+  var book = made_up_book(seed)
+
+  // Spots are most often equally good while a book is young.
+  book.firings.truncate(each(0, 2, 12))
+  prospects = prospects_of(book)
+  recommend(edit book)
+  load = book.next_load
+  waiting = load.pots.values().filter(it => it.spot is none)
+  empty = prospects.filter(it => load.pot_at(it.spot) is none)
+  for held in prospects {
+    holder = load.pots[load.pot_at(held.spot) else continue]
+    if holder.is_pinned or not waiting.any(it => load.kiln.fits(it.height, held.spot)) { continue }
+    for other in empty.filter(it => load.kiln.fits(holder.height, it.spot)) {
+      expect holder.role == :valuable
+      expect other.promise < held.promise or (held.verdict == :proven and other.verdict != :proven)
+    }
+  }
+}
+
 test "a shelf's crowding is what the best packing of the other pots would leave out" (seed: u32) {
   load = made_up_book(seed).next_load
   empty = load.kiln.spots().filter(spot => load.pot_at(spot) is none)
