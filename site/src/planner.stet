@@ -354,17 +354,21 @@ fn best_for(load: Load, id: PotId, pot: Pot, prospects: [Prospect]) -> Prospect?
 
   open = prospects.filter(it => load.obstacle(none, pot.height, it.spot) is none)
   match pot.role {
-    :valuable => safest(open, crowding_by_shelf(load, id))
+    :valuable => safest(open, crowding_by_shelf(load, id), load.kiln)
     :test => least_known(open, crowding_by_shelf(load, id), load)
     :everyday => open.max_by(it => it.promise)
   }
 }
 
 // Among proven spots, it's worth a little color to leave a tall shelf for the pots that need it.
-fn safest(open: [Prospect], crowding: [Int]) -> Prospect? {
+// Of spots that are equally good, the one with the least headroom is the least use to other pots.
+fn safest(open: [Prospect], crowding: [Int], kiln: Kiln) -> Prospect? {
   proven = open.filter(it => it.verdict == :proven)
-  if proven.is_empty() { return open.max_by(it => it.promise) }
-  proven.min_by(it => (crowding[it.spot.shelf], -it.promise))
+  if proven.is_empty() {
+    return open.min_by(it => (-it.promise, kiln.headrooms[it.spot.shelf]))
+  }
+
+  proven.min_by(it => (crowding[it.spot.shelf], -it.promise, kiln.headrooms[it.spot.shelf]))
 }
 
 // The tests that are already placed count as knowledge to come, which spreads them through the
