@@ -76,3 +76,13 @@ test "in the example, sealing the door made the row beside it greener" {
   expect tab.count(css("[data-spot*='-A'] .better")) > 6
   expect tab.count(css("[data-spot*='-C'] .better")) < 3
 }
+
+test "a repair's shift is still reported after the next load is stacked narrower" {
+  tab = open_tab("/load")
+  tab.click("Shelves")
+  tab.type("Spots from firebox to chimney", "2")
+  tab.click("Save")
+  tab.click("Repairs")
+  expect tab.texts(css(".panel h2")) == ["The pattern shifted"]
+  expect tab.texts(css(".figures dd")) == ["9", "9", "42", "12"]
+}
