@@ -1,6 +1,8 @@
 import test_tabs { css }
 import ./book { Book }
 import ./helpers { pot }
+import ./kiln { Kiln }
+import ./made_up { made_up_book }
 import ./page_helpers { load_of, open_book, small_book, spot_label }
 
 with test_tabs
@@ -43,4 +45,30 @@ test "a past firing's shelves have to hold its pots" {
   expect tab.is_disabled("Remove the top shelf")
   tab.click("Save")
   expect tab.texts(css(".shelf-name")) == ["Shelf 1 5 cm"] and tab.count(css(".spot .pot")) == 2
+}
+
+// Gives what the page says of the past: the first repair's comparison, and the map before it.
+fn past_screens(book: Book) -> List<Text> {
+  tab = open_book(book, address: "/repairs")
+  comparison = tab.screen()
+  tab.click("Map")
+  tab.type("Period", tab.texts(css("[aria-label=Period] option"))[1])
+  for firing in book.firings_in(0) {
+    for spot in firing.load.kiln.spots() { expect spot_label(tab, spot.name()) != "" }
+  }
+
+  earlier_map = tab.screen()
+  tab.close()
+  [comparison, earlier_map]
+}
+
+test "the past is shown whole, and just the same however the next load is stacked" {
+  var book = made_up_book(each(33, 47, 108, 120))
+  book.repairs.truncate(1)
+  as_it_was = past_screens(book)
+  smallest = Kiln { headrooms: [5], rows: 1, columns: 1 }
+  for kiln in [smallest, Kiln { headrooms: [9, 9, 9, 9], rows: 3, columns: 6 }] {
+    book.next_load.restack(kiln)
+    expect past_screens(book) == as_it_was
+  }
 }
