@@ -1,7 +1,7 @@
 // The firing book: the load being prepared, the past firings, and the repairs between them.
 import json { Json }
 import time { Date }
-import ./kiln { Kiln }
+import ./kiln { Kiln, Spot }
 import ./loads { Load, is_split }
 import ./standards { fired_in }
 
@@ -109,6 +109,18 @@ pub fn Book.fired_periods(self) -> List<Period> {
   }
 
   Set.of(@firings.map(firing => @period_of(firing.date))).keys().sorted()
+}
+
+// Gives shelves on which all of these firings can be drawn, with the headrooms of the last. Only if
+// there are no firings does the next load have a say.
+pub fn Book.kiln_for(self, firings: [Firing]) -> Kiln {
+  claim every firing in firings {
+    every spot: Spot { if firing.load.kiln.has(spot) { result.has(spot) } }
+  }
+
+  var kiln = firings.first()?.load.kiln else @next_load.kiln
+  for firing in firings { kiln = firing.load.kiln.widened_to(kiln) }
+  kiln
 }
 
 // Lists the glaze batches in the order of their first use.

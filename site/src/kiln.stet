@@ -43,6 +43,18 @@ pub fn Kiln.fits(self, height: Centimeters, spot: Spot) -> Bool {
   @has(spot) and height <= @headrooms[spot.shelf]
 }
 
+// Adds any shelves, rows and columns that only the other kiln has.
+pub fn Kiln.widened_to(self, other: Kiln) -> Kiln {
+  claim every spot: Spot { if @has(spot) or other.has(spot) { result.has(spot) } }
+
+  shared = min(@headrooms.size, other.headrooms.size)
+  Kiln {
+    headrooms: @headrooms + other.headrooms[shared..],
+    rows: max(@rows, other.rows),
+    columns: max(@columns, other.columns),
+  }
+}
+
 // Lists the spots from the bottom shelf up, and on each shelf from the door back.
 pub fn Kiln.spots(self) -> List<Spot> {
   claim every spot: Spot { result.has(spot) == @has(spot) }

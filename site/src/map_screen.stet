@@ -28,7 +28,11 @@ pub view MapScreen() at "/" in Frame {
 
   live samples = samples_in(studio.book, @period, batch: @batch)
   live firing_count = Set.of(@samples.map(sample => sample.firing)).size
-  live kiln = studio.book.next_load.kiln
+  live kiln = if @period == studio.book.latest_period() {
+    studio.book.next_load.kiln
+  } else {
+    studio.book.kiln_for(studio.book.firings_in(@period))
+  }
 
   <title>"Map · Celadon Firing Book"</title>
   <header>

@@ -20,8 +20,8 @@ pub view ShiftView(repair: Repair, children: view()) {
   var side = Side.shift
   var measure = Measure.color
   var selected: Spot? = none
-  live kiln = studio.book.next_load.kiln
   live comparison = shifts.around(studio.book, repair)
+  live kiln = studio.book.kiln_for(@comparison.before + @comparison.after)
   live changes = @comparison.changes(@kiln.spots(), @measure)
   live samples = samples_of(if @side == :before { @comparison.before } else { @comparison.after })
   live lens: Lens = if @measure == :color { :color } else { :faults }
@@ -63,7 +63,7 @@ pub view ShiftView(repair: Repair, children: view()) {
         "{@measure.label} in {words.firing_count(@comparison.before.size)} before “{words.repair_name(repair)}”, and {@comparison.after.size} after."
       </p>
       <TrendCounts changes={@changes.values()} spot_count={@kiln.spots().size}/>
-      if @selected is some(spot) {
+      if @selected is some(spot) and @kiln.has(spot) {
         <p class="alert" role="status">"{spot.name()}: {describe(@changes.get(spot), @measure)}"</p>
       }
       <small class="muted">
