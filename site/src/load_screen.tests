@@ -140,3 +140,14 @@ test "a test is in a gap on a thin spot too, but not on a well-known one" {
     expect tab.texts(css(".figures dd"))[2] == share
   }
 }
+
+test "a load that another tab has just fired isn't fired again" {
+  first = open_load()
+  first.click("Recommend places")
+  second = open_tab("/load")
+  for tab in [first, second] { tab.click("Fire this load") }
+  for tab in [first, second] { tab.click("Fire") }
+  first.click("Firings")
+  expect first.texts(css("hgroup p")) == ["6 pots in 3 firings"]
+  expect second.is_visible("No pot is in the kiln now, so nothing was fired.")
+}
