@@ -115,7 +115,9 @@ pub fn Book.fired_periods(self) -> List<Period> {
 // there are no firings does the next load have a say.
 pub fn Book.kiln_for(self, firings: [Firing]) -> Kiln {
   claim every firing in firings {
-    every spot: Spot { if firing.load.kiln.has(spot) { result.has(spot) } }
+    every spot: Spot {
+      if firing.load.kiln.has(spot) { result.has(spot) }
+    }
   }
 
   var kiln = firings.first()?.load.kiln else @next_load.kiln

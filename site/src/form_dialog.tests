@@ -4,7 +4,6 @@ import test_tabs { BrowserTab, css }
 import ./book { Book }
 import ./helpers { at, day, pot }
 import ./kiln { Kiln }
-import ./loads { Load }
 import ./page_helpers { click_spot, load_of, open_book, small_book }
 import ./pots { Pot }
 

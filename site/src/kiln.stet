@@ -45,7 +45,9 @@ pub fn Kiln.fits(self, height: Centimeters, spot: Spot) -> Bool {
 
 // Adds any shelves, rows and columns that only the other kiln has.
 pub fn Kiln.widened_to(self, other: Kiln) -> Kiln {
-  claim every spot: Spot { if @has(spot) or other.has(spot) { result.has(spot) } }
+  claim every spot: Spot {
+    if @has(spot) or other.has(spot) { result.has(spot) }
+  }
 
   shared = min(@headrooms.size, other.headrooms.size)
   Kiln {
