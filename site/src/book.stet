@@ -68,6 +68,10 @@ pub fn Book.fire(edit self, date: Date, note: Str) -> FiringId {
     and firing.note == note
     and is_split(old @next_load, firing.load, @next_load)
 
+  // An empty kiln is never fired.
+  claim @firing(result) is some(firing)
+    and (any _, pot in firing.load.pots { pot.spot is not none })
+
   // The rest of the record stays as it was.
   claim @firings.size == old @firings.size + 1
   claim identical(@firings[..@firings.size - 1], old @firings) and @repairs == old @repairs
