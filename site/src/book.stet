@@ -61,21 +61,27 @@ pub fn Book.add_firing(edit self, date: Date, note: Str, load: Load) -> ignorabl
 }
 
 // Makes a firing of the pots that have a spot. Those on the bench wait for the load after it.
-pub fn Book.fire(edit self, date: Date, note: Str) -> FiringId {
-  // The new firing is found by its id, and each pot in it is just as it was loaded.
-  claim @firing(result) is some(firing)
-    and firing.date == date
-    and firing.note == note
-    and is_split(old @next_load, firing.load, @next_load)
+pub fn Book.fire(edit self, date: Date, note: Str) -> FiringId? {
+  // An empty kiln is never fired, and any other is.
+  claim (result is none) == (every _, pot in old @next_load.pots { pot.spot is none })
+  claim if result is none { identical(self, old self) }
 
-  // An empty kiln is never fired.
-  claim @firing(result) is some(firing)
-    and (any _, pot in firing.load.pots { pot.spot is not none })
+  // The new firing is found by its id, and each pot in it is just as it was loaded.
+  claim if result is some(id) {
+    @firing(id) is some(firing)
+      and firing.date == date
+      and firing.note == note
+      and is_split(old @next_load, firing.load, @next_load)
+  }
 
   // The rest of the record stays as it was.
-  claim @firings.size == old @firings.size + 1
-  claim identical(@firings[..@firings.size - 1], old @firings) and @repairs == old @repairs
+  claim if result is not none {
+    @firings.size == old @firings.size + 1
+      and identical(@firings[..@firings.size - 1], old @firings)
+      and @repairs == old @repairs
+  }
 
+  if @next_load.pots.all((_, pot) => pot.spot is none) { return none }
   placed = @next_load.take_placed()
   @add_firing(date, note, placed)
 }

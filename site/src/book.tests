@@ -5,7 +5,7 @@ test "firing takes the placed pots, and leaves those on the bench" {
   var book = Book(small_kiln())
   book.next_load.add(pot(20, "1-A1"))
   book.next_load.add(pot(7))
-  id = book.fire(day("2026-05-01"), "")
+  id = book.fire(day("2026-05-01"), "") else panic("a pot has a spot")
   expect book.firing(id)?.load.pots.values() == [pot(20, "1-A1")]
   expect book.next_load.pots.values() == [pot(7)]
 }
@@ -15,7 +15,7 @@ test "a fired pot keeps its spot, its batch and the faults that it came in with"
   var flawed = Pot { ..pot(20, "1-B3", role: :valuable), batch: "Oak ash" }
   flawed.mark(:crack, :before)
   book.next_load.add(flawed)
-  id = book.fire(day("2026-05-01"), "")
+  id = book.fire(day("2026-05-01"), "") else panic("a pot has a spot")
   expect book.firing(id)?.load.pots.values() == [flawed]
 }
 

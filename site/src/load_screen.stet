@@ -61,6 +61,10 @@ fn recommend() {
 }
 
 fn fire(entry: Entry) {
-  id = studio.change(book => book.fire(entry.date, entry.note))
+  id = studio.change(book => book.fire(entry.date, entry.note)) else {
+    toasts.show("No pot is in the kiln now, so nothing was fired.", kind: :warning)
+    return
+  }
+
   router.push("/firings/{id}")
 }
