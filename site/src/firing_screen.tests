@@ -148,3 +148,12 @@ test "a color's key doesn't move the pot while the list of spots has the focus" 
   tab.press("1")
   expect tab.value("Spot") == "2-B4"
 }
+
+test "a color's key works once the pot has been moved by the list of spots" {
+  tab = open_fresh_firing()
+  click_spot(tab, "1-A4")
+  tab.focus("Spot")
+  tab.type("Spot", "1-B2")
+  tab.press("3")
+  expect spot_label(tab, "1-B2") == "1-B2: Pot. Olive"
+}
