@@ -157,3 +157,16 @@ test "a color's key works once the pot has been moved by the list of spots" {
   tab.press("3")
   expect spot_label(tab, "1-B2") == "1-B2: Pot. Olive"
 }
+
+test "the keys go on working after each control that's used while logging" {
+  clicks = each("Spot", "Gray", "Crack: Before", "Edit|Cancel", "Gray|Undo", "Gray|Undo|Redo")
+  tab = open_fresh_firing()
+  click_spot(tab, "1-A4")
+  for control in clicks.split('|') {
+    if control == "Spot" { tab.focus(control) } else { tab.click(control) }
+  }
+
+  tab.press("3")
+  tab.press("n")
+  expect spot_label(tab, "1-A4").starts_with("1-A4: Pot. Olive") and tab.value("Spot") == "1-B4"
+}
