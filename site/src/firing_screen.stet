@@ -105,11 +105,12 @@ view Unloading(firing: FiringId, load: Load) {
     }
   }
 
-  <div
-    class="workspace"
-    tabindex="-1"
-    on.keydown={if @listener.press(event, keys) is some(key) { run(key) }}
-  >
+  // The only field here is the list of spots, and nothing is typed in that.
+  fn press(pressed: KeyEvent) {
+    if @listener.press(KeyEvent { ..pressed, in_text_field: false }, keys) is some(key) { run(key) }
+  }
+
+  <div class="workspace" tabindex="-1" on.keydown={press(event)}>
     <KilnView
       kiln={load.kiln}
       selected={@chosen.map(id => load.pots[id].spot) else none}

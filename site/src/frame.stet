@@ -85,6 +85,15 @@ view Section(href: Href, is_current: Bool, children: view()) {
   </a>
 }
 
+// A click leaves the focus where it was, so that a screen's keys still work after Undo.
 view Tool(label: Str, children: view(), ...button) {
-  <button class="ghost icon" aria-label={label} data-tip={label} ...>children()</button>
+  <button
+    class="ghost icon"
+    aria-label={label}
+    data-tip={label}
+    on.mousedown={event.prevent_default()}
+    ...
+  >
+    children()
+  </button>
 }
