@@ -83,3 +83,12 @@ test "the best spots are the proven ones, with the greenest first" {
   for date in ["2020-01-01", "2020-02-01"] { book.add_firing(day(date), "", load) }
   expect open_book(book).texts(css(".best-spots button")) == ["1-B4", "1-A1"]
 }
+
+test "a spot that a repair made unknown isn't said never to have been fired in" {
+  var book = small_book()
+  book.add_repair(day("2020-08-01"), "New door")
+  tab = open_book(book)
+  click_spot(tab, "1-A1")
+  expect tab.texts(css(".panel > p"))
+    == ["This map has no logged pot here or next to it. A test tile would tell you."]
+}
