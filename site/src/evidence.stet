@@ -178,7 +178,7 @@ pub fn Reading.is_proven(self) -> Bool {
 }
 
 pub table Verdict | label: Str        | advice: Str {
-  unknown         | "Unknown"         | "Nothing has been fired here or next to it. A test tile would tell you."
+  unknown         | "Unknown"         | "This map has no logged pot here or next to it. A test tile would tell you."
   thin            | "Thin evidence"   | "Too few pots have been fired near here to trust the figures."
   proven          | "Proven"          | "Its own pots come out green and sound. Give it your best work."
   faulty          | "Prone to faults" | "More than a quarter of the pots around here are harmed."
