@@ -15,6 +15,14 @@ test "each screen fits a phone" {
   expect tab.count(css("h1")) == 1 and not tab.overflows_horizontally(css("html"))
 }
 
+test "a link that's pasted in a firing's note fits a phone" {
+  var book = small_book()
+  book.firings[0].note = "https://example.com/photos/0a1b2c3d4e5f6a7b8c9d0e1f2a3b4c5d6e7f8a9b"
+  tab = open_book(book, address: "/firings/1")
+  tab.resize(360, 740)
+  expect not tab.overflows_horizontally(css("html"))
+}
+
 test "on a phone, a chosen spot's panel comes into view" {
   tab = open_tab("/")
   tab.resize(360, 740)
