@@ -4,7 +4,7 @@ import ./helpers { day, fired_pot, pot }
 import ./kiln { Kiln }
 import ./loads { Load }
 import ./page_helpers { click_spot, load_of, open_book, small_book, spot_label }
-import ./pots { Role, Shade }
+import ./pots { Pot, Role, Shade }
 
 with test_tabs
 
@@ -21,6 +21,19 @@ test "a link that's pasted in a firing's note fits a phone" {
   tab = open_book(book, address: "/firings/1")
   tab.resize(360, 740)
   expect not tab.overflows_horizontally(css("html"))
+}
+
+test "each screen fits a phone with the longest words that the forms allow" {
+  address = each("/", "/load", "/firings", "/firings/1", "/repairs")
+  wordy = Pot { ..fired_pot("1-A1", :jade), name: "W".repeat(60), batch: "W".repeat(40) }
+  var book = Book { next_load: load_of([Pot { ..wordy, shade: none }]) }
+  book.add_repair(day("2020-01-01"), "W".repeat(120))
+  book.add_firing(day("2020-02-01"), "W".repeat(120), load_of([wordy]))
+  tab = open_book(book, address: address)
+  tab.resize(360, 740)
+  if address != "/firings" { click_spot(tab, "1-A1") }
+  expect not tab.overflows_horizontally(css("html"))
+  if address != "/firings" { expect not tab.overflows_horizontally(css(".panel")) }
 }
 
 test "on a phone, a chosen spot's panel comes into view" {
