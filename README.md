@@ -9,6 +9,20 @@ It's a web page with no server, written in Stet. Stet's pages are experimental, 
 
 Serve site/dist at the top of a site, with index.html as the answer for addresses such as /load.
 
+## Questions for the owner
+
+Each of these has been tried, and is how the page works today. The first four can put a valuable piece on a spot that's wrongly called proven.
+
+1. **Should recent firings count for more?** After twelve jade pots and then four that were straw and cracked, a spot is still proven.
+2. **Should a broken pot count without a color?** A spot stays proven after three pots crack there, if none of them is given a color.
+3. **Should restacking start a fresh map?** Give shelf 1 another 90 cm, and shelf 2 is still proven, though it now stands far higher. For now, log a repair as well.
+4. **Should a firing on the day of a repair be after it?** If it was really before, its pots help to prove the repaired kiln. For now, date the repair a day later.
+5. **Should a shift allow for the glaze batch?** A bad batch after a repair reads as "The pattern shifted". So does luck alone, about one time in twenty on made-up kilns.
+6. **Who should yield a tall shelf?** A short valuable piece with no proven spot takes the best one, however slightly better, even if a tall pot then waits. A test gives up an unknown spot to a tall everyday pot.
+7. **Should a backup with a date in the future be refused?** A repair in 2999 leaves every spot unknown until it's corrected. Refusing could lock out a good backup from another time zone.
+8. **Should the book be harder to lose?** Deleting a firing doesn't ask first, and a reload ends Undo. A browser that's killed can lose its last minute. A saved book that can't be read is set aside at the next change, where the page can't reach it.
+9. **Should a batch's spelling be correctable?** "Oak ash" is taken to mean the batch that was first typed as "oAK ash", and keeps that spelling.
+
 ## Using it
 
 A first visit opens a made-up studio's book. **Start your own** asks for your kiln's shelves.
@@ -18,7 +32,7 @@ A first visit opens a made-up studio's book. **Start your own** asks for your ki
 3. **Map.** Choose a spot to see its verdict and the pots behind it. The map can be limited to one glaze batch, or show an earlier period.
 4. **Repairs.** Log one, and compare the kiln before and after it.
 
-The last 50 changes can be undone, until the page is reloaded or another tab changes the book. The book is kept in this browser alone, and **Your book** downloads or restores a backup.
+The last 50 changes can be undone, until the page is reloaded or another tab changes the book. The book is kept in this browser alone, and **Your book** downloads or restores a backup. A browser holds about 30,000 pots. If a change can't be saved, every screen says so until one can. If two tabs are open, a form saves only what was changed in it.
 
 ## Where the brief was open
 
@@ -26,17 +40,17 @@ The last 50 changes can be undone, until the page is reloaded or another tab cha
 - **Nearby** means the spot itself (a pot there counts 6 times), a spot beside it (2), and one that's diagonal to it or right above or below it (1). Evidence is **thin** while that adds up to less than 12.
 - **Color** scores 100 for jade, 80 for soft green, 45 for olive or gray, and 10 for straw or milky. A pot is evidence only once it has a color.
 - **A proven spot** has given at least two green pots with no fault from the firing, and those are at least three in four of its own. Its pooled color is 70 or more, and its pooled faults are 25% or less, once both are rounded as they're shown.
-- **Every repair starts a fresh map,** and a firing on the same day counts as after it. Earlier firings can't prove a spot, and only give the recommendation a first guess. Dates in the future are refused.
+- **Every repair starts a fresh map,** and a firing on the same day counts as after it. Earlier firings can't prove a spot, and only give the recommendation a first guess. The forms refuse a date in the future.
 - **A spot has changed** if it moved by at least 20 points and two standard errors, and isn't thin on either side. The pattern has shifted if a tenth of the compared spots have. That's a rule of thumb, and doesn't allow for a change of glaze batch.
-- **When room is short,** valuable pieces choose first, then tests, and then everyday ware. Recommendations pool all glaze batches.
-- **When the shelves change,** past results stay with their spots' names, such as 2-B5: shelf 2, row B, fifth from the firebox.
+- **When room is short,** valuable pieces choose first, then tests, and then everyday ware. Of two equally good spots, a valuable piece takes the one with less headroom. Recommendations pool all glaze batches.
+- **When the shelves change,** past results stay with their spots' names, such as 2-B5: shelf 2, row B, fifth from the firebox. The current map has the next load's shelves. An earlier map and a repair have those of their own firings.
 
 ## The rules, and what's proved
 
 These are proved for every input. The claims give the weights, scores and thresholds above in their own words (standards.stet), apart from the code.
 
 - **No pot is on a shelf too low for it, and no spot has two pots.** That holds for the next load and for every past firing, however they're changed. A pot that fits an empty spot is never refused it. (loads.stet)
-- **Firing a load loses nothing.** Each placed pot goes into the new firing just as it was, with its spot, its batch and its marks of "Before". The others stay on the bench, and earlier firings are left alone. (book.stet)
+- **Firing a load loses nothing.** Each placed pot goes into the new firing just as it was, with its spot, its batch and its marks of "Before". The others stay on the bench, and earlier firings are left alone. A load is fired exactly when some pot of it has a spot. (book.stet)
 - **A map pools each logged pot of its period and batch once, and no others.** A spot is unknown exactly when none of those pots stood near it. Its color and its share of faults are the weighted means, to the nearest whole number. (evidence.stet)
 - **A spot is called proven exactly when it meets the standard above,** so never without two green, sound pots of its own, and thin exactly when its evidence is. The choice among the other four verdicts is only tested. (evidence.stet)
 - **A fault from before the firing never counts against a spot.** Two books that differ only in their fired pots' marks of "Before" have the same maps, shifts and recommendations, and those marks change no total of a firing or a batch. That the marks on waiting pots don't move them is only tested. (earlier_faults.stet)
@@ -46,14 +60,15 @@ These are proved for every input. The claims give the weights, scores and thresh
   - A test that could have an unknown spot has one. Nor could it have a spot that's less known than its own, unless another test is in or near that one. Both have one exception: it may pass over a spot that some everyday pot of the load fits, if that pot is too tall for the test's own.
 - **A spot is reported as changed exactly when it has,** by the rule above, and as better only if it's greener or has fewer faults. A move of 50 points is always reported once each side weighs as much as eight pots in the spot. A repair is compared by the nearest firings on each side of it, as far as the next repairs, and the pattern is said to have shifted exactly when a tenth of the compared spots have changed. (shifts.stet)
 
-The proofs stop at the page: none says what a view draws, or that it asks for the right period, batch or repair. They also say nothing of a call that panics, as on an overflow.
+The proofs stop at the page: none says what a view draws, or that it asks for the right period, batch, repair or spots. They also say nothing of a call that panics, as on an overflow.
 
 These are only tested:
 
-- That a test passes over an unknown spot only if a taller pot does need it, that tests stand apart from each other, and that as many valuable pieces go in, and onto proven spots, as any packing could manage. These run on made-up books (made_up.tests).
+- That a test passes over an unknown spot only if a taller pot does need it, that tests stand apart from each other, that no pot waits for a spot whose holder could move and lose nothing, and that as many valuable pieces go in, and onto proven spots, as any packing could manage. These run on made-up books (made_up.tests).
 - Which of the spots that are left a pot prefers, including the first guess from before a repair.
 - That the map and the next load show the verdicts that a plain count of the pots gives, with a question mark for unknown (plain_map.tests). The other figures on the page are compared with answers that were worked out by hand.
-- The forms, dragging, Undo, two tabs at once, and backups.
+- That the next load's shelves change no earlier map and no repair's finding.
+- The forms, dragging, Undo, two tabs at once, backups, and the warning of unsaved work.
 
 These are checked as the page runs, and the checks are tested:
 
@@ -65,7 +80,7 @@ These are checked as the page runs, and the checks are tested:
 
 ## The code
 
-In site/src, the rules are kiln, pots, loads, book, evidence, shifts, prospects, planner and tally, which have no vars or views. standards and earlier_faults are there for the claims, and proofs/ has the lemmas. studio has the saved book and Undo, example makes the first visit's book, and the rest draws the page.
+In site/src, the rules are kiln, pots, loads, book, evidence, shifts, prospects, planner, edits and tally, which have no vars or views. standards and earlier_faults are there for the claims, and proofs/ has the lemmas. studio has the saved book and Undo, example makes the first visit's book, and the rest draws the page.
 
 It uses Stet's look, data tables, dialogs, toasts, tabs, tooltips, combobox, shortcuts, icons, file button, undo and dragging. It leaves out these:
 
