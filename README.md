@@ -11,7 +11,7 @@ Serve site/dist at the top of a site, with index.html as the answer for addresse
 
 ## Questions for the owner
 
-Each of these has been tried, and is how the page works today. The first four can put a valuable piece on a spot that's wrongly called proven.
+Each of these is how the page works today. The first four can put a valuable piece on a spot that's wrongly called proven.
 
 1. **Should recent firings count for more?** After twelve jade pots and then four that were straw and cracked, a spot is still proven.
 2. **Should a broken pot count without a color?** A spot stays proven after three pots crack there, if none of them is given a color.
@@ -20,7 +20,7 @@ Each of these has been tried, and is how the page works today. The first four ca
 5. **Should a shift allow for the glaze batch?** A bad batch after a repair reads as "The pattern shifted". So does luck alone, about one time in twenty on made-up kilns.
 6. **Who should yield a tall shelf?** A short valuable piece with no proven spot takes the best one, however slightly better, even if a tall pot then waits. A test gives up an unknown spot to a tall everyday pot.
 7. **Should a backup with a date in the future be refused?** A repair in 2999 leaves every spot unknown until it's corrected. Refusing could lock out a good backup from another time zone.
-8. **Should the book be harder to lose?** Deleting a firing doesn't ask first, and a reload ends Undo. A browser that's killed can lose its last minute. A saved book that can't be read is set aside at the next change, where the page can't reach it.
+8. **Should the book be harder to lose?** Deleting a firing doesn't ask first, and a reload ends Undo. By Stet's guide, a browser that's killed can lose its last minute. A saved book that can't be read is set aside at the next change, where the page can't reach it.
 9. **Should a batch's spelling be correctable?** "Oak ash" is taken to mean the batch that was first typed as "oAK ash", and keeps that spelling.
 
 ## Using it
