@@ -170,3 +170,14 @@ test "the keys go on working after each control that's used while logging" {
   tab.press("n")
   expect spot_label(tab, "1-A4").starts_with("1-A4: Pot. Olive") and tab.value("Spot") == "1-B4"
 }
+
+test "the next pot to log isn't one that's been logged as cracked, with no color" {
+  tab = open_fresh_firing()
+  click_spot(tab, "1-B4")
+  tab.click("Crack: In firing")
+  tab.click("Next pot")
+  tab.click("Crack: Before")
+  tab.click("Next pot")
+  tab.click("Next pot")
+  expect tab.value("Spot") == "2-B4"
+}

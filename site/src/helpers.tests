@@ -1,8 +1,10 @@
 // Short ways to write the spots, pots and kilns of a test.
 import time { Date }
+import ./book { Book }
 import ./evidence { Sample }
 import ./kiln { Centimeters, Kiln, Spot }
-import ./pots { Fault, Pot, Role, Shade }
+import ./loads { Load }
+import ./pots { Fault, Origin, Pot, Role, Shade }
 
 // Finds a spot by the name that the page shows, such as "2-B5".
 pub fn at(name: Str) -> Spot {
@@ -24,3 +26,22 @@ pub fn sample(spot: Str, shade: Shade, faults: List<Fault> = []) -> Sample {
 }
 
 pub fn fired_pot(spot: Str, shade: Shade) -> Pot { Pot { ..pot(5, spot), shade } }
+
+pub fn cracked_pot(spot: Str, shade: Shade?, origin: Origin = :firing) -> Pot {
+  var cracked = Pot { ..pot(5, spot), shade }
+  cracked.mark(:crack, origin)
+  cracked
+}
+
+// Fires each pot alone, a day after the one before, from Jan 1, 2020 on.
+pub fn daily_book(pots: [Pot]) -> Book {
+  kiln = Kiln { headrooms: [30, 12], rows: 2, columns: 4 }
+  var book = Book(kiln)
+  for index, alone in pots {
+    var load = Load(kiln)
+    load.add(alone) catch _ { panic("the test's pot doesn't fit") }
+    book.add_firing(day("2020-01-{(index + 1).zero_pad(2)}"), "", load)
+  }
+
+  book
+}

@@ -1,6 +1,6 @@
 import test_tabs { BrowserTab, css }
 import ./book { Book }
-import ./helpers { day, fired_pot, pot, small_kiln }
+import ./helpers { cracked_pot, daily_book, day, fired_pot, pot, small_kiln }
 import ./page_helpers { load_of, open_book, small_book }
 
 with test_tabs
@@ -54,4 +54,18 @@ test "a firing's column is split in proportion to its colors" {
     style = tab.attribute(css(".timeline [data-shade={shade}]"), "style") else ""
     expect style.contains("flex-grow: {share}")
   }
+}
+
+test "a pot with no color is logged and harmed in the tables, if its fault is from the firing" {
+  pots = [
+    fired_pot("1-A1", :green),
+    cracked_pot("1-A1", none),
+    cracked_pot("1-A1", none, origin: :before),
+  ]
+  tab = open_book(daily_book(pots), address: "/firings")
+  expect cells(tab) == "Jan 3, 2020||1|1||0|Jan 2, 2020||1|0||1|Jan 1, 2020||1|0|80|0"
+  tab.click("By glaze batch")
+  expect cells(tab) == "A||2|80|1"
+  tab.click("By pot")
+  expect tab.texts(css("tbody tr > :nth-child(5)")) == ["Not logged", "No color", "Soft green"]
 }

@@ -1,6 +1,6 @@
 import test_tabs { css, open_tab }
 import ./book { Book }
-import ./helpers { day, fired_pot, small_kiln }
+import ./helpers { cracked_pot, daily_book, day, fired_pot, small_kiln }
 import ./page_helpers { click_spot, load_of, open_book, shelf_figures, small_book, spot_label }
 
 with test_tabs
@@ -91,4 +91,38 @@ test "a spot that a repair made unknown isn't said never to have been fired in" 
   click_spot(tab, "1-A1")
   expect tab.texts(css(".panel > p"))
     == ["This map has no logged pot here or next to it. A test tile would tell you."]
+}
+
+test "pots that cracked in the firing count against their spot, though they have no color" {
+  jades = List.filled(2, fired_pot("1-A1", :jade))
+  tab = open_book(daily_book(jades + List.filled(3, cracked_pot("1-A1", none))))
+  expect spot_label(tab, "1-A1") == "1-A1: Prone to faults, color 100, faults 60%"
+  expect spot_label(tab, "1-A2") == "1-A2: Thin evidence, color 100, faults 60%"
+  click_spot(tab, "1-A1")
+  expect tab.texts(css(".figures dd")) == ["100", "60%", "5", "0"]
+  expect tab.texts(css(".shade-shares")) == ["Jade 100%"]
+  expect tab.attribute(css("[data-spot='1-A1'] .disc"), "style")?.contains("rgb(92 184 160)")
+    == true
+
+  for firing in 3..=5 {
+    tab.visit("/firings/{firing}")
+    click_spot(tab, "1-A1")
+    tab.click("Crack: Before")
+  }
+
+  tab.click("Map")
+  expect spot_label(tab, "1-A1") == "1-A1: Proven, color 100, faults 0%"
+  expect tab.is_visible("Pooled from 2 pots in 2 firings")
+}
+
+test "a spot whose only pot cracked and has no color is known, and says that it has no color" {
+  tab = open_book(daily_book([cracked_pot("1-A1", none)]))
+  expect spot_label(tab, "1-A1") == "1-A1: Thin evidence, no color, faults 100%"
+  expect spot_label(tab, "1-A3") == "1-A3: Unknown"
+  expect shelf_figures(tab, 1) == "– – ? ? – – ? ?" and tab.count(css(".spot .unknown")) == 11
+  click_spot(tab, "1-A1")
+  expect tab.texts(css(".figures dd")) == ["no color", "100%", "1", "0"]
+  expect tab.texts(css(".witnesses li")) == ["No color, crack Pot at 1-A1, Jan 1, 2020 ×6"]
+  tab.visit("/firings/1")
+  expect tab.texts(css(".figures dd")) == ["1/1", "–", "1"]
 }

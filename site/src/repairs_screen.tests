@@ -1,6 +1,6 @@
 import test_tabs { BrowserTab, css, open_tab }
 import ./book { Book }
-import ./helpers { day, fired_pot, small_kiln }
+import ./helpers { cracked_pot, daily_book, day, fired_pot, small_kiln }
 import ./page_helpers { click_spot, load_of, open_book, shelf_figures, small_book, spot_label }
 
 with test_tabs
@@ -85,4 +85,14 @@ test "a repair's shift is still reported after the next load is stacked narrower
   tab.click("Repairs")
   expect tab.texts(css(".panel h2")) == ["The pattern shifted"]
   expect tab.texts(css(".figures dd")) == ["9", "9", "42", "12"]
+}
+
+test "cracked pots with no color show a repair's harm, but say nothing of its color" {
+  jades = List.filled(4, fired_pot("1-A1", :jade))
+  var book = daily_book(jades + List.filled(4, cracked_pot("1-A1", none)))
+  book.add_repair(day("2020-01-05"), "")
+  tab = open_book(book, address: "/repairs")
+  expect spot_label(tab, "1-A1") == "1-A1: Too little evidence to compare"
+  tab.click("Faults")
+  expect spot_label(tab, "1-A1") == "1-A1: Worse. Faults went from 0% to 100%"
 }
