@@ -5,7 +5,7 @@ import ./loads { PotId }
 import ./pots { Fault, Pot, Shade, Trouble }
 import ./standards {
   came_out_well, color_near, deserves_proven, faults_near, fired_in, fired_since_repair, result_of,
-  results_in, results_of, good_count, good_pots_at, has_pot_near, is_near, is_rounded,
+  results_in, results_of, good_count, good_pots_at, harm_near, harm_to, has_pot_near, is_near, is_rounded,
   times_counted, weight_near,
 }
 
@@ -227,6 +227,20 @@ pub proof fn map_goes_by_pots(book: Book, period: Period, batch: Str?, spot: Spo
   order_is_ignored(samples_in(book, period, batch: batch), results_in(firings, batch), spot)
   results_are_pots(firings, batch, spot)
   good_results_are_good_pots(firings, batch, spot)
+}
+
+// The harm: every fault from a firing is in its spot's share of faults, and nothing else is.
+pub proof fn every_fault_counts(book: Book, period: Period, batch: Str?, spot: Spot) {
+  spec harm = harm_near(fired_in(book, period), batch, spot)
+  claim if reading_at(samples_in(book, period, batch: batch), spot) is some(reading) {
+    is_rounded(reading.fault_percent(), 100 * harm, reading.weight())
+  } else {
+    harm == 0
+  }
+
+  verdicts_are_deserved(samples_in(book, period, batch: batch), spot)
+  faults_are_harmed_pots(fired_in(book, period), batch, spot)
+  prove faults_near(samples_in(book, period, batch: batch), spot) == 100 * harm
 }
 
 // How much of the missing green one trouble accounts for.

@@ -12,7 +12,8 @@ fn logged_pots(book: Book, period: Int, batch: Str?) -> List<Pot> {
   firings =
     book.firings.filter(firing => book.repairs.count(it => not (it.date > firing.date)) == period)
   pots = firings.flat_map(firing => firing.load.pots.values())
-  pots.filter(pot => pot.shade is not none and (batch is none or batch == pot.batch))
+  logged = pots.filter(pot => pot.shade is not none or is_harmed(pot))
+  logged.filter(pot => batch is none or batch == pot.batch)
 }
 
 fn times_counted(pot: Pot, spot: Spot) -> Int {
@@ -32,10 +33,16 @@ table points(shade: Shade?) -> Int {
 fn is_harmed(pot: Pot) -> Bool { pot.faults.values().has(:firing) }
 
 // Gives the verdict, the color and the share of faults.
-fn judge(pots: [Pot], spot: Spot) -> (Text, Int, Int)? {
+fn judge(pots: [Pot], spot: Spot) -> (Text, Int?, Int)? {
   votes = pots.flat_map(pot => List.filled(times_counted(pot, spot), pot))
   if votes.is_empty() { return none }
-  color = (10 * votes.sum(pot => points(pot.shade)) / votes.size + 5) / 10
+  colored = votes.filter(pot => pot.shade is not none)
+  color: Int? = if colored.is_empty() {
+    none
+  } else {
+    (10 * colored.sum(pot => points(pot.shade)) / colored.size + 5) / 10
+  }
+
   faults = (1000 * votes.count(is_harmed) / votes.size + 5) / 10
   own = pots.filter(pot => pot.spot == spot)
   good = own.count(pot => points(pot.shade) >= 80 and not is_harmed(pot))
@@ -45,7 +52,7 @@ fn judge(pots: [Pot], spot: Spot) -> (Text, Int, Int)? {
     votes.sum(pot => if pot.shade is some(:gray | :milky) { 100 - points(pot.shade) } else { 0 })
   if votes.size < 12 { return ("Thin evidence", color, faults) }
   if faults > 25 { return ("Prone to faults", color, faults) }
-  if color < 70 {
+  if color is some(figure) and figure < 70 {
     return (if lost_to_cold > lost_to_air { "Too cool" } else { "Too much air" }, color, faults)
   }
 
@@ -60,7 +67,7 @@ test "each spot's verdict and figures are what a plain count of the pots gives" 
       (samples, pots) = (samples_in(book, period, batch: batch), logged_pots(book, period, batch))
       for spot in book.next_load.kiln.spots() {
         found = reading_at(samples, spot)
-          .map(it => (Text(verdict_of(it).label), it.score(), it.fault_percent()))
+          .map(it => (Text(verdict_of(it).label), some(it.score()), it.fault_percent()))
         expect found == judge(pots, spot)
       }
     }
@@ -69,7 +76,8 @@ test "each spot's verdict and figures are what a plain count of the pots gives" 
 
 fn map_label(pots: [Pot], spot: Spot) -> Text {
   (verdict, color, faults) = judge(pots, spot) else return "{spot.name()}: Unknown"
-  "{spot.name()}: {verdict}, color {color}, faults {faults}%"
+  color_words = color.map(figure => "color {figure}") else "no color"
+  "{spot.name()}: {verdict}, {color_words}, faults {faults}%"
 }
 
 test "the map and the next load show what's been fired since the last repair" with test_tabs {

@@ -97,7 +97,7 @@ pub spec fn deserves_proven(samples: [Sample], spot: Spot) -> Bool {
     and 10 * faults_near(samples, spot) < 255 * weight_near(samples, spot)
 }
 
-// These two ask the pots themselves, and not their results.
+// These ask the pots themselves, and not their results.
 pub spec fn has_pot_near(firings: [Firing], batch: Str?, spot: Spot) -> Bool {
   any firing in firings {
     any _, pot in firing.load.pots {
@@ -119,6 +119,20 @@ pub spec fn good_pots_at(firings: [Firing], spot: Spot) -> Int {
 pub spec fn came_out_well(pot: Pot) -> Bool {
   (pot.shade == some(:jade) or pot.shade == some(:green))
     and (every fault: Fault { pot.faults.get(fault) != some(:firing) })
+}
+
+// How many times the pots that a firing harmed count against a spot, whatever else is known of them.
+pub spec fn harm_near(firings: [Firing], batch: Str?, spot: Spot) -> Int {
+  firings.sum(firing => firing.load.pots.entry_list().sum(it => harm_to(spot, it.value, batch)))
+}
+
+pub spec fn harm_to(spot: Spot, pot: Pot, batch: Str?) -> Int {
+  stood = pot.spot else return 0
+  if was_harmed(pot) and (batch is none or batch == pot.batch) { times_counted(stood, spot) } else { 0 }
+}
+
+pub spec fn was_harmed(pot: Pot) -> Bool {
+  any fault: Fault { pot.faults.get(fault) == some(:firing) }
 }
 
 // What the next load has to go by: the pots of every batch that were fired since the last repair.

@@ -1,7 +1,7 @@
 // Plain totals for a group of pots, such as a firing or a glaze batch.
 import ./evidence { rounded_mean }
-import ./pots { Fault, Pot, Shade }
-import ./standards { color_points, is_rounded }
+import ./pots { Pot, Shade }
+import ./standards { color_points, is_rounded, was_harmed }
 
 // As on the map, a pot only counts once its color has been logged.
 pub data Tally { pots: Int, shades: List<Shade>, harmed: Int }
@@ -12,9 +12,7 @@ pub fn Tally.new(pots: [Pot]) -> Tally {
     result.shades.count(it => it == shade) == pots.count(pot => pot.shade == shade)
   }
 
-  claim result.harmed == pots.count(
-    pot => pot.shade is not none and Fault.all.any(fault => pot.faults.get(fault) == some(:firing))
-  )
+  claim result.harmed == pots.count(was_harmed)
 
   Tally {
     pots: pots.size,

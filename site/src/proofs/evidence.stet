@@ -69,3 +69,33 @@ proof fn good_in_one_firing(
     good_in_one_firing(firing, pots[..pots.size - 1], batch, spot)
   }
 }
+
+proof fn faults_are_harmed_pots(firings: [Firing], batch: Str?, spot: Spot) {
+  claim faults_near(results_in(firings, batch), spot) == 100 * harm_near(firings, batch, spot)
+
+  if firings.last() is some(last) {
+    faults_are_harmed_pots(firings[..firings.size - 1], batch, spot)
+    harmed_in_one_firing(last.id, last.load.pots.entry_list(), batch, spot)
+  }
+}
+
+proof fn harmed_in_one_firing(
+  firing: FiringId,
+  pots: [MapEntry<PotId, Pot>],
+  batch: Str?,
+  spot: Spot,
+) {
+  spec results = pots.filter_map(it => {
+    if batch is none or batch == it.value.batch {
+      result_of(firing, it.key, it.value)
+    } else {
+      none
+    }
+  })
+
+  claim faults_near(results, spot) == 100 * pots.sum(it => harm_to(spot, it.value, batch))
+
+  if pots.last() is some(last) {
+    harmed_in_one_firing(firing, pots[..pots.size - 1], batch, spot)
+  }
+}
