@@ -9,7 +9,9 @@ import ./planner
 import ./pots { Fault, Pot }
 import ./prospects { prospects_of }
 import ./shifts { Change, Measure, around }
-import ./standards { is_fair_report, result_of, results_in, results_of }
+import ./standards {
+  compared_results, is_fair_report, result_of, results_in, results_of, was_harmed, was_logged,
+}
 import ./tally { Tally }
 
 part proofs/earlier_faults
@@ -70,7 +72,8 @@ pub proof fn shifts_are_the_same(
     results_are_the_same(these.after, those.after, none)
     if these.changes(spots, measure) returns first
         and those.changes(spots, measure) returns second {
-      (earlier, later) = (results_in(these.before, none), results_in(these.after, none))
+      (earlier, later) =
+        (compared_results(these.before, measure), compared_results(these.after, measure))
       prove every spot in spots { first.get(spot) == second.get(spot) } by {
         one_report_is_fair(first.get(spot), second.get(spot), earlier, later, spot, measure)
       }

@@ -4,21 +4,21 @@ import ./kiln { Spot }
 import ./loads { PotId }
 import ./pots { Fault, Pot, Shade, Trouble }
 import ./standards {
-  came_out_well, color_near, deserves_proven, faults_near, fired_in, fired_since_repair, result_of,
-  results_in, results_of, good_count, good_pots_at, harm_near, harm_to, has_pot_near, is_near, is_rounded,
-  times_counted, weight_near,
+  came_out_well, color_near, colored_weight_near, is_fair_color, was_logged, deserves_proven,
+  faults_near, fired_in, fired_since_repair, result_of, results_in, results_of, good_count,
+  good_pots_at, harm_near, harm_to, has_pot_near, is_near, is_rounded, times_counted, weight_near,
 }
 
 part proofs/evidence
 
 // What one fired pot says about where it stood. The map, the shifts and the recommendations see
 // pots only as samples, and a sample has no place for a fault that was present before firing.
-pub data Sample { firing: FiringId, pot: PotId, spot: Spot, shade: Shade, faults: List<Fault> }
+pub data Sample { firing: FiringId, pot: PotId, spot: Spot, shade: Shade?, faults: List<Fault> }
 
-// A pot is no evidence until its color has been logged.
+// A pot is no evidence until it has been logged.
 pub fn sample_of(firing: FiringId, id: PotId, pot: Pot) -> Sample? {
   claim identical(result, result_of(firing, id, pot))
-  claim (result is none) == (pot.spot is none or pot.shade is none)
+  claim (result is none) == (pot.spot is none or not was_logged(pot))
   claim if result is some(sample) { pot.spot == sample.spot and pot.shade == sample.shade }
   claim if result is some(sample) {
     every fault: Fault {
@@ -26,13 +26,8 @@ pub fn sample_of(firing: FiringId, id: PotId, pot: Pot) -> Sample? {
     }
   }
 
-  Sample {
-    firing,
-    pot: id,
-    spot: try pot.spot,
-    shade: try pot.shade,
-    faults: pot.faults_from(:firing),
-  }
+  if not pot.is_logged() { return none }
+  Sample { firing, pot: id, spot: try pot.spot, shade: pot.shade, faults: pot.faults_from(:firing) }
 }
 
 // A pot that came in with a fault says just what it would have said without it.
@@ -126,30 +121,38 @@ pub fn Reading.mean(self, measure: fn(Sample) -> Int) -> Int {
   rounded_mean(@pooled(measure), @weight())
 }
 
+// The same for a measure of color, which leaves out the pots that have none.
+pub fn Reading.color_mean(self, measure: fn(Shade) -> Int) -> Int? {
+  weight = @pooled(sample => if sample.shade is none { 0 } else { 1 })
+  if weight == 0 { return none }
+  rounded_mean(
+    @pooled(sample => if sample.shade is some(shade) { measure(shade) } else { 0 }),
+    weight,
+  )
+}
+
 pub fn rounded_mean(total: Int, count: Int) -> Int {
   claim if total >= 0 and count > 0 { is_rounded(result, total, count) }
 
   (2 * total + count) / (2 * count)
 }
 
-fn Reading.percent(self, is_counted: fn(Sample) -> Bool) -> Int {
-  @mean(sample => if is_counted(sample) { 100 } else { 0 })
-}
-
 // How green the spot fires, from 10 for straw or milky to 100 for jade.
-pub fn Reading.score(self) -> Int {
-  claim is_rounded(result, color_near(@nearby, @spot), weight_near(@nearby, @spot))
+pub fn Reading.score(self) -> Int? {
+  claim is_fair_color(result, @nearby, @spot)
 
-  @mean(sample => sample.shade.score)
+  @color_mean(shade => shade.score)
 }
 
 pub fn Reading.fault_percent(self) -> Int {
   claim is_rounded(result, faults_near(@nearby, @spot), weight_near(@nearby, @spot))
 
-  @percent(sample => not sample.faults.is_empty())
+  @mean(sample => if sample.faults.is_empty() { 0 } else { 100 })
 }
 
-pub fn Reading.shade_percent(self, shade: Shade) -> Int { @percent(it => it.shade == shade) }
+pub fn Reading.shade_percent(self, shade: Shade) -> Int {
+  @color_mean(it => if it == shade { 100 } else { 0 }) else 0
+}
 
 // The samples that stood in the very spot.
 pub fn Reading.own(self) -> List<Sample> { @nearby.filter(sample => sample.spot == @spot) }
@@ -164,7 +167,11 @@ pub fn Reading.is_thin(self) -> Bool {
 pub const green_score = 70
 pub const tolerable_fault_percent = 25
 
-pub fn Sample.is_good(self) -> Bool { @shade.score >= green_score and @faults.is_empty() }
+pub fn Sample.is_good(self) -> Bool {
+  @shade is some(shade) and shade.score >= green_score and @faults.is_empty()
+}
+
+fn Reading.is_green(self) -> Bool { @score() is some(score) and score >= green_score }
 
 // Good neighbors aren't enough to prove a spot. It needs a record of its own as well.
 pub fn Reading.is_proven(self) -> Bool {
@@ -174,7 +181,7 @@ pub fn Reading.is_proven(self) -> Bool {
   own = @nearby.count(it => it.spot == @spot)
   good = @nearby.count(it => it.spot == @spot and it.is_good())
   has_own_record = good >= 2 and 4 * good >= 3 * own
-  has_own_record and @score() >= green_score and @fault_percent() <= tolerable_fault_percent
+  has_own_record and @is_green() and @fault_percent() <= tolerable_fault_percent
 }
 
 pub table Verdict | label: Str        | advice: Str {
@@ -193,10 +200,11 @@ pub fn verdict_of(found: read Reading?) -> Verdict {
   claim (result == :thin) == (found is some(it) and weight_near(it.nearby, it.spot) < 12)
 
   reading = found else return :unknown
+  prove weight_near(reading.nearby, reading.spot) >= 6 * good_count(reading.nearby, reading.spot)
   if reading.is_proven() { return :proven }
   if reading.is_thin() { return :thin }
   if reading.fault_percent() > tolerable_fault_percent { return :faulty }
-  if reading.score() >= green_score { return :promising }
+  if reading.is_green() { return :promising }
   if reading.loss_to(:air) >= reading.loss_to(:cold) { :airy } else { :cool }
 }
 
@@ -208,7 +216,7 @@ pub proof fn verdicts_are_deserved(samples: [Sample], spot: Spot) {
   claim (verdict == :proven) == deserves_proven(samples, spot)
   claim if reading_at(samples, spot) is some(reading) {
     reading.weight() == weight_near(samples, spot)
-      and is_rounded(reading.score(), color_near(samples, spot), reading.weight())
+      and is_fair_color(reading.score(), samples, spot)
       and is_rounded(reading.fault_percent(), faults_near(samples, spot), reading.weight())
   }
 
@@ -245,5 +253,9 @@ pub proof fn every_fault_counts(book: Book, period: Period, batch: Str?, spot: S
 
 // How much of the missing green one trouble accounts for.
 fn Reading.loss_to(self, trouble: Trouble) -> Int {
-  @pooled(sample => if sample.shade.trouble == trouble { 100 - sample.shade.score } else { 0 })
+  @pooled(sample => if sample.shade is some(shade) and shade.trouble == trouble {
+    100 - shade.score
+  } else {
+    0
+  })
 }

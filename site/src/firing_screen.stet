@@ -152,7 +152,7 @@ fn describe(load: Load, spot: Spot) -> Text {
 view FiringSummary(tally: Tally, on.start) {
   <h2>"How it came out"</h2>
   <dl class="figures">
-    <div><dt>"Logged"</dt><dd>"{tally.logged()}/{tally.pots}"</dd></div>
+    <div><dt>"Logged"</dt><dd>"{tally.logged}/{tally.pots}"</dd></div>
     <div><dt>"Color"</dt><dd>{words.figure(tally.score())}</dd></div>
     <div><dt>"Harmed in firing"</dt><dd>"{tally.harmed}"</dd></div>
   </dl>
@@ -165,11 +165,11 @@ view FiringSummary(tally: Tally, on.start) {
     }
   </ul>
   <p class="muted">
-    "Choose a pot to log it, or an empty spot to add one. A pot joins the map once it has a color."
+    "Choose a pot to log it, or an empty spot to add one. A pot joins the map once it has a color, or a fault from the firing."
   </p>
-  if tally.logged() < tally.pots {
+  if tally.logged < tally.pots {
     <button class="primary" on.click={on.start()}>
-      "Log {words.pot_count(tally.pots - tally.logged())}"
+      "Log {words.pot_count(tally.pots - tally.logged)}"
     </button>
     <small class="muted wide-only">
       "The keys 1 to 6 give a pot its color, and N goes to the next."

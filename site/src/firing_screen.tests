@@ -121,13 +121,13 @@ test "a deleted firing is gone, and Undo brings it back" {
   expect tab.is_visible("This firing isn't in the book.")
 }
 
-test "a pot is drawn as bisque until it has a color, and its faults only count from then" {
+test "a pot is drawn as bisque until it has a color, and a fault from the firing counts at once" {
   tab = open_fresh_firing()
   body = css("[data-spot='1-A4'] path:first-child")
   click_spot(tab, "1-A4")
   tab.click("Crack: In firing")
   tab.click("Close")
-  expect tab.attribute(body, "fill") == "rgb(222 184 164)" and figures(tab) == ["0/3", "–", "0"]
+  expect tab.attribute(body, "fill") == "rgb(222 184 164)" and figures(tab) == ["1/3", "–", "1"]
   click_spot(tab, "1-A4")
   tab.click("Jade")
   tab.click("Close")

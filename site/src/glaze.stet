@@ -13,15 +13,15 @@ pub table color_of(shade: Shade) -> Rgb {
   :milky => Rgb { red: 234, green: 228, blue: 220 }
 }
 
-// The color of a pot that hasn't been fired, or hasn't been looked at yet.
+// How a pot or a spot is drawn while it has no color.
 pub const bisque = Rgb { red: 222, green: 184, blue: 164 }
 
 // Mixes the shades of the pots near a spot, in the proportions in which they count.
 pub fn blend(reading: Reading) -> Rgb {
   Rgb {
-    red: reading.mean(sample => color_of(sample.shade).red),
-    green: reading.mean(sample => color_of(sample.shade).green),
-    blue: reading.mean(sample => color_of(sample.shade).blue),
+    red: reading.color_mean(shade => color_of(shade).red) else bisque.red,
+    green: reading.color_mean(shade => color_of(shade).green) else bisque.green,
+    blue: reading.color_mean(shade => color_of(shade).blue) else bisque.blue,
   }
 }
 

@@ -28,7 +28,7 @@ fn firing_row(firing: Firing) -> FiringRow {
     date: firing.date,
     note: firing.note,
     pots: tally.pots,
-    unlogged: tally.pots - tally.logged(),
+    unlogged: tally.pots - tally.logged,
     score: tally.score(),
     harmed: tally.harmed,
   }
@@ -78,7 +78,7 @@ fn pot_rows(firing: Firing) -> List<PotRow> {
     date: firing.date,
     spot: pot.spot?.name() else "",
     batch: words.batch_name(pot.batch),
-    color: pot.shade?.label else "Not logged",
+    color: words.color_name(pot),
     harm: words.fault_names(pot, :firing),
     earlier: words.fault_names(pot, :before),
   })
@@ -139,7 +139,7 @@ pub view BatchTable(book: Book) {
   live tallies = tallies_by_batch(book)
   live rows = @tallies.map((name, tally) => BatchRow {
     name,
-    pots: tally.logged(),
+    pots: tally.logged,
     score: tally.score(),
     harmed: tally.harmed,
   })

@@ -2,9 +2,10 @@
 import ./evidence { Reading, verdict_of }
 import ./glaze
 import ./kiln_view { Disc, UnknownDisc }
+import ./words
 
 pub table Lens | label: Str | meaning: Str {
-  color        | "Color"    | "Each spot has the mixed color of the pots near it, and a score from 10 to 100 for how green they were."
+  color        | "Color"    | "Each spot has the mixed color of the pots near it, and a score from 10 to 100 for how green they were. A dash means no color."
   faults       | "Faults"   | "Each spot has the share of nearby pots that the firing harmed. Faults from before the firing aren't counted."
   evidence     | "Evidence" | "Each spot has the number of pots that were fired in it or next to it. The bluer it is, the more is known."
 }
@@ -12,7 +13,7 @@ pub table Lens | label: Str | meaning: Str {
 pub view SpotDisc(reading: Reading?, lens: Lens) {
   if reading is some(known) {
     (color, figure) = match lens {
-      :color => (glaze.blend(known), "{known.score()}")
+      :color => (glaze.blend(known), words.figure(known.score()))
       :faults => (glaze.tint(glaze.ember, 2 * known.fault_percent()), "{known.fault_percent()}%")
       :evidence => (glaze.tint(glaze.cobalt, 2 * known.weight()), "{known.nearby.size}")
     }

@@ -43,7 +43,7 @@ pub fn Load.pot_at(self, spot: Spot) -> PotId? {
 
 pub fn Load.placed_count(self) -> Int { @pots.count((_, pot) => pot.spot is not none) }
 
-// Finds the next pot that has no color yet, going round the kiln from a spot and stopping short of
+// Finds the next pot that isn't logged yet, going round the kiln from a spot and stopping short of
 // it.
 pub fn Load.next_unlogged(self, from: Spot?) -> Spot? {
   spots = @kiln.spots()
@@ -52,7 +52,7 @@ pub fn Load.next_unlogged(self, from: Spot?) -> Spot? {
     none => spots
   }
 
-  in_turn.first_where(spot => @pot_at(spot) is some(id) and @pots[id].shade is none)
+  in_turn.first_where(spot => @pot_at(spot) is some(id) and not @pots[id].is_logged())
 }
 
 // Says why a pot of this height can't stand in a spot. A pot is never in its own way.

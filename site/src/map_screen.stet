@@ -98,5 +98,6 @@ fn periods_to_offer(book: Book) -> List<Period> {
 
 fn describe(found: Reading?) -> Text {
   reading = found else return Verdict.unknown.label
-  "{verdict_of(reading).label}, color {reading.score()}, faults {reading.fault_percent()}%"
+  color = reading.score().map(score => "color {score}") else "no color"
+  "{verdict_of(reading).label}, {color}, faults {reading.fault_percent()}%"
 }

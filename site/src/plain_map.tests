@@ -67,7 +67,7 @@ test "each spot's verdict and figures are what a plain count of the pots gives" 
       (samples, pots) = (samples_in(book, period, batch: batch), logged_pots(book, period, batch))
       for spot in book.next_load.kiln.spots() {
         found = reading_at(samples, spot)
-          .map(it => (Text(verdict_of(it).label), some(it.score()), it.fault_percent()))
+          .map(it => (Text(verdict_of(it).label), it.score(), it.fault_percent()))
         expect found == judge(pots, spot)
       }
     }

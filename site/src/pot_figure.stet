@@ -46,7 +46,7 @@ pub view PotFigure(pot: Pot) {
 pub view StandingPot(pot: Pot, ...span) {
   <span class="standing" class.valuable={pot.role == :valuable} ...>
     <PotFigure pot={pot}/>
-    if not pot.faults_from(:firing).is_empty() { <span class="harmed">"!"</span> }
+    if pot.is_harmed() { <span class="harmed">"!"</span> }
   </span>
 }
 

@@ -79,6 +79,11 @@ pub fn Pot.faults_from(self, origin: Origin) -> List<Fault> {
   Fault.all.filter(fault => @faults.get(fault) == origin)
 }
 
+pub fn Pot.is_harmed(self) -> Bool { not @faults_from(:firing).is_empty() }
+
+// A broken pot often gets no color, so a fault from the firing is enough.
+pub fn Pot.is_logged(self) -> Bool { @shade is not none or @is_harmed() }
+
 // Makes several pots like this one, and numbers their names. A single pot keeps its name.
 pub fn Pot.series(self, count: Int) -> List<Pot> {
   if count == 1 { return [self] }

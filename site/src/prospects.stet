@@ -62,6 +62,11 @@ fn prospect_at(spot: Spot, recent: [Sample], earlier: [Sample]) -> Prospect {
 // so that a single lucky neighbor doesn't outrank a long good record.
 fn promise_at(spot: Spot, samples: [Sample], guess: Int) -> Int {
   reading = reading_at(samples, spot) else return guess
-  seen = reading.mean(sample => if sample.faults.is_empty() { sample.shade.score } else { 0 })
+  seen = reading.mean(sample => if sample.faults.is_empty() and sample.shade is some(shade) {
+    shade.score
+  } else {
+    0
+  })
+
   (seen * reading.weight() + guess * own_weight) / (reading.weight() + own_weight)
 }

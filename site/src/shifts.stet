@@ -3,9 +3,9 @@ import ./book { Book, Firing, Repair }
 import ./evidence { Reading, Sample, nearness, reading_at, samples_of }
 import ./kiln { Spot }
 import ./standards {
-  Side, fired_in, fired_just_after, fired_just_before, has_repair_between, is_fair_report, is_near,
-  is_rounded, is_two_standard_errors, points, points_near, results_in, side_at, times_counted,
-  weight_near,
+  Side, compared_results, fired_in, fired_just_after, fired_just_before, has_repair_between,
+  is_fair_report, is_near, is_rounded, is_two_standard_errors, points, points_near, results_in,
+  side_at, times_counted, weight_near,
 }
 
 part proofs/shifts
@@ -15,18 +15,27 @@ pub table Measure | label: Str {
   faults          | "Faults"
 }
 
+// A pot with no color has no say in whether the color changed.
+fn Measure.samples_in(self, firings: [Firing]) -> List<Sample> {
+  claim identical(result, compared_results(firings, self))
+
+  samples_of(firings).filter(sample => self == :faults or sample.shade is not none)
+}
+
 // Both measures run from 0 to 100, so one threshold serves for them.
 fn Measure.of(self, sample: Sample) -> Int {
   claim result == points(sample, self)
 
   match self {
-    :color => sample.shade.score
+    :color => sample.shade?.score else panic("only colored pots are compared by color")
     :faults => if sample.faults.is_empty() { 0 } else { 100 }
   }
 }
 
 fn Measure.mean_of(self, reading: Reading) -> Int {
-  if self == :color { reading.score() } else { reading.fault_percent() }
+  claim is_rounded(result, points_near(reading.nearby, reading.spot, self), reading.weight())
+
+  reading.mean(sample => @of(sample))
 }
 
 pub const least_shift = 20
@@ -69,8 +78,8 @@ pub fn Comparison.changes(self, spots: [Spot], measure: Measure) -> Map<Spot, Ch
   claim every spot in spots {
     is_fair_report(
       result.get(spot),
-      results_in(@before, none),
-      results_in(@after, none),
+      compared_results(@before, measure),
+      compared_results(@after, measure),
       spot,
       measure,
     )
@@ -78,7 +87,7 @@ pub fn Comparison.changes(self, spots: [Spot], measure: Measure) -> Map<Spot, Ch
 
   claim every spot, _ in result { spots.has(spot) }
 
-  (before, after) = (samples_of(@before), samples_of(@after))
+  (before, after) = (measure.samples_in(@before), measure.samples_in(@after))
   var changes = Map<Spot, Change>()
   for spot in spots {
     if change_at(before, after, spot, measure) is some(change) { changes[spot] = change }

@@ -1,4 +1,4 @@
-import ./helpers { at, day, sample, small_kiln }
+import ./helpers { at, cracked_pot, daily_book, day, fired_pot, sample, small_kiln }
 import ./loads { Load }
 import ./pots { Shade }
 
@@ -87,4 +87,18 @@ test "the pattern has shifted once a tenth of the spots have" {
   expect finding_of([]) == :too_soon and finding_of([same]) == :steady
   expect finding_of(List.filled(10, same) + [worse]) == :slight
   expect finding_of(List.filled(9, same) + [worse]) == :shifted
+}
+
+test "color is compared by the colored pots alone, once they aren't thin on either side" {
+  broken = List.filled(4, cracked_pot("1-A1", none))
+  for (straws, expected) in [
+    (1, none),
+    (2, some(Change { before: 100, after: 10, trend: :worse })),
+  ] {
+    jades = List.filled(2, fired_pot("1-A1", :jade))
+    firings =
+      daily_book(jades + broken + broken + List.filled(straws, fired_pot("1-A1", :straw))).firings
+    comparison = Comparison { before: firings[..6], after: firings[6..] }
+    expect comparison.changes([at("1-A1")], :color).get(at("1-A1")) == expected
+  }
 }

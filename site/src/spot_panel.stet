@@ -27,7 +27,12 @@ pub view SpotPanel(spot: Spot, samples: [Sample], on.close) {
     <p>{@verdict.advice}</p>
     if @reading is some(reading) {
       <dl class="figures">
-        <div><dt>"Color"</dt><dd>"{reading.score()}"</dd></div>
+        <div>
+          <dt>"Color"</dt>
+          <dd>
+            if reading.score() is some(score) { "{score}" } else { <small>"no color"</small> }
+          </dd>
+        </div>
         <div><dt>"Faults"</dt><dd>"{reading.fault_percent()}%"</dd></div>
         <div><dt>"Pots here"</dt><dd>"{reading.own().size}"</dd></div>
         <div><dt>"Next to it"</dt><dd>"{reading.nearby.size - reading.own().size}"</dd></div>
@@ -69,10 +74,13 @@ view Witnesses(reading: Reading) {
 
 const best_spots_shown = 5
 
+fn merit(proven: Reading) -> Int {
+  (proven.score() else panic("a proven spot has a color")) - proven.fault_percent()
+}
+
 pub view KilnSummary(kiln: Kiln, samples: [Sample], on.pick: Spot) {
   live readings = kiln.spots().filter_map(spot => reading_at(samples, spot))
-  live proven =
-    @readings.filter(it => it.is_proven()).sorted_by(it => it.fault_percent() - it.score())
+  live proven = @readings.filter(it => it.is_proven()).sorted_by(it => -merit(it))
   live thin_count = @readings.count(it => it.is_thin())
 
   <aside class="card stack panel" aria-label="Summary">

@@ -17,11 +17,12 @@ pub spec fn fired_since_repair(book: Book) -> List<Firing> {
   book.firings.filter(firing => book.repairs.all(repair => repair.date <= firing.date))
 }
 
-// A pot has a result once it has a spot and a color. Only the firing's own faults are part of it.
+// A pot has a result once it has a spot and is logged. Only the firing's own faults are part of it.
 pub spec fn result_of(firing: FiringId, id: PotId, pot: Pot) -> Sample? {
-  (some(spot), some(shade)) = (pot.spot, pot.shade) else return none
+  spot = pot.spot else return none
+  if not was_logged(pot) { return none }
   faults = Fault.all.filter(fault => pot.faults.get(fault) == some(:firing))
-  Sample { firing, pot: id, spot, shade, faults }
+  Sample { firing, pot: id, spot, shade: pot.shade, faults }
 }
 
 pub spec fn results_of(firing: Firing, batch: Str?) -> List<Sample> {
@@ -63,6 +64,11 @@ pub spec fn color_points(shade: Shade) -> Int {
   }
 }
 
+// A pot with no color adds nothing to a color's total, or to the weight that it's divided by.
+pub spec fn shade_points(sample: Sample) -> Int {
+  if sample.shade is some(shade) { color_points(shade) } else { 0 }
+}
+
 pub spec fn fault_points(sample: Sample) -> Int {
   if sample.faults.size > 0 { 100 } else { 0 }
 }
@@ -71,8 +77,12 @@ pub spec fn weight_near(samples: [Sample], spot: Spot) -> Int {
   samples.sum(it => times_counted(it.spot, spot))
 }
 
+pub spec fn colored_weight_near(samples: [Sample], spot: Spot) -> Int {
+  samples.sum(it => if it.shade is none { 0 } else { times_counted(it.spot, spot) })
+}
+
 pub spec fn color_near(samples: [Sample], spot: Spot) -> Int {
-  samples.sum(it => times_counted(it.spot, spot) * color_points(it.shade))
+  samples.sum(it => times_counted(it.spot, spot) * shade_points(it))
 }
 
 pub spec fn faults_near(samples: [Sample], spot: Spot) -> Int {
@@ -84,8 +94,20 @@ pub spec fn is_rounded(figure: Int, total: Int, weight: Int) -> Bool {
   (2 * figure - 1) * weight <= 2 * total < (2 * figure + 1) * weight
 }
 
+// A spot's color goes by the colored pots near it, and it has none exactly when there are none.
+pub spec fn is_fair_color(figure: Int?, samples: [Sample], spot: Spot) -> Bool {
+  weight = colored_weight_near(samples, spot)
+  if figure is some(score) {
+    is_rounded(score, color_near(samples, spot), weight)
+  } else {
+    weight == 0
+  }
+}
+
 pub spec fn good_count(samples: [Sample], spot: Spot) -> Int {
-  samples.count(it => it.spot == spot and (it.shade is :jade | :green) and it.faults.size == 0)
+  samples.count(
+    it => it.spot == spot and (it.shade is some(:jade | :green)) and it.faults.size == 0
+  )
 }
 
 // Two green and sound pots of its own, which are three in four of its own, and pooled figures that
@@ -93,7 +115,7 @@ pub spec fn good_count(samples: [Sample], spot: Spot) -> Int {
 pub spec fn deserves_proven(samples: [Sample], spot: Spot) -> Bool {
   good_count(samples, spot) >= 2
     and 4 * good_count(samples, spot) >= 3 * samples.count(it => it.spot == spot)
-    and 10 * color_near(samples, spot) >= 695 * weight_near(samples, spot)
+    and 10 * color_near(samples, spot) >= 695 * colored_weight_near(samples, spot)
     and 10 * faults_near(samples, spot) < 255 * weight_near(samples, spot)
 }
 
@@ -103,7 +125,7 @@ pub spec fn has_pot_near(firings: [Firing], batch: Str?, spot: Spot) -> Bool {
     any _, pot in firing.load.pots {
       pot.spot is some(stood)
         and is_near(stood, spot)
-        and pot.shade is not none
+        and was_logged(pot)
         and (batch is none or batch == pot.batch)
     }
   }
@@ -121,19 +143,26 @@ pub spec fn came_out_well(pot: Pot) -> Bool {
     and (every fault: Fault { pot.faults.get(fault) != some(:firing) })
 }
 
-// How many times the pots that a firing harmed count against a spot, whatever else is known of them.
+// How many times the pots that a firing harmed count against a spot, whatever else is known of
+// them.
 pub spec fn harm_near(firings: [Firing], batch: Str?, spot: Spot) -> Int {
   firings.sum(firing => firing.load.pots.entry_list().sum(it => harm_to(spot, it.value, batch)))
 }
 
 pub spec fn harm_to(spot: Spot, pot: Pot, batch: Str?) -> Int {
   stood = pot.spot else return 0
-  if was_harmed(pot) and (batch is none or batch == pot.batch) { times_counted(stood, spot) } else { 0 }
+  if was_harmed(pot) and (batch is none or batch == pot.batch) {
+    times_counted(stood, spot)
+  } else {
+    0
+  }
 }
 
 pub spec fn was_harmed(pot: Pot) -> Bool {
   any fault: Fault { pot.faults.get(fault) == some(:firing) }
 }
+
+pub spec fn was_logged(pot: Pot) -> Bool { pot.shade is not none or was_harmed(pot) }
 
 // What the next load has to go by: the pots of every batch that were fired since the last repair.
 
@@ -173,8 +202,13 @@ pub spec fn fired_just_after(book: Book, day: Date) -> List<Firing> {
   )
 }
 
+// Faults are compared by every logged pot, and color by the colored ones alone.
+pub spec fn compared_results(firings: [Firing], measure: Measure) -> List<Sample> {
+  results_in(firings, none).filter(it => measure == :faults or it.shade is not none)
+}
+
 pub spec fn points(sample: Sample, measure: Measure) -> Int {
-  if measure == :color { color_points(sample.shade) } else { fault_points(sample) }
+  if measure == :color { shade_points(sample) } else { fault_points(sample) }
 }
 
 pub spec fn points_near(samples: [Sample], spot: Spot, measure: Measure) -> Int {

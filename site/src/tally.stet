@@ -1,13 +1,12 @@
 // Plain totals for a group of pots, such as a firing or a glaze batch.
 import ./evidence { rounded_mean }
 import ./pots { Pot, Shade }
-import ./standards { color_points, is_rounded, was_harmed }
+import ./standards { color_points, is_rounded, was_harmed, was_logged }
 
-// As on the map, a pot only counts once its color has been logged.
-pub data Tally { pots: Int, shades: List<Shade>, harmed: Int }
+pub data Tally { pots: Int, logged: Int, shades: List<Shade>, harmed: Int }
 
 pub fn Tally.new(pots: [Pot]) -> Tally {
-  claim result.pots == pots.size
+  claim result.pots == pots.size and result.logged == pots.count(was_logged)
   claim every shade: Shade {
     result.shades.count(it => it == shade) == pots.count(pot => pot.shade == shade)
   }
@@ -16,12 +15,11 @@ pub fn Tally.new(pots: [Pot]) -> Tally {
 
   Tally {
     pots: pots.size,
+    logged: pots.count(pot => pot.is_logged()),
     shades: pots.filter_map(pot => pot.shade),
-    harmed: pots.count(pot => pot.shade is not none and not pot.faults_from(:firing).is_empty()),
+    harmed: pots.count(pot => pot.is_harmed()),
   }
 }
-
-pub fn Tally.logged(self) -> Int { @shades.size }
 
 pub fn Tally.count_of(self, shade: Shade) -> Int { @shades.count(it => it == shade) }
 

@@ -23,9 +23,13 @@ pub fn fault_names(pot: Pot, origin: Origin) -> Text {
   pot.faults_from(origin).map(fault => unicode.lower(fault.label)).join(", ")
 }
 
+pub fn color_name(pot: Pot) -> Text {
+  pot.shade?.label else (if pot.is_logged() { "No color" } else { "Not logged" })
+}
+
 // Says how a pot came out, as in "Jade, glaze run (before firing: crack)".
 pub fn outcome(pot: Pot) -> Text {
-  var text: Text = pot.shade?.label else "Not logged"
+  var text = color_name(pot)
   (harm, earlier) = (fault_names(pot, :firing), fault_names(pot, :before))
   if not harm.is_empty() { text.add(", {harm}") }
   if not earlier.is_empty() { text.add(" (before firing: {earlier})") }

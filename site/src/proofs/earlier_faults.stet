@@ -129,12 +129,7 @@ proof fn comparisons_are_alike(a: Book, b: Book, repair: Repair) {
 proof fn same_shades_and_harm(a: [Pot], b: [Pot]) {
   require a.size == b.size, every i in 0..a.size { are_alike_pots(a[i], b[i]) }
   claim identical(a.filter_map(pot => pot.shade), b.filter_map(pot => pot.shade))
-  claim a.count(
-    pot => pot.shade is not none and Fault.all.any(it => pot.faults.get(it) == some(:firing))
-  )
-    == b.count(
-      pot => pot.shade is not none and Fault.all.any(it => pot.faults.get(it) == some(:firing))
-    )
+  claim a.count(was_harmed) == b.count(was_harmed) and a.count(was_logged) == b.count(was_logged)
 
   if a.size > 0 { same_shades_and_harm(a[..a.size - 1], b[..b.size - 1]) }
 }

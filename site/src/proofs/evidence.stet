@@ -4,6 +4,7 @@ part of evidence
 proof fn distant_pots_add_nothing(samples: [Sample], spot: Spot) {
   spec nearby = samples.filter(it => nearness(it.spot, spot) > 0)
   claim weight_near(nearby, spot) == weight_near(samples, spot)
+  claim colored_weight_near(nearby, spot) == colored_weight_near(samples, spot)
   claim color_near(nearby, spot) == color_near(samples, spot)
   claim faults_near(nearby, spot) == faults_near(samples, spot)
   claim good_count(nearby, spot) == good_count(samples, spot)
