@@ -1,7 +1,8 @@
 import test_tabs { css, open_tab }
 import ./book { Book }
-import ./helpers { cracked_pot, daily_book, day, fired_pot, small_kiln }
+import ./helpers { cracked_pot, daily_book, day, fired_pot, pot, small_kiln }
 import ./page_helpers { click_spot, load_of, open_book, shelf_figures, small_book, spot_label }
+import ./pots { Pot }
 
 with test_tabs
 
@@ -125,4 +126,50 @@ test "a spot whose only pot cracked and has no color is known, and says that it 
   expect tab.texts(css(".witnesses li")) == ["No color, crack Pot at 1-A1, Jan 1, 2020 ×6"]
   tab.visit("/firings/1")
   expect tab.texts(css(".figures dd")) == ["1/1", "–", "1"]
+}
+
+test "a spot that has gone bad is slipping, and counts as proven nowhere" {
+  pots = List.filled(12, fired_pot("1-A1", :jade)) + List.filled(4, cracked_pot("1-A1", :straw))
+  var book = daily_book(pots)
+  book.next_load.add(pot(5, "1-A1", role: :valuable))
+  tab = open_book(book)
+  expect spot_label(tab, "1-A1") == "1-A1: Slipping, color 78, faults 25%"
+  expect tab.texts(css(".tally li"))[0] == "0 proven" and tab.count(css(".best-spots button")) == 0
+  expect tab.count(css(".spot [data-verdict=proven]")) == 0
+  click_spot(tab, "1-A1")
+  expect tab.has_text(
+    css(".panel > p"),
+    "neither of its own two latest pots came out green and sound",
+  )
+  tab.click("Next load")
+  expect tab.texts(css(".pot-row .verdict")) == ["Slipping"]
+  expect tab.texts(css(".figures dd"))[1] == "0/1"
+}
+
+test "a spot slips by the pots of the map's batch, and one good pot brings it back" {
+  (jade, olive) = (fired_pot("1-A1", :jade), Pot { ..fired_pot("1-A1", :olive), batch: "B" })
+  pots = List.filled(6, jade) + [olive, olive]
+  tab = open_book(daily_book(pots))
+  expect spot_label(tab, "1-A1") == "1-A1: Slipping, color 86, faults 0%"
+  tab.type("Glaze batch", "A")
+  expect spot_label(tab, "1-A1") == "1-A1: Proven, color 100, faults 0%"
+  expect spot_label(open_book(daily_book(pots + [jade])), "1-A1")
+    == "1-A1: Proven, color 88, faults 0%"
+}
+
+test "of two firings on one day, the one that was added later is later" {
+  (jade, olive) = (fired_pot("1-A1", :jade), fired_pot("1-A1", :olive))
+  for (same_day, verdict) in [([jade, olive], "Slipping"), ([olive, jade], "Proven")] {
+    var book = daily_book(List.filled(5, jade) + same_day + [olive])
+    book.firings[6].date = book.firings[5].date
+    expect spot_label(open_book(book), "1-A1") == "1-A1: {verdict}, color 86, faults 0%"
+  }
+}
+
+test "a spot's latest pots go by their firings' dates, and not by when they were logged" {
+  var book =
+    daily_book(List.filled(2, cracked_pot("1-A1", none)) + List.filled(6, fired_pot("1-A1", :jade)))
+  expect spot_label(open_book(book), "1-A1") == "1-A1: Proven, color 100, faults 25%"
+  for edit firing in book.firings[..2] { firing.date = day("2020-02-01") }
+  expect spot_label(open_book(book), "1-A1") == "1-A1: Slipping, color 100, faults 25%"
 }

@@ -1,5 +1,5 @@
 import ./book { Book }
-import ./helpers { at, day, fired_pot, pot, small_kiln }
+import ./helpers { at, cracked_pot, daily_book, day, fired_pot, pot, small_kiln }
 import ./kiln { Kiln }
 import ./made_up { made_up_book }
 import ./prospects { prospects_of }
@@ -101,6 +101,17 @@ test "a spot that harms its pots ranks below a duller one that doesn't" {
   expect places(book_with([cracked, fired_pot("1-B4", :green)]), [pot(20)]) == ["1-B4"]
   cracked.mark(:crack, :before)
   expect places(book_with([cracked, fired_pot("1-B4", :green)]), [pot(20)]) == ["1-A1"]
+}
+
+test "a valuable piece takes a promising spot before one that has gone bad" {
+  pots = List.filled(12, fired_pot("1-A1", :jade)) + List.filled(4, cracked_pot("1-A1", :straw))
+  expect places(daily_book(pots), [pot(5, role: :valuable)])[0] is "1-A2" | "1-B1" | "1-B2" | "2-A1"
+}
+
+test "a valuable piece takes a spot that has gone bad only once the promising ones are held" {
+  pots = List.filled(12, fired_pot("1-A1", :jade)) + List.filled(4, cracked_pot("1-A1", :straw))
+  expect places(daily_book(pots), List.filled(4, pot(20, role: :valuable)))
+    == ["1-A2", "1-B1", "1-B2", "1-A1"]
 }
 
 type Low = Int where 1 <= it <= 4
