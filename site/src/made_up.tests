@@ -5,7 +5,7 @@ import time { Date }
 import ./book { Book }
 import ./evidence { Verdict }
 import ./helpers { day, pot }
-import ./kiln { Centimeters, Kiln }
+import ./kiln { Centimeters, Kiln, Spot }
 import ./loads { Load }
 import ./pots { Fault, Pot, Role, Shade }
 import ./prospects { prospects_of }
@@ -39,7 +39,19 @@ pub fn made_up_book(seed: u32) -> Book {
     add_if_it_fits(edit book.next_load, Pot { ..waiting, spot, is_pinned })
   }
 
+  if rng.chance(0.3) { add_decline(edit book, edit rng, usual) }
   book
+}
+
+// A spot needs a long good record before it can slip. The poor firings tend to be the latest, but
+// are logged in any order, and may share a day with good ones.
+fn add_decline(edit book: Book, edit rng: Rng, spots: [Spot]) {
+  for _ in 0..14 {
+    is_poor = rng.chance(0.15)
+    var load = Load(book.next_load.kiln)
+    for spot in spots { add_if_it_fits(edit load, Pot { ..any_result(edit rng, is_poor), spot }) }
+    book.add_firing(day("2020-01-0{4 + rng.below(3) + Int(is_poor)}"), "", load)
+  }
 }
 
 fn one_of<T: Copy>(edit rng: Rng, choices: [T]) -> T { choices[rng.below(choices.size)] }

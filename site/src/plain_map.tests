@@ -8,9 +8,12 @@ import ./made_up { made_up_book }
 import ./page_helpers { open_book, spot_label }
 import ./pots { Pot, Shade }
 
+// The latest pots come last.
 fn logged_pots(book: Book, period: Int, batch: Str?) -> List<Pot> {
-  firings =
-    book.firings.filter(firing => book.repairs.count(it => not (it.date > firing.date)) == period)
+  days = Set.of(book.firings.map(firing => firing.date)).keys().sorted()
+  firings = days
+    .filter(day => book.repairs.count(it => not (it.date > day)) == period)
+    .flat_map(day => book.firings.filter(firing => firing.date == day))
   pots = firings.flat_map(firing => firing.load.pots.values())
   logged = pots.filter(pot => pot.shade is not none or is_harmed(pot))
   logged.filter(pot => batch is none or batch == pot.batch)
@@ -32,6 +35,8 @@ table points(shade: Shade?) -> Int {
 
 fn is_harmed(pot: Pot) -> Bool { pot.faults.values().has(:firing) }
 
+fn is_good(pot: Pot) -> Bool { pot.shade is some(:jade | :green) and not is_harmed(pot) }
+
 // Gives the verdict, the color and the share of faults.
 fn judge(pots: [Pot], spot: Spot) -> (Text, Int?, Int)? {
   votes = pots.flat_map(pot => List.filled(times_counted(pot, spot), pot))
@@ -45,7 +50,7 @@ fn judge(pots: [Pot], spot: Spot) -> (Text, Int?, Int)? {
 
   faults = (1000 * votes.count(is_harmed) / votes.size + 5) / 10
   own = pots.filter(pot => pot.spot == spot)
-  good = own.count(pot => points(pot.shade) >= 80 and not is_harmed(pot))
+  good = own.count(is_good)
   lost_to_air =
     votes.sum(pot => if pot.shade is some(:olive | :straw) { 100 - points(pot.shade) } else { 0 })
   lost_to_cold =
@@ -56,7 +61,8 @@ fn judge(pots: [Pot], spot: Spot) -> (Text, Int?, Int)? {
     return (if lost_to_cold > lost_to_air { "Too cool" } else { "Too much air" }, color, faults)
   }
 
-  (if good >= 2 and 3 * (own.size - good) <= good { "Proven" } else { "Promising" }, color, faults)
+  if good < 2 or 3 * (own.size - good) > good { return ("Promising", color, faults) }
+  (if own.reversed()[..2].any(is_good) { "Proven" } else { "Slipping" }, color, faults)
 }
 
 test "each spot's verdict and figures are what a plain count of the pots gives" (seed: u32) {

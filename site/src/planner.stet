@@ -5,7 +5,9 @@ import ./kiln { Centimeters, Kiln, Spot }
 import ./loads { Load, PotId }
 import ./pots { Pot, Role }
 import ./prospects { Prospect, prospects_of }
-import ./standards { is_near, is_proven_now, is_unknown_now, weight_now }
+import ./standards {
+  is_near, is_promising_now, is_proven_now, is_slipping_now, is_unknown_now, weight_now,
+}
 
 part proofs/planner
 
@@ -37,6 +39,17 @@ pub fn recommend(edit book: Book) {
           and could_have(before, book.next_load, id, spot)
           and is_proven_now(old book, spot) {
         pot.spot is some(own) and is_proven_now(old book, own)
+      }
+    }
+  }
+
+  // A valuable piece that could have a promising spot isn't on a slipping one.
+  claim every id, pot in book.next_load.pots {
+    every spot: Spot {
+      if pot.role == :valuable
+          and could_have(before, book.next_load, id, spot)
+          and is_promising_now(old book, spot) {
+        pot.spot is some(own) and not is_slipping_now(old book, own)
       }
     }
   }

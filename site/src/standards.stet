@@ -8,13 +8,18 @@ import ./loads { PotId }
 import ./pots { Fault, Pot, Shade }
 import ./shifts { Change, Measure }
 
-// Each repair starts a period, and a firing on the day of a repair is after it.
+// Each repair starts a period, and a firing on the day of a repair is after it. The earliest firing
+// comes first, and those of one day stay in the order in which they were added.
 pub spec fn fired_in(book: Book, period: Int) -> List<Firing> {
-  book.firings.filter(firing => book.repairs.count(repair => repair.date <= firing.date) == period)
+  book.firings
+    .sorted_by(firing => firing.date)
+    .filter(firing => book.repairs.count(repair => repair.date <= firing.date) == period)
 }
 
 pub spec fn fired_since_repair(book: Book) -> List<Firing> {
-  book.firings.filter(firing => book.repairs.all(repair => repair.date <= firing.date))
+  book.firings
+    .sorted_by(firing => firing.date)
+    .filter(firing => book.repairs.all(repair => repair.date <= firing.date))
 }
 
 // A pot has a result once it has a spot and is logged. Only the firing's own faults are part of it.
@@ -104,19 +109,47 @@ pub spec fn is_fair_color(figure: Int?, samples: [Sample], spot: Spot) -> Bool {
   }
 }
 
-pub spec fn good_count(samples: [Sample], spot: Spot) -> Int {
-  samples.count(
-    it => it.spot == spot and (it.shade is some(:jade | :green)) and it.faults.size == 0
-  )
+pub spec fn is_good_result(sample: Sample) -> Bool {
+  (sample.shade is some(:jade | :green)) and sample.faults.size == 0
 }
 
-// Two green and sound pots of its own, which are three in four of its own, and pooled figures that
-// round to at least 70 for color and at most 25 for faults.
-pub spec fn deserves_proven(samples: [Sample], spot: Spot) -> Bool {
-  good_count(samples, spot) >= 2
-    and 4 * good_count(samples, spot) >= 3 * samples.count(it => it.spot == spot)
+pub spec fn good_count(samples: [Sample], spot: Spot) -> Int {
+  samples.count(it => it.spot == spot and is_good_result(it))
+}
+
+// The pooled figures round to at least 70 for color and at most 25 for faults.
+pub spec fn has_good_figures(samples: [Sample], spot: Spot) -> Bool {
+  colored_weight_near(samples, spot) > 0
     and 10 * color_near(samples, spot) >= 695 * colored_weight_near(samples, spot)
     and 10 * faults_near(samples, spot) < 255 * weight_near(samples, spot)
+}
+
+// Two green and sound pots of its own, which are three in four of its own.
+pub spec fn has_good_record(samples: [Sample], spot: Spot) -> Bool {
+  good_count(samples, spot) >= 2
+    and 4 * good_count(samples, spot) >= 3 * samples.count(it => it.spot == spot)
+}
+
+// Neither of the spot's own last two pots is green and sound.
+pub spec fn ends_badly(samples: [Sample], spot: Spot) -> Bool {
+  own = samples.filter(it => it.spot == spot)
+  own.size >= 2 and not is_good_result(own[own.size - 1]) and not is_good_result(own[own.size - 2])
+}
+
+pub spec fn deserves_proven(samples: [Sample], spot: Spot) -> Bool {
+  has_good_figures(samples, spot)
+    and has_good_record(samples, spot)
+    and not ends_badly(samples, spot)
+}
+
+pub spec fn deserves_slipping(samples: [Sample], spot: Spot) -> Bool {
+  has_good_figures(samples, spot) and has_good_record(samples, spot) and ends_badly(samples, spot)
+}
+
+pub spec fn deserves_promising(samples: [Sample], spot: Spot) -> Bool {
+  has_good_figures(samples, spot)
+    and not has_good_record(samples, spot)
+    and weight_near(samples, spot) >= 12
 }
 
 // These ask the pots themselves, and not their results.
@@ -168,6 +201,14 @@ pub spec fn was_logged(pot: Pot) -> Bool { pot.shade is not none or was_harmed(p
 
 pub spec fn is_proven_now(book: Book, spot: Spot) -> Bool {
   deserves_proven(results_in(fired_since_repair(book), none), spot)
+}
+
+pub spec fn is_slipping_now(book: Book, spot: Spot) -> Bool {
+  deserves_slipping(results_in(fired_since_repair(book), none), spot)
+}
+
+pub spec fn is_promising_now(book: Book, spot: Spot) -> Bool {
+  deserves_promising(results_in(fired_since_repair(book), none), spot)
 }
 
 pub spec fn is_unknown_now(book: Book, spot: Spot) -> Bool {
