@@ -11,16 +11,15 @@ Serve site/dist at the top of a site, with index.html as the answer for addresse
 
 ## Questions for the owner
 
-Each of these is how the page works today. The first three can put a valuable piece on a spot that's wrongly called proven.
+Each of these is how the page works today. The first two can put a valuable piece on a spot that's wrongly called proven.
 
-1. **Should recent firings count for more?** After twelve jade pots and then four that were straw and cracked, a spot is still proven.
-2. **Should restacking start a fresh map?** Give shelf 1 another 90 cm, and shelf 2 is still proven, though it now stands far higher. For now, log a repair as well.
-3. **Should a firing on the day of a repair be after it?** If it was really before, its pots help to prove the repaired kiln. For now, date the repair a day later.
-4. **Should a shift allow for the glaze batch?** A bad batch after a repair reads as "The pattern shifted". So does luck alone, about one time in twenty on made-up kilns.
-5. **Who should yield a tall shelf?** A short valuable piece with no proven spot takes the best one, however slightly better, even if a tall pot then waits. A test gives up an unknown spot to a tall everyday pot.
-6. **Should a backup with a date in the future be refused?** A repair in 2999 leaves every spot unknown until it's corrected. Refusing could lock out a good backup from another time zone.
-7. **Should the book be harder to lose?** Deleting a firing doesn't ask first, and a reload ends Undo. By Stet's guide, a browser that's killed can lose its last minute. A saved book that can't be read is set aside at the next change, where the page can't reach it.
-8. **Should a batch's spelling be correctable?** "Oak ash" is taken to mean the batch that was first typed as "oAK ash", and keeps that spelling.
+1. **Should restacking start a fresh map?** Give shelf 1 another 90 cm, and shelf 2 is still proven, though it now stands far higher. For now, log a repair as well.
+2. **Should a firing on the day of a repair be after it?** If it was really before, its pots help to prove the repaired kiln. For now, date the repair a day later.
+3. **Should a shift allow for the glaze batch?** A bad batch after a repair reads as "The pattern shifted". So does luck alone, about one time in twenty on made-up kilns.
+4. **Who should yield a tall shelf?** A short valuable piece with no proven spot takes the best one, however slightly better, even if a tall pot then waits. A test gives up an unknown spot to a tall everyday pot.
+5. **Should a backup with a date in the future be refused?** A repair in 2999 leaves every spot unknown until it's corrected. Refusing could lock out a good backup from another time zone.
+6. **Should the book be harder to lose?** Deleting a firing doesn't ask first, and a reload ends Undo. By Stet's guide, a browser that's killed can lose its last minute. A saved book that can't be read is set aside at the next change, where the page can't reach it.
+7. **Should a batch's spelling be correctable?** "Oak ash" is taken to mean the batch that was first typed as "oAK ash", and keeps that spelling.
 
 ## Using it
 
@@ -40,6 +39,7 @@ The last 50 changes can be undone, until the page is reloaded or another tab cha
 - **Color** scores 100 for jade, 80 for soft green, 45 for olive or gray, and 10 for straw or milky.
 - **A pot is logged,** and is evidence, once it has a color or a fault from the firing. One with no color counts in the weight of evidence, in the share of faults, among its spot's own pots (never as a good one) and in the totals. It's left out of every color figure, so a known spot may have "no color", which the map draws as a dash.
 - **A proven spot** has given at least two green pots with no fault from the firing, and those are at least three in four of its own. Its pooled color is 70 or more, and its pooled faults are 25% or less, once both are rounded as they're shown.
+- **Such a spot is slipping instead,** and counts as proven nowhere, while neither of its own two latest logged pots is green and free of faults from the firing. Those are the pots of the map's period and batch, by the firing's date, and on one day the firing that was added later is later. A valuable piece that could have a promising spot isn't recommended a slipping one.
 - **Every repair starts a fresh map,** and a firing on the same day counts as after it. Earlier firings can't prove a spot, and only give the recommendation a first guess. The forms refuse a date in the future.
 - **A spot has changed** if it moved by at least 20 points and two standard errors, and isn't thin on either side. Its color is compared by its colored pots alone. The pattern has shifted if a tenth of the compared spots have. That's a rule of thumb, and doesn't allow for a change of glaze batch.
 - **When room is short,** valuable pieces choose first, then tests, and then everyday ware. Of two equally good spots, a valuable piece takes the one with less headroom. Recommendations pool all glaze batches.
@@ -53,11 +53,13 @@ These are proved for every input. The claims give the weights, scores and thresh
 - **Firing a load loses nothing.** Each placed pot goes into the new firing just as it was, with its spot, its batch and its marks of "Before". The others stay on the bench, and earlier firings are left alone. A load is fired exactly when some pot of it has a spot. (book.stet)
 - **A map pools each logged pot of its period and batch once, and no others.** A spot is unknown exactly when none of those pots stood near it. Its share of faults is their weighted mean, and its color is that of the colored ones, to the nearest whole number. (evidence.stet)
 - **Every fault from a firing counts against its spot,** with or without a color. Its pot is in the share of faults of each spot near it, and is logged and harmed in the totals. (evidence.stet, tally.stet)
-- **A spot is called proven exactly when it meets the standard above,** so never without two green, sound pots of its own, and thin exactly when its evidence is. The choice among the other four verdicts is only tested. (evidence.stet)
+- **A spot is called proven exactly when it meets the standard above,** so never without two green, sound pots of its own. The same goes for slipping, and it's thin exactly when its evidence is. It's promising exactly when it isn't thin and has a proven spot's figures, but not its record. The choice among the other three verdicts is only tested. (evidence.stet)
+- **A spot is never called proven when its own two latest logged pots both came out badly,** in whatever order the firings were added. (latest_pots.stet)
 - **A fault from before the firing never counts against a spot.** Two books that differ only in their fired pots' marks of "Before" have the same maps, shifts and recommendations, and those marks change no total of a firing or a batch. That the marks on waiting pots don't move them is only tested. (earlier_faults.stet)
 - **Recommending goes by every spot of the kiln, and only the pots since the last repair make one proven or known.** It changes nothing but where the next load's pots stand, and moves none that was placed by hand. Below, any other pot *could have* each spot that it fits, unless that's held by a pot that was placed by hand, by one whose role chooses earlier, or by one of its own role that's at least as tall. (planner.stet)
   - No pot waits on the bench if it could have a spot. So a valuable piece never waits while a test or everyday ware is recommended a spot that it fits.
   - A valuable piece that could have a proven spot has one. So it never goes without while a shorter piece is recommended a proven spot that it fits.
+  - A valuable piece that could have a promising spot isn't on a slipping one.
   - A test that could have an unknown spot has one. Nor could it have a spot that's less known than its own, unless another test is in or near that one. Both have one exception: it may pass over a spot that some everyday pot of the load fits, if that pot is too tall for the test's own.
 - **A spot is reported as changed exactly when it has,** by the rule above, and as better only if it's greener or has fewer faults. A move of 50 points is always reported once each side weighs as much as eight pots in the spot. A repair is compared by the nearest firings on each side of it, as far as the next repairs, and the pattern is said to have shifted exactly when a tenth of the compared spots have changed. (shifts.stet)
 
@@ -81,7 +83,7 @@ These are checked as the page runs, and the checks are tested:
 
 ## The code
 
-In site/src, the rules are kiln, pots, loads, book, evidence, shifts, prospects, planner, edits and tally, which have no vars or views. standards and earlier_faults are there for the claims, and proofs/ has the lemmas. studio has the saved book and Undo, example makes the first visit's book, and the rest draws the page.
+In site/src, the rules are kiln, pots, loads, book, evidence, shifts, prospects, planner, edits and tally, which have no vars or views. standards, earlier_faults and latest_pots are there for the claims, and proofs/ has the lemmas. studio has the saved book and Undo, example makes the first visit's book, and the rest draws the page.
 
 It uses Stet's look, data tables, dialogs, toasts, tabs, tooltips, combobox, shortcuts, icons, file button, undo and dragging. It leaves out these:
 

@@ -93,6 +93,7 @@ header .row, header select { max-width: 100% }
 .verdict {
   &[data-verdict=proven] { color: #4a3505; background: var(--gold) }
   &[data-verdict=promising] { color: #16362b; background: #bfe0c6 }
+  &[data-verdict=slipping] { color: #4d2600; background: #f7c08a }
   &[data-verdict=airy] { color: #45300c; background: #ecd3a4 }
   &[data-verdict=faulty] { color: #55190a; background: #f5bba8 }
 }

@@ -3,7 +3,9 @@ import json { Json }
 import time { Date }
 import ./kiln { Kiln, Spot }
 import ./loads { Load, is_split }
-import ./standards { fired_in }
+import ./standards { by_date, fired_in }
+
+part proofs/book
 
 pub type FiringId = Int
 pub type RepairId = Int
@@ -102,9 +104,10 @@ pub fn Book.period_of(self, date: Date) -> Period { @repairs.count(repair => rep
 pub fn Book.latest_period(self) -> Period { @repairs.size }
 
 pub fn Book.firings_in(self, period: Period) -> List<Firing> {
-  claim is_permutation(result, fired_in(self, period))
+  claim identical(result, fired_in(self, period))
   claim every i in 1..result.size { result[i - 1].date <= result[i].date }
 
+  proof stable_sorts_agree(@firings_by_date(), by_date(self), @firings, (a, b) => a.date < b.date)
   @firings_by_date().filter(firing => @period_of(firing.date) == period)
 }
 

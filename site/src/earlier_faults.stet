@@ -1,7 +1,6 @@
 // Faults from before the firing never count against a position. So two books that differ only in
 // their marks of "Before" have the same maps, shifts, totals and recommendations.
-import time { Date }
-import ./book { Book, Firing, Period, Repair }
+import ./book { Book, Firing, Period, Repair, order_of, sorted_by_position }
 import ./evidence { Sample, samples_in }
 import ./kiln { Spot }
 import ./loads { Load }

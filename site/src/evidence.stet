@@ -4,9 +4,10 @@ import ./kiln { Spot }
 import ./loads { PotId }
 import ./pots { Fault, Pot, Shade, Trouble }
 import ./standards {
-  came_out_well, color_near, colored_weight_near, is_fair_color, was_logged, deserves_proven,
-  faults_near, fired_in, fired_since_repair, result_of, results_in, results_of, good_count,
-  good_pots_at, harm_near, harm_to, has_pot_near, is_near, is_rounded, times_counted, weight_near,
+  came_out_well, color_near, colored_weight_near, is_fair_color, was_logged, deserves_promising,
+  deserves_proven, deserves_slipping, ends_badly, has_good_figures, has_good_record, faults_near,
+  fired_in, fired_since_repair, result_of, results_in, results_of, good_count, good_pots_at,
+  harm_near, harm_to, has_pot_near, is_near, is_rounded, times_counted, weight_near,
 }
 
 part proofs/evidence
@@ -56,18 +57,16 @@ pub fn samples_of(firings: [Firing], batch: Str? = none) -> List<Sample> {
   samples
 }
 
-// Gives what a period's map is drawn from.
+// Gives what a period's map is drawn from, with the latest pots last.
 pub fn samples_in(book: Book, period: Period, batch: Str? = none) -> List<Sample> {
-  claim is_permutation(result, results_in(fired_in(book, period), batch))
+  claim identical(result, results_in(fired_in(book, period), batch))
 
-  firings = book.firings_in(period)
-  proof reordered_results(firings, fired_in(book, period), batch)
-  samples_of(firings, batch: batch)
+  samples_of(book.firings_in(period), batch: batch)
 }
 
 // Gives what's known of the kiln as it is now, which is what the next load goes by.
 pub fn recent_samples(book: Book) -> List<Sample> {
-  claim is_permutation(result, results_in(fired_since_repair(book), none))
+  claim identical(result, results_in(fired_since_repair(book), none))
 
   samples_in(book, book.latest_period())
 }
@@ -88,7 +87,8 @@ pub fn nearness(a: Spot, b: Spot) -> Int {
   }
 }
 
-// What's known of a spot. There's no reading without a pot to base it on.
+// What's known of a spot. There's no reading without a pot to base it on. The pots stay in the
+// order of their firings.
 pub type Reading { pub readonly spot: Spot, pub readonly nearby: List<Sample> }
   claim @nearby.size > 0
   claim every sample in @nearby { is_near(sample.spot, @spot) }
@@ -174,9 +174,8 @@ pub fn Sample.is_good(self) -> Bool {
 fn Reading.is_green(self) -> Bool { @score() is some(score) and score >= green_score }
 
 // Good neighbors aren't enough to prove a spot. It needs a record of its own as well.
-pub fn Reading.is_proven(self) -> Bool {
-  claim if result { @nearby.count(it => it.spot == @spot and it.is_good()) >= 2 }
-  claim result == deserves_proven(@nearby, @spot)
+fn Reading.has_done_well(self) -> Bool {
+  claim result == (has_good_record(@nearby, @spot) and has_good_figures(@nearby, @spot))
 
   own = @nearby.count(it => it.spot == @spot)
   good = @nearby.count(it => it.spot == @spot and it.is_good())
@@ -184,10 +183,25 @@ pub fn Reading.is_proven(self) -> Bool {
   has_own_record and @is_green() and @fault_percent() <= tolerable_fault_percent
 }
 
+// However long a spot's record is, it isn't trusted just after two poor pots.
+fn Reading.has_gone_bad(self) -> Bool {
+  claim result == ends_badly(@nearby, @spot)
+
+  @own() is [.., previous, latest] and not previous.is_good() and not latest.is_good()
+}
+
+pub fn Reading.is_proven(self) -> Bool {
+  claim if result { @nearby.count(it => it.spot == @spot and it.is_good()) >= 2 }
+  claim result == deserves_proven(@nearby, @spot)
+
+  @has_done_well() and not @has_gone_bad()
+}
+
 pub table Verdict | label: Str        | advice: Str {
   unknown         | "Unknown"         | "This map has no logged pot here or next to it. A test tile would tell you."
   thin            | "Thin evidence"   | "Too few pots have been fired near here to trust the figures."
   proven          | "Proven"          | "Its own pots come out green and sound. Give it your best work."
+  slipping        | "Slipping"        | "Its record is good, but neither of its own two latest pots came out green and sound."
   faulty          | "Prone to faults" | "More than a quarter of the pots around here are harmed."
   promising       | "Promising"       | "It's green around here, but its own pots haven't proven the spot."
   airy            | "Too much air"    | "Oxygen reaches the glaze here, and often turns it olive or straw."
@@ -197,11 +211,14 @@ pub table Verdict | label: Str        | advice: Str {
 pub fn verdict_of(found: read Reading?) -> Verdict {
   claim (result == :unknown) == (found is none)
   claim (result == :proven) == (found is some(it) and deserves_proven(it.nearby, it.spot))
+  claim (result == :slipping) == (found is some(it) and deserves_slipping(it.nearby, it.spot))
+  claim (result == :promising) == (found is some(it) and deserves_promising(it.nearby, it.spot))
   claim (result == :thin) == (found is some(it) and weight_near(it.nearby, it.spot) < 12)
 
   reading = found else return :unknown
   prove weight_near(reading.nearby, reading.spot) >= 6 * good_count(reading.nearby, reading.spot)
   if reading.is_proven() { return :proven }
+  if reading.has_done_well() { return :slipping }
   if reading.is_thin() { return :thin }
   if reading.fault_percent() > tolerable_fault_percent { return :faulty }
   if reading.is_green() { return :promising }
@@ -214,6 +231,8 @@ pub proof fn verdicts_are_deserved(samples: [Sample], spot: Spot) {
   claim (verdict == :unknown) == (every sample in samples { not is_near(sample.spot, spot) })
   claim (verdict == :thin) == (0 < weight_near(samples, spot) < 12)
   claim (verdict == :proven) == deserves_proven(samples, spot)
+  claim (verdict == :slipping) == deserves_slipping(samples, spot)
+  claim (verdict == :promising) == deserves_promising(samples, spot)
   claim if reading_at(samples, spot) is some(reading) {
     reading.weight() == weight_near(samples, spot)
       and is_fair_color(reading.score(), samples, spot)
@@ -229,10 +248,10 @@ pub proof fn map_goes_by_pots(book: Book, period: Period, batch: Str?, spot: Spo
   spec firings = fired_in(book, period)
   claim (verdict == :unknown) == not has_pot_near(firings, batch, spot)
   claim (verdict == :proven) == deserves_proven(results_in(firings, batch), spot)
+  claim (verdict == :slipping) == deserves_slipping(results_in(firings, batch), spot)
   claim if verdict == :proven { good_pots_at(firings, spot) >= 2 }
 
   verdicts_are_deserved(samples_in(book, period, batch: batch), spot)
-  order_is_ignored(samples_in(book, period, batch: batch), results_in(firings, batch), spot)
   results_are_pots(firings, batch, spot)
   good_results_are_good_pots(firings, batch, spot)
 }

@@ -65,3 +65,14 @@ test "a poor color is blamed on whichever trouble cost more" {
   expect verdict([sample("1-A1", :straw), sample("1-A1", :gray)]) == :airy
   expect verdict([]) == :unknown
 }
+
+test "a spot that would be proven slips while its own two latest pots are both poor" {
+  (good, poor) = (sample("1-A1", :jade), sample("1-A1", :olive))
+  record = List.filled(9, good)
+  expect verdict(record + [poor]) == :proven
+  expect verdict(record + [poor, good, poor]) == :proven
+  expect verdict(record + [poor, sample("1-A1", :jade, [:warp])]) == :slipping
+  expect verdict(record + [poor, poor, sample("1-A2", :jade)]) == :slipping
+  expect verdict(record + List.filled(2, sample("1-A2", :straw))) == :proven
+  expect verdict([good, good, poor, poor]) == :promising
+}

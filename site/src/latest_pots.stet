@@ -1,10 +1,15 @@
 // A spot is never called proven when its own two latest logged pots both came out badly. This goes
 // by the book's own pots and dates, and not by any list that has been sorted or pooled.
-import ./book { Book, Firing, Period }
-import ./evidence { reading_at, samples_in, verdict_of }
+import ./book { Book, Firing, Period, order_of, sorted_by_position }
+import ./evidence { Sample, reading_at, samples_in, verdict_of }
 import ./kiln { Spot }
 import ./pots { Pot }
-import ./standards { came_out_well, was_logged }
+import ./standards {
+  by_date, came_out_well, ends_badly, fired_in, in_period, is_good_result, results_in, results_of,
+  was_logged,
+}
+
+part proofs/latest_pots
 
 spec fn is_own(pot: Pot, batch: Str?, spot: Spot) -> Bool {
   pot.spot == spot and was_logged(pot) and (batch is none or batch == pot.batch)
@@ -47,4 +52,23 @@ pub proof fn bad_spots_are_never_proven(
   require went_badly(firings[latest], spot), went_badly(firings[previous], spot)
 
   claim verdict_of(reading_at(samples_in(book, period, batch: batch), spot)) != :proven
+
+  order = order_of(firings.map(it => it.date), firings.size)
+  sorted_by_position(book, order)
+  prove range_list(0, firings.size)[previous] == previous
+  prove range_list(0, firings.size)[latest] == latest
+  prove order.has(previous) and order.has(latest)
+  if order.find(previous) is some(from) and order.find(latest) is some(last) {
+    sorted = book.firings_by_date()
+    prove from < last
+    prove every i in from..sorted.size {
+      not has_own_pot(book, sorted[i], period, batch, spot) or went_badly(sorted[i], spot)
+    }
+
+    last_firings_decide(book, sorted, from, last, period, batch, spot)
+    stable_sorts_agree(sorted, by_date(book), firings, (a, b) => a.date < b.date)
+    prove ends_badly(results_in(fired_in(book, period), batch), spot)
+  }
+
+  evidence.map_goes_by_pots(book, period, batch, spot)
 }

@@ -49,7 +49,10 @@ fn add_decline(edit book: Book, edit rng: Rng, spots: [Spot]) {
   for _ in 0..14 {
     is_poor = rng.chance(0.15)
     var load = Load(book.next_load.kiln)
-    for spot in spots { add_if_it_fits(edit load, Pot { ..any_result(edit rng, is_poor), spot }) }
+    for spot in spots {
+      add_if_it_fits(edit load, Pot { ..any_result(edit rng, is_poor), spot })
+    }
+
     book.add_firing(day("2020-01-0{4 + rng.below(3) + Int(is_poor)}"), "", load)
   }
 }

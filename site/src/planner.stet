@@ -231,6 +231,11 @@ fn arrange(edit load: Load, prospects: [Prospect]) {
 spec fn is_content(pot: Pot, other: Prospect, prospects: [Prospect]) -> Bool {
   pot.spot is not none
     and (pot.role != :valuable or other.verdict != :proven or has_proven_spot(pot, prospects))
+    and (pot.role != :valuable or other.verdict != :promising or is_off_slipping(pot, prospects))
+}
+
+spec fn is_off_slipping(pot: Pot, prospects: [Prospect]) -> Bool {
+  any it in prospects { it.verdict != :slipping and pot.spot == it.spot }
 }
 
 spec fn teaches_as_much(
@@ -356,6 +361,12 @@ fn best_for(load: Load, id: PotId, pot: Pot, prospects: [Prospect]) -> Prospect?
     }
   }
 
+  claim if pot.role == :valuable and result is some(best) and best.verdict == :slipping {
+    every it in prospects {
+      it.verdict != :promising or not is_open(load, pot.height, it.spot)
+    }
+  }
+
   claim if pot.role == :test and result is some(best) {
     every it in prospects {
       if is_open(load, pot.height, it.spot) {
@@ -378,7 +389,10 @@ fn best_for(load: Load, id: PotId, pot: Pot, prospects: [Prospect]) -> Prospect?
 fn safest(open: [Prospect], crowding: [Int], kiln: Kiln) -> Prospect? {
   proven = open.filter(it => it.verdict == :proven)
   if proven.is_empty() {
-    return open.min_by(it => (-it.promise, kiln.headrooms[it.spot.shelf]))
+    // A slipping spot's long record still gives it a high promise, so ranking isn't enough.
+    has_promising = open.any(it => it.verdict == :promising)
+    trusted = open.filter(it => it.verdict != :slipping or not has_promising)
+    return trusted.min_by(it => (-it.promise, kiln.headrooms[it.spot.shelf]))
   }
 
   proven.min_by(it => (crowding[it.spot.shelf], -it.promise, kiln.headrooms[it.spot.shelf]))

@@ -204,7 +204,11 @@ test "no pot waits for a spot whose holder could move to an empty one and lose n
     if holder.is_pinned or not waiting.any(it => load.kiln.fits(it.height, held.spot)) { continue }
     for other in empty.filter(it => load.kiln.fits(holder.height, it.spot)) {
       expect holder.role == :valuable
-      expect other.promise < held.promise or (held.verdict == :proven and other.verdict != :proven)
+      could_be_promising =
+        prospects.any(it => it.verdict == :promising and load.kiln.fits(holder.height, it.spot))
+      expect other.promise < held.promise
+        or (held.verdict == :proven and other.verdict != :proven)
+        or (other.verdict == :slipping and could_be_promising)
     }
   }
 }

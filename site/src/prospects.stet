@@ -5,8 +5,8 @@ import ./evidence {
 }
 import ./kiln { Spot }
 import ./standards {
-  deserves_proven, fired_since_repair, is_near, is_proven_now, is_unknown_now, results_in,
-  weight_near, weight_now,
+  deserves_promising, deserves_proven, deserves_slipping, is_promising_now, is_slipping_now,
+  fired_since_repair, is_near, is_proven_now, is_unknown_now, results_in, weight_near, weight_now,
 }
 
 // `weight` is how much is known of the spot, and `promise` is how well a pot should do there.
@@ -23,17 +23,16 @@ pub fn prospects_of(book: Book) -> List<Prospect> {
 
   claim every it in result {
     (it.verdict == :proven) == is_proven_now(book, it.spot)
+      and (it.verdict == :slipping) == is_slipping_now(book, it.spot)
+      and (it.verdict == :promising) == is_promising_now(book, it.spot)
       and (it.verdict == :unknown) == is_unknown_now(book, it.spot)
       and it.weight == weight_now(book, it.spot)
   }
 
   recent = recent_samples(book)
   prove every spot: Spot {
-    deserves_proven(recent, spot) == is_proven_now(book, spot)
-      and (every it in recent { not is_near(it.spot, spot) }) == is_unknown_now(book, spot)
-      and weight_near(recent, spot) == weight_now(book, spot)
+    (every it in recent { not is_near(it.spot, spot) }) == is_unknown_now(book, spot)
   } by {
-    evidence.order_is_ignored(recent, results_in(fired_since_repair(book), none), spot)
     evidence.results_are_pots(fired_since_repair(book), none, spot)
   }
 
@@ -45,6 +44,8 @@ pub fn prospects_of(book: Book) -> List<Prospect> {
 fn prospect_at(spot: Spot, recent: [Sample], earlier: [Sample]) -> Prospect {
   claim result.spot == spot and result.weight == weight_near(recent, spot)
   claim (result.verdict == :proven) == deserves_proven(recent, spot)
+  claim (result.verdict == :slipping) == deserves_slipping(recent, spot)
+  claim (result.verdict == :promising) == deserves_promising(recent, spot)
   claim (result.verdict == :unknown) == (every it in recent { not is_near(it.spot, spot) })
 
   proof evidence.verdicts_are_deserved(recent, spot)

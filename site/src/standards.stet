@@ -8,18 +8,20 @@ import ./loads { PotId }
 import ./pots { Fault, Pot, Shade }
 import ./shifts { Change, Measure }
 
-// Each repair starts a period, and a firing on the day of a repair is after it. The earliest firing
-// comes first, and those of one day stay in the order in which they were added.
+// Firings on one day stay in the order in which they were added.
+pub spec fn by_date(book: Book) -> List<Firing> { book.firings.sorted_by(firing => firing.date) }
+
+// Each repair starts a period, and a firing on the day of a repair is after it.
+pub spec fn in_period(book: Book, firings: [Firing], period: Int) -> List<Firing> {
+  firings.filter(firing => book.repairs.count(repair => repair.date <= firing.date) == period)
+}
+
 pub spec fn fired_in(book: Book, period: Int) -> List<Firing> {
-  book.firings
-    .sorted_by(firing => firing.date)
-    .filter(firing => book.repairs.count(repair => repair.date <= firing.date) == period)
+  in_period(book, by_date(book), period)
 }
 
 pub spec fn fired_since_repair(book: Book) -> List<Firing> {
-  book.firings
-    .sorted_by(firing => firing.date)
-    .filter(firing => book.repairs.all(repair => repair.date <= firing.date))
+  by_date(book).filter(firing => book.repairs.all(repair => repair.date <= firing.date))
 }
 
 // A pot has a result once it has a spot and is logged. Only the firing's own faults are part of it.

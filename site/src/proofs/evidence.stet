@@ -9,30 +9,7 @@ proof fn distant_pots_add_nothing(samples: [Sample], spot: Spot) {
   claim faults_near(nearby, spot) == faults_near(samples, spot)
   claim good_count(nearby, spot) == good_count(samples, spot)
   claim nearby.count(it => it.spot == spot) == samples.count(it => it.spot == spot)
-}
-
-proof fn reordered_results(a: [Firing], b: [Firing], batch: Str?) {
-  require is_permutation(a, b)
-  claim is_permutation(results_in(a, batch), results_in(b, batch))
-
-  prove every sample in results_in(a, batch) + results_in(b, batch) {
-    results_in(a, batch).count_of(sample) == results_in(b, batch).count_of(sample)
-  } by {
-    counted_by_firing(a, batch, sample)
-    counted_by_firing(b, batch, sample)  // Both counts are sums, which ignore order.
-  }
-}
-
-proof fn counted_by_firing(firings: [Firing], batch: Str?, sample: Sample) {
-  claim results_in(firings, batch).count_of(sample)
-    == firings.sum(firing => results_of(firing, batch).count_of(sample))
-}
-
-pub proof fn order_is_ignored(a: [Sample], b: [Sample], spot: Spot) {
-  require is_permutation(a, b)
-  claim (any it in a { is_near(it.spot, spot) }) == (any it in b { is_near(it.spot, spot) })
-  claim weight_near(a, spot) == weight_near(b, spot)
-  claim deserves_proven(a, spot) == deserves_proven(b, spot)
+  claim identical(nearby.filter(it => it.spot == spot), samples.filter(it => it.spot == spot))
 }
 
 pub proof fn results_are_pots(firings: [Firing], batch: Str?, spot: Spot) {

@@ -30,7 +30,7 @@ proof fn last_period_before(book: Book, repair: Repair, found: Int?) {
   }
 
   claim if found is some(period) {
-    identical(fired_just_before(book, repair.date), fired_in(book, period))
+    is_permutation(fired_in(book, period), fired_just_before(book, repair.date))
   } else {
     fired_just_before(book, repair.date).size == 0
   }
@@ -54,7 +54,7 @@ proof fn first_period_after(book: Book, repair: Repair, found: Int?) {
   }
 
   claim if found is some(period) {
-    identical(fired_just_after(book, repair.date), fired_in(book, period))
+    is_permutation(fired_in(book, period), fired_just_after(book, repair.date))
   } else {
     fired_just_after(book, repair.date).size == 0
   }
