@@ -1,13 +1,8 @@
-import test_tabs { BrowserTab, css, open_blank_tab, open_tab }
+import test_tabs { css, open_blank_tab, open_tab }
 import ./helpers { day }
-import ./page_helpers { open_book, small_book }
+import ./page_helpers { offer_backup, open_book, small_book }
 
 with test_tabs
-
-fn offer_backup(tab: BrowserTab, text: Str) {
-  tab.add_file("book.json", "application/json", text.bytes)
-  tab.type(css("input[type=file]"), "book.json")
-}
 
 test "starting one's own book leaves the example for an empty kiln" {
   tab = open_tab("/firings")

@@ -47,3 +47,8 @@ pub fn shelf_figures(tab: BrowserTab, shelf: Int) -> Text {
 }
 
 pub fn click_pot(tab: BrowserTab, name: Str) { tab.click(css(".pot-row", showing: name)) }
+
+pub fn offer_backup(tab: BrowserTab, text: Str) {
+  tab.add_file("book.json", "application/json", text.bytes)
+  tab.type(css("input[type=file]"), "book.json")
+}
