@@ -1,6 +1,6 @@
 import json
-import test_tabs { BrowserTab, css, open_blank_tab }
-import ./page_helpers { open_book, small_book }
+import test_tabs { BrowserTab, becomes_true, css, open_blank_tab, open_tab }
+import ./page_helpers { offer_backup, open_book, small_book }
 
 with test_tabs
 
@@ -54,4 +54,82 @@ test "a browser that never had a damaged book isn't offered one" {
   start_a_new_book(tab)
   tab.reload()
   expect rescued(tab) is none
+}
+
+fn restore(tab: BrowserTab, backup: Str) {
+  tab.click("Your book")
+  offer_backup(tab, backup)
+  tab.click("Replace")
+}
+
+type Step = damage | change | change_elsewhere | new_book | restore | undo | reload | fill_or_free
+
+test "whatever is done next, the latest damaged book is on offer, just as it was" {
+  set_time_limit(120s)
+  first = Step.all[each(0..8)]
+
+  // Earlier texts come round again.
+  texts: List<Text> = [cut_short(), "", " scribbles\r\n"]
+  tab = open_damaged(texts[0])
+  var damages = 0, is_full = false
+  for step in Step.all.flat_map(second => [first, second]) {
+    match step {
+      :damage => if not is_full {
+        damages += 1
+        tab.store(:local, "firing-book", texts[damages % 3])
+      }
+      :change => add_a_pot(tab)
+      :change_elsewhere => {
+        other = open_tab("/")
+        add_a_pot(other)
+        other.close()
+      }
+      :new_book => start_a_new_book(tab)
+      :restore => restore(tab, json.encode(small_book()))
+      :undo => if tab.is_enabled("Undo") { tab.click("Undo") }
+      :reload => tab.reload()
+      :fill_or_free => {
+        is_full = not is_full
+        tab.set_storage_full(is_full)
+      }
+    }
+
+    expect rescued(tab) == texts[damages % 3]
+  }
+}
+
+test "after a dozen damaged books, and then the first again, it's the last that's offered" {
+  set_time_limit(120s)
+  tab = open_book(small_book())
+  for number in 0..=12 {
+    tab.store(:local, "firing-book", "scribbles {number % 12}")
+    add_a_pot(tab)
+    expect rescued(tab) == "scribbles {number % 12}"
+  }
+}
+
+test "a damaged book that was set aside before there was an offer can be downloaded too" {
+  tab = open_book(small_book())
+  for suffix in ["", ".9", ".10"] {
+    tab.store(:local, "firing-book.unread{suffix}", "text{suffix}")
+  }
+
+  tab.reload()
+  expect rescued(tab) == "text.10"
+}
+
+// The browser holds about 5 MB. The first has no room to be copied, and the second leaves none.
+test "a large damaged book is kept, and doesn't keep a large backup from being saved" {
+  set_time_limit(120s)
+  damaged = "x".repeat(each(5_000_000, 2_400_000))
+  var book = small_book()
+  book.firings[0].note = "n".repeat(3_000_000)
+  tab = open_damaged(damaged)
+  restore(tab, json.encode(book))
+  expect becomes_true(5s, () => not tab.screen().contains("couldn't be saved"))
+  expect tab.is_enabled("Undo")
+  tab.reload()
+  expect tab.is_visible("Pooled from 3 pots in 2 firings")
+  is_whole = rescued(tab) == damaged
+  expect is_whole
 }
