@@ -18,7 +18,7 @@ Each of these is how the page works today. The first two can put a valuable piec
 3. **Should a shift allow for the glaze batch?** A bad batch after a repair reads as "The pattern shifted". So does luck alone, about one time in twenty on made-up kilns.
 4. **Who should yield a tall shelf?** A short valuable piece with no proven spot takes the best one, however slightly better, even if a tall pot then waits. A test gives up an unknown spot to a tall everyday pot.
 5. **Should a backup with a date in the future be refused?** A repair in 2999 leaves every spot unknown until it's corrected. Refusing could lock out a good backup from another time zone.
-6. **Should the book be harder to lose?** Deleting a firing doesn't ask first, and a reload ends Undo. By Stet's guide, a browser that's killed can lose its last minute. A saved book that can't be read is set aside at the next change, where the page can't reach it.
+6. **Should the book be harder to lose?** Deleting a firing doesn't ask first, and a reload ends Undo. By Stet's guide, a browser that's killed can lose its last minute.
 7. **Should a batch's spelling be correctable?** "Oak ash" is taken to mean the batch that was first typed as "oAK ash", and keeps that spelling.
 
 ## Using it
@@ -31,6 +31,8 @@ A first visit opens a made-up studio's book. **Start your own** asks for your ki
 4. **Repairs.** Log one, and compare the kiln before and after it.
 
 The last 50 changes can be undone, until the page is reloaded or another tab changes the book. The book is kept in this browser alone, and **Your book** downloads or restores a backup. A browser holds about 30,000 pots. If a change can't be saved, every screen says so until one can. If two tabs are open, a form saves only what was changed in it.
+
+If the saved book can't be read, the page warns, and **Your book** offers **Download the damaged book**, which gives its text exactly. The offer outlasts later changes, a new book, a restore and a reload. Only the latest damaged book is offered, and it's moved aside if it would keep a sound one from being saved.
 
 ## Where the brief was open
 
@@ -71,7 +73,7 @@ These are only tested:
 - Which of the spots that are left a pot prefers, including the first guess from before a repair.
 - That the map and the next load show the verdicts that a plain count of the pots gives, with a question mark for unknown (plain_map.tests). The other figures on the page are compared with answers that were worked out by hand.
 - That the next load's shelves change no earlier map and no repair's finding.
-- The forms, dragging, Undo, two tabs at once, backups, and the warning of unsaved work.
+- The forms, dragging, Undo, two tabs at once, backups, the rescue of a damaged book, and the warning of unsaved work.
 
 These are checked as the page runs, and the checks are tested:
 
@@ -83,12 +85,12 @@ These are checked as the page runs, and the checks are tested:
 
 ## The code
 
-In site/src, the rules are kiln, pots, loads, book, evidence, shifts, prospects, planner, edits and tally, which have no vars or views. standards, earlier_faults and latest_pots are there for the claims, and proofs/ has the lemmas. studio has the saved book and Undo, example makes the first visit's book, and the rest draws the page.
+In site/src, the rules are kiln, pots, loads, book, evidence, shifts, prospects, planner, edits and tally, which have no vars or views. standards, earlier_faults and latest_pots are there for the claims, and proofs/ has the lemmas. studio has the saved book and Undo, damaged_book keeps one that can't be read, example makes the first visit's book, and the rest draws the page.
 
 It uses Stet's look, data tables, dialogs, toasts, tabs, tooltips, combobox, shortcuts, icons, file button, undo and dragging. It leaves out these:
 
 - extra/sortable's lists, since a pot goes to a spot and not into an order.
 - extra/zoomable and extra/panes, since the kiln scales to its column, and a drag on it moves a pot.
-- menus, since the book's three commands need a dialog's room for their explanation.
+- menus, since the book's few commands need a dialog's room for their explanation.
 
 The kiln and the timeline are drawn by hand, as this copy of Stet has no charts.

@@ -6,6 +6,7 @@ import uploads
 import widgets/dialog
 import widgets/toasts
 import ./book { Book }
+import ./damaged_book
 import ./studio
 import ./words
 
@@ -16,6 +17,13 @@ fn read_backup(text: Str) -> Book? {
 
 pub view BackupsDialog(on.new_book, on.close) {
   var problem: Text? = none
+  var has_damaged = false
+
+  task look_for_damaged {
+    restart on studio.is_unreadable
+
+    @has_damaged = await damaged_book.find() is not none
+  }
 
   action restore(file: File) {
     skip if running
@@ -48,6 +56,11 @@ pub view BackupsDialog(on.new_book, on.close) {
       <button on.click={Files.download(File([json.encode(studio.book)], "firing-book.json"))}>
         <Icon name={icons.download}/>"Download a backup"
       </button>
+      if @has_damaged {
+        <button on.click={if await damaged_book.find() is some(file) { Files.download(file) }}>
+          <Icon name={icons.life_buoy}/>"Download the damaged book"
+        </button>
+      }
       <uploads.FileButton
         accept=".json,application/json"
         multiple={false}

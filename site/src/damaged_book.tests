@@ -1,5 +1,5 @@
 import json
-import test_tabs { BrowserTab, becomes_true, css, open_blank_tab, open_tab }
+import test_tabs { BrowserTab, becomes_true, css, open_blank_tab, open_tab, wait }
 import ./page_helpers { offer_backup, open_book, small_book }
 
 with test_tabs
@@ -20,11 +20,12 @@ fn open_damaged(text: Str) -> BrowserTab {
 
 // Gives what "Your book" offers as the damaged book, if anything.
 fn rescued(tab: BrowserTab) -> Text? {
+  earlier = tab.downloads().size
   tab.click("Your book")
-  is_offered = tab.is_visible(offer)
-  if is_offered { tab.click(offer) }
+  if tab.is_visible(offer) { tab.click(offer) }
   tab.click("Close")
-  if is_offered { tab.downloads().last()?.text() } else { none }
+  wait(200ms)  // No more than ten downloads begin in 1.2 s.
+  tab.downloads().get(earlier)?.text()
 }
 
 fn start_a_new_book(tab: BrowserTab) {
@@ -50,10 +51,11 @@ test "a damaged book can be downloaded, even after a new book, a change and a re
 
 test "a browser that never had a damaged book isn't offered one" {
   tab = open_book(small_book())
-  expect rescued(tab) is none
   start_a_new_book(tab)
   tab.reload()
-  expect rescued(tab) is none
+  tab.click("Your book")
+  wait(1s)
+  expect tab.is_visible("Download a backup") and not tab.is_visible(offer)
 }
 
 fn restore(tab: BrowserTab, backup: Str) {

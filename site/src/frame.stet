@@ -53,7 +53,7 @@ pub view Frame(children: view()) {
       }
       if studio.is_unreadable {
         <p class="alert danger" role="alert">
-          "The book that's saved in this browser couldn't be read. You can restore a backup from “Your book”."
+          "The book that's saved in this browser couldn't be read. To rescue its records, choose “Download the damaged book” in “Your book”. You can restore a backup there too."
         </p>
       }
       if studio.book.is_example {

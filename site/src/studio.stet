@@ -5,13 +5,14 @@ import ./book { Book, WhichLoad }
 import ./example
 import ./loads { Load, Refusal }
 
+pub const book_key = "firing-book"
 const undo_steps = 50
 
 var history = undo.History<Book>.new(max_steps: undo_steps)
 
 // Undoing after another tab's change would erase that tab's work, so the history is dropped.
 live saved =
-  storage.slot("firing-book", example.example_book(), on.outside_change: @history.clear())
+  storage.slot(book_key, example.example_book(), on.outside_change: @history.clear())
 
 pub live book = @saved.value
 pub live is_unreadable = @saved.is_unreadable
@@ -34,6 +35,8 @@ pub fn change_load(which: WhichLoad, make_change: pure fn(edit Load) fails Refus
 }
 
 pub fn replace_book(other: Book) { change(book => book = other) }
+
+pub fn save_again(unsaved: Book) { @saved.set(unsaved) }
 
 pub fn step_back() {
   var restored = copy @book
