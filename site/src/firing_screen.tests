@@ -181,3 +181,13 @@ test "the next pot to log isn't one that's been logged as cracked, with no color
   tab.click("Next pot")
   expect tab.value("Spot") == "2-B4"
 }
+
+test "deleting a firing asks first, and names its date and its count of pots" {
+  tab = open_book(small_book(), address: "/firings/2")
+  click_spot(tab, "1-A1")
+  tab.click("Delete")
+  expect tab.has_text(css("dialog"), "Jun 1, 2020") and tab.has_text(css("dialog"), "has 1 pot.")
+  tab.press("escape")
+  tab.reload()
+  expect spot_label(tab, "1-A1") == "1-A1: Pot. Jade"
+}
