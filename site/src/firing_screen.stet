@@ -72,7 +72,7 @@ fn redate(id: FiringId, entry: Entry) {
   })
 }
 
-fn delete_firing(id: FiringId) {
+pub fn delete_firing(id: FiringId) {
   studio.change(book => book.firings.retain(firing => firing.id != id))
   toasts.show("The firing was deleted. Undo brings it back.")
   router.replace("/firings")

@@ -11,8 +11,7 @@ const undo_steps = 50
 var history = undo.History<Book>.new(max_steps: undo_steps)
 
 // Undoing after another tab's change would erase that tab's work, so the history is dropped.
-live saved =
-  storage.slot(book_key, example.example_book(), on.outside_change: @history.clear())
+live saved = storage.slot(book_key, example.example_book(), on.outside_change: @history.clear())
 
 pub live book = @saved.value
 pub live is_unreadable = @saved.is_unreadable
