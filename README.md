@@ -18,8 +18,7 @@ Each of these is how the page works today. The first two can put a valuable piec
 3. **Should a shift allow for the glaze batch?** A bad batch after a repair reads as "The pattern shifted". So does luck alone, about one time in twenty on made-up kilns.
 4. **Who should yield a tall shelf?** A short valuable piece with no proven spot takes the best one, however slightly better, even if a tall pot then waits. A test gives up an unknown spot to a tall everyday pot.
 5. **Should a backup with a date in the future be refused?** A repair in 2999 leaves every spot unknown until it's corrected. Refusing could lock out a good backup from another time zone.
-6. **Should the book be harder to lose?** Deleting a firing doesn't ask first, and a reload ends Undo. By Stet's guide, a browser that's killed can lose its last minute.
-7. **Should a batch's spelling be correctable?** "Oak ash" is taken to mean the batch that was first typed as "oAK ash", and keeps that spelling.
+6. **Should a batch's spelling be correctable?** "Oak ash" is taken to mean the batch that was first typed as "oAK ash", and keeps that spelling.
 
 ## Using it
 
@@ -30,7 +29,7 @@ A first visit opens a made-up studio's book. **Start your own** asks for your ki
 3. **Map.** Choose a spot to see its verdict and the pots behind it. The map can be limited to one glaze batch, or show an earlier period.
 4. **Repairs.** Log one, and compare the kiln before and after it.
 
-The last 50 changes can be undone, until the page is reloaded or another tab changes the book. The book is kept in this browser alone, and **Your book** downloads or restores a backup. A browser holds about 30,000 pots. If a change can't be saved, every screen says so until one can. If two tabs are open, a form saves only what was changed in it.
+Deleting a firing asks first. The last 50 changes can be undone, until the page is reloaded or another tab changes the book. The book is kept in this browser alone, and **Your book** downloads or restores a backup. A browser holds about 30,000 pots. By Stet's guide, a browser that's killed can lose its last minute. If a change can't be saved, every screen says so until one can. If two tabs are open, a form saves only what was changed in it.
 
 If the saved book can't be read, the page warns, and **Your book** offers **Download the damaged book**, which gives its text exactly. The offer outlasts later changes, a new book, a restore and a reload. Only the latest damaged book is offered, and it's moved aside if it would keep a sound one from being saved.
 
@@ -64,6 +63,7 @@ These are proved for every input. The claims give the weights, scores and thresh
   - A valuable piece that could have a promising spot isn't on a slipping one.
   - A test that could have an unknown spot has one. Nor could it have a spot that's less known than its own, unless another test is in or near that one. Both have one exception: it may pass over a spot that some everyday pot of the load fits, if that pot is too tall for the test's own.
 - **A spot is reported as changed exactly when it has,** by the rule above, and as better only if it's greener or has fewer faults. A move of 50 points is always reported once each side weighs as much as eight pots in the spot. A repair is compared by the nearest firings on each side of it, as far as the next repairs, and the pattern is said to have shifted exactly when a tenth of the compared spots have changed. (shifts.stet)
+- **"Delete" removes a firing only after a yes.** What the question says is only tested. (app.stet)
 
 The proofs stop at the page: none says what a view draws, or that it asks for the right period, batch, repair or spots. They also say nothing of a call that panics, as on an overflow.
 

@@ -2,6 +2,7 @@
 import icons { Icon }
 import locale
 import router
+import widgets/dialog
 import widgets/shortcuts { Command }
 import widgets/toasts
 import ./book { Firing, FiringId }
@@ -35,6 +36,22 @@ pub view FiringScreen(id: Int) at "/firings/{id}" in Frame {
 view FiringHeader(firing: Firing) {
   var is_editing = false
   var is_restacking = false
+  var is_deleting = false
+
+  // Another tab may change or delete the firing meanwhile, and the question follows it.
+  task ask_to_delete {
+    run while @is_deleting
+    restart on firing.date, firing.load.pots.size
+
+    is_sure = await dialog.confirm(
+      "Delete the firing of {locale.date(firing.date)}?",
+      detail: "It has {words.pot_count(firing.load.pots.size)}. Undo can bring it back, but not after a reload.",
+      accept: "Delete",
+      is_destructive: true,
+    )
+    if is_sure { delete_firing(firing.id) }
+    @is_deleting = false
+  }
 
   <header>
     <hgroup>
@@ -46,7 +63,7 @@ view FiringHeader(firing: Firing) {
       <button class="ghost" on.click={@is_editing = true}>
         <Icon name={icons.pencil}/>"Date and note"
       </button>
-      <button class="ghost" on.click={delete_firing(firing.id)}>
+      <button class="ghost" on.click={@is_deleting = true}>
         <Icon name={icons.trash_2}/>"Delete"
       </button>
     </div>

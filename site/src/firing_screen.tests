@@ -1,4 +1,4 @@
-import test_tabs { BrowserTab, css }
+import test_tabs { BrowserTab, css, open_tab }
 import ./book { Book }
 import ./helpers { pot }
 import ./page_helpers { click_spot, load_of, open_book, small_book, spot_label }
@@ -113,6 +113,8 @@ test "a firing's date can be changed, but not to the future" {
 test "a deleted firing is gone, and Undo brings it back" {
   tab = open_book(small_book(), address: "/firings/2")
   tab.click("Delete")
+  tab.click(css("dialog button", text: "Delete"))
+  expect tab.address() == "/firings"
   tab.click("Map")
   expect tab.is_visible("Pooled from 2 pots in 1 firing")
   tab.click("Undo")
@@ -190,4 +192,18 @@ test "deleting a firing asks first, and names its date and its count of pots" {
   tab.press("escape")
   tab.reload()
   expect spot_label(tab, "1-A1") == "1-A1: Pot. Jade"
+}
+
+test "the question follows another tab's changes, and isn't put about the firing's successor" {
+  tab = open_book(small_book(), address: "/firings/2")
+  tab.click("Delete")
+  other = open_tab("/firings/2")
+  click_spot(other, "2-A1")
+  other.click("Add")
+  expect tab.has_text(css("dialog"), "has 2 pots.")
+  other.click("Delete")
+  other.click(css("dialog button", text: "Delete"))
+  other.click("Log a past firing")
+  other.click("Start logging")
+  expect other.address() == "/firings/2" and tab.count(css("dialog")) == 0
 }
