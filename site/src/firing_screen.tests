@@ -207,3 +207,24 @@ test "the question follows another tab's changes, and isn't put about the firing
   other.click("Start logging")
   expect other.address() == "/firings/2" and tab.count(css("dialog")) == 0
 }
+
+test "a color's key works once the shelves' form has been canceled" {
+  tab = open_book(small_book(), address: "/firings/2")
+  click_spot(tab, "1-A1")
+  tab.click("Shelves")
+  tab.click("Cancel")
+  tab.press("3")
+  expect spot_label(tab, "1-A1") == "1-A1: Pot. Olive"
+}
+
+test "a color's key does nothing while the question of deleting is open, and works after it" {
+  tab = open_book(small_book(), address: "/firings/2")
+  click_spot(tab, "1-A1")
+  tab.click("Jade")
+  tab.click("Delete")
+  tab.press("1")
+  tab.click("Cancel")
+  expect spot_label(tab, "1-A1") == "1-A1: Pot. Not logged"
+  tab.press("3")
+  expect spot_label(tab, "1-A1") == "1-A1: Pot. Olive"
+}
