@@ -1,6 +1,6 @@
 import test_tabs { BrowserTab, css, open_tab }
 import ./book { Book }
-import ./helpers { pot }
+import ./helpers { day, pot }
 import ./page_helpers { click_spot, load_of, open_book, small_book, spot_label }
 
 with test_tabs
@@ -206,6 +206,59 @@ test "the question follows another tab's changes, and isn't put about the firing
   other.click("Log a past firing")
   other.click("Start logging")
   expect other.address() == "/firings/2" and tab.count(css("dialog")) == 0
+}
+
+// The example's note has a button too. Gives the log with the pot at 1-A4 chosen.
+fn open_example_log() -> BrowserTab {
+  var book = Book { ..small_book(), is_example: true }
+  book.add_firing(day("2020-07-01"), "", load_of([pot(5, "1-A4"), pot(5, "1-B4")]))
+  tab = open_book(book, address: "/firings/3")
+  click_spot(tab, "1-A4")
+  tab
+}
+
+test "the keys never work while a dialog is open, and always do once it has closed" {
+  set_time_limit(120s)
+  controls = each(
+    "Shelves|Remove the top shelf|Save",
+    "Date and note|Save",
+    "Delete|Cancel",
+    "Edit|Cancel",
+    "Start your own|Cancel",
+    "Your book|Download a backup|Close",
+    "Your book|Start a new book|Cancel",
+  )
+    .split('|')
+    .list()
+  is_by_keyboard = each(false, true)
+  tab = open_example_log()
+  for control in controls {
+    if is_by_keyboard { tab.press_in(control, "enter") } else { tab.click(control) }
+    if control != controls.last() {
+      // A button that disables itself leaves nothing with the focus.
+      tab.press("1")
+      tab.press("n")
+      expect tab.count(css("dialog")) == 1
+    }
+  }
+
+  expect spot_label(tab, "1-A4") == "1-A4: Pot. Not logged" and tab.value("Spot") == "1-A4"
+  tab.press("3")
+  tab.press("n")
+  expect spot_label(tab, "1-A4") == "1-A4: Pot. Olive" and tab.value("Spot") == "1-B4"
+}
+
+test "the keys work wherever the focus is" {
+  set_time_limit(120s)
+  tab = open_example_log()
+  tab.click(css("h1"))
+
+  // This is enough to go round every control of the page.
+  for stop in 0..60 {
+    tab.press("{1 + stop % 2}")
+    expect spot_label(tab, "1-A4") == "1-A4: Pot. {["Jade", "Soft green"][stop % 2]}"
+    tab.press("tab")
+  }
 }
 
 test "a color's key works once the shelves' form has been canceled" {
