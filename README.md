@@ -25,7 +25,7 @@ Each of these is how the page works today. The first two can put a valuable piec
 A first visit opens a made-up studio's book. **Start your own** asks for your kiln's shelves.
 
 1. **Next load.** Add your pots, each as valuable, everyday or a test, and press **Recommend places**. To place one yourself, drag it, or choose it and then a spot. Then press **Fire this load**.
-2. **Firings.** Give each pot its color and faults. The keys 1 to 6 and N are quicker. Firings from before you had the book can be logged here too.
+2. **Firings.** Give each pot its color and faults. The keys 1 to 6 and N are quicker, and work whenever no dialog is open. Firings from before you had the book can be logged here too.
 3. **Map.** Choose a spot to see its verdict and the pots behind it. The map can be limited to one glaze batch, or show an earlier period.
 4. **Repairs.** Log one, and compare the kiln before and after it.
 
@@ -73,7 +73,7 @@ These are only tested:
 - Which of the spots that are left a pot prefers, including the first guess from before a repair.
 - That the map and the next load show the verdicts that a plain count of the pots gives, with a question mark for unknown (plain_map.tests). The other figures on the page are compared with answers that were worked out by hand.
 - That the next load's shelves change no earlier map and no repair's finding.
-- The forms, dragging, Undo, two tabs at once, backups, the rescue of a damaged book, and the warning of unsaved work.
+- The forms, the log's keys, dragging, Undo, two tabs at once, backups, the rescue of a damaged book, and the warning of unsaved work.
 
 These are checked as the page runs, and the checks are tested:
 

@@ -1,6 +1,8 @@
 // One firing: the kiln as it was loaded, and how each pot came out.
+import browser
 import icons { Icon }
 import locale
+import page
 import router
 import widgets/dialog
 import widgets/shortcuts { Command }
@@ -103,6 +105,19 @@ const keys: List<Command<Key>> = Shade.all.map(shade => Command {
   keys: "{Int(shade) + 1}",
 }) + [Command { id: Key.next, label: "Next pot", keys: "n" }]
 
+// Outside the dialogs, the only field is the list of spots, and nothing is typed in that.
+fn key_event(pressed: KeyboardEvent) -> KeyEvent {
+  KeyEvent {
+    key: pressed.key,
+    code: pressed.code,
+    shift: pressed.shift_key,
+    ctrl: pressed.ctrl_key,
+    alt: pressed.alt_key,
+    meta: pressed.meta_key,
+    repeat: pressed.repeat,
+  }
+}
+
 view Unloading(firing: FiringId, load: Load) {
   var chosen_spot: Spot? = none
   var editing: Subject? = none
@@ -122,12 +137,19 @@ view Unloading(firing: FiringId, load: Load) {
     }
   }
 
-  // The only field here is the list of spots, and nothing is typed in that.
-  fn press(pressed: KeyEvent) {
-    if @listener.press(KeyEvent { ..pressed, in_text_field: false }, keys) is some(key) { run(key) }
+  // The focus may be anywhere in the frame, which this view's own elements wouldn't hear.
+  task hear_keys {
+    document.on_keydown(pressed => {
+      // While nothing has the focus, Stet sends a copy of each key too. Only one may count.
+      if pressed.default_prevented or page.exists("dialog[open]") { return }
+      if @listener.press(key_event(pressed), keys) is some(key) {
+        pressed.prevent_default()  // The list of spots would take a digit for a shelf's number.
+        run(key)
+      }
+    })
   }
 
-  <div class="workspace" tabindex="-1" on.keydown={press(event)}>
+  <div class="workspace" tabindex="-1">
     <KilnView
       kiln={load.kiln}
       selected={@chosen.map(id => load.pots[id].spot) else none}

@@ -236,7 +236,7 @@ test "the keys never work while a dialog is open, and always do once it has clos
     if is_by_keyboard { tab.press_in(control, "enter") } else { tab.click(control) }
     if control != controls.last() {
       // A button that disables itself leaves nothing with the focus.
-      tab.press("1")
+      tab.press("6")
       tab.press("n")
       expect tab.count(css("dialog")) == 1
     }
@@ -280,4 +280,23 @@ test "a color's key does nothing while the question of deleting is open, and wor
   expect spot_label(tab, "1-A1") == "1-A1: Pot. Not logged"
   tab.press("3")
   expect spot_label(tab, "1-A1") == "1-A1: Pot. Olive"
+}
+
+test "the keys leave the browser's own shortcuts alone, and stop when the log is left" {
+  tab = open_example_log()
+  for key in ["ctrl+1", "alt+2", "meta+3"] { tab.press(key) }
+  tab.click("Map")
+  tab.press("4")
+  tab.back()
+  expect spot_label(tab, "1-A4") == "1-A4: Pot. Not logged"
+}
+
+test "N moves on by just one pot while nothing has the focus" {
+  tab = open_example_log()
+  tab.reload()
+  for expected in ["1-A4", "1-B4"] {
+    expect tab.count(css(":focus")) == 0
+    tab.press("n")
+    expect tab.value("Spot") == expected
+  }
 }

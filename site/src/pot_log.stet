@@ -31,9 +31,6 @@ fn move_to(firing: FiringId, id: PotId, spot: Spot) {
   change_pot(firing, id, pot => pot.spot = spot)
 }
 
-// In the list of spots, the browser would take such a key for a shelf's number, and move the pot.
-fn is_color_key(key: Str) -> Bool { key.to_int() is not none }
-
 const answers: List<(Origin?, Text)> = [(none, "No"), (:firing, "In firing"), (:before, "Before")]
 
 pub view PotLog(
@@ -63,7 +60,6 @@ pub view PotLog(
       aria-label="Spot"
       value={pot.spot?.name() else ""}
       on.change={move(value)}
-      on.keydown={if is_color_key(event.key) { event.prevent_default() }}
     >
       for spot in @open_spots key spot { <option value={spot.name()}>{spot.name()}</option> }
     </select>
