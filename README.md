@@ -9,16 +9,16 @@ It's a web page with no server, written in Stet. Stet's pages are experimental, 
 
 Serve site/dist at the top of a site, with index.html as the answer for addresses such as /load.
 
-## Questions for the owner
+## Limits
 
-Each of these is how the page works today. The first two can put a valuable piece on a spot that's wrongly called proven.
+The owner has settled each of these.
 
-1. **Should restacking start a fresh map?** Give shelf 1 another 90 cm, and shelf 2 is still proven, though it now stands far higher. For now, log a repair as well.
-2. **Should a firing on the day of a repair be after it?** If it was really before, its pots help to prove the repaired kiln. For now, date the repair a day later.
-3. **Should a shift allow for the glaze batch?** A bad batch after a repair reads as "The pattern shifted". So does luck alone, about one time in twenty on made-up kilns.
-4. **Who should yield a tall shelf?** A short valuable piece with no proven spot takes the best one, however slightly better, even if a tall pot then waits. A test gives up an unknown spot to a tall everyday pot.
-5. **Should a backup with a date in the future be refused?** A repair in 2999 leaves every spot unknown until it's corrected. Refusing could lock out a good backup from another time zone.
-6. **Should a batch's spelling be correctable?** "Oak ash" is taken to mean the batch that was first typed as "oAK ash", and keeps that spelling.
+- **Restacking doesn't start a fresh map.** A spot stays proven however far its shelf moves, so the next load's Shelves form advises logging a repair then.
+- **A firing's date is the day that it was lit,** so a repair on that day came before it. The firing's forms say so.
+- **A shift is a rule of thumb that pools all batches.** A bad batch after a repair can read as "The pattern shifted", and so can luck, about one time in twenty on made-up kilns.
+- **Valuable pieces choose first,** even if a tall pot then waits.
+- **A backup's dates aren't checked.** A repair in 2999 leaves every spot unknown until it's corrected.
+- **A batch keeps its first spelling.** "Oak ash" joins a batch that was first typed as "oAK ash".
 
 ## Using it
 
@@ -35,14 +35,14 @@ If the saved book can't be read, the page warns, and **Your book** offers **Down
 
 ## Where the brief was open
 
-- **A shelf that's "too low"** is taken to mean one with too little headroom for the pot, and not one that's low in the kiln.
+- **A shelf that's "too low"** means one with too little headroom for the pot, and not one that's low in the kiln.
 - **Nearby** means the spot itself (a pot there counts 6 times), a spot beside it (2), and one that's diagonal to it or right above or below it (1). Evidence is **thin** while that adds up to less than 12.
 - **Color** scores 100 for jade, 80 for soft green, 45 for olive or gray, and 10 for straw or milky.
 - **A pot is logged,** and is evidence, once it has a color or a fault from the firing. One with no color counts in the weight of evidence, in the share of faults, among its spot's own pots (never as a good one) and in the totals. It's left out of every color figure, so a known spot may have "no color", which the map draws as a dash.
 - **A proven spot** has given at least two green pots with no fault from the firing, and those are at least three in four of its own. Its pooled color is 70 or more, and its pooled faults are 25% or less, once both are rounded as they're shown.
 - **Such a spot is slipping instead,** and counts as proven nowhere, while neither of its own two latest logged pots is green and free of faults from the firing. Those are the pots of the map's period and batch, by the firing's date, and on one day the firing that was added later is later. A valuable piece that could have a promising spot isn't recommended a slipping one.
 - **Every repair starts a fresh map,** and a firing on the same day counts as after it. Earlier firings can't prove a spot, and only give the recommendation a first guess. The forms refuse a date in the future.
-- **A spot has changed** if it moved by at least 20 points and two standard errors, and isn't thin on either side. Its color is compared by its colored pots alone. The pattern has shifted if a tenth of the compared spots have. That's a rule of thumb, and doesn't allow for a change of glaze batch.
+- **A spot has changed** if it moved by at least 20 points and two standard errors, and isn't thin on either side. Its color is compared by its colored pots alone. The pattern has shifted if a tenth of the compared spots have.
 - **When room is short,** valuable pieces choose first, then tests, and then everyday ware. Of two equally good spots, a valuable piece takes the one with less headroom. Recommendations pool all glaze batches.
 - **When the shelves change,** past results stay with their spots' names, such as 2-B5: shelf 2, row B, fifth from the firebox. The current map has the next load's shelves. An earlier map and a repair have those of their own firings.
 
@@ -79,7 +79,7 @@ These are checked as the page runs, and the checks are tested:
 
 - A saved book or a backup is refused if it has a pot on too low a shelf or two in one spot, and a backup also if two firings or two repairs share an id.
 - A past firing's shelves can't be changed so that one of its pots no longer fits.
-- The forms refuse a date in the future. A backup's dates aren't checked.
+- The forms refuse a date in the future.
 
 `stet prove --thorough` and `stet test --thorough --scripts` check all of this. The page's tests need Chromium.
 

@@ -77,7 +77,7 @@ view FiringHeader(firing: Firing) {
     <EntryDialog
       title="Edit firing"
       accept="Save"
-      hint="The date decides which side of a repair the firing is on."
+      hint="Give the day that the kiln was lit. A repair on that day counts as before the firing."
       entry={Entry { date: firing.date, note: firing.note }}
       on.save={redate(firing.id, value)}
       on.close={@is_editing = false}

@@ -83,3 +83,14 @@ test "a form saves what was typed in it, and keeps all else that another tab has
   expect tab.count(css("dialog")) == 0
   expect json.decode<Book>(tab.stored(:local, "firing-book") else "") == book
 }
+
+test "each of a firing's forms says which day is meant" {
+  (address, button) = each(
+    ("/load", "Fire this load"),
+    ("/firings", "Log a past firing"),
+    ("/firings/2", "Date and note"),
+  )
+  tab = open_book(first_book(), address: address)
+  tab.click(button)
+  expect tab.has_text(css("dialog"), "the day that the kiln was lit")
+}

@@ -58,7 +58,7 @@ pub view HistoryScreen(edit ledger: Ledger = :firings) at "/firings" in Frame {
     <EntryDialog
       title="Log a past firing"
       accept="Start logging"
-      hint="It starts as an empty kiln, to which you add each pot where it stood."
+      hint="Give the day that the kiln was lit. The firing starts as an empty kiln, to which you add each pot where it stood."
       on.save={add_firing(value)}
       on.close={@is_adding = false}
     />

@@ -45,7 +45,7 @@ pub view LoadScreen() at "/load" in Frame {
     <EntryDialog
       title="Fire {words.pot_count(@load.placed_count())}"
       accept="Fire"
-      hint="They go in the book as a firing, for you to log once the kiln has cooled. Any pots on the bench wait for the next one."
+      hint="Give the day that the kiln was lit. The pots go in the book as a firing, for you to log once the kiln has cooled. Any pots on the bench wait for the next one."
       on.save={fire(value)}
       on.close={@is_firing = false}
     />

@@ -108,7 +108,7 @@ pub view ShelvesDialog(which: WhichLoad, load: Load, on.close) {
   >
     <p class="muted">
       if which is :next {
-        "This changes the next load and the current map. Past results stay with their spots' names, such as 2-B5."
+        "This changes the next load and the current map. Past results stay with their spots' names, such as 2-B5. If a shelf has moved far, log a repair too, which starts a fresh map."
       } else {
         "This changes only how the shelves were stacked in this firing."
       }

@@ -72,3 +72,11 @@ test "the past is shown whole, and just the same however the next load is stacke
     expect past_screens(book) == as_it_was
   }
 }
+
+test "the next load's shelves advise logging a repair, and a past firing's don't" {
+  address = each("/load", "/firings/1")
+  tab = open_book(small_book(), address: address)
+  tab.click("Shelves")
+  expect tab.has_text(css("dialog"), "If a shelf has moved far, log a repair")
+    == (address == "/load")
+}
