@@ -54,7 +54,7 @@ These are proved for every input. The claims give the weights, scores and thresh
 - **Firing a load loses nothing.** Each placed pot goes into the new firing just as it was, with its spot, its batch and its marks of "Before". The others stay on the bench, and earlier firings are left alone. A load is fired exactly when some pot of it has a spot. (book.stet)
 - **A map pools each logged pot of its period and batch once, and no others.** A spot is unknown exactly when none of those pots stood near it. Its share of faults is their weighted mean, and its color is that of the colored ones, to the nearest whole number. (evidence.stet)
 - **Every fault from a firing counts against its spot,** with or without a color. Its pot is in the share of faults of each spot near it, and is logged and harmed in the totals. (evidence.stet, tally.stet)
-- **A spot is called proven exactly when it meets the standard above,** so never without two green, sound pots of its own. The same goes for slipping, and it's thin exactly when its evidence is. It's promising exactly when it isn't thin and has a proven spot's figures, but not its record. The choice among the other three verdicts is only tested. (evidence.stet)
+- **A spot is called proven exactly when it meets the standard above,** so never without two green, sound pots of its own. It's slipping exactly when only its two latest pots keep it from being proven, and thin exactly when its evidence is. It's promising exactly when it isn't thin and has a proven spot's figures, but not its record. The choice among the other three verdicts is only tested. (evidence.stet)
 - **A spot is never called proven when its own two latest logged pots both came out badly,** in whatever order the firings were added. (latest_pots.stet)
 - **A fault from before the firing never counts against a spot.** Two books that differ only in their fired pots' marks of "Before" have the same maps, shifts and recommendations, and those marks change no total of a firing or a batch. That the marks on waiting pots don't move them is only tested. (earlier_faults.stet)
 - **Recommending goes by every spot of the kiln, and only the pots since the last repair make one proven or known.** It changes nothing but where the next load's pots stand, and moves none that was placed by hand. Below, any other pot *could have* each spot that it fits, unless that's held by a pot that was placed by hand, by one whose role chooses earlier, or by one of its own role that's at least as tall. (planner.stet)
@@ -62,7 +62,7 @@ These are proved for every input. The claims give the weights, scores and thresh
   - A valuable piece that could have a proven spot has one. So it never goes without while a shorter piece is recommended a proven spot that it fits.
   - A valuable piece that could have a promising spot isn't on a slipping one.
   - A test that could have an unknown spot has one. Nor could it have a spot that's less known than its own, unless another test is in or near that one. Both have one exception: it may pass over a spot that some everyday pot of the load fits, if that pot is too tall for the test's own.
-- **A spot is reported as changed exactly when it has,** by the rule above, and as better only if it's greener or has fewer faults. A move of 50 points is always reported once each side weighs as much as eight pots in the spot. A repair is compared by the nearest firings on each side of it, as far as the next repairs, and the pattern is said to have shifted exactly when a tenth of the compared spots have changed. (shifts.stet)
+- **A spot is reported as changed exactly when it has,** by the rule above, and as better only if it's greener or has fewer faults. A move of 50 points is always reported once each side weighs as much as eight pots in the spot, which for color have to be colored ones. A repair is compared by the nearest firings on each side of it, as far as the next repairs, and the pattern is said to have shifted exactly when a tenth of the compared spots have changed. (shifts.stet)
 - **"Delete" removes a firing only after a yes.** What the question says is only tested. (app.stet)
 
 The proofs stop at the page: none says what a view draws, or that it asks for the right period, batch, repair or spots. They also say nothing of a call that panics, as on an overflow.

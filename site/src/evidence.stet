@@ -267,7 +267,6 @@ pub proof fn every_fault_counts(book: Book, period: Period, batch: Str?, spot: S
 
   verdicts_are_deserved(samples_in(book, period, batch: batch), spot)
   faults_are_harmed_pots(fired_in(book, period), batch, spot)
-  prove faults_near(samples_in(book, period, batch: batch), spot) == 100 * harm
 }
 
 // How much of the missing green one trouble accounts for.

@@ -56,11 +56,7 @@ pub view PotLog(
     <button class="ghost small end" on.click={on.close()}>"Close"</button>
   </div>
   <div class="row">
-    <select
-      aria-label="Spot"
-      value={pot.spot?.name() else ""}
-      on.change={move(value)}
-    >
+    <select aria-label="Spot" value={pot.spot?.name() else ""} on.change={move(value)}>
       for spot in @open_spots key spot { <option value={spot.name()}>{spot.name()}</option> }
     </select>
     <button

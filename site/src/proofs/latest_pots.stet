@@ -78,7 +78,8 @@ proof fn last_firings_decide(
     and not is_good_result(own[own.size - 2])
 
   prove identical(firings, firings[..from] + firings[from..])
-  prove identical(firings[from..], firings[from..last] + firings[last..])
+
+  // The results from `from` on are the last ones. They include two, and none is good.
   results_join(book, firings[..from], firings[from..], period, batch, spot)
   results_join(book, firings[from..last], firings[last..], period, batch, spot)
   own_pots_give_results(book, firings[from..last], period, batch, spot)
