@@ -63,7 +63,7 @@ These are proved for every input. The claims give the weights, scores and thresh
   - A valuable piece that could have a promising spot isn't on a slipping one.
   - A test that could have an unknown spot has one. Nor could it have a spot that's less known than its own, unless another test is in or near that one. Both have one exception: it may pass over a spot that some everyday pot of the load fits, if that pot is too tall for the test's own.
 - **A spot is reported as changed exactly when it has,** by the rule above, and as better only if it's greener or has fewer faults. A move of 50 points is always reported once each side weighs as much as eight pots in the spot, which for color have to be colored ones. A repair is compared by the nearest firings on each side of it, as far as the next repairs, and the pattern is said to have shifted exactly when a tenth of the compared spots have changed. (shifts.stet)
-- **"Delete" removes a firing only after a yes.** What the question says is only tested. (app.stet)
+- **The step that deletes a firing runs only after a yes.** That "Delete" goes by that step, and what the question says, are only tested. (app.stet)
 
 The proofs stop at the page: none says what a view draws, or that it asks for the right period, batch, repair or spots. They also say nothing of a call that panics, as on an overflow.
 
