@@ -26,12 +26,28 @@ A first visit opens a made-up studio's book. **Start your own** asks for your ki
 
 1. **Next load.** Add your pots, each as valuable, everyday or a test, and press **Recommend places**. To place one yourself, drag it, or choose it and then a spot. Then press **Fire this load**.
 2. **Firings.** Give each pot its color and faults. The keys 1 to 6 and N are quicker, and work whenever no dialog is open. Firings from before you had the book can be logged here too.
-3. **Map.** Choose a spot to see its verdict and the pots behind it. The map can be limited to one glaze batch, or show an earlier period.
+3. **Map.** Choose a spot to see its verdict and the pots behind it. The color view marks the spots that are slipping or prone to faults. The map can be limited to one glaze batch, or show an earlier period.
 4. **Repairs.** Log one, and compare the kiln before and after it.
 
 Deleting a firing asks first. The last 50 changes can be undone, until the page is reloaded or another tab changes the book. The book is kept in this browser alone, and **Your book** downloads or restores a backup. A browser holds about 30,000 pots. By Stet's guide, a browser that's killed can lose its last minute. If a change can't be saved, every screen says so until one can. If two tabs are open, a form saves only what was changed in it.
 
 If the saved book can't be read, the page warns, and **Your book** offers **Download the damaged book**, which gives its text exactly. The offer outlasts later changes, a new book, a restore and a reload. Only the latest damaged book is offered, and it's moved aside if it would keep a sound one from being saved.
+
+## Setting aside
+
+When the wood was wet or a glaze was mixed wrong, the results needn't count against the spots. **Set aside** is on a firing's page, in a fired pot's log, and for a glaze batch in its table and on its map. It asks for a reason, which can't be blank, and **Count again** takes the mark off.
+
+- **A pot counts only if no mark covers it:** its own, its firing's or its batch's. A batch's mark covers pots that join it later, and keeps the batch listed even with no pots. "No batch" can't be set aside.
+- **The maps, the repairs' comparisons and the recommendations** are what they'd be if the set-aside firings were deleted and the other set-aside pots removed. Every rule below about a map goes by the pots that count. A batch's own map ignores that batch's mark, and says that it doesn't guide the loading.
+- **The totals, tables and timeline keep every pot,** and show what's set aside. The map says how many logged pots it leaves out, and a spot's panel lists the nearby ones apart. The next load warns of a pot whose batch is set aside, and places it like any other.
+- **Against usual** helps to find the culprit. It takes a firing's or a named batch's colored pots, except those that some other mark covers. A pot's usual color is what its spot would show on its period's map of all batches, were that firing or batch set aside, and the pot is skipped if the colored pots there are absent or thin. The figure is the mean of each score minus its usual color, with halves rounded away from zero, or a dash with fewer than six pots. At −20 or lower it's flagged **Suspect,** unless it's already set aside.
+- **That's only a hint.** It can't tell a bad batch from a bad firing when the two coincide, and it sets nothing aside by itself.
+
+Three rules must always hold:
+
+- A set-aside result never moves a map, a repair's comparison or a recommendation, except on its batch's own map.
+- Setting aside loses nothing: counting again gives back every figure exactly.
+- Nothing is set aside or counted again unless someone asks.
 
 ## Where the brief was open
 
