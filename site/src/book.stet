@@ -3,6 +3,7 @@ import json { Json }
 import time { Date }
 import ./kiln { Kiln, Spot }
 import ./loads { Load, is_split }
+import ./pots { Reason }
 import ./standards { by_date, fired_in }
 
 part proofs/book
@@ -11,17 +12,21 @@ pub type FiringId = Int
 pub type RepairId = Int
 
 // A firing's load has the shelves as they were stacked on that day.
-pub data Firing { key id: FiringId, date: Date, note: Text, load: Load }
+pub data Firing { key id: FiringId, date: Date, note: Text, load: Load, set_aside: Reason? = none }
 pub data Repair { key id: RepairId, date: Date, note: Text }
 
 // Repairs cut the kiln's life into periods. A period's number is the count of repairs before it.
 pub type Period = Int
+
+// A pot with no batch has an empty name for it, which can't be set aside.
+pub type BatchMarks = Map<Text, Reason> where not it.has("")
 
 pub data Book {
   next_load: Load,
   firings: List<Firing> = [],
   repairs: List<Repair> = [],
   is_example: Bool = false,
+  batches_set_aside: BatchMarks = Map(),
 }
 
 pub Book is Json

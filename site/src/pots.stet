@@ -45,6 +45,9 @@ pub table Fault | label: Str {
 // Whether a fault came from the firing, or was present before it.
 pub type Origin = firing | before
 
+// Why a pot, a firing or a glaze batch was set aside.
+pub type Reason = Text where not it.is_blank()
+
 pub data Pot {
   name: Text,
   form: Form,
@@ -59,6 +62,9 @@ pub data Pot {
   // This is none until the pot has been fired and looked at.
   shade: Shade? = none,
   faults: Map<Fault, Origin> = Map(),
+
+  // This is the pot's own mark. Its firing's or its batch's may cover it as well.
+  set_aside: Reason? = none,
 }
 
 pub Pot is Json

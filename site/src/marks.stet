@@ -1,0 +1,33 @@
+// The marks that set aside a firing, a glaze batch or one fired pot.
+import ./book { Book, Firing, FiringId }
+import ./loads { PotId }
+import ./pots { Pot, Reason }
+
+pub type BatchName = Text where it.size > 0
+
+pub type Target = firing(FiringId) | batch(BatchName) | pot(firing: FiringId, id: PotId)
+
+// Gives the target's own mark, and not any other that covers it.
+pub fn mark_on(book: Book, target: Target) -> Reason? {
+  match target {
+    :firing(id) => (try book.firing(id)).set_aside
+    :batch(name) => book.batches_set_aside.get(name)
+    :pot(firing, id) => (try (try book.firing(firing)).load.pots.get(id)).set_aside
+  }
+}
+
+// With no reason, this takes the mark off. A firing or a pot that has gone is left alone.
+pub fn set_mark(edit book: Book, target: Target, reason: Reason?) {
+  match target {
+    :firing(id) => if edit book.firing(id) is some(firing) { firing.set_aside = reason }
+    :batch(name) => if reason is some(given) {
+      book.batches_set_aside[name] = given
+    } else {
+      book.batches_set_aside.retain((other, _) => other != name)
+    }
+    :pot(firing_id, id) => if edit book.firing(firing_id) is some(firing) {
+      pot = firing.load.pots.get(id) else return
+      firing.load.update(id, Pot { ..pot, set_aside: reason }) catch _ { panic("it hasn't moved") }
+    }
+  }
+}
