@@ -2,6 +2,7 @@
 import ./book { Book, Firing, FiringId, Period }
 import ./kiln { Spot }
 import ./loads { PotId }
+import ./marks { counted }
 import ./pots { Fault, Pot, Shade, Trouble }
 import ./standards {
   came_out_well, color_near, colored_weight_near, is_fair_color, was_logged, deserves_promising,
@@ -57,11 +58,11 @@ pub fn samples_of(firings: [Firing], batch: Str? = none) -> List<Sample> {
   samples
 }
 
-// Gives what a period's map is drawn from, with the latest pots last.
+// Gives what a period's map is drawn from: the pots that count, with the latest last.
 pub fn samples_in(book: Book, period: Period, batch: Str? = none) -> List<Sample> {
-  claim identical(result, results_in(fired_in(book, period), batch))
+  claim identical(result, results_in(fired_in(counted(book, batch: batch), period), batch))
 
-  samples_of(book.firings_in(period), batch: batch)
+  samples_of(counted(book, batch: batch).firings_in(period), batch: batch)
 }
 
 // Gives what's known of the kiln as it is now, which is what the next load goes by.

@@ -27,6 +27,11 @@ pub fn sample(spot: Str, shade: Shade, faults: List<Fault> = []) -> Sample {
 
 pub fn fired_pot(spot: Str, shade: Shade) -> Pot { Pot { ..pot(5, spot), shade } }
 
+// So many pots of one color and batch, all at 1-A1.
+pub fn run_of(count: Int, shade: Shade, batch: Str = "A") -> List<Pot> {
+  List.filled(count, Pot { ..fired_pot("1-A1", shade), batch })
+}
+
 pub fn cracked_pot(spot: Str, shade: Shade?, origin: Origin = :firing) -> Pot {
   var cracked = Pot { ..pot(5, spot), shade }
   cracked.mark(:crack, origin)

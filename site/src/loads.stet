@@ -119,6 +119,12 @@ pub fn Load.remove(edit self, id: PotId) {
   @pots.retain((other_id, _) => other_id != id)
 }
 
+pub fn Load.filter(self, keeps: fn(Pot) -> Bool) -> Load {
+  var kept = copy self
+  kept.pots.retain((_, pot) => keeps(pot))
+  kept
+}
+
 pub fn Load.take_out_unpinned(edit self) {
   claim @kiln == old @kiln and (every id: PotId { @pots.has(id) == (old @pots).has(id) })
   claim every id, pot in old @pots {

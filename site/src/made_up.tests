@@ -7,6 +7,7 @@ import ./evidence { Verdict }
 import ./helpers { day, pot }
 import ./kiln { Centimeters, Kiln, Spot }
 import ./loads { Load }
+import ./marks { set_mark }
 import ./pots { Fault, Pot, Role, Shade }
 import ./prospects { prospects_of }
 
@@ -40,6 +41,22 @@ pub fn made_up_book(seed: u32) -> Book {
   }
 
   if rng.chance(0.3) { add_decline(edit book, edit rng, usual) }
+  book
+}
+
+// The same book, with some of its firings, batches and pots set aside.
+pub fn marked_book(seed: u32) -> Book {
+  var book = made_up_book(seed)
+  var rng = random.new(seed +% 1)
+  for firing in copy book.firings {
+    if rng.chance(0.25) { set_mark(edit book, :firing(firing.id), "Wet wood") }
+    for id, _ in firing.load.pots {
+      if rng.chance(0.15) { set_mark(edit book, :pot(firing.id, id), "Glazed too thin") }
+    }
+  }
+
+  if rng.chance(0.15) { set_mark(edit book, :batch("A"), "Runny") }
+  if rng.chance(0.5) { set_mark(edit book, :batch("B"), "Dull") }
   book
 }
 

@@ -2,7 +2,7 @@
 import ./book { Book, Period }
 import ./evidence { Reading, Verdict, reading_at, samples_in, verdict_of }
 import ./frame { Frame }
-import ./kiln { Spot }
+import ./kiln { Kiln, Spot }
 import ./kiln_view { KilnView }
 import ./lenses { Lens, SpotDisc }
 import ./spot_panel { KilnSummary, SpotPanel }
@@ -28,11 +28,7 @@ pub view MapScreen() at "/" in Frame {
 
   live samples = samples_in(studio.book, @period, batch: @batch)
   live firing_count = Set.of(@samples.map(sample => sample.firing)).size
-  live kiln = if @period == studio.book.latest_period() {
-    studio.book.next_load.kiln
-  } else {
-    studio.book.kiln_for(studio.book.firings_in(@period))
-  }
+  live kiln = kiln_of(studio.book, @period)
 
   <title>"Map · Celadon Firing Book"</title>
   <header>
@@ -94,6 +90,14 @@ pub view MapScreen() at "/" in Frame {
 // The present is always on offer, even if the kiln hasn't been fired since its last repair.
 fn periods_to_offer(book: Book) -> List<Period> {
   book.fired_periods().filter(period => period != book.latest_period()) + [book.latest_period()]
+}
+
+// A set-aside firing has no say in the shelves, unless its period has no other to draw.
+fn kiln_of(book: Book, period: Period) -> Kiln {
+  if period == book.latest_period() { return book.next_load.kiln }
+  firings = book.firings_in(period)
+  counting = firings.filter(firing => firing.set_aside is none)
+  book.kiln_for(if counting.is_empty() { firings } else { counting })
 }
 
 fn describe(found: Reading?) -> Text {

@@ -1,6 +1,7 @@
 import test_tabs { css, open_tab }
 import ./book { Book }
 import ./helpers { cracked_pot, daily_book, day, fired_pot, pot, small_kiln }
+import ./marks { set_mark }
 import ./page_helpers { click_spot, load_of, open_book, shelf_figures, small_book, spot_label }
 import ./pots { Pot }
 
@@ -172,4 +173,17 @@ test "a spot's latest pots go by their firings' dates, and not by when they were
   expect spot_label(open_book(book), "1-A1") == "1-A1: Proven, color 100, faults 25%"
   for edit firing in book.firings[..2] { firing.date = day("2020-02-01") }
   expect spot_label(open_book(book), "1-A1") == "1-A1: Slipping, color 100, faults 25%"
+}
+
+test "a set-aside firing's shelves are drawn only if its period has no other firing" {
+  var book = small_book()
+  book.firings[1].load.restack(Kiln { headrooms: [30, 10, 10], rows: 2, columns: 4 })
+  book.add_repair(day("2020-07-01"), "")
+  book.next_load.restack(Kiln { headrooms: [30], rows: 1, columns: 1 })
+  for (firing, spots) in [(2, 16), (1, 24)] {
+    set_mark(edit book, :firing(firing), "Wet wood")
+    tab = open_book(book)
+    tab.type("Period", "Before the repair of Jul 1, 2020")
+    expect tab.count(css(".spot")) == spots
+  }
 }

@@ -31,3 +31,17 @@ pub fn set_mark(edit book: Book, target: Target, reason: Reason?) {
     }
   }
 }
+
+// Gives the book as it would be if the set-aside firings were deleted, and the other set-aside pots
+// removed. A batch's own map passes that batch, whose mark is then ignored.
+pub fn counted(book: Book, batch: Str? = none) -> Book {
+  firings = book.firings.filter(firing => firing.set_aside is none).map(firing => Firing {
+    ..firing,
+    load: firing.load.filter(
+      pot => pot.set_aside is none
+        and (batch == pot.batch or not book.batches_set_aside.has(pot.batch))
+    ),
+  })
+
+  Book { ..book, firings }
+}

@@ -1,5 +1,10 @@
 import json
+import ./evidence { samples_in }
 import ./helpers { daily_book, day, fired_pot, pot }
+import ./made_up { marked_book }
+import ./planner { recommend }
+import ./prospects { prospects_of }
+import ./shifts { around }
 
 const targets: List<Target> = [
   :firing(1), :firing(2), :batch("A"), :batch("B"), :pot(1, 1), :pot(2, 1),
@@ -53,4 +58,36 @@ test "a book with a blank reason, or with a mark on no batch, is refused" {
   expect json.try_decode<Book>(text.replace("Dull", " ")) is none
   set_mark(edit book, :batch("C"), "Dull")
   expect json.try_decode<Book>(json.encode(book).replace(`"C"`, `""`)) is none
+}
+
+// What the studio had to do before it could set anything aside.
+fn with_records_deleted(book: Book, spared_batch: Str?) -> Book {
+  var cut = Book { ..book, batches_set_aside: Map() }
+  cut.firings.retain(firing => firing.set_aside is none)
+  for edit firing in cut.firings {
+    for id, pot in copy firing.load.pots {
+      is_bad_batch = book.batches_set_aside.has(pot.batch) and spared_batch != pot.batch
+      if is_bad_batch or pot.set_aside is not none { firing.load.remove(id) }
+    }
+  }
+
+  cut
+}
+
+test "maps, comparisons and recommendations are as if what's set aside were deleted" (seed: u32) {
+  var book = marked_book(seed)
+  batches: List<Text?> = [none, "A", "B"]
+  for batch in batches {
+    for period in 0..=book.latest_period() {
+      expect samples_in(book, period, batch: batch)
+        == samples_in(with_records_deleted(book, batch), period, batch: batch)
+    }
+  }
+
+  var cut = with_records_deleted(book, none)
+  for repair in book.repairs { expect around(book, repair) == around(cut, repair) }
+  expect prospects_of(book) == prospects_of(cut)
+  recommend(edit book)
+  recommend(edit cut)
+  expect book.next_load == cut.next_load
 }

@@ -4,7 +4,7 @@ import test_tabs { css }
 import ./book { Book }
 import ./evidence { reading_at, samples_in, verdict_of }
 import ./kiln { Spot }
-import ./made_up { made_up_book }
+import ./made_up { made_up_book, marked_book }
 import ./page_helpers { open_book, spot_label }
 import ./pots { Pot, Shade }
 
@@ -14,9 +14,13 @@ fn logged_pots(book: Book, period: Int, batch: Str?) -> List<Pot> {
   firings = days
     .filter(day => book.repairs.count(it => not (it.date > day)) == period)
     .flat_map(day => book.firings.filter(firing => firing.date == day))
-  pots = firings.flat_map(firing => firing.load.pots.values())
-  logged = pots.filter(pot => pot.shade is not none or is_harmed(pot))
-  logged.filter(pot => batch is none or batch == pot.batch)
+  pots = firings.filter(it => it.set_aside is none).flat_map(firing => firing.load.pots.values())
+  logged = pots.filter(pot => (pot.shade is not none or is_harmed(pot)) and pot.set_aside is none)
+  logged.filter(pot => if batch is none {
+    not book.batches_set_aside.has(pot.batch)
+  } else {
+    batch == pot.batch
+  })
 }
 
 fn times_counted(pot: Pot, spot: Spot) -> Int {
@@ -66,7 +70,7 @@ fn judge(pots: [Pot], spot: Spot) -> (Text, Int?, Int)? {
 }
 
 test "each spot's verdict and figures are what a plain count of the pots gives" (seed: u32) {
-  book = made_up_book(seed)
+  book = if each(false, true) { marked_book(seed) } else { made_up_book(seed) }
   batches: List<Text?> = [none, "A", "B"]
   for period in 0..=book.repairs.size {
     for batch in batches {

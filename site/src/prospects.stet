@@ -4,6 +4,7 @@ import ./evidence {
   Sample, Verdict, own_weight, reading_at, recent_samples, samples_in, verdict_of,
 }
 import ./kiln { Spot }
+import ./marks { counted }
 import ./standards {
   deserves_promising, deserves_proven, deserves_slipping, is_promising_now, is_slipping_now,
   fired_since_repair, is_near, is_proven_now, is_unknown_now, results_in, weight_near, weight_now,
@@ -36,7 +37,7 @@ pub fn prospects_of(book: Book) -> List<Prospect> {
     evidence.results_are_pots(fired_since_repair(book), none, spot)
   }
 
-  previous = book.fired_periods().last_where(period => period < book.latest_period())
+  previous = counted(book).fired_periods().last_where(period => period < book.latest_period())
   earlier = previous.map(period => samples_in(book, period)) else []
   book.next_load.kiln.spots().map(spot => prospect_at(spot, recent, earlier))
 }

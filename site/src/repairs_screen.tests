@@ -1,6 +1,7 @@
 import test_tabs { BrowserTab, css, open_tab }
 import ./book { Book }
-import ./helpers { cracked_pot, daily_book, day, fired_pot, small_kiln }
+import ./helpers { cracked_pot, daily_book, day, fired_pot, run_of, small_kiln }
+import ./marks { set_mark }
 import ./page_helpers { click_spot, load_of, open_book, shelf_figures, small_book, spot_label }
 
 with test_tabs
@@ -95,4 +96,29 @@ test "cracked pots with no color show a repair's harm, but say nothing of its co
   expect spot_label(tab, "1-A1") == "1-A1: Too little evidence to compare"
   tab.click("Faults")
   expect spot_label(tab, "1-A1") == "1-A1: Worse. Faults went from 0% to 100%"
+}
+
+test "a bad batch after a repair is no shift once it's set aside" {
+  var book = daily_book(run_of(4, :jade) + run_of(4, :straw, batch: "B") + run_of(2, :jade))
+  book.add_repair(day("2020-01-05"), "")
+  expect spot_label(open_book(book, address: "/repairs"), "1-A1")
+    == "1-A1: Worse. Color went from 100 to 40"
+  set_mark(edit book, :batch("B"), "Mixed wrong")
+  tab = open_book(book, address: "/repairs")
+  expect spot_label(tab, "1-A1") == "1-A1: Steady. Color went from 100 to 100"
+  tab.click("After")
+  expect tab.texts(css("[data-spot='1-A1'] .disc")) == ["100"]
+}
+
+test "two repairs share a comparison once the only firing between them is set aside" {
+  repair = each("Door", "Burner")
+  var book = daily_book(run_of(4, :jade) + run_of(1, :straw) + run_of(4, :jade))
+  book.add_repair(day("2020-01-05"), "Door")
+  book.add_repair(day("2020-01-06"), "Burner")
+  for expected in ["Too little evidence to compare", "Steady. Color went from 100 to 100"] {
+    tab = open_book(book, address: "/repairs")
+    tab.click(css(".pot-row", showing: repair))
+    expect spot_label(tab, "1-A1") == "1-A1: {expected}"
+    set_mark(edit book, :firing(5), "Wet wood")
+  }
 }

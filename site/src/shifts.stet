@@ -2,6 +2,7 @@
 import ./book { Book, Firing, Repair }
 import ./evidence { Reading, Sample, nearness, reading_at, samples_of }
 import ./kiln { Spot }
+import ./marks { counted }
 import ./standards {
   Side, compared_results, fired_in, fired_just_after, fired_just_before, has_repair_between,
   is_fair_report, is_near, is_rounded, is_two_standard_errors, points, points_near, results_in,
@@ -50,14 +51,15 @@ pub data Change { before: Int, after: Int, trend: Trend }
 
 pub data Comparison { before: List<Firing>, after: List<Firing> }
 
-// Finds the firings on each side of a repair, as far as the next repairs. Repairs that have no
-// firing between them can't be told apart, so they share a comparison.
-pub fn around(book: Book, repair: Repair) -> Comparison {
-  claim if book.repairs.has(repair) {
-    is_permutation(result.before, fired_just_before(book, repair.date))
-      and is_permutation(result.after, fired_just_after(book, repair.date))
+// Finds the firings that count on each side of a repair, as far as the next repairs. Repairs that
+// have no such firing between them can't be told apart, so they share a comparison.
+pub fn around(whole: Book, repair: Repair) -> Comparison {
+  claim if whole.repairs.has(repair) {
+    is_permutation(result.before, fired_just_before(counted(whole), repair.date))
+      and is_permutation(result.after, fired_just_after(counted(whole), repair.date))
   }
 
+  book = counted(whole)
   periods = book.fired_periods()
   first_after = book.period_of(repair.date)
   earlier = periods.last_where(period => period < first_after)
