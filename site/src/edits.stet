@@ -36,6 +36,11 @@ pub fn merged_kiln(opened: Kiln, typed: Kiln, current: Kiln) -> Kiln {
 test "if nothing else has changed, all that was typed is saved" (opened: Pot, typed: Pot) {
   saved = merged_pot(opened, typed, opened)
   expect Fault.all.all(fault => saved.faults.get(fault) == typed.faults.get(fault))
-  expect Pot { ..saved, faults: typed.faults }
-    == Pot { ..typed, spot: opened.spot, is_pinned: opened.is_pinned, shade: opened.shade }
+  expect Pot { ..saved, faults: typed.faults } == Pot {
+    ..typed,
+    spot: opened.spot,
+    is_pinned: opened.is_pinned,
+    shade: opened.shade,
+    set_aside: opened.set_aside,
+  }
 }

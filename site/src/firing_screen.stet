@@ -12,7 +12,8 @@ import ./entry_dialog { Entry, EntryDialog }
 import ./frame { Frame }
 import ./kiln { Spot }
 import ./kiln_view { KilnView }
-import ./loads { Load, PotId }
+import ./mark_button { MarkButton }
+import ./marks { is_set_aside, marks_over, set_aside_count }
 import ./pot_dialog { PotDialog, Subject }
 import ./pot_figure { StandingPot }
 import ./pot_log { PotLog, set_shade }
@@ -27,7 +28,10 @@ pub view FiringScreen(id: Int) at "/firings/{id}" in Frame {
   <title>"Firing · Celadon Firing Book"</title>
   if studio.book.firing(id) is some(firing) {
     <FiringHeader firing={firing}/>
-    <Unloading firing={firing.id} load={firing.load}/>
+    if firing.set_aside is some(reason) {
+      <p class="alert warning" role="status">"This firing is set aside: {reason}"</p>
+    }
+    <Unloading key={firing.id} firing={firing}/>
   } else {
     <div class="empty">
       <p>"This firing isn't in the book."</p><a href="/firings">"See all firings"</a>
@@ -65,6 +69,7 @@ view FiringHeader(firing: Firing) {
       <button class="ghost" on.click={@is_editing = true}>
         <Icon name={icons.pencil}/>"Date and note"
       </button>
+      <MarkButton class="ghost" target={:firing(firing.id)} name="this firing"/>
       <button class="ghost" on.click={@is_deleting = true}>
         <Icon name={icons.trash_2}/>"Delete"
       </button>
@@ -118,22 +123,23 @@ fn key_event(pressed: KeyboardEvent) -> KeyEvent {
   }
 }
 
-view Unloading(firing: FiringId, load: Load) {
+view Unloading(firing: Firing) {
   var chosen_spot: Spot? = none
   var editing: Subject? = none
   var listener = shortcuts.Listener()
-  live chosen = load.pot_at(try @chosen_spot)
+  live load = firing.load
+  live chosen = @load.pot_at(try @chosen_spot)
 
   // An empty spot asks for its pot, which is then the chosen one.
   fn pick(spot: Spot) {
     @chosen_spot = spot
-    if load.pot_at(spot) is none { @editing = :new(spot) }
+    if @load.pot_at(spot) is none { @editing = :new(spot) }
   }
 
   fn run(key: Key) {
     match key {
-      :shade(shade) => if @chosen is some(id) { set_shade(firing, id, shade) }
-      :next => @chosen_spot = load.next_unlogged(@chosen_spot)
+      :shade(shade) => if @chosen is some(id) { set_shade(firing.id, id, shade) }
+      :next => @chosen_spot = @load.next_unlogged(@chosen_spot)
     }
   }
 
@@ -151,64 +157,79 @@ view Unloading(firing: FiringId, load: Load) {
 
   <div class="workspace" tabindex="-1">
     <KilnView
-      kiln={load.kiln}
-      selected={@chosen.map(id => load.pots[id].spot) else none}
-      describe={spot => describe(load, spot)}
+      kiln={@load.kiln}
+      selected={@chosen.map(id => @load.pots[id].spot) else none}
+      describe={spot => describe(firing, spot)}
       on.pick={pick(value)}
     >
       view content(spot) {
         <span class="disc bare"></span>
-        if load.pot_at(spot) is some(id) { <StandingPot pot={load.pots[id]}/> }
+        if @load.pot_at(spot) is some(id) {
+          <StandingPot
+            pot={@load.pots[id]}
+            class.set-aside={is_set_aside(studio.book, firing, @load.pots[id])}
+          />
+        }
       }
     </KilnView>
     <aside class="card stack panel" class.risen={@chosen is not none} aria-label="Log">
       if @chosen is some(id) {
         <PotLog
-          firing={firing}
-          load={load}
+          firing={firing.id}
+          load={@load}
           id={id}
-          pot={load.pots[id]}
+          pot={@load.pots[id]}
+          marks={marks_over(studio.book, firing, @load.pots[id])}
           on.move={@chosen_spot = value}
           on.next={run(:next)}
           on.edit={@editing = :existing(id)}
           on.close={@chosen_spot = none}
         />
       } else {
-        <FiringSummary tally={Tally(load.pots.values())} on.start={run(:next)}/>
+        <FiringSummary firing={firing} on.start={run(:next)}/>
       }
     </aside>
   </div>
   if @editing is some(subject) {
-    <PotDialog which={:fired(firing)} subject={subject} on.close={@editing = none}/>
+    <PotDialog which={:fired(firing.id)} subject={subject} on.close={@editing = none}/>
   }
 }
 
-fn describe(load: Load, spot: Spot) -> Text {
-  pot = load.pots[load.pot_at(spot) else return "Empty"]
+fn describe(firing: Firing, spot: Spot) -> Text {
+  pot = firing.load.pots[firing.load.pot_at(spot) else return "Empty"]
   "{pot.name}. {words.outcome(pot)}"
+    + (if is_set_aside(studio.book, firing, pot) { ". Set aside" } else { "" })
 }
 
-view FiringSummary(tally: Tally, on.start) {
+view FiringSummary(firing: Firing, on.start) {
+  live tally = Tally(firing.load.pots.values())
+  live set_aside = set_aside_count(studio.book, firing)
+
   <h2>"How it came out"</h2>
   <dl class="figures">
-    <div><dt>"Logged"</dt><dd>"{tally.logged}/{tally.pots}"</dd></div>
-    <div><dt>"Color"</dt><dd>{words.figure(tally.score())}</dd></div>
-    <div><dt>"Harmed in firing"</dt><dd>"{tally.harmed}"</dd></div>
+    <div><dt>"Logged"</dt><dd>"{@tally.logged}/{@tally.pots}"</dd></div>
+    <div><dt>"Color"</dt><dd>{words.figure(@tally.score())}</dd></div>
+    <div><dt>"Harmed in firing"</dt><dd>"{@tally.harmed}"</dd></div>
   </dl>
-  <ShadeBar amount_of={shade => tally.count_of(shade)}/>
+  if @set_aside > 0 {
+    <p class="muted set-aside-count">
+      "These totals include {words.pot_count(@set_aside)} set aside."
+    </p>
+  }
+  <ShadeBar amount_of={shade => @tally.count_of(shade)}/>
   <ul class="legend">
     for shade in Shade.all {
       <li>
-        <Swatch shade={shade}/><b>{shade.label}</b>" "<small>"{tally.count_of(shade)}"</small>
+        <Swatch shade={shade}/><b>{shade.label}</b>" "<small>"{@tally.count_of(shade)}"</small>
       </li>
     }
   </ul>
   <p class="muted">
     "Choose a pot to log it, or an empty spot to add one. A pot joins the map once it has a color, or a fault from the firing."
   </p>
-  if tally.logged < tally.pots {
+  if @tally.logged < @tally.pots {
     <button class="primary" on.click={on.start()}>
-      "Log {words.pot_count(tally.pots - tally.logged)}"
+      "Log {words.pot_count(@tally.pots - @tally.logged)}"
     </button>
     <small class="muted wide-only">
       "The keys 1 to 6 give a pot its color, and N goes to the next."

@@ -224,6 +224,8 @@ test "the keys never work while a dialog is open, and always do once it has clos
     "Date and note|Save",
     "Delete|Cancel",
     "Edit|Cancel",
+    "Set aside: this firing|Cancel",
+    "Set aside: this pot|Cancel",
     "Start your own|Cancel",
     "Your book|Download a backup|Close",
     "Your book|Start a new book|Cancel",

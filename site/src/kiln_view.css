@@ -155,6 +155,7 @@
 
   & :global(.pot path) { pointer-events: auto }
   & :global(.valuable path) { stroke: var(--gold); stroke-width: 2px; vector-effect: non-scaling-stroke }
+  & :global(.set-aside .pot) { opacity: 0.4 }
   & :global(.disc.faint) { opacity: 0.55 }
   & :global(.disc.too-low) { opacity: 0.1 }
 }

@@ -32,6 +32,34 @@ pub fn set_mark(edit book: Book, target: Target, reason: Reason?) {
   }
 }
 
+pub table Scope | label: Str {
+  firing        | "Firing"
+  batch         | "Batch"
+  pot           | "Pot"
+}
+
+pub data Mark { scope: Scope, reason: Reason }
+
+// Lists the marks that keep a fired pot off the map of one batch, or of all of them.
+pub fn marks_over(book: Book, firing: Firing, pot: Pot, batch: Str? = none) -> List<Mark> {
+  var marks = List<Mark>()
+  if firing.set_aside is some(reason) { marks.push(Mark { scope: :firing, reason }) }
+  if batch != pot.batch and book.batches_set_aside.get(pot.batch) is some(reason) {
+    marks.push(Mark { scope: :batch, reason })
+  }
+
+  if pot.set_aside is some(reason) { marks.push(Mark { scope: :pot, reason }) }
+  marks
+}
+
+pub fn is_set_aside(book: Book, firing: Firing, pot: Pot) -> Bool {
+  not marks_over(book, firing, pot).is_empty()
+}
+
+pub fn set_aside_count(book: Book, firing: Firing) -> Int {
+  firing.load.pots.count((_, pot) => is_set_aside(book, firing, pot))
+}
+
 // Gives the book as it would be if the set-aside firings were deleted, and the other set-aside pots
 // removed. A batch's own map passes that batch, whose mark is then ignored.
 pub fn counted(book: Book, batch: Str? = none) -> Book {

@@ -52,3 +52,15 @@ pub fn offer_backup(tab: BrowserTab, text: Str) {
   tab.add_file("book.json", "application/json", text.bytes)
   tab.type(css("input[type=file]"), "book.json")
 }
+
+// `name` is what the button calls its target, such as "this firing".
+pub fn set_aside(tab: BrowserTab, name: Str, reason: Str) {
+  tab.click("Set aside: {name}")
+  tab.type("Reason", reason)
+  tab.click(css("dialog button", text: "Set aside"))
+}
+
+pub fn map_label_at(tab: BrowserTab, name: Str) -> Text {
+  tab.click("Map")
+  spot_label(tab, name)
+}

@@ -3,6 +3,8 @@ import widgets/toasts
 import ./book { FiringId }
 import ./kiln { Spot }
 import ./loads { Load, PotId, Refusal }
+import ./mark_button { MarkButton }
+import ./marks { Mark }
 import ./pot_dialog { remove_pot }
 import ./pots { Fault, Origin, Pot, Shade }
 import ./studio
@@ -38,6 +40,7 @@ pub view PotLog(
   load: Load,
   id: PotId,
   pot: Pot,
+  marks: [Mark],
   on.move: Spot,
   on.next,
   on.edit,
@@ -102,8 +105,12 @@ pub view PotLog(
   <small class="muted">
     "A fault that was there before the firing never counts against the spot."
   </small>
+  if not marks.is_empty() {
+    <p class="alert warning" role="status">"Set aside. {words.reasons(marks)}"</p>
+  }
   <div class="row">
     <button class="ghost small" on.click={on.edit()}>"Edit"</button>
+    <MarkButton class="ghost small" target={:pot(firing, id)} name="this pot"/>
     <button class="ghost small" on.click={remove_pot(:fired(firing), id)}>"Remove"</button>
     <span class="muted end">"{pot.height} cm, {words.batch_name(pot.batch)}"</span>
   </div>

@@ -3,6 +3,7 @@ import locale
 import unicode
 import ./book { Book, Period, Repair }
 import ./loads { Refusal }
+import ./marks { Mark }
 import ./pots { Origin, Pot }
 
 pub fn pot_count(count: Int) -> Text { count.with_noun("pot", "pots") }
@@ -34,6 +35,11 @@ pub fn outcome(pot: Pot) -> Text {
   if not harm.is_empty() { text.add(", {harm}") }
   if not earlier.is_empty() { text.add(" (before firing: {earlier})") }
   text
+}
+
+// Says why a pot is set aside, as in "Firing: Wet wood · Pot: Glazed too thin".
+pub fn reasons(marks: [Mark]) -> Text {
+  marks.map(mark => "{mark.scope.label}: {mark.reason}").join(" · ")
 }
 
 pub fn period_name(book: Book, period: Period) -> Text {

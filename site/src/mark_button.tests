@@ -1,0 +1,105 @@
+import json
+import test_tabs { BrowserTab, css, open_tab }
+import ./book { Book }
+import ./helpers { at, cracked_pot, daily_book, run_of, small_kiln }
+import ./page_helpers {
+  click_spot, map_label_at, offer_backup, open_book, set_aside, small_book, spot_label,
+}
+
+with test_tabs
+
+fn saved_book(tab: BrowserTab) -> Book {
+  json.decode<Book>(tab.stored(:local, "firing-book") else "")
+}
+
+fn wet_wood_book() -> Book { daily_book(run_of(2, :jade) + [cracked_pot("1-A1", :straw)]) }
+
+test "a blank reason is refused" {
+  tab = open_book(wet_wood_book(), address: "/firings/3")
+  set_aside(tab, "this firing", each("", "   ", "\u{3000}\u{a0}"))
+  expect tab.has_text(css("dialog [role=alert]"), "Give a reason")
+  tab.click("Cancel")
+  expect saved_book(tab) == wet_wood_book() and tab.is_disabled("Undo")
+}
+
+test "a firing stays set aside through a reload and a backup, until it's counted again" {
+  first_reading = "1-A1: Prone to faults, color 70, faults 33%"
+  tab = open_book(wet_wood_book())
+  expect spot_label(tab, "1-A1") == first_reading
+  tab.visit("/firings/3")
+  set_aside(tab, "this firing", " Wet wood ")
+  tab.reload()
+  tab.click("Your book")
+  tab.click("Download a backup")
+  backup = tab.downloads()[0].text()
+
+  other = open_tab("/firings/3", browser: "phone")
+  other.click("Your book")
+  offer_backup(other, backup)
+  other.click("Replace")
+  expect other.is_visible("This firing is set aside: Wet wood")
+  expect other.texts(css(".figures dd")) == ["1/1", "10", "1"]
+  expect other.is_visible("These totals include 1 pot set aside.")
+  expect map_label_at(other, "1-A1") == "1-A1: Proven, color 100, faults 0%"
+  other.back()
+  other.click("Count again: this firing")
+  expect map_label_at(other, "1-A1") == first_reading
+  expect saved_book(other) == wet_wood_book()
+}
+
+test "a pot is set aside by itself, and that can be undone" {
+  tab = open_book(daily_book(run_of(1, :jade)), address: "/firings/1")
+  click_spot(tab, "1-A1")
+  set_aside(tab, "this pot", "Glazed too thin")
+  expect spot_label(tab, "1-A1") == "1-A1: Pot. Jade. Set aside"
+  expect tab.count(css(".spot .set-aside")) == 1
+  tab.click("Map")
+  expect tab.count(css(".spot .unknown")) == 16
+  tab.click("Undo")
+  expect spot_label(tab, "1-A1") == "1-A1: Thin evidence, color 100, faults 0%"
+}
+
+test "a set-aside pot can be logged, moved and edited, and keeps each of its marks" {
+  tab = open_book(small_book(), address: "/firings/2")
+  click_spot(tab, "1-A1")
+  set_aside(tab, "this pot", "Glazed too thin")
+  set_aside(tab, "this firing", "Wet wood")
+  tab.press("3")
+  tab.click("Crack: In firing")
+  tab.type("Spot", "1-B4")
+  tab.click("Edit")
+  tab.type("Name", "Cup")
+  tab.click("Save")
+  expect spot_label(tab, "1-B4") == "1-B4: Cup. Olive, crack. Set aside"
+  expect tab.texts(css(".panel .alert")) == ["Set aside. Firing: Wet wood · Pot: Glazed too thin"]
+  tab.click("Count again: this firing")
+  expect tab.texts(css(".panel .alert")) == ["Set aside. Pot: Glazed too thin"]
+  tab.click("Count again: this pot")
+  expect map_label_at(tab, "1-B4") == "1-B4: Thin evidence, color 45, faults 100%"
+}
+
+test "a reason is saved beside another tab's changes" {
+  tab = open_book(small_book(), address: "/firings/2")
+  click_spot(tab, "1-A1")
+  tab.click("Set aside: this pot")
+  tab.type("Reason", "Glazed too thin")
+  other = open_tab("/firings/2")
+  click_spot(other, "1-A1")
+  other.click("Gray")
+  set_aside(other, "this firing", "Wet wood")
+  tab.click(css("dialog button", text: "Set aside"))
+  expect spot_label(other, "1-A1") == "1-A1: Pot. Gray. Set aside"
+  expect other.texts(css(".panel .alert")) == ["Set aside. Firing: Wet wood · Pot: Glazed too thin"]
+}
+
+test "the question isn't put about a pot that another tab has moved into the chosen spot" {
+  var book = small_book()
+  tab = open_book(book, address: "/firings/1")
+  click_spot(tab, "1-A1")
+  tab.click("Set aside: this pot")
+  expect tab.count(css("dialog")) == 1
+  book.firings[0].load.move(1, at("1-B1"))
+  book.firings[0].load.move(2, at("1-A1"))
+  tab.store(:local, "firing-book", json.encode(book))
+  expect tab.texts(css(".panel h2")) == ["Runny jar"] and tab.count(css("dialog")) == 0
+}
