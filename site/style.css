@@ -202,6 +202,7 @@ header .row, header select { max-width: 100% }
   overflow-wrap: anywhere;
 
   small { display: block; color: var(--muted-foreground) }
+  .batch-warning { color: light-dark(#8a4300, #f7c08a) }
 }
 
 dialog:has(form) { width: min(34rem, 100vw - 1.5rem); max-width: none }

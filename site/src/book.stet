@@ -143,8 +143,13 @@ pub fn Book.kiln_for(self, firings: [Firing]) -> Kiln {
   kiln
 }
 
-// Lists the glaze batches in the order of their first use.
+// A batch that's set aside stays listed, even once it has no pots.
 pub fn Book.batches(self) -> List<Text> {
+  Set.of(@batches_in_use() + @batches_set_aside.keys()).keys()
+}
+
+// Lists the glaze batches in the order of their first use.
+pub fn Book.batches_in_use(self) -> List<Text> {
   var batches = Set<Text>()
   for load in @firings_by_date().map(firing => firing.load) + [@next_load] {
     for _, pot in load.pots { batches.add(pot.batch) }

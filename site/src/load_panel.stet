@@ -91,7 +91,15 @@ pub view PotList(
               on.pointerdown={on.press((id, event.handle))}
             >
               <PotFigure pot={pot}/>
-              <span class="pot-name">{pot.name}<small>{whereabouts(pot, load.kiln)}</small></span>
+              <span class="pot-name">
+                {pot.name}
+                <small>{whereabouts(pot, load.kiln)}</small>
+                if studio.book.batches_set_aside.get(pot.batch) is some(reason) {
+                  <small class="batch-warning">
+                    <Icon name={icons.triangle_alert}/>" Batch {pot.batch} is set aside: {reason}"
+                  </small>
+                }
+              </span>
               if pot.is_pinned {
                 <span role="img" aria-label="Placed by hand"><Icon name={icons.pin}/></span>
               }

@@ -5,6 +5,7 @@ import ./frame { Frame }
 import ./kiln { Kiln, Spot }
 import ./kiln_view { KilnView }
 import ./lenses { Lens, SpotDisc }
+import ./mark_button { BatchMarkButton }
 import ./spot_panel { KilnSummary, SpotPanel }
 import ./studio
 import ./words
@@ -51,8 +52,14 @@ pub view MapScreen() at "/" in Frame {
         <option value="">"All glaze batches"</option>
         for batch in @batches { <option value={batch}>{batch}</option> }
       </select>
+      if @batch is some(batch) { <BatchMarkButton batch={batch}/> }
     </div>
   </header>
+  if @batch is some(batch) and studio.book.batches_set_aside.get(batch) is some(reason) {
+    <p class="alert warning" role="status">
+      "This map shows a batch that's set aside, so it doesn't guide the loading. The reason: {reason}"
+    </p>
+  }
   if @samples.is_empty() and @batch is none {
     <p class="alert" role="status">
       <span>

@@ -1,7 +1,7 @@
 // Sets something aside, or counts it again. No other part of the page changes a mark.
 import unicode
 import ./form_dialog { FormDialog }
-import ./marks { Target, mark_on, set_mark }
+import ./marks { BatchName, Target, mark_on, set_mark }
 import ./pots { Reason }
 import ./studio
 
@@ -31,6 +31,13 @@ pub view MarkButton(target: Target, name: Str, ...button) {
   </button>
   if @is_asking {
     <ReasonDialog target={target} name={name} on.close={@is_asking = false}/>
+  }
+}
+
+// "No batch" has no button, as it can't be set aside.
+pub view BatchMarkButton(batch: Str) {
+  if BatchName.of(batch) is some(name) {
+    <MarkButton class="small" target={:batch(name)} name="batch {name}"/>
   }
 }
 

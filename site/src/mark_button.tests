@@ -1,10 +1,12 @@
 import json
 import test_tabs { BrowserTab, css, open_tab }
 import ./book { Book }
-import ./helpers { at, cracked_pot, daily_book, run_of, small_kiln }
+import ./helpers { at, cracked_pot, daily_book, pot, run_of }
+import ./marks { set_mark }
 import ./page_helpers {
   click_spot, map_label_at, offer_backup, open_book, set_aside, small_book, spot_label,
 }
+import ./pots { Pot }
 
 with test_tabs
 
@@ -102,4 +104,73 @@ test "the question isn't put about a pot that another tab has moved into the cho
   book.firings[0].load.move(2, at("1-A1"))
   tab.store(:local, "firing-book", json.encode(book))
   expect tab.texts(css(".panel h2")) == ["Runny jar"] and tab.count(css("dialog")) == 0
+}
+
+fn label_on_map_of(tab: BrowserTab, batch: Str) -> Text {
+  tab.click("Map")
+  tab.type("Glaze batch", batch)
+  spot_label(tab, "1-A1")
+}
+
+test "a set-aside batch shows on its own map alone, and covers a pot that joins it" {
+  var book = daily_book(run_of(6, :jade) + run_of(2, :olive, batch: "B"))
+  book.next_load.add(Pot { ..pot(5, role: :valuable), batch: "B" })
+  book.next_load.add(pot(5))
+  tab = open_book(book)
+  expect spot_label(tab, "1-A1") == "1-A1: Slipping, color 86, faults 0%"
+  tab.type("Glaze batch", "B")
+  expect tab.count(css("main > .alert")) == 0
+  set_aside(tab, "batch B", "Dull")
+  expect spot_label(tab, "1-A1") == "1-A1: Too much air, color 45, faults 0%"
+  expect tab.has_text(css("main > .alert"), "it doesn't guide the loading. The reason: Dull")
+  expect label_on_map_of(tab, "All glaze batches") == "1-A1: Proven, color 100, faults 0%"
+  expect tab.count(css("main > .alert")) == 0
+
+  tab.click("Next load")
+  tab.click("Recommend places")
+  expect tab.texts(css(".pot-row"))[0] == "Pot 5 cm, 1-A1 Batch B is set aside: Dull Proven"
+  expect tab.count(css(".batch-warning")) == 1
+
+  tab.click("Firings")
+  tab.click("Log a past firing")
+  tab.type("Date", "2020-01-09")
+  tab.click("Start logging")
+  click_spot(tab, "1-A1")
+  tab.type("Glaze batch", "b")
+  tab.click("Add")
+  tab.click("Straw")
+  expect map_label_at(tab, "1-A1") == "1-A1: Proven, color 100, faults 0%"
+  expect label_on_map_of(tab, "B") == "1-A1: Too much air, color 33, faults 0%"
+}
+
+test "a batch's mark and a firing's come off one at a time" {
+  tab = open_book(
+    daily_book(run_of(2, :jade) + run_of(2, :olive, batch: "B")),
+    address: "/firings/4",
+  )
+  set_aside(tab, "this firing", "Wet wood")
+  tab.click("Map")
+  tab.type("Glaze batch", "B")
+  set_aside(tab, "batch B", "Dull")
+  expect label_on_map_of(tab, "All glaze batches") == "1-A1: Proven, color 100, faults 0%"
+  expect label_on_map_of(tab, "B") == "1-A1: Thin evidence, color 45, faults 0%"
+  tab.click("Count again: batch B")
+  expect label_on_map_of(tab, "All glaze batches") == "1-A1: Promising, color 82, faults 0%"
+  tab.visit("/firings/4")
+  tab.click("Count again: this firing")
+  expect map_label_at(tab, "1-A1") == "1-A1: Promising, color 73, faults 0%"
+}
+
+test "a marked batch with no pots keeps its spelling, but a new pot doesn't start in it" {
+  var book = daily_book(run_of(1, :jade))
+  set_mark(edit book, :batch("Pine ash"), "Dull")
+  tab = open_book(book)
+  expect tab.texts(css("[aria-label='Glaze batch'] option"))
+    == ["All glaze batches", "A", "Pine ash"]
+  tab.click("Next load")
+  tab.click("Add pots")
+  expect tab.value("Glaze batch") == "A"
+  tab.type("Glaze batch", "pine ASH")
+  tab.click("Add")
+  expect tab.texts(css(".batch-warning")) == ["Batch Pine ash is set aside: Dull"]
 }

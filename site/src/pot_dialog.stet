@@ -128,7 +128,7 @@ fn usual_role(form: Form) -> Role {
 fn first_draft(which: WhichLoad, subject: Subject) -> Pot {
   pots = studio.book.load(which)?.pots else Map()
   if subject is :existing(id) and pots.get(id) is some(pot) { return pot }
-  batch = pots.values().last()?.batch else (studio.book.batches().last() else "")
+  batch = pots.values().last()?.batch else (studio.book.batches_in_use().last() else "")
   spot = if subject is :new(place) { place } else { none }
   Pot { name: "", form: :bowl, height: Form.bowl.usual_height, role: :everyday, batch, spot }
 }
