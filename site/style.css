@@ -68,7 +68,7 @@ main.flow { max-width: 78rem }
 }
 
 /* These show names and notes, which may be one long word. */
-hgroup p, .alert, dialog h2, .panel :is(h2, p, .muted) { overflow-wrap: anywhere }
+hgroup p, .alert, .reasons, dialog h2, .panel :is(h2, p, .muted) { overflow-wrap: anywhere }
 header .row, header select { max-width: 100% }
 
 .caption { max-width: none; margin: 0; font-size: 0.85rem }

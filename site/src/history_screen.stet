@@ -6,6 +6,7 @@ import ./entry_dialog { Entry, EntryDialog }
 import ./frame { Frame }
 import ./ledgers { BatchTable, FiringTable, PotTable }
 import ./loads { Load }
+import ./marks { set_aside_count }
 import ./studio
 import ./timeline { Timeline }
 import ./words
@@ -19,12 +20,16 @@ table Ledger | label: Str {
 pub view HistoryScreen(edit ledger: Ledger = :firings) at "/firings" in Frame {
   var is_adding = false
   live pot_count = studio.book.firings.sum(firing => firing.load.pots.size)
+  live set_aside = studio.book.firings.sum(firing => set_aside_count(studio.book, firing))
 
   <title>"Firings · Celadon Firing Book"</title>
   <header>
     <hgroup>
       <h1>"Firings"</h1>
-      <p>"{words.pot_count(@pot_count)} in {words.firing_count(studio.book.firings.size)}"</p>
+      <p>
+        "{words.pot_count(@pot_count)} in {words.firing_count(studio.book.firings.size)}"
+        if @set_aside > 0 { ", with {words.pot_count(@set_aside)} set aside" }
+      </p>
     </hgroup>
     <button class="primary" on.click={@is_adding = true}>
       <Icon name={icons.plus}/>"Log a past firing"
@@ -35,6 +40,9 @@ pub view HistoryScreen(edit ledger: Ledger = :firings) at "/firings" in Frame {
       <p>"Nothing has been fired yet. Log a past firing, or plan the next one."</p>
       <a href="/load">"Plan the next load"</a>
     </div>
+    if not studio.book.batches_set_aside.is_empty() {
+      <div class="card stack"><BatchTable book={studio.book}/></div>
+    }
   } else {
     <Timeline book={studio.book}/>
     <tabs.Tabs

@@ -1,7 +1,8 @@
 import test_tabs { BrowserTab, css }
 import ./book { Book }
-import ./helpers { cracked_pot, daily_book, day, fired_pot, pot, small_kiln }
-import ./page_helpers { load_of, open_book, small_book }
+import ./helpers { cracked_pot, daily_book, day, fired_pot, pot, run_of, small_kiln }
+import ./marks { set_mark }
+import ./page_helpers { load_of, open_book, set_aside, small_book }
 
 with test_tabs
 
@@ -26,13 +27,13 @@ test "the timeline has the firings and repairs in order, each with its colors" {
 test "the tables total each firing and each batch, and list each pot" {
   tab = open_history()
   expect tab.is_visible("4 pots in 3 firings")
-  expect cells(tab) == "Jun 1, 2020|Windy|1|0|100|0|May 1, 2020||2|0|55|1|Apr 1, 2020||1|1||0"
+  expect cells(tab) == "Jun 1, 2020|Windy|1|0|100|0||May 1, 2020||2|0|55|1||Apr 1, 2020||1|1||0|"
   tab.click("By glaze batch")
-  expect cells(tab) == "A||2|100|0|B||1|10|1"
+  expect cells(tab) == "A||2|100|0||Set aside|B||1|10|1||Set aside"
   tab.click("By pot")
   tab.type(css("[type=search]"), "jar")
   expect cells(tab)
-    == "Flawed jar|May 1, 2020|1-A1|A|Jade||crack|Runny jar|May 1, 2020|1-A2|B|Straw|glaze run|"
+    == "Flawed jar|May 1, 2020|1-A1|A|Jade||crack||Runny jar|May 1, 2020|1-A2|B|Straw|glaze run||"
 }
 
 test "an empty book offers to log a past firing, which starts as an empty kiln" {
@@ -63,9 +64,51 @@ test "a pot with no color is logged and harmed in the tables, if its fault is fr
     cracked_pot("1-A1", none, origin: :before),
   ]
   tab = open_book(daily_book(pots), address: "/firings")
-  expect cells(tab) == "Jan 3, 2020||1|1||0|Jan 2, 2020||1|0||1|Jan 1, 2020||1|0|80|0"
+  expect cells(tab) == "Jan 3, 2020||1|1||0||Jan 2, 2020||1|0||1||Jan 1, 2020||1|0|80|0|"
   tab.click("By glaze batch")
-  expect cells(tab) == "A||2|80|1"
+  expect cells(tab) == "A||2|80|1||Set aside"
   tab.click("By pot")
   expect tab.texts(css("tbody tr > :nth-child(5)")) == ["Not logged", "No color", "Soft green"]
+}
+
+fn reasons(tab: BrowserTab) -> List<Text> { tab.texts(css("tbody .reasons")) }
+
+test "the totals, tables and timeline keep every pot, and show what's set aside" {
+  var book = small_book()
+  book.add_firing(day("2020-07-01"), "", load_of([fired_pot("2-A1", :gray)]))
+  set_mark(edit book, :firing(2), "Wet wood")
+  set_mark(edit book, :pot(2, 1), "Glazed too thin")
+  set_mark(edit book, :batch("B"), "Dull")
+  tab = open_book(book, address: "/firings")
+  expect tab.is_visible("4 pots in 3 firings, with 2 pots set aside")
+  expect tab.texts(css(".timeline li")) == ["55 May 1 1 aside", "100 Jun 1 Set aside", "45 Jul 1"]
+  expect cells(tab)
+    == "Jul 1, 2020||1|0|45|0||Jun 1, 2020|Windy|1|0|100|0|Wet wood|May 1, 2020||2|0|55|1|1 pot"
+  tab.click("By glaze batch")
+  expect cells(tab) == "A||3|82|0|1 pot|Set aside|B||1|10|1|Dull|Count again"
+  tab.click("By pot")
+  expect reasons(tab) == ["", "Firing: Wet wood · Pot: Glazed too thin", "", "Batch: Dull"]
+}
+
+test "a batch is set aside from its row, but the pots with no batch can't be" {
+  pots = run_of(1, :jade, batch: "") + run_of(1, :jade) + run_of(1, :gray, batch: "No batch")
+  tab = open_book(daily_book(pots), address: "/firings")
+  tab.click("By glaze batch")
+  expect tab.texts(css("tbody tr > :last-child")) == ["", "Set aside", "Set aside"]
+  set_aside(tab, "batch No batch", "Dull")
+  expect reasons(tab) == ["", "", "Dull"]
+  expect tab.is_visible("3 pots in 3 firings, with 1 pot set aside")
+  tab.click("Count again: batch No batch")
+  expect reasons(tab) == ["", "", ""] and tab.is_visible("3 pots in 3 firings")
+}
+
+test "a batch with no pots is listed while it's marked, even if there are no firings" {
+  firings = each(0, 1)
+  var book = daily_book(run_of(firings, :jade))
+  set_mark(edit book, :batch("B"), "Dull")
+  tab = open_book(book, address: "/firings")
+  if firings > 0 { tab.click("By glaze batch") }
+  expect cells(tab).ends_with("B||0||0|Dull|Count again")
+  tab.click("Count again: batch B")
+  expect tab.count(css("tbody tr")) == firings
 }

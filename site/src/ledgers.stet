@@ -2,12 +2,23 @@
 import fields
 import locale
 import time { Date }
-import extra/data_table { DataTable, column }
+import extra/data_table { Column, DataTable, actions_column, column }
 import ./book { Book, Firing }
-import ./pots { Pot, Shade }
+import ./mark_button { BatchMarkButton }
+import ./marks { is_set_aside, marks_over, set_aside_count }
+import ./pots { Pot, Reason, Shade }
 import ./swatches { ShadeBar, Swatch }
 import ./tally { Tally }
 import ./words
+
+fn set_aside_column() -> Column { column("set_aside", "Set aside", cell_class: "reasons") }
+
+// Gives a firing's or a batch's own reason, or else how many of its pots other marks cover. Their
+// reasons are in the table of pots.
+fn what_is_set_aside(own: Reason?, covered: Int) -> Text {
+  if own is some(reason) { return reason }
+  if covered > 0 { words.pot_count(covered) } else { "" }
+}
 
 data FiringRow {
   id: Int,
@@ -17,11 +28,12 @@ data FiringRow {
   unlogged: Int,
   score: Int?,
   harmed: Int,
+  set_aside: Text,
 }
 
 FiringRow is fields.Fields
 
-fn firing_row(firing: Firing) -> FiringRow {
+fn firing_row(book: Book, firing: Firing) -> FiringRow {
   tally = Tally(firing.load.pots.values())
   FiringRow {
     id: firing.id,
@@ -31,6 +43,7 @@ fn firing_row(firing: Firing) -> FiringRow {
     unlogged: tally.pots - tally.logged,
     score: tally.score(),
     harmed: tally.harmed,
+    set_aside: what_is_set_aside(firing.set_aside, set_aside_count(book, firing)),
   }
 }
 
@@ -42,8 +55,9 @@ pub view FiringTable(book: Book) {
     column("unlogged", "Left to log", numeric: true),
     column("score", "Color", numeric: true),
     column("harmed", "Harmed in firing", numeric: true),
+    set_aside_column(),
   ]
-  live rows = book.firings_by_date().reversed().map(firing_row)
+  live rows = book.firings_by_date().reversed().map(firing => firing_row(book, firing))
   live table = data_table.table(@rows, row => "{row.id}", @columns)
 
   <DataTable table={@table} label="Firings">
@@ -66,11 +80,12 @@ data PotRow {
   color: Text,
   harm: Text,
   earlier: Text,
+  set_aside: Text,
 }
 
 PotRow is fields.Fields
 
-fn pot_rows(firing: Firing) -> List<PotRow> {
+fn pot_rows(book: Book, firing: Firing) -> List<PotRow> {
   firing.load.pots.map((id, pot) => PotRow {
     firing: firing.id,
     id,
@@ -81,6 +96,7 @@ fn pot_rows(firing: Firing) -> List<PotRow> {
     color: words.color_name(pot),
     harm: words.fault_names(pot, :firing),
     earlier: words.fault_names(pot, :before),
+    set_aside: words.reasons(marks_over(book, firing, pot)),
   })
 }
 
@@ -93,8 +109,9 @@ pub view PotTable(book: Book) {
     column("color", "Color", filter: true),
     column("harm", "Faults from firing"),
     column("earlier", "Faults from before"),
+    set_aside_column(),
   ]
-  live rows = book.firings_by_date().reversed().flat_map(pot_rows)
+  live rows = book.firings_by_date().reversed().flat_map(firing => pot_rows(book, firing))
   live table = data_table.table(@rows, row => "{row.firing}/{row.id}", @columns)
 
   <DataTable table={@table} label="Pots">
@@ -114,18 +131,28 @@ pub view PotTable(book: Book) {
   </DataTable>
 }
 
-data BatchRow { name: Text, pots: Int, score: Int?, harmed: Int }
+data BatchRow { batch: Text, name: Text, pots: Int, score: Int?, harmed: Int, set_aside: Text }
 BatchRow is fields.Fields
 
 fn tallies_by_batch(book: Book) -> Map<Text, Tally> {
   var groups = Map<Text, List<Pot>>()
   for firing in book.firings_by_date() {
+    for _, pot in firing.load.pots { groups.get_or_insert(pot.batch, []).push(pot) }
+  }
+
+  for batch, _ in book.batches_set_aside { _ = groups.get_or_insert(batch, []) }
+  Map.of(groups.keys(), batch => (batch, Tally(groups[batch])))
+}
+
+fn set_aside_by_batch(book: Book) -> Map<Text, Int> {
+  var counts = Map<Text, Int>()
+  for firing in book.firings {
     for _, pot in firing.load.pots {
-      groups.get_or_insert(words.batch_name(pot.batch), []).push(pot)
+      if is_set_aside(book, firing, pot) { counts.increment(pot.batch) }
     }
   }
 
-  Map.of(groups.keys(), name => (name, Tally(groups[name])))
+  counts
 }
 
 pub view BatchTable(book: Book) {
@@ -135,24 +162,30 @@ pub view BatchTable(book: Book) {
     column("pots", "Pots logged", numeric: true),
     column("score", "Color", numeric: true),
     column("harmed", "Harmed in firing", numeric: true),
+    set_aside_column(),
+    actions_column("Set aside or count again", width: 132),
   ]
   live tallies = tallies_by_batch(book)
-  live rows = @tallies.map((name, tally) => BatchRow {
-    name,
+  live covered = set_aside_by_batch(book)
+  live rows = @tallies.map((batch, tally) => BatchRow {
+    batch,
+    name: words.batch_name(batch),
     pots: tally.logged,
     score: tally.score(),
     harmed: tally.harmed,
+    set_aside: what_is_set_aside(book.batches_set_aside.get(batch), @covered.get(batch) else 0),
   })
 
-  live table = data_table.table(@rows, row => row.name, @columns, is_paged: false)
+  live table = data_table.table(@rows, row => "batch {row.batch}", @columns, is_paged: false)
 
   <data_table.Table table={@table} label="Glaze batches">
     view cell(row, field) {
       match field {
         "colors" => <ShadeBar
           style.min-width="10rem"
-          amount_of={shade => @tallies.get(row.name)?.count_of(shade) else 0}
+          amount_of={shade => @tallies.get(row.batch)?.count_of(shade) else 0}
         />
+        "actions" => <BatchMarkButton batch={row.batch}/>
         else => "{@table.cell_text(row, field)}"
       }
     }

@@ -14,6 +14,8 @@ li { margin: 0 }
   a:hover .upright { filter: brightness(1.07) }
   b { font-weight: 500 }
   small { color: var(--muted-foreground); font-size: 0.72rem; white-space: nowrap }
+  .aside-note { color: inherit; font-weight: 600 }
+  &.set-aside .upright { opacity: 0.35 }
 }
 
 .upright { flex-direction: column-reverse; height: 9rem; border-radius: 6px }

@@ -1,7 +1,8 @@
 // A column of colors for each firing, in order, with the repairs between them.
 import icons { Icon }
 import locale
-import ./book { Book }
+import ./book { Book, Firing }
+import ./marks { set_aside_count }
 import ./swatches { ShadeBar }
 import ./tally { Tally }
 import ./words
@@ -17,11 +18,18 @@ pub view Timeline(book: Book) {
           for firing in book.firings_in(period) {
             tally = Tally(firing.load.pots.values())
             score = words.figure(tally.score())
-            <li class="firing">
-              <a href="/firings/{firing.id}" aria-label="{locale.date(firing.date)}, color {score}">
+            aside = aside_note(book, firing)
+            <li class="firing" class.set-aside={firing.set_aside is not none}>
+              <a
+                href="/firings/{firing.id}"
+                aria-label={
+                  "{locale.date(firing.date)}, color {score}" + (aside.map(it => ", {it}") else "")
+                }
+              >
                 <b>{score}</b>
                 <ShadeBar class="upright" amount_of={shade => tally.count_of(shade)}/>
                 <small>{locale.date(firing.date, :month_and_day)}</small>
+                if aside is some(note) { <small class="aside-note">{note}</small> }
               </a>
             </li>
           }
@@ -34,4 +42,10 @@ pub view Timeline(book: Book) {
       </ol>
     </div>
   </figure>
+}
+
+fn aside_note(book: Book, firing: Firing) -> Text? {
+  if firing.set_aside is not none { return "Set aside" }
+  count = set_aside_count(book, firing)
+  if count > 0 { "{count} aside" } else { none }
 }
