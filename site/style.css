@@ -153,7 +153,7 @@ header .row, header select { max-width: 100% }
   li > div { flex: 1; min-width: 0; overflow-wrap: anywhere }
 }
 
-.witnesses { max-height: 20rem; overflow: hidden auto; padding-right: 0.5rem }
+.witnesses, .left-out { max-height: 20rem; overflow: hidden auto; padding-right: 0.5rem }
 
 .tools { --gap: 0.15rem; flex-wrap: nowrap }
 

@@ -2,7 +2,7 @@
 import ./book { Book, Firing, FiringId, Period }
 import ./kiln { Spot }
 import ./loads { PotId }
-import ./marks { counted }
+import ./marks { Mark, counted, marks_over }
 import ./pots { Fault, Pot, Shade, Trouble }
 import ./standards {
   came_out_well, color_near, colored_weight_near, is_fair_color, was_logged, deserves_promising,
@@ -63,6 +63,24 @@ pub fn samples_in(book: Book, period: Period, batch: Str? = none) -> List<Sample
   claim identical(result, results_in(fired_in(counted(book, batch: batch), period), batch))
 
   samples_of(counted(book, batch: batch).firings_in(period), batch: batch)
+}
+
+pub data LeftOut { sample: Sample, marks: List<Mark> }
+
+// Gives the logged pots of a map's period and batch that it leaves out, with the latest last.
+pub fn left_out_of(book: Book, period: Period, batch: Str? = none) -> List<LeftOut> {
+  var left_out = List<LeftOut>()
+  for firing in book.firings_in(period) {
+    for id, pot in firing.load.pots {
+      if batch is some(wanted) and pot.batch != wanted { continue }
+      marks = marks_over(book, firing, pot, batch: batch)
+      if not marks.is_empty() and sample_of(firing.id, id, pot) is some(sample) {
+        left_out.push(LeftOut { sample, marks })
+      }
+    }
+  }
+
+  left_out
 }
 
 // Gives what's known of the kiln as it is now, which is what the next load goes by.

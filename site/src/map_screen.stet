@@ -1,6 +1,6 @@
 // The map of the kiln, through a choice of lenses.
 import ./book { Book, Period }
-import ./evidence { Reading, Verdict, reading_at, samples_in, verdict_of }
+import ./evidence { Reading, Verdict, left_out_of, reading_at, samples_in, verdict_of }
 import ./frame { Frame }
 import ./kiln { Kiln, Spot }
 import ./kiln_view { KilnView }
@@ -28,6 +28,7 @@ pub view MapScreen() at "/" in Frame {
   live batch = @batches.first_where(it => @chosen_batch == it)
 
   live samples = samples_in(studio.book, @period, batch: @batch)
+  live left_out = left_out_of(studio.book, @period, batch: @batch)
   live firing_count = Set.of(@samples.map(sample => sample.firing)).size
   live kiln = kiln_of(studio.book, @period)
 
@@ -35,7 +36,12 @@ pub view MapScreen() at "/" in Frame {
   <header>
     <hgroup>
       <h1>"Where the green comes from"</h1>
-      <p>"Pooled from {words.pot_count(@samples.size)} in {words.firing_count(@firing_count)}"</p>
+      <p>
+        "Pooled from {words.pot_count(@samples.size)} in {words.firing_count(@firing_count)}"
+        if not @left_out.is_empty() {
+          ". {@left_out.size.with_noun("pot is", "pots are")} set aside."
+        }
+      </p>
     </hgroup>
     <div class="row">
       <div class="segmented" role="group" aria-label="Lens">
@@ -63,7 +69,11 @@ pub view MapScreen() at "/" in Frame {
   if @samples.is_empty() and @batch is none {
     <p class="alert" role="status">
       <span>
-        "No pot has been logged"
+        if @left_out.is_empty() {
+          "No pot has been logged"
+        } else {
+          "Every logged pot is set aside"
+        }
         if not studio.book.repairs.is_empty() { " in this period" }
         ", so every spot is unknown. "
         <a href="/load">"Plan a load"</a>
@@ -87,7 +97,7 @@ pub view MapScreen() at "/" in Frame {
       <p class="muted caption">{@lens.meaning}</p>
     </div>
     if @selected is some(spot) and @kiln.has(spot) {
-      <SpotPanel spot={spot} samples={@samples} on.close={@selected = none}/>
+      <SpotPanel spot={spot} samples={@samples} left_out={@left_out} on.close={@selected = none}/>
     } else {
       <KilnSummary kiln={@kiln} samples={@samples} on.pick={@selected = value}/>
     }

@@ -187,3 +187,23 @@ test "a set-aside firing's shelves are drawn only if its period has no other fir
     expect tab.count(css(".spot")) == spots
   }
 }
+
+test "a map leaves out the logged pots of its own period and batch, and gives their reasons" {
+  var book = small_book()
+  book.firings[0].load.add(pot(5, "1-B1"))
+  book.add_firing(day("2020-01-01"), "", load_of([fired_pot("1-A1", :gray)]))
+  book.add_repair(day("2020-02-01"), "")
+  for firing in [1, 3] { set_mark(edit book, :firing(firing), "Wet wood") }
+  set_mark(edit book, :batch("B"), "Dull")
+  tab = open_book(book)
+  click_spot(tab, "1-A2")
+  expect tab.is_visible("Pooled from 1 pot in 1 firing. 2 pots are set aside.")
+  expect tab.texts(css(".left-out .reasons"))
+    == ["Firing: Wet wood · Batch: Dull", "Firing: Wet wood"]
+  tab.type("Glaze batch", "B")
+  expect tab.is_visible("Pooled from 0 pots in 0 firings. 1 pot is set aside.")
+  expect tab.texts(css(".left-out .reasons")) == ["Firing: Wet wood"]
+  tab.type("Glaze batch", "A")
+  tab.type("Period", "Before the repair of Feb 1, 2020")
+  expect tab.texts(css(".left-out li")) == ["Gray Pot at 1-A1, Jan 1, 2020 Firing: Wet wood"]
+}

@@ -43,6 +43,11 @@ test "a firing stays set aside through a reload and a backup, until it's counted
   expect other.texts(css(".figures dd")) == ["1/1", "10", "1"]
   expect other.is_visible("These totals include 1 pot set aside.")
   expect map_label_at(other, "1-A1") == "1-A1: Proven, color 100, faults 0%"
+  expect other.is_visible("Pooled from 2 pots in 2 firings. 1 pot is set aside.")
+  click_spot(other, "1-A1")
+  expect other.count(css(".witnesses li")) == 2
+  expect other.texts(css(".left-out li"))
+    == ["Straw, crack Pot at 1-A1, Jan 3, 2020 Firing: Wet wood"]
   other.back()
   other.click("Count again: this firing")
   expect map_label_at(other, "1-A1") == first_reading
@@ -57,6 +62,13 @@ test "a pot is set aside by itself, and that can be undone" {
   expect tab.count(css(".spot .set-aside")) == 1
   tab.click("Map")
   expect tab.count(css(".spot .unknown")) == 16
+  expect tab.has_text(css("main > .alert"), "Every logged pot is set aside, so")
+  listed: List<Text> = ["Jade Pot at 1-A1, Jan 1, 2020 Pot: Glazed too thin"]
+  for spot in ["1-A1", "1-A2", "1-A3"] {
+    click_spot(tab, spot)
+    expect tab.texts(css(".left-out li")) == (if spot == "1-A3" { [] } else { listed })
+  }
+
   tab.click("Undo")
   expect spot_label(tab, "1-A1") == "1-A1: Thin evidence, color 100, faults 0%"
 }

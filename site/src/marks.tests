@@ -1,7 +1,7 @@
 import json
-import ./evidence { samples_in }
+import ./evidence { left_out_of, samples_in }
 import ./helpers { daily_book, day, fired_pot, pot }
-import ./made_up { marked_book }
+import ./made_up { made_up_book, marked_book }
 import ./planner { recommend }
 import ./prospects { prospects_of }
 import ./shifts { around }
@@ -90,4 +90,17 @@ test "maps, comparisons and recommendations are as if what's set aside were dele
   recommend(edit book)
   recommend(edit cut)
   expect book.next_load == cut.next_load
+}
+
+test "each logged pot of a map's period and batch is either on it or listed apart" (seed: u32) {
+  book = marked_book(seed)
+  batches: List<Text?> = [none, "A", "B"]
+  for batch in batches {
+    for period in 0..=book.latest_period() {
+      all = samples_in(made_up_book(seed), period, batch: batch)
+      on_map = samples_in(book, period, batch: batch)
+      expect left_out_of(book, period, batch: batch).map(it => it.sample)
+        == all.filter(it => not on_map.has(it))
+    }
+  }
 }

@@ -1,9 +1,10 @@
 // The panel beside the map, which explains one spot or sums up the whole kiln.
 import locale
-import ./evidence { Reading, Sample, Verdict, nearness, reading_at, verdict_of }
+import ./evidence { LeftOut, Reading, Sample, Verdict, nearness, reading_at, verdict_of }
 import ./glaze
 import ./kiln { Kiln, Spot }
 import ./kiln_view { Disc, UnknownDisc }
+import ./marks { Mark }
 import ./pot_figure { PotFigure }
 import ./pots { Shade }
 import ./studio
@@ -14,7 +15,7 @@ pub view VerdictBadge(verdict: Verdict) {
   <span class="badge verdict" data-verdict={verdict}>{verdict.label}</span>
 }
 
-pub view SpotPanel(spot: Spot, samples: [Sample], on.close) {
+pub view SpotPanel(spot: Spot, samples: [Sample], left_out: [LeftOut], on.close) {
   live reading = reading_at(samples, spot)
   live verdict = verdict_of(@reading)
 
@@ -42,6 +43,7 @@ pub view SpotPanel(spot: Spot, samples: [Sample], on.close) {
       <h3>"The pots behind these figures"</h3>
       <Witnesses reading={reading}/>
     }
+    <LeftOutNear spot={spot} left_out={left_out}/>
   </aside>
 }
 
@@ -56,20 +58,40 @@ view Witnesses(reading: Reading) {
 
   <ul class="list pot-list witnesses" tabindex="0" aria-label="Pots near {reading.spot.name()}">
     for sample in @samples key (sample.firing, sample.pot) {
-      firing = studio.book.firing(sample.firing) else continue
-      pot = firing.load.pots.get(sample.pot) else continue
       <li>
-        <PotFigure pot={pot}/>
-        <div>
-          {words.outcome(pot)}
-          <small>"{pot.name} at {sample.spot.name()}, {locale.date(firing.date)}"</small>
-        </div>
+        <FiredPot sample={sample}/>
         <span class="muted" data-tip="How much this pot counts">
           "×{nearness(sample.spot, reading.spot)}"
         </span>
       </li>
     }
   </ul>
+}
+
+view LeftOutNear(spot: Spot, left_out: [LeftOut]) {
+  live nearby = left_out.filter(it => nearness(it.sample.spot, spot) > 0)
+  live in_order = @nearby.reversed().sorted_by(it => -nearness(it.sample.spot, spot))
+
+  if not @nearby.is_empty() {
+    <h3>"Set aside, and not counted"</h3>
+    <ul class="list pot-list left-out" tabindex="0" aria-label="Pots set aside near {spot.name()}">
+      for it in @in_order key (it.sample.firing, it.sample.pot) {
+        <li><FiredPot sample={it.sample} marks={it.marks}/></li>
+      }
+    </ul>
+  }
+}
+
+view FiredPot(sample: Sample, marks: [Mark] = []) {
+  firing = studio.book.firing(sample.firing) else return
+  pot = firing.load.pots.get(sample.pot) else return
+
+  <PotFigure pot={pot}/>
+  <div>
+    {words.outcome(pot)}
+    <small>"{pot.name} at {sample.spot.name()}, {locale.date(firing.date)}"</small>
+    if not marks.is_empty() { <small class="reasons">{words.reasons(marks)}</small> }
+  </div>
 }
 
 const best_spots_shown = 5
