@@ -1,12 +1,13 @@
 // Compares what the page says of each spot with a slow, plain reading of README.md, which starts
 // from the book's pots and calls none of the page's rules.
 import test_tabs { css }
-import ./book { Book }
+import ./book { Book, Firing }
 import ./evidence { reading_at, samples_in, verdict_of }
 import ./kiln { Spot }
 import ./made_up { made_up_book, marked_book }
 import ./page_helpers { open_book, spot_label }
 import ./pots { Pot, Shade }
+import ./usual { batches_against_usual, firing_against_usual, firings_against_usual }
 
 // The latest pots come last.
 fn logged_pots(book: Book, period: Int, batch: Str?) -> List<Pot> {
@@ -120,4 +121,68 @@ test "the map and the next load show what's been fired since the last repair" wi
   }
 
   expect tab.texts(css(".spot .disc")).count(it => it == "?") == unknown
+}
+
+// `without` is the book with the firing or the batch set aside, and `pots` are its own.
+fn against_usual(without: Book, pots: [(Firing, Pot)]) -> Int? {
+  var gaps = List<Int>()
+  for (firing, pot) in pots {
+    if pot.shade is none or pot.set_aside is not none { continue }
+    spot = pot.spot else panic("a fired pot has a spot")
+    period = without.repairs.count(it => it.date <= firing.date)
+    colored = logged_pots(without, period, none).filter(it => it.shade is not none)
+    (verdict, some(color), _) = judge(colored, spot) else continue
+    if verdict != "Thin evidence" { gaps.push(points(pot.shade) - color) }
+  }
+
+  if gaps.size < 6 { return none }
+  size = (10 * gaps.sum().abs() / gaps.size + 5) / 10
+  if gaps.sum() < 0 { -size } else { size }
+}
+
+fn pots_of(firing: Firing) -> List<(Firing, Pot)> {
+  firing.load.pots.map((_, pot) => (firing, pot))
+}
+
+fn plain_firing_figure(book: Book, index: Int) -> Int? {
+  var without = copy book
+  without.firings[index].set_aside = "To compare"
+  own = pots_of(book.firings[index]).filter(((_, pot)) => not book.batches_set_aside.has(pot.batch))
+  against_usual(without, own)
+}
+
+fn plain_batch_figure(book: Book, batch: Str) -> Int? {
+  var without = copy book
+  without.batches_set_aside[batch] = "To compare"
+  fired = book.firings.filter(firing => firing.set_aside is none).flat_map(pots_of)
+  against_usual(without, fired.filter(((_, pot)) => pot.batch == batch))
+}
+
+test "each figure against usual is what setting that firing or batch aside would show" (seed: u32) {
+  book = marked_book(seed)
+  (by_firing, by_batch) = (firings_against_usual(book), batches_against_usual(book))
+  for index, firing in book.firings {
+    expect by_firing.get(firing.id) == plain_firing_figure(book, index)
+    expect firing_against_usual(book, firing) == by_firing.get(firing.id)
+  }
+
+  for batch in ["A", "B"] {
+    expect by_batch.get(batch) == plain_batch_figure(book, batch)
+  }
+}
+
+test "the marked books have figures for firings and batches, both counted and set aside" {
+  var kinds = Set<(Text, Bool)>()
+  for seed in 0..100 {
+    book = marked_book(u32(seed))
+    for id, _ in firings_against_usual(book) {
+      kinds.add(("firing", book.firing(id)?.set_aside is none))
+    }
+
+    for batch, _ in batches_against_usual(book) {
+      kinds.add(("batch", book.batches_set_aside.has(batch)))
+    }
+  }
+
+  expect kinds.size == 4
 }

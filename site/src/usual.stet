@@ -1,0 +1,132 @@
+// "Against usual": how a firing's or a batch's colors compare with what the same spots give without
+// it. Drawing a map for each one would be slow, so its own share is taken off its period's totals.
+import ./book { Book, Firing, FiringId, Period }
+import ./evidence { Sample, nearness, own_weight, rounded_mean, sample_of, samples_of }
+import ./kiln { Spot, max_columns, max_rows, max_shelves }
+import ./marks { Scope, counted, marks_over }
+import ./pots { Pot }
+
+const fewest_pots = 6
+const suspect_figure = -20
+
+// Gives the figure of each firing that has one.
+pub fn firings_against_usual(book: Book) -> Map<FiringId, Int> {
+  var figures = Map<FiringId, Int>()
+  for period, map in maps_of(book, book.fired_periods()) {
+    for firing in book.firings_in(period) {
+      if firing_against(map, book, firing) is some(figure) { figures[firing.id] = figure }
+    }
+  }
+
+  figures
+}
+
+pub fn firing_against_usual(book: Book, firing: Firing) -> Int? {
+  period = book.period_of(firing.date)
+  firing_against(maps_of(book, [period])[period], book, firing)
+}
+
+fn firing_against(map: Pools, book: Book, firing: Firing) -> Int? {
+  own = firing.load.pots.filter_map((id, pot) => judged(:firing, book, firing, id, pot))
+  figure_of(gaps_of(own, map, is_on_map: firing.set_aside is none))
+}
+
+// Gives the figure of each named batch that has one.
+pub fn batches_against_usual(book: Book) -> Map<Text, Int> {
+  var gaps = Map<Text, List<Int>>()
+  for period, map in maps_of(book, book.fired_periods()) {
+    for batch, own in samples_by_batch(book, period) {
+      is_on_map = not book.batches_set_aside.has(batch)
+      gaps.get_or_insert(batch, []).append(gaps_of(own, map, is_on_map))
+    }
+  }
+
+  Map.of_pairs(gaps.filter_map((batch, its_gaps) => (batch, try figure_of(its_gaps))))
+}
+
+fn samples_by_batch(book: Book, period: Period) -> Map<Text, List<Sample>> {
+  var groups = Map<Text, List<Sample>>()
+  for firing in book.firings_in(period) {
+    for id, pot in firing.load.pots {
+      if not pot.batch.is_empty() and judged(:batch, book, firing, id, pot) is some(sample) {
+        groups.get_or_insert(pot.batch, []).push(sample)
+      }
+    }
+  }
+
+  groups
+}
+
+// A firing or a batch is judged by its pots that no other mark covers.
+fn judged(scope: Scope, book: Book, firing: Firing, id: Int, pot: Pot) -> Sample? {
+  if marks_over(book, firing, pot).any(mark => mark.scope != scope) { return none }
+  sample_of(firing.id, id, pot)
+}
+
+// The colored pots near a spot: how much they weigh, and their weighted scores.
+data Pool { weight: Int = 0, points: Int = 0 }
+type Pools = Map<Spot, Pool>
+
+fn maps_of(book: Book, periods: [Period]) -> Map<Period, Pools> {
+  counting = counted(book)
+  Map.of(periods, period => (period, pools_of(samples_of(counting.firings_in(period)))))
+}
+
+fn pools_of(samples: [Sample]) -> Pools {
+  var pools = Map<Spot, Pool>()
+  for sample in samples {
+    shade = sample.shade else continue
+    for spot in spots_near(sample.spot) {
+      edit pool = pools.get_or_insert(spot, Pool {})
+      pool.weight += nearness(sample.spot, spot)
+      pool.points += nearness(sample.spot, spot) * shade.score
+    }
+  }
+
+  pools
+}
+
+fn spots_near(center: Spot) -> List<Spot> {
+  var spots = List<Spot>()
+  for shelf in max(0, center.shelf - 1)..min(max_shelves, center.shelf + 2) {
+    for row in max(0, center.row - 1)..min(max_rows, center.row + 2) {
+      for column in max(0, center.column - 1)..min(max_columns, center.column + 2) {
+        spot = Spot { shelf, row, column }
+        if nearness(center, spot) > 0 { spots.push(spot) }
+      }
+    }
+  }
+
+  spots
+}
+
+// Gives each pot's score minus its usual color, for those that have both.
+fn gaps_of(own: [Sample], map: Pools, is_on_map: Bool) -> List<Int> {
+  share = if is_on_map { pools_of(own) } else { Map() }
+  own.filter_map(sample => (try sample.shade).score - (try usual_color(sample.spot, map, share)))
+}
+
+fn usual_color(spot: Spot, map: Pools, share: Pools) -> Int? {
+  (all, own) = (map.get(spot) else Pool {}, share.get(spot) else Pool {})
+  weight = all.weight - own.weight
+  if weight < 2 * own_weight { return none }
+  rounded_mean(all.points - own.points, weight)
+}
+
+fn figure_of(gaps: [Int]) -> Int? {
+  if gaps.size < fewest_pots { return none }
+  total = gaps.sum()
+  if total < 0 { -rounded_mean(-total, gaps.size) } else { rounded_mean(total, gaps.size) }
+}
+
+pub fn is_suspect(figure: Int?, is_set_aside: Bool) -> Bool {
+  figure is some(gap) and gap <= suspect_figure and not is_set_aside
+}
+
+test figure_of {
+  [-90, -90, -90, -90, -90]      => none
+  [-20, -20, -20, -20, -20, -17] => -20
+  [-20, -20, -20, -20, -20, -16] => -19
+  [0, 0, 0, 0, 0, 3]             => 1
+  [0, 0, 0, 0, 0, -2]            => 0
+}
