@@ -119,6 +119,8 @@ header .row, header select { max-width: 100% }
   .swatch { flex-basis: 0; width: auto; height: auto; border-radius: 0; background: var(--glaze); box-shadow: none }
 }
 
+.against-usual { white-space: nowrap }
+
 .shade-shares { font-size: 0.8rem }
 
 .legend, .tally {

@@ -3,7 +3,7 @@ import ./book { Book }
 import ./helpers { day, fired_pot, pot }
 import ./kiln { Kiln }
 import ./loads { Load }
-import ./page_helpers { click_spot, load_of, open_book, small_book, spot_label }
+import ./page_helpers { click_spot, load_of, open_book, set_aside, small_book, spot_label }
 import ./pots { Pot, Role, Shade }
 
 with test_tabs
@@ -92,4 +92,23 @@ test "years of firings on each side of a repair are compared" {
 
   tab = open_book(book, address: "/repairs")
   expect tab.texts(css(".figures dd")) == ["192", "0", "0", "0"]
+}
+
+test "a hundred full firings of the largest kiln are judged against usual, and set aside" {
+  set_time_limit(120s)
+  kiln = Kiln { headrooms: [30, 30, 20, 20, 10, 10], rows: 4, columns: 8 }
+  var book = Book(kiln)
+  for (count, shade, batch) in [(99, Shade.jade, "A"), (1, :olive, "B")] {
+    var full = Load(kiln)
+    for spot in kiln.spots() { full.add(Pot { ..fired_pot(spot.name(), shade), batch }) }
+    for _ in 0..count { book.add_firing(day("2020-01-01"), "", full) }
+  }
+
+  tab = open_book(book, address: "/firings")
+  expect tab.texts(css(".against-usual"))[..2] == ["−55 Suspect", "+1"]
+  tab.click("By glaze batch")
+  expect tab.texts(css(".against-usual")) == ["+55", "−55 Suspect"]
+  set_aside(tab, "batch A", "Runny")
+  tab.click("Map")
+  expect tab.is_visible("Pooled from 192 pots in 1 firing. 19,008 pots are set aside.")
 }

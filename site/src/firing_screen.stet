@@ -22,6 +22,8 @@ import ./shelves_dialog { ShelvesButton, ShelvesDialog }
 import ./studio
 import ./swatches { ShadeBar, Swatch }
 import ./tally { Tally }
+import ./usual { firing_against_usual }
+import ./usual_figure { UsualFigure, usual_meaning }
 import ./words
 
 pub view FiringScreen(id: Int) at "/firings/{id}" in Frame {
@@ -203,6 +205,7 @@ fn describe(firing: Firing, spot: Spot) -> Text {
 
 view FiringSummary(firing: Firing, on.start) {
   live tally = Tally(firing.load.pots.values())
+  live against_usual = firing_against_usual(studio.book, firing)
   live set_aside = set_aside_count(studio.book, firing)
 
   <h2>"How it came out"</h2>
@@ -216,6 +219,12 @@ view FiringSummary(firing: Firing, on.start) {
       "These totals include {words.pot_count(@set_aside)} set aside."
     </p>
   }
+  <p class="row">
+    <span data-tip={usual_meaning}>"Against usual"</span>
+    <b class="end">
+      <UsualFigure figure={@against_usual} is_set_aside={firing.set_aside is not none}/>
+    </b>
+  </p>
   <ShadeBar amount_of={shade => @tally.count_of(shade)}/>
   <ul class="legend">
     for shade in Shade.all {

@@ -27,9 +27,10 @@ test "the timeline has the firings and repairs in order, each with its colors" {
 test "the tables total each firing and each batch, and list each pot" {
   tab = open_history()
   expect tab.is_visible("4 pots in 3 firings")
-  expect cells(tab) == "Jun 1, 2020|Windy|1|0|100|0||May 1, 2020||2|0|55|1||Apr 1, 2020||1|1||0|"
+  expect cells(tab)
+    == "Jun 1, 2020|Windy|1|0|100|0|–||May 1, 2020||2|0|55|1|–||Apr 1, 2020||1|1||0|–|"
   tab.click("By glaze batch")
-  expect cells(tab) == "A||2|100|0||Set aside|B||1|10|1||Set aside"
+  expect cells(tab) == "A||2|100|0|–||Set aside|B||1|10|1|–||Set aside"
   tab.click("By pot")
   tab.type(css("[type=search]"), "jar")
   expect cells(tab)
@@ -64,9 +65,9 @@ test "a pot with no color is logged and harmed in the tables, if its fault is fr
     cracked_pot("1-A1", none, origin: :before),
   ]
   tab = open_book(daily_book(pots), address: "/firings")
-  expect cells(tab) == "Jan 3, 2020||1|1||0||Jan 2, 2020||1|0||1||Jan 1, 2020||1|0|80|0|"
+  expect cells(tab) == "Jan 3, 2020||1|1||0|–||Jan 2, 2020||1|0||1|–||Jan 1, 2020||1|0|80|0|–|"
   tab.click("By glaze batch")
-  expect cells(tab) == "A||2|80|1||Set aside"
+  expect cells(tab) == "A||2|80|1|–||Set aside"
   tab.click("By pot")
   expect tab.texts(css("tbody tr > :nth-child(5)")) == ["Not logged", "No color", "Soft green"]
 }
@@ -83,9 +84,9 @@ test "the totals, tables and timeline keep every pot, and show what's set aside"
   expect tab.is_visible("4 pots in 3 firings, with 2 pots set aside")
   expect tab.texts(css(".timeline li")) == ["55 May 1 1 aside", "100 Jun 1 Set aside", "45 Jul 1"]
   expect cells(tab)
-    == "Jul 1, 2020||1|0|45|0||Jun 1, 2020|Windy|1|0|100|0|Wet wood|May 1, 2020||2|0|55|1|1 pot"
+    == "Jul 1, 2020||1|0|45|0|–||Jun 1, 2020|Windy|1|0|100|0|–|Wet wood|May 1, 2020||2|0|55|1|–|1 pot"
   tab.click("By glaze batch")
-  expect cells(tab) == "A||3|82|0|1 pot|Set aside|B||1|10|1|Dull|Count again"
+  expect cells(tab) == "A||3|82|0|–|1 pot|Set aside|B||1|10|1|–|Dull|Count again"
   tab.click("By pot")
   expect reasons(tab) == ["", "Firing: Wet wood · Pot: Glazed too thin", "", "Batch: Dull"]
 }
@@ -108,7 +109,7 @@ test "a batch with no pots is listed while it's marked, even if there are no fir
   set_mark(edit book, :batch("B"), "Dull")
   tab = open_book(book, address: "/firings")
   if firings > 0 { tab.click("By glaze batch") }
-  expect cells(tab).ends_with("B||0||0|Dull|Count again")
+  expect cells(tab).ends_with("B||0||0|–|Dull|Count again")
   tab.click("Count again: batch B")
   expect tab.count(css("tbody tr")) == firings
 }

@@ -5,10 +5,12 @@ import time { Date }
 import extra/data_table { Column, DataTable, actions_column, column }
 import ./book { Book, Firing }
 import ./mark_button { BatchMarkButton }
-import ./marks { is_set_aside, marks_over, set_aside_count }
+import ./marks { is_set_aside, mark_on, marks_over, set_aside_count }
 import ./pots { Pot, Reason, Shade }
 import ./swatches { ShadeBar, Swatch }
 import ./tally { Tally }
+import ./usual { batches_against_usual, firings_against_usual }
+import ./usual_figure { UsualFigure, usual_meaning }
 import ./words
 
 fn set_aside_column() -> Column { column("set_aside", "Set aside", cell_class: "reasons") }
@@ -28,12 +30,13 @@ data FiringRow {
   unlogged: Int,
   score: Int?,
   harmed: Int,
+  against_usual: Int?,
   set_aside: Text,
 }
 
 FiringRow is fields.Fields
 
-fn firing_row(book: Book, firing: Firing) -> FiringRow {
+fn firing_row(book: Book, firing: Firing, against_usual: Int?) -> FiringRow {
   tally = Tally(firing.load.pots.values())
   FiringRow {
     id: firing.id,
@@ -43,6 +46,7 @@ fn firing_row(book: Book, firing: Firing) -> FiringRow {
     unlogged: tally.pots - tally.logged,
     score: tally.score(),
     harmed: tally.harmed,
+    against_usual,
     set_aside: what_is_set_aside(firing.set_aside, set_aside_count(book, firing)),
   }
 }
@@ -55,19 +59,28 @@ pub view FiringTable(book: Book) {
     column("unlogged", "Left to log", numeric: true),
     column("score", "Color", numeric: true),
     column("harmed", "Harmed in firing", numeric: true),
+    column("against_usual", "Against usual", numeric: true),
     set_aside_column(),
   ]
-  live rows = book.firings_by_date().reversed().map(firing => firing_row(book, firing))
+  live figures = firings_against_usual(book)
+  live rows = book.firings_by_date()
+    .reversed()
+    .map(firing => firing_row(book, firing, @figures.get(firing.id)))
   live table = data_table.table(@rows, row => "{row.id}", @columns)
 
   <DataTable table={@table} label="Firings">
     view cell(row, field) {
       match field {
         "date" => <a class="row-link" href="/firings/{row.id}">{locale.date(row.date)}</a>
+        "against_usual" => <UsualFigure
+          figure={row.against_usual}
+          is_set_aside={mark_on(book, :firing(row.id)) is not none}
+        />
         else => "{@table.cell_text(row, field)}"
       }
     }
   </DataTable>
+  <p class="muted">{usual_meaning}</p>
 }
 
 data PotRow {
@@ -131,7 +144,16 @@ pub view PotTable(book: Book) {
   </DataTable>
 }
 
-data BatchRow { batch: Text, name: Text, pots: Int, score: Int?, harmed: Int, set_aside: Text }
+data BatchRow {
+  batch: Text,
+  name: Text,
+  pots: Int,
+  score: Int?,
+  harmed: Int,
+  against_usual: Int?,
+  set_aside: Text,
+}
+
 BatchRow is fields.Fields
 
 fn tallies_by_batch(book: Book) -> Map<Text, Tally> {
@@ -162,10 +184,12 @@ pub view BatchTable(book: Book) {
     column("pots", "Pots logged", numeric: true),
     column("score", "Color", numeric: true),
     column("harmed", "Harmed in firing", numeric: true),
+    column("against_usual", "Against usual", numeric: true),
     set_aside_column(),
     actions_column("Set aside or count again", width: 132),
   ]
   live tallies = tallies_by_batch(book)
+  live figures = batches_against_usual(book)
   live covered = set_aside_by_batch(book)
   live rows = @tallies.map((batch, tally) => BatchRow {
     batch,
@@ -173,6 +197,7 @@ pub view BatchTable(book: Book) {
     pots: tally.logged,
     score: tally.score(),
     harmed: tally.harmed,
+    against_usual: @figures.get(batch),
     set_aside: what_is_set_aside(book.batches_set_aside.get(batch), @covered.get(batch) else 0),
   })
 
@@ -185,6 +210,10 @@ pub view BatchTable(book: Book) {
           style.min-width="10rem"
           amount_of={shade => @tallies.get(row.batch)?.count_of(shade) else 0}
         />
+        "against_usual" => <UsualFigure
+          figure={row.against_usual}
+          is_set_aside={book.batches_set_aside.has(row.batch)}
+        />
         "actions" => <BatchMarkButton batch={row.batch}/>
         else => "{@table.cell_text(row, field)}"
       }
@@ -193,4 +222,5 @@ pub view BatchTable(book: Book) {
   <p class="muted">
     "A batch's color also depends on where its pots stood. To compare spot by spot, choose the batch on the map."
   </p>
+  <p class="muted">{usual_meaning}</p>
 }

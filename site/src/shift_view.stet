@@ -91,8 +91,7 @@ fn describe(found: Change?, measure: Measure) -> Text {
 
 view ChangeDisc(change: Change?) {
   if change is some(known) {
-    gap = known.after - known.before
-    figure = if gap > 0 { "+{gap}" } else { "−{-gap}" }
+    figure = words.signed(known.after - known.before)
     match known.trend {
       :better => <Disc color={glaze.color_of(:jade)} class="better">{figure}</Disc>
       :worse => <Disc color={glaze.ember} class="worse">{figure}</Disc>

@@ -12,6 +12,10 @@ pub fn firing_count(count: Int) -> Text { count.with_noun("firing", "firings") }
 
 pub fn figure(number: Int?) -> Text { number.map(it => "{it}") else "–" }
 
+pub fn signed(gap: Int) -> Text {
+  if gap > 0 { "+{gap}" } else if gap < 0 { "−{-gap}" } else { "0" }
+}
+
 pub fn batch_name(batch: Str) -> Text {
   if batch.is_empty() { "No batch" } else { batch }
 }
