@@ -67,6 +67,22 @@ main.flow { max-width: 78rem }
   &[data-verdict=thin] { scale: 0.74 }
 }
 
+.caution {
+  position: absolute;
+  inset: -0.1em 6% auto auto;
+  z-index: 1;
+  display: grid;
+  place-items: center;
+  width: 1.35em;
+  height: 1.35em;
+  box-shadow: 0 0 0 1px #211a16;
+  pointer-events: none;
+
+  svg { width: 1.05em; height: 1.05em; stroke-width: 2.6 }
+  &[data-caution=slipping] { border-radius: 3px; color: #4d2600; background: #f7c08a }
+  &[data-caution=faulty] { border-radius: 50%; color: #fff; background: #d23c1e }
+}
+
 /* These show names and notes, which may be one long word. */
 hgroup p, .alert, .reasons, dialog h2, .panel :is(h2, p, .muted) { overflow-wrap: anywhere }
 header .row, header select { max-width: 100% }
@@ -136,14 +152,15 @@ header .row, header select { max-width: 100% }
 }
 
 .tally {
-  grid-auto-flow: column;
+  grid-template-columns: repeat(3, auto);
+  row-gap: 0.8rem;
   padding: 0.9rem 0.5rem 0.7rem;
   border-radius: var(--radius);
   color: #f1e8dc;
   background: #2a221d;
 
-  li { flex-direction: column }
-  .disc { width: 3.2rem; height: 1.5rem }
+  li { flex-direction: column; align-self: start; text-align: center }
+  .disc { position: relative; width: 3.2rem; height: 1.5rem }
 }
 
 .best-spots { display: flex; flex-wrap: wrap; gap: 0.35rem }

@@ -3,8 +3,9 @@ import ./book { Book }
 import ./helpers { day, fired_pot, pot }
 import ./kiln { Kiln }
 import ./loads { Load }
+import ./marks { Target, set_mark }
 import ./page_helpers { click_spot, load_of, open_book, set_aside, small_book, spot_label }
-import ./pots { Pot, Role, Shade }
+import ./pots { Pot, Reason, Role, Shade }
 
 with test_tabs
 
@@ -34,6 +35,28 @@ test "each screen fits a phone with the longest words that the forms allow" {
   if address != "/firings" { click_spot(tab, "1-A1") }
   expect not tab.overflows_horizontally(css("html"))
   if address != "/firings" { expect not tab.overflows_horizontally(css(".panel")) }
+}
+
+test "each screen fits a phone when all is set aside, for a reason that's one long word" {
+  address =
+    each("/", "/load", "/firings", "/firings?ledger=pots", "/firings?ledger=batches", "/firings/1")
+  (batch, reason) = ("W".repeat(40), Reason("W".repeat(200)))
+  wordy = Pot { ..fired_pot("1-A1", :jade), batch }
+  var book = Book { next_load: load_of([Pot { ..wordy, shade: none }]) }
+  book.add_firing(day("2020-02-01"), "", load_of([wordy]))
+  for target in [Target.firing(1), :batch(batch), :pot(1, 1)] {
+    set_mark(edit book, target, reason)
+  }
+
+  tab = open_book(book, address: address)
+  tab.resize(360, 740)
+  if address == "/" { tab.type("Glaze batch", batch) }
+  if tab.count(css(".spot")) > 0 {
+    click_spot(tab, "1-A1")
+    expect not tab.overflows_horizontally(css(".panel"))
+  }
+
+  expect tab.screen().contains(reason) and not tab.overflows_horizontally(css("html"))
 }
 
 test "on a phone, a chosen spot's panel comes into view" {

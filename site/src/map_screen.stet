@@ -4,7 +4,7 @@ import ./evidence { Reading, Verdict, left_out_of, reading_at, samples_in, verdi
 import ./frame { Frame }
 import ./kiln { Kiln, Spot }
 import ./kiln_view { KilnView }
-import ./lenses { Lens, SpotDisc }
+import ./lenses { Caution, Lens, SpotDisc }
 import ./mark_button { BatchMarkButton }
 import ./spot_panel { KilnSummary, SpotPanel }
 import ./studio
@@ -91,7 +91,9 @@ pub view MapScreen() at "/" in Frame {
         on.pick={@selected = if @selected == value { none } else { value }}
       >
         view content(spot) {
-          <SpotDisc reading={reading_at(@samples, spot)} lens={@lens}/>
+          reading = reading_at(@samples, spot)
+          <SpotDisc reading={reading} lens={@lens}/>
+          if @lens == :color { <Caution verdict={verdict_of(reading)}/> }
         }
       </KilnView>
       <p class="muted caption">{@lens.meaning}</p>

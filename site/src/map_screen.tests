@@ -1,6 +1,6 @@
 import test_tabs { css, open_tab }
 import ./book { Book }
-import ./helpers { cracked_pot, daily_book, day, fired_pot, pot, small_kiln }
+import ./helpers { cracked_pot, daily_book, day, fired_pot, pot, run_of, small_kiln }
 import ./marks { set_mark }
 import ./page_helpers { click_spot, load_of, open_book, shelf_figures, small_book, spot_label }
 import ./pots { Pot }
@@ -45,7 +45,8 @@ test "the arrow keys move among the spots, and on to the next shelf" {
 
 test "a spot's panel gives its figures, and the pots behind them" {
   tab = open_book(small_book())
-  expect tab.texts(css(".tally li")) == ["1 proven", "7 thin", "? 8 unknown"]
+  expect tab.texts(css(".tally li"))
+    == ["1 proven", "0 slipping", "0 prone to faults", "7 thin", "? 8 unknown"]
   expect tab.texts(css(".best-spots button")) == ["1-A1"]
   tab.click("1-A1")
   expect tab.texts(css(".figures dd")) == ["87", "14%", "2", "1"]
@@ -206,4 +207,20 @@ test "a map leaves out the logged pots of its own period and batch, and gives th
   tab.type("Glaze batch", "A")
   tab.type("Period", "Before the repair of Feb 1, 2020")
   expect tab.texts(css(".left-out li")) == ["Gray Pot at 1-A1, Jan 1, 2020 Firing: Wet wood"]
+}
+
+test "the color view marks the spots that are slipping or prone to faults, and counts them" {
+  cracked = List.filled(2, cracked_pot("2-B4", :jade)) + List.filled(2, cracked_pot("1-A4", :jade))
+  tab = open_book(daily_book(run_of(6, :jade) + run_of(2, :olive) + cracked))
+  expect tab.texts(css(".tally li"))[..3] == ["0 proven", "1 slipping", "2 prone to faults"]
+  expect tab.count(css(".spot .caution")) == 3
+  for (spot, kind) in [("1-A1", "slipping"), ("1-A4", "faulty"), ("2-B4", "faulty")] {
+    expect tab.is_visible(css("[data-spot='{spot}'] [data-caution={kind}] svg"))
+  }
+}
+
+test "the example's 4-C3 is green, but marked as prone to faults" {
+  tab = open_tab("/")
+  expect tab.texts(css("[data-spot='4-C3'] .disc")) == ["95"]
+  expect tab.is_visible(css("[data-spot='4-C3'] [data-caution=faulty]"))
 }

@@ -28,6 +28,7 @@ test "a firing stays set aside through a reload and a backup, until it's counted
   first_reading = "1-A1: Prone to faults, color 70, faults 33%"
   tab = open_book(wet_wood_book())
   expect spot_label(tab, "1-A1") == first_reading
+  expect tab.is_visible(css("[data-spot='1-A1'] [data-caution=faulty]"))
   tab.visit("/firings/3")
   set_aside(tab, "this firing", " Wet wood ")
   tab.reload()

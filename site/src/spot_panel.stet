@@ -4,6 +4,7 @@ import ./evidence { LeftOut, Reading, Sample, Verdict, nearness, reading_at, ver
 import ./glaze
 import ./kiln { Kiln, Spot }
 import ./kiln_view { Disc, UnknownDisc }
+import ./lenses { Caution }
 import ./marks { Mark }
 import ./pot_figure { PotFigure }
 import ./pots { Shade }
@@ -103,6 +104,8 @@ fn merit(proven: Reading) -> Int {
 pub view KilnSummary(kiln: Kiln, samples: [Sample], on.pick: Spot) {
   live readings = kiln.spots().filter_map(spot => reading_at(samples, spot))
   live proven = @readings.filter(it => it.is_proven()).sorted_by(it => -merit(it))
+  live slipping_count = @readings.count(it => verdict_of(it) == :slipping)
+  live faulty_count = @readings.count(it => verdict_of(it) == :faulty)
   live thin_count = @readings.count(it => it.is_thin())
 
   <aside class="card stack panel" aria-label="Summary">
@@ -113,6 +116,14 @@ pub view KilnSummary(kiln: Kiln, samples: [Sample], on.pick: Spot) {
     <ul class="tally">
       <li>
         <Disc color={glaze.color_of(:jade)} data-verdict="proven">""</Disc>"{@proven.size} proven"
+      </li>
+      <li>
+        <Disc color={glaze.color_of(:jade)}><Caution verdict={:slipping}/></Disc>
+        "{@slipping_count} slipping"
+      </li>
+      <li>
+        <Disc color={glaze.color_of(:jade)}><Caution verdict={:faulty}/></Disc>
+        "{@faulty_count} prone to faults"
       </li>
       <li>
         <Disc color={glaze.color_of(:green)} data-verdict="thin">""</Disc>"{@thin_count} thin"
