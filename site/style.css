@@ -226,6 +226,9 @@ header .row, header select { max-width: 100% }
 
 dialog:has(form) { width: min(34rem, 100vw - 1.5rem); max-width: none }
 
+/* A table's cell would cut a reason short, and pass its alignment on to a dialog. */
+td.reasons, td dialog { white-space: normal; text-align: start }
+
 .pair { display: grid; grid-template-columns: repeat(2, minmax(0, 1fr)); gap: 0.8rem 1rem }
 
 .forms { display: grid; grid-template-columns: repeat(auto-fit, minmax(3.9rem, 1fr)); gap: 0.2rem }

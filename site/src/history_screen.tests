@@ -113,3 +113,15 @@ test "a batch with no pots is listed while it's marked, even if there are no fir
   tab.click("Count again: batch B")
   expect tab.count(css("tbody tr")) == firings
 }
+
+test "the last of many batches can be reached, past rows with long reasons" {
+  var book = daily_book(run_of(1, :jade))
+  for number in 1..=60 {
+    set_mark(edit book, :batch("B{number}"), "Mixed far too thin. ".repeat(number % 4 + 1))
+  }
+
+  tab = open_book(book, address: "/firings?ledger=batches")
+  for _ in 0..12 { tab.scroll_by(css("main"), 0.0, 700.0) }
+  tab.click("Count again: batch B60")
+  expect tab.texts(css("tbody tr > :first-child")).has("B59") and not tab.is_visible("B60")
+}

@@ -155,7 +155,7 @@
 
   & :global(.pot path) { pointer-events: auto }
   & :global(.valuable path) { stroke: var(--gold); stroke-width: 2px; vector-effect: non-scaling-stroke }
-  & :global(.set-aside .pot) { opacity: 0.4 }
+  & :global(.set-aside .pot) { opacity: 0.5 }
   & :global(.caution) {
     @container (max-width: 36rem) { inset: -0.35em -0.3em auto auto; font-size: 0.85em }
   }

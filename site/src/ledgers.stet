@@ -181,10 +181,10 @@ pub view BatchTable(book: Book) {
   live columns = [
     column("name", "Glaze batch"),
     column("colors", "Colors", has_data: false),
-    column("pots", "Pots logged", numeric: true),
-    column("score", "Color", numeric: true),
-    column("harmed", "Harmed in firing", numeric: true),
-    column("against_usual", "Against usual", numeric: true),
+    column("pots", "Pots logged", width: 116, numeric: true),
+    column("score", "Color", width: 84, numeric: true),
+    column("harmed", "Harmed in firing", width: 148, numeric: true),
+    column("against_usual", "Against usual", width: 140, numeric: true),
     set_aside_column(),
     actions_column("Set aside or count again", width: 132),
   ]
@@ -207,7 +207,6 @@ pub view BatchTable(book: Book) {
     view cell(row, field) {
       match field {
         "colors" => <ShadeBar
-          style.min-width="10rem"
           amount_of={shade => @tallies.get(row.batch)?.count_of(shade) else 0}
         />
         "against_usual" => <UsualFigure
