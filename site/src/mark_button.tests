@@ -187,3 +187,24 @@ test "a marked batch with no pots keeps its spelling, but a new pot doesn't star
   tab.click("Add")
   expect tab.texts(css(".batch-warning")) == ["Batch Pine ash is set aside: Dull"]
 }
+
+test "holding Enter in the form doesn't go on to count the firing again" {
+  tab = open_book(small_book(), address: "/firings/2")
+  tab.click("Set aside: this firing")
+  tab.type("Reason", "Wet wood")
+  tab.key_down("enter")
+  tab.key_repeat("enter")
+  tab.key_up("enter")
+  expect tab.is_visible("This firing is set aside: Wet wood")
+  tab.press("enter")
+  expect saved_book(tab) == small_book()
+}
+
+test "a double click doesn't count the batch that moves up under the pointer" {
+  var book = daily_book(run_of(1, :jade))
+  set_mark(edit book, :batch("B"), "Dull")
+  set_mark(edit book, :batch("C"), "Runny")
+  tab = open_book(book, address: "/firings?ledger=batches")
+  tab.double_click("Count again: batch B")
+  expect saved_book(tab).batches_set_aside.keys() == ["C"]
+}
