@@ -3,13 +3,15 @@
 import ./book { Book, Firing, Period, Repair, order_of, sorted_by_position }
 import ./evidence { Sample, samples_in }
 import ./kiln { Spot }
-import ./loads { Load }
+import ./loads { Load, PotId }
+import ./marks { counted }
 import ./planner
 import ./pots { Fault, Pot }
 import ./prospects { prospects_of }
 import ./shifts { Change, Measure, around }
 import ./standards {
-  compared_results, is_fair_report, result_of, results_in, results_of, was_harmed, was_logged,
+  compared_results, is_fair_report, is_unmarked, is_what_counts, result_of, results_in, results_of,
+  was_harmed, was_logged,
 }
 import ./tally { Tally }
 
@@ -23,7 +25,10 @@ spec fn are_alike_pots(a: Pot, b: Pot) -> Bool {
 }
 
 spec fn are_alike_loads(a: Load, b: Load) -> Bool {
-  (these, those) = (a.pots.entry_list(), b.pots.entry_list())
+  are_alike_entries(a.pots.entry_list(), b.pots.entry_list())
+}
+
+spec fn are_alike_entries(these: [MapEntry<PotId, Pot>], those: [MapEntry<PotId, Pot>]) -> Bool {
   these.size == those.size
     and (every i in 0..these.size {
       these[i].key == those[i].key and are_alike_pots(these[i].value, those[i].value)
@@ -33,7 +38,10 @@ spec fn are_alike_loads(a: Load, b: Load) -> Bool {
 spec fn are_alike_firings(a: [Firing], b: [Firing]) -> Bool {
   a.size == b.size
     and (every i in 0..a.size {
-      a[i].id == b[i].id and a[i].date == b[i].date and are_alike_loads(a[i].load, b[i].load)
+      a[i].id == b[i].id
+        and a[i].date == b[i].date
+        and a[i].set_aside == b[i].set_aside
+        and are_alike_loads(a[i].load, b[i].load)
     })
 }
 
@@ -46,8 +54,10 @@ pub proof fn maps_are_the_same(a: Book, b: Book, period: Period, batch: Str?) {
   require are_alike_books(a, b)
   claim identical(samples_in(a, period, batch: batch), samples_in(b, period, batch: batch))
 
-  periods_are_alike(a, b, period)
-  results_are_the_same(a.firings_in(period), b.firings_in(period), batch)
+  (these, those) = (counted(a, batch: batch), counted(b, batch: batch))
+  what_counts_is_alike(a, b, these, those, batch)
+  periods_are_alike(these, those, period)
+  results_are_the_same(these.firings_in(period), those.firings_in(period), batch)
 }
 
 pub proof fn shifts_are_the_same(
@@ -94,9 +104,10 @@ pub proof fn recommendations_are_the_same(a: Book, b: Book) {
     identical(first, second)
   }
 
-  same_periods(a, b)
+  what_counts_is_alike(a, b, counted(a), counted(b), none)
+  same_periods(counted(a), counted(b))
   maps_are_the_same(a, b, a.latest_period(), none)
-  if a.fired_periods().last_where(period => period < a.latest_period()) is some(previous) {
+  if counted(a).fired_periods().last_where(period => period < a.latest_period()) is some(previous) {
     maps_are_the_same(a, b, previous, none)
   }
 }

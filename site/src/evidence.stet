@@ -85,7 +85,7 @@ pub fn left_out_of(book: Book, period: Period, batch: Str? = none) -> List<LeftO
 
 // Gives what's known of the kiln as it is now, which is what the next load goes by.
 pub fn recent_samples(book: Book) -> List<Sample> {
-  claim identical(result, results_in(fired_since_repair(book), none))
+  claim identical(result, results_in(fired_since_repair(counted(book)), none))
 
   samples_in(book, book.latest_period())
 }
@@ -264,7 +264,7 @@ pub proof fn verdicts_are_deserved(samples: [Sample], spot: Spot) {
 // The same, from a book's pots all the way to its map, for any period and any glaze batch.
 pub proof fn map_goes_by_pots(book: Book, period: Period, batch: Str?, spot: Spot) {
   spec verdict = verdict_of(reading_at(samples_in(book, period, batch: batch), spot))
-  spec firings = fired_in(book, period)
+  spec firings = fired_in(counted(book, batch: batch), period)
   claim (verdict == :unknown) == not has_pot_near(firings, batch, spot)
   claim (verdict == :proven) == deserves_proven(results_in(firings, batch), spot)
   claim (verdict == :slipping) == deserves_slipping(results_in(firings, batch), spot)
@@ -277,7 +277,7 @@ pub proof fn map_goes_by_pots(book: Book, period: Period, batch: Str?, spot: Spo
 
 // The harm: every fault from a firing is in its spot's share of faults, and nothing else is.
 pub proof fn every_fault_counts(book: Book, period: Period, batch: Str?, spot: Spot) {
-  spec harm = harm_near(fired_in(book, period), batch, spot)
+  spec harm = harm_near(fired_in(counted(book, batch: batch), period), batch, spot)
   claim if reading_at(samples_in(book, period, batch: batch), spot) is some(reading) {
     is_rounded(reading.fault_percent(), 100 * harm, reading.weight())
   } else {
@@ -285,7 +285,7 @@ pub proof fn every_fault_counts(book: Book, period: Period, batch: Str?, spot: S
   }
 
   verdicts_are_deserved(samples_in(book, period, batch: batch), spot)
-  faults_are_harmed_pots(fired_in(book, period), batch, spot)
+  faults_are_harmed_pots(fired_in(counted(book, batch: batch), period), batch, spot)
 }
 
 // How much of the missing green one trouble accounts for.

@@ -3,6 +3,7 @@
 import ./book { Book, Firing, Period, order_of, sorted_by_position }
 import ./evidence { Sample, reading_at, samples_in, verdict_of }
 import ./kiln { Spot }
+import ./marks { counted }
 import ./pots { Pot }
 import ./standards {
   by_date, came_out_well, ends_badly, fired_in, in_period, is_good_result, results_in, results_of,
@@ -31,15 +32,16 @@ spec fn is_later(firings: [Firing], a: Int, b: Int) -> Bool {
   firings[a].date > firings[b].date or (firings[a].date == firings[b].date and a > b)
 }
 
-// `latest` and `previous` are where the firings of those two pots are in the book.
+// `latest` and `previous` are where the firings of those two pots are among those that count.
 pub proof fn bad_spots_are_never_proven(
-  book: Book,
+  whole: Book,
   period: Period,
   batch: Str?,
   spot: Spot,
   latest: Int,
   previous: Int,
 ) {
+  spec book = counted(whole, batch: batch)
   spec firings = book.firings
 
   require 0 <= latest < firings.size, 0 <= previous < firings.size
@@ -51,7 +53,7 @@ pub proof fn bad_spots_are_never_proven(
 
   require went_badly(firings[latest], spot), went_badly(firings[previous], spot)
 
-  claim verdict_of(reading_at(samples_in(book, period, batch: batch), spot)) != :proven
+  claim verdict_of(reading_at(samples_in(whole, period, batch: batch), spot)) != :proven
 
   order = order_of(firings.map(it => it.date), firings.size)
   sorted_by_position(book, order)
@@ -70,5 +72,5 @@ pub proof fn bad_spots_are_never_proven(
     prove ends_badly(results_in(fired_in(book, period), batch), spot)
   }
 
-  evidence.map_goes_by_pots(book, period, batch, spot)
+  evidence.map_goes_by_pots(whole, period, batch, spot)
 }

@@ -206,9 +206,7 @@ pub view BatchTable(book: Book) {
   <data_table.Table table={@table} label="Glaze batches">
     view cell(row, field) {
       match field {
-        "colors" => <ShadeBar
-          amount_of={shade => @tallies.get(row.batch)?.count_of(shade) else 0}
-        />
+        "colors" => <ShadeBar amount_of={shade => @tallies.get(row.batch)?.count_of(shade) else 0}/>
         "against_usual" => <UsualFigure
           figure={row.against_usual}
           is_set_aside={book.batches_set_aside.has(row.batch)}

@@ -120,6 +120,9 @@ pub fn Load.remove(edit self, id: PotId) {
 }
 
 pub fn Load.filter(self, keeps: fn(Pot) -> Bool) -> Load {
+  claim result.kiln == @kiln
+  claim identical(result.pots.entry_list(), @pots.entry_list().filter(it => keeps(it.value)))
+
   var kept = copy self
   kept.pots.retain((_, pot) => keeps(pot))
   kept

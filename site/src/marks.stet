@@ -2,6 +2,7 @@
 import ./book { Book, Firing, FiringId }
 import ./loads { PotId }
 import ./pots { Pot, Reason }
+import ./standards { is_unmarked, is_what_counts }
 
 pub type BatchName = Text where it.size > 0
 
@@ -42,6 +43,8 @@ pub data Mark { scope: Scope, reason: Reason }
 
 // Lists the marks that keep a fired pot off the map of one batch, or of all of them.
 pub fn marks_over(book: Book, firing: Firing, pot: Pot, batch: Str? = none) -> List<Mark> {
+  claim (result.size == 0) == (firing.set_aside is none and is_unmarked(book, pot, batch))
+
   var marks = List<Mark>()
   if firing.set_aside is some(reason) { marks.push(Mark { scope: :firing, reason }) }
   if batch != pot.batch and book.batches_set_aside.get(pot.batch) is some(reason) {
@@ -63,6 +66,8 @@ pub fn set_aside_count(book: Book, firing: Firing) -> Int {
 // Gives the book as it would be if the set-aside firings were deleted, and the other set-aside pots
 // removed. A batch's own map passes that batch, whose mark is then ignored.
 pub fn counted(book: Book, batch: Str? = none) -> Book {
+  claim is_what_counts(result, book, batch)
+
   firings = book.firings.filter(firing => firing.set_aside is none).map(firing => Firing {
     ..firing,
     load: firing.load.filter(

@@ -3,6 +3,7 @@ import ./book { Book }
 import ./evidence { nearness }
 import ./kiln { Centimeters, Kiln, Spot }
 import ./loads { Load, PotId }
+import ./marks { counted }
 import ./pots { Pot, Role }
 import ./prospects { Prospect, prospects_of }
 import ./standards {
@@ -14,6 +15,7 @@ part proofs/planner
 // Recommends places for the book's next load, by what the book itself knows of each spot.
 pub fn recommend(edit book: Book) {
   spec before = old book.next_load
+  spec known = counted(old book)
 
   // Nothing changes but where the pots of the next load stand, and none that was placed by hand
   // moves.
@@ -37,8 +39,8 @@ pub fn recommend(edit book: Book) {
     every spot: Spot {
       if pot.role == :valuable
           and could_have(before, book.next_load, id, spot)
-          and is_proven_now(old book, spot) {
-        pot.spot is some(own) and is_proven_now(old book, own)
+          and is_proven_now(known, spot) {
+        pot.spot is some(own) and is_proven_now(known, own)
       }
     }
   }
@@ -48,8 +50,8 @@ pub fn recommend(edit book: Book) {
     every spot: Spot {
       if pot.role == :valuable
           and could_have(before, book.next_load, id, spot)
-          and is_promising_now(old book, spot) {
-        pot.spot is some(own) and not is_slipping_now(old book, own)
+          and is_promising_now(known, spot) {
+        pot.spot is some(own) and not is_slipping_now(known, own)
       }
     }
   }
@@ -62,9 +64,9 @@ pub fn recommend(edit book: Book) {
           and could_have(before, book.next_load, id, spot)
           and pot.spot is some(own)
           and not is_left_for_taller(before, spot, own) {
-        (is_unknown_now(old book, own) or not is_unknown_now(old book, spot))
-          and (is_unknown_now(old book, own)
-            or weight_now(old book, own) <= weight_now(old book, spot)
+        (is_unknown_now(known, own) or not is_unknown_now(known, spot))
+          and (is_unknown_now(known, own)
+            or weight_now(known, own) <= weight_now(known, spot)
             or has_test_near(book.next_load, id, spot))
       }
     }
@@ -80,8 +82,7 @@ pub fn recommend(edit book: Book) {
           and (rival.role != :valuable or rival.height < piece.height)
           and rival.spot is some(taken)
           and before.kiln.fits(piece.height, taken) {
-        piece.spot is some(own)
-          and (is_proven_now(old book, own) or not is_proven_now(old book, taken))
+        piece.spot is some(own) and (is_proven_now(known, own) or not is_proven_now(known, taken))
       }
     }
   }

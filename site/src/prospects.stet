@@ -23,18 +23,18 @@ pub fn prospects_of(book: Book) -> List<Prospect> {
   }
 
   claim every it in result {
-    (it.verdict == :proven) == is_proven_now(book, it.spot)
-      and (it.verdict == :slipping) == is_slipping_now(book, it.spot)
-      and (it.verdict == :promising) == is_promising_now(book, it.spot)
-      and (it.verdict == :unknown) == is_unknown_now(book, it.spot)
-      and it.weight == weight_now(book, it.spot)
+    (it.verdict == :proven) == is_proven_now(counted(book), it.spot)
+      and (it.verdict == :slipping) == is_slipping_now(counted(book), it.spot)
+      and (it.verdict == :promising) == is_promising_now(counted(book), it.spot)
+      and (it.verdict == :unknown) == is_unknown_now(counted(book), it.spot)
+      and it.weight == weight_now(counted(book), it.spot)
   }
 
   recent = recent_samples(book)
   prove every spot: Spot {
-    (every it in recent { not is_near(it.spot, spot) }) == is_unknown_now(book, spot)
+    (every it in recent { not is_near(it.spot, spot) }) == is_unknown_now(counted(book), spot)
   } by {
-    evidence.results_are_pots(fired_since_repair(book), none, spot)
+    evidence.results_are_pots(fired_since_repair(counted(book)), none, spot)
   }
 
   previous = counted(book).fired_periods().last_where(period => period < book.latest_period())

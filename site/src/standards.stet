@@ -24,6 +24,27 @@ pub spec fn fired_since_repair(book: Book) -> List<Firing> {
   by_date(book).filter(firing => book.repairs.all(repair => repair.date <= firing.date))
 }
 
+// What's set aside. `batch` is the map's own, if it's limited to one.
+
+pub spec fn is_unmarked(book: Book, pot: Pot, batch: Str?) -> Bool {
+  pot.set_aside is none and (book.batches_set_aside.get(pot.batch) is none or batch == pot.batch)
+}
+
+// `cut` is the book with its set-aside firings deleted, and its other set-aside pots removed.
+pub spec fn is_what_counts(cut: Book, book: Book, batch: Str?) -> Bool {
+  kept = book.firings.filter(firing => firing.set_aside is none)
+  identical(cut, Book { ..book, firings: cut.firings })
+    and cut.firings.size == kept.size
+    and (every i in 0..kept.size {
+      identical(cut.firings[i], Firing { ..kept[i], load: cut.firings[i].load })
+        and cut.firings[i].load.kiln == kept[i].load.kiln
+        and identical(
+          cut.firings[i].load.pots.entry_list(),
+          kept[i].load.pots.entry_list().filter(it => is_unmarked(book, it.value, batch)),
+        )
+    })
+}
+
 // A pot has a result once it has a spot and is logged. Only the firing's own faults are part of it.
 pub spec fn result_of(firing: FiringId, id: PotId, pot: Pot) -> Sample? {
   spot = pot.spot else return none

@@ -61,6 +61,54 @@ proof fn filtered_alike(book: Book, a: [Firing], b: [Firing], period: Period) {
   }
 }
 
+proof fn what_counts_is_alike(a: Book, b: Book, these: Book, those: Book, batch: Str?) {
+  require are_alike_books(a, b), is_what_counts(these, a, batch), is_what_counts(those, b, batch)
+  claim are_alike_books(these, those)
+
+  kept_firings_are_alike(a.firings, b.firings)
+  (first, second) =
+    (a.firings.filter(it => it.set_aside is none), b.firings.filter(it => it.set_aside is none))
+  prove every i in 0..first.size {
+    are_alike_loads(these.firings[i].load, those.firings[i].load)
+  } by {
+    kept_pots_are_alike(
+      a,
+      b,
+      first[i].load.pots.entry_list(),
+      second[i].load.pots.entry_list(),
+      batch,
+    )
+  }
+}
+
+proof fn kept_firings_are_alike(a: [Firing], b: [Firing]) {
+  require are_alike_firings(a, b)
+  claim are_alike_firings(
+    a.filter(it => it.set_aside is none),
+    b.filter(it => it.set_aside is none),
+  )
+
+  if a.size > 0 { kept_firings_are_alike(a[..a.size - 1], b[..b.size - 1]) }
+}
+
+proof fn kept_pots_are_alike(
+  a: Book,
+  b: Book,
+  these: [MapEntry<PotId, Pot>],
+  those: [MapEntry<PotId, Pot>],
+  batch: Str?,
+) {
+  require identical(a.batches_set_aside, b.batches_set_aside), are_alike_entries(these, those)
+  claim are_alike_entries(
+    these.filter(it => is_unmarked(a, it.value, batch)),
+    those.filter(it => is_unmarked(b, it.value, batch)),
+  )
+
+  if these.size > 0 {
+    kept_pots_are_alike(a, b, these[..these.size - 1], those[..those.size - 1], batch)
+  }
+}
+
 proof fn same_periods(a: Book, b: Book) {
   require are_alike_books(a, b)
   claim identical(a.fired_periods(), b.fired_periods())
@@ -76,15 +124,17 @@ proof fn comparisons_are_alike(a: Book, b: Book, repair: Repair) {
   claim are_alike_firings(around(a, repair).before, around(b, repair).before)
   claim are_alike_firings(around(a, repair).after, around(b, repair).after)
 
-  same_periods(a, b)
-  first_after = a.period_of(repair.date)
-  if a.fired_periods().last_where(period => period < first_after) is some(earlier) {
-    periods_are_alike(a, b, earlier)
+  (these, those) = (counted(a), counted(b))
+  what_counts_is_alike(a, b, these, those, none)
+  same_periods(these, those)
+  first_after = these.period_of(repair.date)
+  if these.fired_periods().last_where(period => period < first_after) is some(earlier) {
+    periods_are_alike(these, those, earlier)
   }
 
   // The same goes for the period after the repair.
-  if a.fired_periods().first_where(period => period >= first_after) is some(later) {
-    periods_are_alike(a, b, later)
+  if these.fired_periods().first_where(period => period >= first_after) is some(later) {
+    periods_are_alike(these, those, later)
   }
 }
 
