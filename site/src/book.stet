@@ -78,6 +78,7 @@ pub fn Book.fire(edit self, date: Date, note: Str) -> FiringId? {
     @firing(id) is some(firing)
       and firing.date == date
       and firing.note == note
+      and firing.set_aside is none
       and is_split(old @next_load, firing.load, @next_load)
   }
 
@@ -86,6 +87,7 @@ pub fn Book.fire(edit self, date: Date, note: Str) -> FiringId? {
     @firings.size == old @firings.size + 1
       and identical(@firings[..@firings.size - 1], old @firings)
       and @repairs == old @repairs
+      and identical(@batches_set_aside, old @batches_set_aside)
   }
 
   if @next_load.pots.all((_, pot) => pot.spot is none) { return none }

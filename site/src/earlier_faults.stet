@@ -90,7 +90,7 @@ pub proof fn shifts_are_the_same(
   }
 }
 
-fn recommended(book: Book) -> Load {
+pub fn recommended(book: Book) -> Load {
   var planned = copy book
   planner.recommend(edit planned)
   planned.next_load

@@ -119,8 +119,11 @@ pub fn Load.remove(edit self, id: PotId) {
   @pots.retain((other_id, _) => other_id != id)
 }
 
+// The two loads differ in nothing but their pots.
+pub spec fn has_same_frame(a: Load, b: Load) -> Bool { a.kiln == b.kiln and a.next_id == b.next_id }
+
 pub fn Load.filter(self, keeps: fn(Pot) -> Bool) -> Load {
-  claim result.kiln == @kiln
+  claim has_same_frame(result, self)
   claim identical(result.pots.entry_list(), @pots.entry_list().filter(it => keeps(it.value)))
 
   var kept = copy self

@@ -17,8 +17,21 @@ pub fn mark_on(book: Book, target: Target) -> Reason? {
   }
 }
 
+spec fn is_in_book(book: Book, target: Target) -> Bool {
+  match target {
+    :firing(id) => book.firing(id) is not none
+    :batch(_) => true
+    :pot(firing, id) => book.firing(firing) is some(found) and found.load.pots.has(id)
+  }
+}
+
 // With no reason, this takes the mark off. A firing or a pot that has gone is left alone.
 pub fn set_mark(edit book: Book, target: Target, reason: Reason?) {
+  claim mark_on(book, target) == (if is_in_book(old book, target) { reason } else { none })
+  claim every other: Target {
+    other == target or mark_on(book, other) == mark_on(old book, other)
+  }
+
   match target {
     :firing(id) => if edit book.firing(id) is some(firing) { firing.set_aside = reason }
     :batch(name) => if reason is some(given) {
