@@ -5,6 +5,7 @@ import ./evidence { Sample, nearness, own_weight, rounded_mean, sample_of, sampl
 import ./kiln { Spot, max_columns, max_rows, max_shelves }
 import ./marks { Scope, counted, marks_over }
 import ./pots { Pot }
+import ./standards { color_near, colored_weight_near, is_fair_color, is_near, is_rounded }
 
 const fewest_pots = 6
 const suspect_figure = -20
@@ -72,11 +73,31 @@ fn maps_of(book: Book, periods: [Period]) -> Map<Period, Pools> {
   Map.of(periods, period => (period, pools_of(samples_of(counting.firings_in(period)))))
 }
 
+fn pool_at(pools: Pools, spot: Spot) -> Pool { pools.get(spot) else Pool {} }
+
+spec fn is_pool_of(pools: Pools, samples: [Sample], spot: Spot) -> Bool {
+  pool_at(pools, spot).weight == colored_weight_near(samples, spot)
+    and pool_at(pools, spot).points == color_near(samples, spot)
+}
+
 fn pools_of(samples: [Sample]) -> Pools {
+  claim every spot: Spot { is_pool_of(result, samples, spot) }
+
   var pools = Map<Spot, Pool>()
-  for sample in samples {
+  for done, sample in samples {
+    invariant every spot: Spot { is_pool_of(pools, samples[..done], spot) }
+
     shade = sample.shade else continue
-    for spot in spots_near(sample.spot) {
+    near = spots_near(sample.spot)
+    for added, spot in near {
+      invariant every other: Spot {
+        is_pool_of(
+          pools,
+          if near[..added].has(other) { samples[..done + 1] } else { samples[..done] },
+          other,
+        )
+      }
+
       edit pool = pools.get_or_insert(spot, Pool {})
       pool.weight += nearness(sample.spot, spot)
       pool.points += nearness(sample.spot, spot) * shade.score
@@ -87,6 +108,11 @@ fn pools_of(samples: [Sample]) -> Pools {
 }
 
 fn spots_near(center: Spot) -> List<Spot> {
+  claim every spot: Spot { result.has(spot) == is_near(center, spot) }
+  claim every j in 0..result.size {
+    every i in 0..j { result[i] != result[j] }
+  }
+
   var spots = List<Spot>()
   for shelf in max(0, center.shelf - 1)..min(max_shelves, center.shelf + 2) {
     for row in max(0, center.row - 1)..min(max_rows, center.row + 2) {
@@ -107,13 +133,36 @@ fn gaps_of(own: [Sample], map: Pools, is_on_map: Bool) -> List<Int> {
 }
 
 fn usual_color(spot: Spot, map: Pools, share: Pools) -> Int? {
-  (all, own) = (map.get(spot) else Pool {}, share.get(spot) else Pool {})
+  (all, own) = (pool_at(map, spot), pool_at(share, spot))
   weight = all.weight - own.weight
   if weight < 2 * own_weight { return none }
   rounded_mean(all.points - own.points, weight)
 }
 
+// Taking a share off the totals gives just the color that a map of the other pots would show.
+pub proof fn usual_goes_by_the_others(all: [Sample], own: [Sample], others: [Sample], spot: Spot) {
+  require is_permutation(all, own + others)
+  claim if pools_of(all) returns map
+      and pools_of(own) returns share
+      and usual_color(spot, map, share) returns usual {
+    if colored_weight_near(others, spot) < 12 {
+      usual is none
+    } else {
+      is_fair_color(usual, others, spot)
+    }
+  }
+}
+
 fn figure_of(gaps: [Int]) -> Int? {
+  claim (result is none) == (gaps.size < 6)
+  claim if result is some(figure) {
+    if gaps.sum() < 0 {
+      is_rounded(-figure, -gaps.sum(), gaps.size)
+    } else {
+      is_rounded(figure, gaps.sum(), gaps.size)
+    }
+  }
+
   if gaps.size < fewest_pots { return none }
   total = gaps.sum()
   if total < 0 { -rounded_mean(-total, gaps.size) } else { rounded_mean(total, gaps.size) }
