@@ -16,14 +16,33 @@ proof fn firings_give_the_same(a: Firing, b: Firing, batch: Str?) {
   require a.id == b.id, are_alike_loads(a.load, b.load)
   claim identical(results_of(a, batch), results_of(b, batch))
 
-  (these, those) = (a.load.pots.entry_list(), b.load.pots.entry_list())
-  prove every i in 0..these.size {
-    identical(
-      result_of(a.id, these[i].key, these[i].value),
-      result_of(a.id, those[i].key, those[i].value),
-    )
-  } by {
-    pots_give_the_same(a.id, these[i].key, these[i].value, those[i].value)
+  entries_give_the_same(a.id, a.load.pots.entry_list(), b.load.pots.entry_list(), batch)
+}
+
+proof fn entries_give_the_same(
+  firing: Int,
+  a: [MapEntry<PotId, Pot>],
+  b: [MapEntry<PotId, Pot>],
+  batch: Str?,
+) {
+  require are_alike_entries(a, b)
+  claim identical(
+    a.filter_map(it => if batch is none or batch == it.value.batch {
+      result_of(firing, it.key, it.value)
+    } else {
+      none
+    }),
+    b.filter_map(it => if batch is none or batch == it.value.batch {
+      result_of(firing, it.key, it.value)
+    } else {
+      none
+    }),
+  )
+
+  if a.size > 0 {
+    last = a.size - 1
+    entries_give_the_same(firing, a[..last], b[..last], batch)
+    pots_give_the_same(firing, a[last].key, a[last].value, b[last].value)
   }
 }
 

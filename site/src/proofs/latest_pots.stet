@@ -77,8 +77,6 @@ proof fn last_firings_decide(
     and not is_good_result(own[own.size - 1])
     and not is_good_result(own[own.size - 2])
 
-  prove identical(firings, firings[..from] + firings[from..])
-
   // The results from `from` on are the last ones. They include two, and none is good.
   results_join(book, firings[..from], firings[from..], period, batch, spot)
   results_join(book, firings[from..last], firings[last..], period, batch, spot)
