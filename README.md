@@ -43,6 +43,12 @@ When the wood was wet or a glaze was mixed wrong, the results needn't count agai
 - **Against usual** helps to find the culprit. It takes a firing's or a named batch's colored pots, except those that some other mark covers. A pot's usual color is what its spot would show on its period's map of all batches, were that firing or batch set aside, and the pot is skipped if the colored pots there are absent or thin. The figure is the mean of each score minus its usual color, with halves rounded away from zero, or a dash with fewer than six pots. At −20 or lower it's flagged **Suspect,** unless it's already set aside.
 - **That's only a hint.** It can't tell a bad batch from a bad firing when the two coincide, and it sets nothing aside by itself.
 
+These weren't in the owner's words:
+
+- A period whose firings are all set aside can still be chosen on the map. It's drawn on their shelves, with every spot unknown.
+- A firing's or a batch's row gives its own reason, or else how many of its pots other marks cover. The table of pots gives every reason.
+- A new pot still starts in the latest batch that has pots, even if that's set aside. The next load and the log say so.
+
 Three rules must always hold:
 
 - A set-aside result never moves a map, a repair's comparison or a recommendation, except on its batch's own map.
@@ -68,10 +74,14 @@ These are proved for every input. The claims give the weights, scores and thresh
 
 - **No pot is on a shelf too low for it, and no spot has two pots.** That holds for the next load and for every past firing, however they're changed. A pot that fits an empty spot is never refused it. (loads.stet)
 - **Firing a load loses nothing.** Each placed pot goes into the new firing just as it was, with its spot, its batch and its marks of "Before". The others stay on the bench, and earlier firings are left alone. A load is fired exactly when some pot of it has a spot. (book.stet)
-- **A map pools each logged pot of its period and batch once, and no others.** A spot is unknown exactly when none of those pots stood near it. Its share of faults is their weighted mean, and its color is that of the colored ones, to the nearest whole number. (evidence.stet)
-- **Every fault from a firing counts against its spot,** with or without a color. Its pot is in the share of faults of each spot near it, and is logged and harmed in the totals. (evidence.stet, tally.stet)
+- **The pots that count are exactly those that no mark covers,** but for a batch's mark on its own map. The maps, comparisons and recommendations below are worked out from the book with the set-aside firings deleted and the other set-aside pots removed. (marks.stet)
+- **A set-aside result never moves a map's readings, a comparison or a recommendation.** They're the same for two books that differ only in their set-aside pots and firings, even in such a firing's date. Which shelves an earlier map draws is only tested. (set_aside.stet)
+- **Counting again gives back the very same book,** if nothing else was changed meanwhile, and putting one mark on or taking it off changes no other. Firing a load and recommending change no mark. That the page's forms don't is only tested. (set_aside.stet, marks.stet)
+- **A usual color is what the other pots' map would show,** or none if they're thin, though it's worked out by taking some pots off their period's totals. The mean of the differences has its halves rounded away from zero, and is a dash exactly with fewer than six. Choosing the pots, taking each difference and flagging a suspect are only tested. (usual.stet)
+- **A map pools each logged pot of its period and batch that counts once, and no others.** A spot is unknown exactly when none of those pots stood near it. Its share of faults is their weighted mean, and its color is that of the colored ones, to the nearest whole number. (evidence.stet)
+- **Every fault from a firing counts against its spot,** with or without a color, unless its pot is set aside. The pot is in the share of faults of each spot near it, and set aside or not, is logged and harmed in the totals. (evidence.stet, tally.stet)
 - **A spot is called proven exactly when it meets the standard above,** so never without two green, sound pots of its own. It's slipping exactly when only its two latest pots keep it from being proven, and thin exactly when its evidence is. It's promising exactly when it isn't thin and has a proven spot's figures, but not its record. The choice among the other three verdicts is only tested. (evidence.stet)
-- **A spot is never called proven when its own two latest logged pots both came out badly,** in whatever order the firings were added. (latest_pots.stet)
+- **A spot is never called proven when its own two latest logged pots that count both came out badly,** in whatever order the firings were added. (latest_pots.stet)
 - **A fault from before the firing never counts against a spot.** Two books that differ only in their fired pots' marks of "Before" have the same maps, shifts and recommendations, and those marks change no total of a firing or a batch. That the marks on waiting pots don't move them is only tested. (earlier_faults.stet)
 - **Recommending goes by every spot of the kiln, and only the pots since the last repair make one proven or known.** It changes nothing but where the next load's pots stand, and moves none that was placed by hand. Below, any other pot *could have* each spot that it fits, unless that's held by a pot that was placed by hand, by one whose role chooses earlier, or by one of its own role that's at least as tall. (planner.stet)
   - No pot waits on the bench if it could have a spot. So a valuable piece never waits while a test or everyday ware is recommended a spot that it fits.
@@ -88,12 +98,13 @@ These are only tested:
 - That a test passes over an unknown spot only if a taller pot does need it, that tests stand apart from each other, that no pot waits for a spot whose holder could move and lose nothing, and that as many valuable pieces go in, and onto proven spots, as any packing could manage. These run on made-up books (made_up.tests).
 - Which of the spots that are left a pot prefers, including the first guess from before a repair.
 - That the map and the next load show the verdicts that a plain count of the pots gives, with a question mark for unknown (plain_map.tests). The other figures on the page are compared with answers that were worked out by hand.
+- That each figure against usual is what setting that firing or batch aside would show on a plain map (plain_map.tests), and that each logged pot is either on its map or listed apart (marks.tests).
 - That the next load's shelves change no earlier map and no repair's finding.
 - The forms, the log's keys, dragging, Undo, two tabs at once, backups, the rescue of a damaged book, and the warning of unsaved work.
 
 These are checked as the page runs, and the checks are tested:
 
-- A saved book or a backup is refused if it has a pot on too low a shelf or two in one spot, and a backup also if two firings or two repairs share an id.
+- A saved book or a backup is refused if it has a pot on too low a shelf or two in one spot, a blank reason or a mark on "No batch", and a backup also if two firings or two repairs share an id.
 - A past firing's shelves can't be changed so that one of its pots no longer fits.
 - The forms refuse a date in the future.
 
@@ -101,7 +112,7 @@ These are checked as the page runs, and the checks are tested:
 
 ## The code
 
-In site/src, the rules are kiln, pots, loads, book, evidence, shifts, prospects, planner, edits and tally, which have no vars or views. standards, earlier_faults and latest_pots are there for the claims, and proofs/ has the lemmas. studio has the saved book and Undo, damaged_book keeps one that can't be read, example makes the first visit's book, and the rest draws the page.
+In site/src, the rules are kiln, pots, loads, book, marks, evidence, shifts, prospects, planner, usual, edits and tally, which have no vars or views. standards, earlier_faults, latest_pots and set_aside are there for the claims, and proofs/ has the lemmas. studio has the saved book and Undo, damaged_book keeps one that can't be read, example makes the first visit's book, and the rest draws the page.
 
 It uses Stet's look, data tables, dialogs, toasts, tabs, tooltips, combobox, shortcuts, icons, file button, undo and dragging. It leaves out these:
 
