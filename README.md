@@ -24,7 +24,7 @@ The owner has settled each of these.
 
 A first visit opens a made-up studio's book. **Start your own** asks for your kiln's shelves.
 
-1. **Next load.** Add your pots, each as valuable, everyday or a test, and press **Recommend places**. To place one yourself, drag it, or choose it and then a spot. Then press **Fire this load**.
+1. **Next load.** Add your pots, each as valuable, everyday or a test, and press **Recommend places**. To place one yourself, drag it, or choose it and then a spot. The kiln has the map's marks for spots that are slipping or prone to faults. Then press **Fire this load**.
 2. **Firings.** Give each pot its color and faults. The keys 1 to 6 and N are quicker, and work whenever no dialog is open. Firings from before you had the book can be logged here too.
 3. **Map.** Choose a spot to see its verdict and the pots behind it. The color view marks the spots that are slipping or prone to faults. The map can be limited to one glaze batch, or show an earlier period.
 4. **Repairs.** Log one, and compare the kiln before and after it.
@@ -54,6 +54,23 @@ Three rules must always hold:
 - A set-aside result never moves a map, a repair's comparison or a recommendation, except on its batch's own map.
 - Setting aside loses nothing: counting again gives back every figure exactly.
 - Nothing is set aside or counted again unless someone asks.
+
+## Firing a pot again
+
+**Fire again** is in the log of every pot of a past firing, logged or not. Each press puts one pot on the next load's bench, and says so. The log stays on the same pot.
+
+- **It keeps its name, form, height, role, glaze batch and faults.** It has no spot and no color, and isn't placed by hand. One that's too tall for every shelf goes on the bench all the same.
+- **The two entries aren't linked.** Changing or deleting one leaves the other alone, and each is a pot in the totals once it's fired.
+
+These weren't in the owner's words:
+
+- All its faults are now from "Before", even those that the earlier firing gave it, since they mustn't count against its next spot. They still count against the spot where they happened.
+- Its own mark of "Set aside" stays with the earlier entry, as its firing's does, so its new result counts. Its batch's mark covers it like any other pot of that batch.
+
+Two rules must always hold:
+
+- "Fire again" changes no past firing, no map and no repair's comparison.
+- It adds exactly one pot to the bench, and leaves the rest of the next load as it was.
 
 ## Where the brief was open
 
