@@ -2,7 +2,7 @@
 import json { Json }
 import time { Date }
 import ./kiln { Kiln, Spot }
-import ./loads { Load, is_split }
+import ./loads { Load, PotId, Refusal, is_split }
 import ./pots { Reason }
 import ./standards { by_date, fired_in }
 
@@ -93,6 +93,12 @@ pub fn Book.fire(edit self, date: Date, note: Str) -> FiringId? {
   if @next_load.pots.all((_, pot) => pot.spot is none) { return none }
   placed = @next_load.take_placed()
   @add_firing(date, note, placed)
+}
+
+// Puts a fired pot on the bench, as a new entry that isn't linked to the old one.
+pub fn Book.fire_again(edit self, firing: FiringId, id: PotId) -> ignorable PotId {
+  fired = @firing(firing)?.load.pots.get(id) else fail Refusal.no_such_pot
+  @next_load.add(fired.for_refiring())
 }
 
 pub fn Book.add_repair(edit self, date: Date, note: Str) -> ignorable RepairId {

@@ -1,4 +1,4 @@
-import ./helpers { day, pot, small_kiln }
+import ./helpers { at, daily_book, day, fired_pot, pot, small_kiln }
 import ./pots { Pot }
 
 test "firing takes the placed pots, and leaves those on the bench" {
@@ -30,4 +30,26 @@ test "periods go by date and not by the order of logging, and a repair's own day
   expect book.firings_in(0).map(firing => firing.id) == [2]
   expect book.firings_in(2).map(firing => firing.id) == [3, 1]
   expect book.latest_period() == 3
+}
+
+test "a pot that's fired again keeps what it is and its faults, and nothing else of its firing" {
+  plain = Pot { name: "Willow", form: :bottle, height: 26, role: :valuable, batch: "Oak ash" }
+  var fired = Pot { ..plain, spot: at("1-B2"), is_pinned: true, shade: :milky, set_aside: "Thin" }
+  fired.mark(:crack, :firing)
+  fired.mark(:warp, :before)
+  var book = daily_book([fired])
+  id = book.fire_again(1, 1)
+
+  var waiting = copy plain
+  waiting.mark(:crack, :before)
+  waiting.mark(:warp, :before)
+  expect book.next_load.pots.values() == [waiting] and book.next_load.pots.has(id)
+  expect book.firings == daily_book([fired]).firings
+}
+
+test "a pot that has gone, alone or with its firing, isn't fired again" {
+  var book = daily_book([fired_pot("1-A1", :straw)])
+  expect book.fire_again(1, 2) fails Refusal.no_such_pot
+  expect book.fire_again(2, 1) fails Refusal.no_such_pot
+  expect book == daily_book([fired_pot("1-A1", :straw)])
 }

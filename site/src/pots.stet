@@ -90,6 +90,13 @@ pub fn Pot.is_harmed(self) -> Bool { not @faults_from(:firing).is_empty() }
 // A broken pot often gets no color, so a fault from the firing is enough.
 pub fn Pot.is_logged(self) -> Bool { @shade is not none or @is_harmed() }
 
+// The same pot, ready for another firing. Whatever harmed it is now from before that firing, and
+// the reason for setting its last result aside says nothing of its next.
+pub fn Pot.for_refiring(self) -> Pot {
+  faults = Map.of(@faults.keys(), fault => (fault, Origin.before))
+  Pot { name: @name, form: @form, height: @height, role: @role, batch: @batch, faults }
+}
+
 // Makes several pots like this one, and numbers their names. A single pot keeps its name.
 pub fn Pot.series(self, count: Int) -> List<Pot> {
   if count == 1 { return [self] }
