@@ -161,7 +161,15 @@ test "a color's key works once the pot has been moved by the list of spots" {
 }
 
 test "the keys go on working after each control that's used while logging" {
-  clicks = each("Spot", "Gray", "Crack: Before", "Edit|Cancel", "Gray|Undo", "Gray|Undo|Redo")
+  clicks = each(
+    "Spot",
+    "Gray",
+    "Crack: Before",
+    "Fire again",
+    "Edit|Cancel",
+    "Gray|Undo",
+    "Gray|Undo|Redo",
+  )
   tab = open_fresh_firing()
   click_spot(tab, "1-A4")
   for control in clicks.split('|') {

@@ -1,6 +1,7 @@
 import test_tabs { BrowserTab, css, open_tab, wait }
 import ./book { Book }
-import ./helpers { pot }
+import ./helpers { daily_book, pot, run_of }
+import ./marks { set_mark }
 import ./page_helpers { click_pot, click_spot, load_of, open_book, small_book, spot_label }
 import ./pots { Pot }
 
@@ -150,4 +151,22 @@ test "a load that another tab has just fired isn't fired again" {
   first.click("Firings")
   expect first.texts(css("hgroup p")) == ["6 pots in 3 firings"]
   expect second.is_visible("No pot is in the kiln now, so nothing was fired.")
+}
+
+test "a slipping spot has the map's mark, with or without a pot, and goes by the pots that count" {
+  var book = daily_book(run_of(6, :jade) + run_of(2, :olive))
+  mark = css("[data-spot='1-A1'] [data-caution=slipping] svg")
+  tab = open_book(book, address: "/load")
+  expect tab.is_visible(mark) and tab.count(css(".caution")) == 1
+  click_spot(tab, "1-A1")
+  tab.click("Add")
+  expect spot_label(tab, "1-A1") == "1-A1: Bowl. Slipping" and tab.is_visible(mark)
+  set_mark(edit book, :firing(8), "Wet wood")
+  expect open_book(book, address: "/load").count(css(".caution")) == 0
+}
+
+test "the example's 4-C3 is marked as prone to faults, and 3-A4 isn't marked" {
+  tab = open_tab("/load")
+  expect tab.is_visible(css("[data-spot='4-C3'] [data-caution=faulty] svg"))
+  expect tab.is_visible(spot("3-A4")) and tab.count(css("[data-spot='3-A4'] .caution")) == 0
 }

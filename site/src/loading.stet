@@ -4,6 +4,7 @@ import ./evidence { Reading, reading_at, recent_samples, verdict_of }
 import ./glaze
 import ./kiln { Spot }
 import ./kiln_view { Disc, KilnView, UnknownDisc, spot_under }
+import ./lenses { Caution }
 import ./load_panel { HeldPot, LoadFigures, PotList, move_pot }
 import ./loads { Load, PotId }
 import ./pot_dialog { Subject }
@@ -71,6 +72,7 @@ pub view Loading(load: Load, on.edit: Subject) {
         if load.pot_at(spot) is some(id) {
           <StandingPot pot={load.pots[id]} on.pointerdown={@drag.begin(id, event.handle)}/>
         }
+        <Caution verdict={@verdicts[spot]}/>
       }
     </KilnView>
     <aside class="card stack panel" aria-label="Pots to load">

@@ -4,15 +4,11 @@ import ./book { Book }
 import ./helpers { at, cracked_pot, daily_book, pot, run_of }
 import ./marks { set_mark }
 import ./page_helpers {
-  click_spot, map_label_at, offer_backup, open_book, set_aside, small_book, spot_label,
+  click_spot, map_label_at, offer_backup, open_book, saved_book, set_aside, small_book, spot_label,
 }
 import ./pots { Pot }
 
 with test_tabs
-
-fn saved_book(tab: BrowserTab) -> Book {
-  json.decode<Book>(tab.stored(:local, "firing-book") else "")
-}
 
 fn wet_wood_book() -> Book { daily_book(run_of(2, :jade) + [cracked_pot("1-A1", :straw)]) }
 

@@ -13,6 +13,10 @@ pub fn open_book(book: Book, address: Str = "/") -> BrowserTab {
   tab
 }
 
+pub fn saved_book(tab: BrowserTab) -> Book {
+  json.decode<Book>(tab.stored(:local, "firing-book") else "")
+}
+
 pub fn load_of(pots: [Pot]) -> Load {
   var load = Load(small_kiln())
   for pot in pots {

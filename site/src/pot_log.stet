@@ -33,6 +33,15 @@ fn move_to(firing: FiringId, id: PotId, spot: Spot) {
   change_pot(firing, id, pot => pot.spot = spot)
 }
 
+fn fire_again(firing: FiringId, id: PotId) {
+  _ = studio.change(book => book.fire_again(firing, id)) catch refusal {
+    toasts.show(words.explain(refusal), kind: :warning)
+    return
+  }
+
+  toasts.show("The pot is on the bench for the next load.")
+}
+
 const answers: List<(Origin?, Text)> = [(none, "No"), (:firing, "In firing"), (:before, "Before")]
 
 pub view PotLog(
@@ -62,6 +71,7 @@ pub view PotLog(
     <select aria-label="Spot" value={pot.spot?.name() else ""} on.change={move(value)}>
       for spot in @open_spots key spot { <option value={spot.name()}>{spot.name()}</option> }
     </select>
+    <button on.click={fire_again(firing, id)}>"Fire again"</button>
     <button
       class="primary end"
       data-tip="Go to a pot that isn't logged"
