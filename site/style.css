@@ -84,7 +84,7 @@ main.flow { max-width: 78rem }
 }
 
 /* These show names and notes, which may be one long word. */
-hgroup p, .alert, .reasons, dialog h2, .panel :is(h2, p, .muted) { overflow-wrap: anywhere }
+hgroup p, .alert, .reasons, .batch-name, dialog h2, .panel :is(h2, p, .muted) { overflow-wrap: anywhere }
 header .row, header select { max-width: 100% }
 
 .caption { max-width: none; margin: 0; font-size: 0.85rem }
@@ -226,8 +226,11 @@ header .row, header select { max-width: 100% }
 
 dialog:has(form) { width: min(34rem, 100vw - 1.5rem); max-width: none }
 
-/* A table's cell would cut a reason short, and pass its alignment on to a dialog. */
-td.reasons, td dialog { white-space: normal; text-align: start }
+/* A table's cell would cut a name or a reason short, and pass its alignment on to a dialog. */
+tbody .batch-name, td.reasons, td dialog { white-space: normal; text-align: start }
+
+/* The other columns would scroll into view in the gutter beside the pinned one. */
+.card .pin-first { margin-inline-start: 0; padding-inline-start: 0 }
 
 .pair { display: grid; grid-template-columns: repeat(2, minmax(0, 1fr)); gap: 0.8rem 1rem }
 

@@ -1,4 +1,4 @@
-import test_tabs { BrowserTab, css }
+import test_tabs { BrowserTab, css, wait }
 import ./book { Book }
 import ./helpers { cracked_pot, daily_book, day, fired_pot, pot, run_of, small_kiln }
 import ./marks { set_mark }
@@ -124,4 +124,18 @@ test "the last of many batches can be reached, past rows with long reasons" {
   for _ in 0..12 { tab.scroll_by(css("main"), 0.0, 700.0) }
   tab.click("Count again: batch B60")
   expect tab.texts(css("tbody tr > :first-child")).has("B59") and not tab.is_visible("B60")
+}
+
+test "on a tablet, a batch's whole name stays in sight with its button" {
+  (width, batch) = (each(700, 820, 1024), each("Oak ash", "W".repeat(40)))
+  tab = open_book(daily_book(run_of(1, :jade, batch: batch)), address: "/firings?ledger=batches")
+  tab.resize(width, 1180)
+  tab.scroll_by(css("table"), 2000.0, 0.0)
+  wait(1s)
+  cell = css("tbody tr > :first-child")
+  (card, name) = (tab.bounding_box(css(".card:has(table)")), tab.bounding_box(cell))
+  button = tab.bounding_box("Set aside: batch {batch}")
+  expect card.x <= name.x and name.x + name.width <= button.x
+  expect button.x + button.width <= card.x + card.width
+  expect tab.texts(cell) == [batch] and not tab.overflows_horizontally(cell)
 }

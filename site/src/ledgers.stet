@@ -179,7 +179,7 @@ fn set_aside_by_batch(book: Book) -> Map<Text, Int> {
 
 pub view BatchTable(book: Book) {
   live columns = [
-    column("name", "Glaze batch"),
+    column("name", "Glaze batch", cell_class: "batch-name"),
     column("colors", "Colors", has_data: false),
     column("pots", "Pots logged", width: 116, numeric: true),
     column("score", "Color", width: 84, numeric: true),
@@ -203,7 +203,7 @@ pub view BatchTable(book: Book) {
 
   live table = data_table.table(@rows, row => "batch {row.batch}", @columns, is_paged: false)
 
-  <data_table.Table table={@table} label="Glaze batches">
+  <data_table.Table table={@table} label="Glaze batches" class="pin-first">
     view cell(row, field) {
       match field {
         "colors" => <ShadeBar amount_of={shade => @tallies.get(row.batch)?.count_of(shade) else 0}/>
