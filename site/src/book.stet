@@ -2,9 +2,9 @@
 import json { Json }
 import time { Date }
 import ./kiln { Kiln, Spot }
-import ./loads { Load, PotId, Refusal, is_split }
+import ./loads { Load, PotId, Refusal, has_one_more, is_split }
 import ./pots { Reason }
-import ./standards { by_date, fired_in }
+import ./standards { by_date, fired_in, is_refired }
 
 part proofs/book
 
@@ -97,6 +97,16 @@ pub fn Book.fire(edit self, date: Date, note: Str) -> FiringId? {
 
 // Puts a fired pot on the bench, as a new entry that isn't linked to the old one.
 pub fn Book.fire_again(edit self, firing: FiringId, id: PotId) -> ignorable PotId {
+  spec found = (old self).firing(firing)?.load.pots.get(id)
+  claim succeeds == (found is not none)
+  claim if fails { identical(self, old self) }
+
+  // The next load gains just that pot, and nothing else in the book changes.
+  claim identical(self, Book { ..old self, next_load: @next_load })
+  claim if succeeds and found is some(pot) {
+    has_one_more(@next_load, old @next_load, result) and is_refired(@next_load.pots[result], pot)
+  }
+
   fired = @firing(firing)?.load.pots.get(id) else fail Refusal.no_such_pot
   @next_load.add(fired.for_refiring())
 }

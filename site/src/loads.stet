@@ -70,6 +70,15 @@ spec fn Load.allows(self, id: PotId?, pot: Pot) -> Bool {
   if pot.spot is some(spot) { @obstacle(id, pot.height, spot) is none } else { true }
 }
 
+// `after` has the same shelves and pots as `before`, in the same order, and then one with this id.
+pub spec fn has_one_more(after: Load, before: Load, id: PotId) -> Bool {
+  after.kiln == before.kiln
+    and not before.pots.has(id)
+    and after.pots.has(id)
+    and after.pots.size == before.pots.size + 1
+    and identical(after.pots.entry_list()[..before.pots.size], before.pots.entry_list())
+}
+
 pub fn Load.add(edit self, pot: Pot) -> ignorable PotId {
   claim succeeds == (old self).allows(none, pot)
   claim if fails { identical(self, old self) }

@@ -220,6 +220,21 @@ pub spec fn was_harmed(pot: Pot) -> Bool {
 
 pub spec fn was_logged(pot: Pot) -> Bool { pot.shade is not none or was_harmed(pot) }
 
+// `again` is the same pot as `fired`, on the bench, with each of its faults as one from before.
+pub spec fn is_refired(again: Pot, fired: Pot) -> Bool {
+  identical(again, Pot {
+    ..fired,
+    spot: none,
+    is_pinned: false,
+    shade: none,
+    set_aside: none,
+    faults: again.faults,
+  })
+    and (every fault: Fault {
+      again.faults.get(fault) == (if fired.faults.has(fault) { some(:before) } else { none })
+    })
+}
+
 // What the next load has to go by: the pots of every batch that were fired since the last repair.
 
 pub spec fn is_proven_now(book: Book, spot: Spot) -> Bool {
