@@ -100,6 +100,9 @@ test "years of firings in the largest kiln are mapped, planned and logged" {
   click_spot(tab, "1-A1")
   tab.click("Olive")
   expect spot_label(tab, "1-A1") == "1-A1: Pot. Olive"
+  tab.click("Fire again")
+  tab.click("Next load")
+  expect tab.texts(css(".figures dd"))[0].ends_with("/193")
 }
 
 test "years of firings on each side of a repair are compared" {
