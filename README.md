@@ -66,6 +66,7 @@ These weren't in the owner's words:
 
 - All its faults are now from "Before", even those that the earlier firing gave it, since they mustn't count against its next spot. They still count against the spot where they happened.
 - Its own mark of "Set aside" stays with the earlier entry, as its firing's does, so its new result counts. Its batch's mark covers it like any other pot of that batch.
+- **Add pots** starts in the batch of the load's last pot, even if that's one being fired again.
 
 Two rules must always hold:
 
@@ -91,6 +92,7 @@ These are proved for every input. The claims give the weights, scores and thresh
 
 - **No pot is on a shelf too low for it, and no spot has two pots.** That holds for the next load and for every past firing, however they're changed. A pot that fits an empty spot is never refused it. (loads.stet)
 - **Firing a load loses nothing.** Each placed pot goes into the new firing just as it was, with its spot, its batch and its marks of "Before". The others stay on the bench, and earlier firings are left alone. A load is fired exactly when some pot of it has a spot. (book.stet)
+- **Firing a pot again adds exactly one pot to the bench, and changes nothing else in the book.** It's refused only if the pot has gone. The new pot is as described above, with every fault as "Before" and no mark of its own. No map's readings and no repair's comparison move, and wherever the pot stands next, it's no evidence until it's logged and brings no fault against that spot. That the button asks for the chosen pot, once for each press, is only tested. (book.stet, refiring.stet)
 - **The pots that count are exactly those that no mark covers,** but for a batch's mark on its own map. The maps, comparisons and recommendations below are worked out from the book with the set-aside firings deleted and the other set-aside pots removed. (marks.stet)
 - **A set-aside result never moves a map's readings, a comparison or a recommendation.** They're the same for two books that differ only in their set-aside pots and firings, even in such a firing's date. Which shelves an earlier map draws is only tested. (set_aside.stet)
 - **Counting again gives back the very same book,** if nothing else was changed meanwhile, and putting one mark on or taking it off changes no other. Firing a load and recommending change no mark. That the page's forms don't is only tested. (set_aside.stet, marks.stet)
@@ -116,6 +118,7 @@ These are only tested:
 - Which of the spots that are left a pot prefers, including the first guess from before a repair.
 - That the map and the next load show the verdicts that a plain count of the pots gives, with a question mark for unknown (plain_map.tests). The other figures on the page are compared with answers that were worked out by hand.
 - That each figure against usual is what setting that firing or batch aside would show on a plain map (plain_map.tests), and that each logged pot is either on its map or listed apart (marks.tests).
+- The marks on slipping and fault-prone spots, and that a batch's name stays in sight with its button on a tablet.
 - That the next load's shelves change no earlier map and no repair's finding.
 - The forms, the log's keys, dragging, Undo, two tabs at once, backups, the rescue of a damaged book, and the warning of unsaved work.
 
@@ -129,7 +132,7 @@ These are checked as the page runs, and the checks are tested:
 
 ## The code
 
-In site/src, the rules are kiln, pots, loads, book, marks, evidence, shifts, prospects, planner, usual, edits and tally, which have no vars or views. standards, earlier_faults, latest_pots and set_aside are there for the claims, and proofs/ has the lemmas. studio has the saved book and Undo, damaged_book keeps one that can't be read, example makes the first visit's book, and the rest draws the page.
+In site/src, the rules are kiln, pots, loads, book, marks, evidence, shifts, prospects, planner, usual, edits and tally, which have no vars or views. standards, earlier_faults, latest_pots, set_aside and refiring are there for the claims, and proofs/ has the lemmas. studio has the saved book and Undo, damaged_book keeps one that can't be read, example makes the first visit's book, and the rest draws the page.
 
 It uses Stet's look, data tables, dialogs, toasts, tabs, tooltips, combobox, shortcuts, icons, file button, undo and dragging. It leaves out these:
 
