@@ -88,31 +88,46 @@ Two rules must always hold:
 
 ## The rules, and what's proved
 
-These are proved for every input. The claims give the weights, scores and thresholds above in their own words (standards.stet), apart from the code.
+The rules in bold are proved for every book, except where a line says that a part is only tested. The claims state the weights, scores and thresholds above afresh (standards.stet), so a slip in the code can't change them too.
+
+All the proofs share these gaps:
+
+- **They go by what's in the book.** That the forms put in what you meant, such as a pot's or a shelf's height, is only tested. So is keeping the book: saving, Undo, backups and two tabs at once.
+- **They stop short of the screen.** That a screen draws the answers, and asks about the right pots, period, batch, repair and spots, is only tested.
+- **They say nothing of a step that crashes,** as on a number that's too large.
+
+Loading and firing:
 
 - **No pot is on a shelf too low for it, and no spot has two pots.** That holds for the next load and for every past firing, however they're changed. A pot that fits an empty spot is never refused it. (loads.stet)
-- **Firing a load loses nothing.** Each placed pot goes into the new firing just as it was, with its spot, its batch and its marks of "Before". The others stay on the bench, and earlier firings are left alone. A load is fired exactly when some pot of it has a spot. (book.stet)
-- **Firing a pot again adds exactly one pot to the bench, and changes nothing else in the book.** It's refused only if the pot has gone. The new pot is as described above, with every fault as "Before" and no mark of its own. No map's readings and no repair's comparison move, and wherever the pot stands next, it's no evidence until it's logged and brings no fault against that spot. That the button asks for the chosen pot, once for each press, is only tested. (book.stet, refiring.stet)
-- **The pots that count are exactly those that no mark covers,** but for a batch's mark on its own map. The maps, comparisons and recommendations below are worked out from the book with the set-aside firings deleted and the other set-aside pots removed. (marks.stet)
-- **A set-aside result never moves a map's readings, a comparison or a recommendation.** They're the same for two books that differ only in their set-aside pots and firings, even in such a firing's date. Which shelves an earlier map draws is only tested. (set_aside.stet)
-- **Counting again gives back the very same book,** if nothing else was changed meanwhile, and putting one mark on or taking it off changes no other. Firing a load and recommending change no mark. That the page's forms don't is only tested. (set_aside.stet, marks.stet)
-- **A usual color is what the other pots' map would show,** or none if they're thin, though it's worked out by taking some pots off their period's totals. The mean of the differences has its halves rounded away from zero, and is a dash exactly with fewer than six. Choosing the pots, taking each difference and flagging a suspect are only tested. (usual.stet)
-- **A map pools each logged pot of its period and batch that counts once, and no others.** A spot is unknown exactly when none of those pots stood near it. Its share of faults is their weighted mean, and its color is that of the colored ones, to the nearest whole number. (evidence.stet)
-- **Every fault from a firing counts against its spot,** with or without a color, unless its pot is set aside. The pot is in the share of faults of each spot near it, and set aside or not, is logged and harmed in the totals. (evidence.stet, tally.stet)
-- **A spot is called proven exactly when it meets the standard above,** so never without two green, sound pots of its own. It's slipping exactly when only its two latest pots keep it from being proven, and thin exactly when its evidence is. It's promising exactly when it isn't thin and has a proven spot's figures, but not its record. The choice among the other three verdicts is only tested. (evidence.stet)
-- **A spot is never called proven when its own two latest logged pots that count both came out badly,** in whatever order the firings were added. (latest_pots.stet)
-- **A fault from before the firing never counts against a spot.** Two books that differ only in their fired pots' marks of "Before" have the same maps, shifts and recommendations, and those marks change no total of a firing or a batch. That the marks on waiting pots don't move them is only tested. (earlier_faults.stet)
-- **Recommending goes by every spot of the kiln, and only the pots since the last repair make one proven or known.** It changes nothing but where the next load's pots stand, and moves none that was placed by hand. Below, any other pot *could have* each spot that it fits, unless that's held by a pot that was placed by hand, by one whose role chooses earlier, or by one of its own role that's at least as tall. (planner.stet)
-  - No pot waits on the bench if it could have a spot. So a valuable piece never waits while a test or everyday ware is recommended a spot that it fits.
-  - A valuable piece that could have a proven spot has one. So it never goes without while a shorter piece is recommended a proven spot that it fits.
-  - A valuable piece that could have a promising spot isn't on a slipping one.
-  - A test that could have an unknown spot has one. Nor could it have a spot that's less known than its own, unless another test is in or near that one. Both have one exception: it may pass over a spot that some everyday pot of the load fits, if that pot is too tall for the test's own.
-- **A spot is reported as changed exactly when it has,** by the rule above, and as better only if it's greener or has fewer faults. A move of 50 points is always reported once each side weighs as much as eight pots in the spot, which for color have to be colored ones. A repair is compared by the nearest firings on each side of it, as far as the next repairs, and the pattern is said to have shifted exactly when a tenth of the compared spots have changed. (shifts.stet)
-- **The step that deletes a firing runs only after a yes.** That "Delete" goes by that step, and what the question says, are only tested. (app.stet)
+- **Firing a load loses nothing.** Each placed pot goes into the new firing just as it was, the others stay on the bench, and earlier firings are left alone. A load can be fired exactly when one of its pots has a spot. (book.stet)
+- **Firing a pot again adds exactly one pot to the bench, and changes nothing else in the book.** The new pot is as described above, and is refused only if the old one has gone. It moves no map's figures and no repair's comparison, is no evidence until it's logged, and brings no fault against its next spot. (book.stet, refiring.stet)
+- **The step that deletes a firing runs only after a yes.** That "Delete" uses that step, and what it asks, are only tested. Starting a new book, restoring a backup and Undo can also take firings away, and this proof doesn't cover them. (app.stet)
 
-The proofs stop at the page: none says what a view draws, or that it asks for the right period, batch, repair or spots. They also say nothing of a call that panics, as on an overflow.
+The map and the repairs:
 
-These are only tested:
+- **A map pools each logged pot of its period and batch once, unless it's set aside, and no other pots.** A spot is unknown exactly when none of those stood near it. Its share of faults and its color are the weighted means described above, to the nearest whole number. (evidence.stet)
+- **Every fault from a firing counts against its spot and those near it,** with or without a color, unless its pot is set aside. In a total, such a pot is both logged and harmed. That the totals keep the set-aside pots is only tested. (evidence.stet, tally.stet)
+- **A fault from before the firing never counts against a spot.** A fired pot's marks of "Before" change no map, repair's comparison or recommendation, and no total of a firing or a batch. That a waiting pot's marks don't change a recommendation is only tested. (earlier_faults.stet)
+- **A spot is called Proven, Slipping or Thin evidence exactly when it meets that standard above.** So none is proven without two green, sound pots of its own. It's Promising exactly when it isn't thin and has a proven spot's color and faults, but its own pots' record falls short. Whether any other known spot is Prone to faults, Too much air or Too cool is only tested. (evidence.stet)
+- **A spot is never called proven when its own two latest pots on that map both came out badly,** in whatever order the firings were added. It may still be called Promising, with no warning mark. (latest_pots.stet)
+- **A spot is reported as changed by a repair exactly when it meets the rule above,** and as better only if it's greener or has fewer faults. A move of 50 points is always reported once each side has as much evidence as eight pots in the spot (colored ones, for color). The comparison takes the nearest firings on each side, as far as the next repairs. The pattern has shifted exactly when at least a tenth of the compared spots have changed. (shifts.stet)
+
+Recommending (planner.stet). Here a pot *could have* any spot that it fits, unless the pot in that spot was placed by hand, has a role that chooses earlier, or has the same role and is at least as tall. A pot that was placed by hand could have no other spot.
+
+- **Recommending only moves the next load's pots, and none that was placed by hand.** It considers every spot, and only the pots since the last repair make one proven or known.
+- **No pot waits on the bench if it could have a spot.** So a valuable piece never waits while a test or everyday ware is recommended a spot that it fits.
+- **A valuable piece that could have a proven spot gets one.** So it never goes without while a shorter piece is recommended a proven spot that it fits.
+- **A valuable piece that could have a promising spot isn't put on a slipping one.** It may still be put on a worse spot of another kind, even one that's prone to faults.
+- **A test that could have an unknown spot gets one.** Otherwise it gets the least known spot that it could have, though it may skip those that another test is in or near. In both cases it may leave a spot for an everyday pot that fits there and is too tall for the test's own spot.
+
+Setting aside:
+
+- **A pot counts exactly when neither it, its firing nor its batch is set aside.** A batch's own map ignores that batch's mark. (marks.stet)
+- **A set-aside result never moves a map's figures, a repair's comparison or a recommendation,** except on its batch's own map. Nor does a set-aside firing's date. Which shelves an earlier map draws is only tested. (set_aside.stet)
+- **Counting again gives back the very same book,** if nothing else was changed meanwhile. Putting one mark on or taking it off changes no other, and firing a load and recommending change none. (set_aside.stet, marks.stet)
+- **The arithmetic of "Against usual" is right.** A usual color is what a map of the other pots would show, or none if they're thin. The mean is rounded as described above, and is a dash exactly with fewer than six pots. Choosing the pots, taking each difference and flagging a suspect are only tested. (usual.stet)
+
+These are only tested too:
 
 - That a test passes over an unknown spot only if a taller pot does need it, that tests stand apart from each other, that no pot waits for a spot whose holder could move and lose nothing, and that as many valuable pieces go in, and onto proven spots, as any packing could manage. These run on made-up books (made_up.tests).
 - Which of the spots that are left a pot prefers, including the first guess from before a repair.
