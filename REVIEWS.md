@@ -40,3 +40,30 @@ Each of these is how the page works today. The first two can put a valuable piec
 6. **Should a pot keep both an old crack and a new one?** Marking a crack "In firing" replaces its mark of "Before".
 7. **Should N work on a Korean keyboard?** The key does nothing when it arrives as "ㅜ". I sent that as a made-up key event, and didn't try a real keyboard.
 8. **Should a form close when another tab restores a backup?** An open "Edit pot" stayed open, and saving it renamed a different pot of the restored book.
+
+## 2027-01-09, at 9d61fcc
+
+I looked where the review above didn't, and found two more bugs, both in dragging. The code hasn't changed since that review, so its bugs and questions still stand.
+
+On 150 random books with repairs, marks and changing shelves, these matched a model written from README.md: the figures against usual, the batches' totals, the repairs' shifts in color, and the map of every period, for all batches and for one. Recommending twice gave the same places, and put in as many valuable pieces, and as many on proven spots, as any packing could. With 1,200 pots on the bench it took under a second.
+
+I also tried touch at 390, 820 and 1,024 pixels wide, double taps, fast keys in the log, Back with a form open, a tab that was frozen or left and come back to, blocked storage, Undo and Redo with a full browser, a backup with a byte order mark, odd characters in names and reasons, the filter by batch, and bad addresses. Touch was Chromium's emulation, and not a real tablet.
+
+### Bugs
+
+**1. A slow tap on a tall pot moves it to the spot behind, and pins it there.**
+
+- **Input:** The kiln has two shelves (30 and 12 cm) of two rows and four columns. Three firings each gave a jade pot at 1-A1, and the first also a straw one at 1-B1. Put a valuable bottle of 26 cm on the bench, and press Recommend places, which sends it to 1-A1 (Proven). On a tablet 820 pixels wide, rest a finger on the upper half of the bottle for a quarter of a second, let it slip one pixel sideways, and lift it.
+- **Right answer:** The bottle stays at 1-A1, and isn't placed by hand. The finger never left it, and nobody chose another spot. The same press on its foot leaves it there.
+- **What it did:** It was saved at 1-B1 (Too much air), as placed by hand, with no message. Recommend places then left it there, while the proven spot stayed empty. A phone 390 pixels wide does the same, and so does a mouse click that slips six pixels. If the spot behind is taken, the page says "That spot already has a pot."
+
+**2. A pot that's dropped on the page's menu goes to a spot hidden under it.**
+
+- **Input:** Open the example's next load on a phone of 390 by 800 pixels, and press Recommend places. Without scrolling, drag Wine cup 1 from 4-A3 down off the visible kiln, and let go on "Next load" in the menu at the bottom.
+- **Right answer:** The cup stays at 4-A3 (Proven), since it was let go where no spot can be seen.
+- **What it did:** It was saved at 1-B2, which the menu covers, as placed by hand. With a mouse, in a window of 1,280 by 600 that's scrolled to the bottom, dropping it on "Map" in the top bar pins it at 4-B2, which is prone to faults and out of sight.
+
+### For the owner to decide
+
+1. **Should a spot that has ruined all of its own pots be called Promising?** In the small kiln above, five firings give jade at 1-A1, 1-A3, 1-B1, 1-B2, 1-B3 and 2-A2. The last two also have a pot at 1-A2, and both crack and get no color. 1-A2 reads "Promising, color 100, faults 21%", and has no mark on the next load's kiln. That follows the rule, as its neighbors outweigh it. Unlike the first question above, this spot never had a good pot.
+2. **Should "Add a shelf" guess a height?** Remove a top shelf of 12 cm in the Shelves form, and add it again. It comes back as 15 cm, so unless someone notices, it's given pots that are too tall for it.
