@@ -148,6 +148,40 @@ test "a spot that has gone bad is slipping, and counts as proven nowhere" {
   expect tab.texts(css(".figures dd"))[1] == "0/1"
 }
 
+test "a slipping spot keeps its warning as it gets worse, until its color earns another" {
+  (olives, reading) =
+    each((3, "Slipping, color 82"), (7, "Slipping, color 70"), (8, "Too much air, color 69"))
+  tab = open_book(daily_book(run_of(6, :jade) + run_of(olives, :olive)))
+  expect spot_label(tab, "1-A1") == "1-A1: {reading}, faults 0%"
+  for screen in ["Map", "Next load"] {
+    tab.click(screen)
+    expect tab.is_visible(css("[data-spot='1-A1'] [data-caution=slipping] svg")) == (olives < 8)
+  }
+}
+
+test "one good pot after three poor ones makes a slipping spot promising" {
+  tab = open_book(daily_book(run_of(6, :jade) + run_of(3, :olive) + run_of(1, :jade)))
+  expect spot_label(tab, "1-A1") == "1-A1: Promising, color 84, faults 0%"
+}
+
+test "a spot whose only two pots cracked is slipping among good neighbors, and has no good record" {
+  var book = daily_book([])
+  jades = ["1-A1", "1-A3", "1-B1", "1-B2", "1-B3", "2-A2"].map(spot => fired_pot(spot, :jade))
+  for number in 1..=5 {
+    pots = if number > 3 { jades + [cracked_pot("1-A2", none)] } else { jades }
+    book.add_firing(day("2020-01-0{number}"), "", load_of(pots))
+  }
+
+  tab = open_book(book)
+  expect spot_label(tab, "1-A2") == "1-A2: Slipping, color 100, faults 21%"
+  expect tab.texts(css(".tally li"))[1] == "1 slipping"
+  click_spot(tab, "1-A2")
+  expect tab.texts(css(".panel > p"))
+    == ["It's green around here, but neither of its own two latest pots came out green and sound."]
+  set_mark(edit book, :pot(5, 7), "Knocked")
+  expect spot_label(open_book(book), "1-A2") == "1-A2: Promising, color 100, faults 12%"
+}
+
 test "a spot slips by the pots of the map's batch, and one good pot brings it back" {
   (jade, olive) = (fired_pot("1-A1", :jade), Pot { ..fired_pot("1-A1", :olive), batch: "B" })
   pots = List.filled(6, jade) + [olive, olive]

@@ -1,5 +1,5 @@
 import ./book { Book }
-import ./helpers { at, cracked_pot, daily_book, day, fired_pot, pot, small_kiln }
+import ./helpers { at, cracked_pot, daily_book, day, fired_pot, pot, run_of, small_kiln }
 import ./kiln { Kiln }
 import ./made_up { made_up_book }
 import ./prospects { prospects_of }
@@ -106,6 +106,11 @@ test "a spot that harms its pots ranks below a duller one that doesn't" {
 test "a valuable piece takes a promising spot before one that has gone bad" {
   pots = List.filled(12, fired_pot("1-A1", :jade)) + List.filled(4, cracked_pot("1-A1", :straw))
   expect places(daily_book(pots), [pot(5, role: :valuable)])[0] is "1-A2" | "1-B1" | "1-B2" | "2-A1"
+}
+
+test "a valuable piece still avoids a slipping spot once that has got worse" {
+  book = daily_book(run_of(6, :jade) + run_of(each(2..=7), :olive))
+  expect places(book, [pot(5, role: :valuable)])[0] is "1-A2" | "1-B1"
 }
 
 test "a valuable piece takes a spot that has gone bad only once the promising ones are held" {
