@@ -268,6 +268,7 @@ pub proof fn map_goes_by_pots(book: Book, period: Period, batch: Str?, spot: Spo
   claim (verdict == :unknown) == not has_pot_near(firings, batch, spot)
   claim (verdict == :proven) == deserves_proven(results_in(firings, batch), spot)
   claim (verdict == :slipping) == deserves_slipping(results_in(firings, batch), spot)
+  claim (verdict == :promising) == deserves_promising(results_in(firings, batch), spot)
   claim if verdict == :proven { good_pots_at(firings, spot) >= 2 }
 
   verdicts_are_deserved(samples_in(book, period, batch: batch), spot)

@@ -1,5 +1,6 @@
-// A spot is never called proven when its own two latest logged pots both came out badly. This goes
-// by the book's own pots and dates, and not by any list that has been sorted or pooled.
+// A spot is never called proven or promising when its own two latest logged pots both came out
+// badly. This goes by the book's own pots and dates, and not by any list that has been sorted or
+// pooled.
 import ./book { Book, Firing, Period, order_of, sorted_by_position }
 import ./evidence { Sample, reading_at, samples_in, verdict_of }
 import ./kiln { Spot }
@@ -33,7 +34,7 @@ spec fn is_later(firings: [Firing], a: Int, b: Int) -> Bool {
 }
 
 // `latest` and `previous` are where the firings of those two pots are among those that count.
-pub proof fn bad_spots_are_never_proven(
+pub proof fn bad_spots_are_never_trusted(
   whole: Book,
   period: Period,
   batch: Str?,
@@ -53,7 +54,9 @@ pub proof fn bad_spots_are_never_proven(
 
   require went_badly(firings[latest], spot), went_badly(firings[previous], spot)
 
-  claim verdict_of(reading_at(samples_in(whole, period, batch: batch), spot)) != :proven
+  spec verdict = verdict_of(reading_at(samples_in(whole, period, batch: batch), spot))
+  claim verdict != :proven
+  claim verdict != :promising
 
   order = order_of(firings.map(it => it.date), firings.size)
   sorted_by_position(book, order)
