@@ -80,7 +80,8 @@ Two rules must always hold:
 - **Color** scores 100 for jade, 80 for soft green, 45 for olive or gray, and 10 for straw or milky.
 - **A pot is logged,** and is evidence, once it has a color or a fault from the firing. One with no color counts in the weight of evidence, in the share of faults, among its spot's own pots (never as a good one) and in the totals. It's left out of every color figure, so a known spot may have "no color", which the map draws as a dash.
 - **A proven spot** has given at least two green pots with no fault from the firing, and those are at least three in four of its own. Its pooled color is 70 or more, and its pooled faults are 25% or less, once both are rounded as they're shown.
-- **Such a spot is slipping instead,** and counts as proven nowhere, while neither of its own two latest logged pots is green and free of faults from the firing. Those are the pots of the map's period and batch, by the firing's date, and on one day the firing that was added later is later. A valuable piece that could have a promising spot isn't recommended a slipping one.
+- **A promising spot** has such color and faults, and isn't thin, but its own pots' record falls short.
+- **Either is slipping instead,** and counts as proven or promising nowhere, while neither of its own two latest logged pots is green and free of faults from the firing. That takes two pots of its own. Those are the pots of the map's period and batch, by the firing's date, and on one day the firing that was added later is later. A valuable piece that could have a promising spot isn't recommended a slipping one.
 - **Every repair starts a fresh map,** and a firing on the same day counts as after it. Earlier firings can't prove a spot, and only give the recommendation a first guess. The forms refuse a date in the future.
 - **A spot has changed** if it moved by at least 20 points and two standard errors, and isn't thin on either side. Its color is compared by its colored pots alone. The pattern has shifted if a tenth of the compared spots have.
 - **When room is short,** valuable pieces choose first, then tests, and then everyday ware. Of two equally good spots, a valuable piece takes the one with less headroom. Recommendations pool all glaze batches.
@@ -108,8 +109,8 @@ The map and the repairs:
 - **A map pools each logged pot of its period and batch once, unless it's set aside, and no other pots.** A spot is unknown exactly when none of those stood near it. Its share of faults and its color are the weighted means described above, to the nearest whole number. (evidence.stet)
 - **Every fault from a firing counts against its spot and those near it,** with or without a color, unless its pot is set aside. In a total, such a pot is both logged and harmed. That the totals keep the set-aside pots is only tested. (evidence.stet, tally.stet)
 - **A fault from before the firing never counts against a spot.** A fired pot's marks of "Before" change no map, repair's comparison or recommendation, and no total of a firing or a batch. That a waiting pot's marks don't change a recommendation is only tested. (earlier_faults.stet)
-- **A spot is called Proven, Slipping or Thin evidence exactly when it meets that standard above.** So none is proven without two green, sound pots of its own. It's Promising exactly when it isn't thin and has a proven spot's color and faults, but its own pots' record falls short. Whether any other known spot is Prone to faults, Too much air or Too cool is only tested. (evidence.stet)
-- **A spot is never called proven when its own two latest pots on that map both came out badly,** in whatever order the firings were added. It may still be called Promising, with no warning mark. (latest_pots.stet)
+- **A spot is called Proven, Promising, Slipping or Thin evidence exactly when it meets that standard above.** So none is proven without two green, sound pots of its own. Whether any other known spot is Prone to faults, Too much air or Too cool is only tested. (evidence.stet)
+- **A spot is never called proven or promising when its own two latest pots on that map both came out badly,** in whatever order the firings were added. (latest_pots.stet)
 - **A spot is reported as changed by a repair exactly when it meets the rule above,** and as better only if it's greener or has fewer faults. A move of 50 points is always reported once each side has as much evidence as eight pots in the spot (colored ones, for color). The comparison takes the nearest firings on each side, as far as the next repairs. The pattern has shifted exactly when at least a tenth of the compared spots have changed. (shifts.stet)
 
 Recommending (planner.stet). Here a pot *could have* any spot that it fits, unless the pot in that spot was placed by hand, has a role that chooses earlier, or has the same role and is at least as tall. A pot that was placed by hand could have no other spot.

@@ -202,7 +202,7 @@ fn Reading.has_done_well(self) -> Bool {
   has_own_record and @is_green() and @fault_percent() <= tolerable_fault_percent
 }
 
-// However long a spot's record is, it isn't trusted just after two poor pots.
+// However good its record and its neighbors are, a spot isn't trusted just after two poor pots.
 fn Reading.has_gone_bad(self) -> Bool {
   claim result == ends_badly(@nearby, @spot)
 
@@ -220,7 +220,7 @@ pub table Verdict | label: Str        | advice: Str {
   unknown         | "Unknown"         | "This map has no logged pot here or next to it. A test tile would tell you."
   thin            | "Thin evidence"   | "Too few pots have been fired near here to trust the figures."
   proven          | "Proven"          | "Its own pots come out green and sound. Give it your best work."
-  slipping        | "Slipping"        | "Its record is good, but neither of its own two latest pots came out green and sound."
+  slipping        | "Slipping"        | "It's green around here, but neither of its own two latest pots came out green and sound."
   faulty          | "Prone to faults" | "More than a quarter of the pots around here are harmed."
   promising       | "Promising"       | "It's green around here, but its own pots haven't proven the spot."
   airy            | "Too much air"    | "Oxygen reaches the glaze here, and often turns it olive or straw."
@@ -236,11 +236,14 @@ pub fn verdict_of(found: read Reading?) -> Verdict {
 
   reading = found else return :unknown
   prove weight_near(reading.nearby, reading.spot) >= 6 * good_count(reading.nearby, reading.spot)
+  prove weight_near(reading.nearby, reading.spot) >= 6 * reading.own().size
   if reading.is_proven() { return :proven }
-  if reading.has_done_well() { return :slipping }
   if reading.is_thin() { return :thin }
   if reading.fault_percent() > tolerable_fault_percent { return :faulty }
-  if reading.is_green() { return :promising }
+  if reading.is_green() {
+    return if reading.has_gone_bad() { :slipping } else { :promising }
+  }
+
   if reading.loss_to(:air) >= reading.loss_to(:cold) { :airy } else { :cool }
 }
 

@@ -66,7 +66,7 @@ test "a poor color is blamed on whichever trouble cost more" {
   expect verdict([]) == :unknown
 }
 
-test "a spot that would be proven slips while its own two latest pots are both poor" {
+test "a spot that would be proven or promising slips while its own two latest pots are both poor" {
   (good, poor) = (sample("1-A1", :jade), sample("1-A1", :olive))
   record = List.filled(9, good)
   expect verdict(record + [poor]) == :proven
@@ -74,5 +74,6 @@ test "a spot that would be proven slips while its own two latest pots are both p
   expect verdict(record + [poor, sample("1-A1", :jade, [:warp])]) == :slipping
   expect verdict(record + [poor, poor, sample("1-A2", :jade)]) == :slipping
   expect verdict(record + List.filled(2, sample("1-A2", :straw))) == :proven
-  expect verdict([good, good, poor, poor]) == :promising
+  expect verdict([good, good, poor, poor]) == :slipping
+  expect verdict(List.filled(9, sample("1-A2", :jade)) + [poor]) == :promising
 }

@@ -176,8 +176,8 @@ test "a spot whose only two pots cracked is slipping among good neighbors, and h
   expect spot_label(tab, "1-A2") == "1-A2: Slipping, color 100, faults 21%"
   expect tab.texts(css(".tally li"))[1] == "1 slipping"
   click_spot(tab, "1-A2")
-  expect tab.texts(css(".panel > p"))
-    == ["It's green around here, but neither of its own two latest pots came out green and sound."]
+  expect tab.texts(css(".panel > p"))[0]
+    == "It's green around here, but neither of its own two latest pots came out green and sound."
   set_mark(edit book, :pot(5, 7), "Knocked")
   expect spot_label(open_book(book), "1-A2") == "1-A2: Promising, color 100, faults 12%"
 }

@@ -167,7 +167,7 @@ test "a batch's mark and a firing's come off one at a time" {
   expect label_on_map_of(tab, "All glaze batches") == "1-A1: Promising, color 82, faults 0%"
   tab.visit("/firings/4")
   tab.click("Count again: this firing")
-  expect map_label_at(tab, "1-A1") == "1-A1: Promising, color 73, faults 0%"
+  expect map_label_at(tab, "1-A1") == "1-A1: Slipping, color 73, faults 0%"
 }
 
 test "a marked batch with no pots keeps its spelling, but a new pot doesn't start in it" {

@@ -66,8 +66,8 @@ fn judge(pots: [Pot], spot: Spot) -> (Text, Int?, Int)? {
     return (if lost_to_cold > lost_to_air { "Too cool" } else { "Too much air" }, color, faults)
   }
 
-  if good < 2 or 3 * (own.size - good) > good { return ("Promising", color, faults) }
-  (if own.reversed()[..2].any(is_good) { "Proven" } else { "Slipping" }, color, faults)
+  if own.size >= 2 and not own.reversed()[..2].any(is_good) { return ("Slipping", color, faults) }
+  (if good < 2 or 3 * (own.size - good) > good { "Promising" } else { "Proven" }, color, faults)
 }
 
 test "each spot's verdict and figures are what a plain count of the pots gives" (seed: u32) {

@@ -166,12 +166,13 @@ pub spec fn deserves_proven(samples: [Sample], spot: Spot) -> Bool {
 }
 
 pub spec fn deserves_slipping(samples: [Sample], spot: Spot) -> Bool {
-  has_good_figures(samples, spot) and has_good_record(samples, spot) and ends_badly(samples, spot)
+  has_good_figures(samples, spot) and ends_badly(samples, spot)
 }
 
 pub spec fn deserves_promising(samples: [Sample], spot: Spot) -> Bool {
   has_good_figures(samples, spot)
     and not has_good_record(samples, spot)
+    and not ends_badly(samples, spot)
     and weight_near(samples, spot) >= 12
 }
 
