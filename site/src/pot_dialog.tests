@@ -1,5 +1,10 @@
 import test_tabs { BrowserTab, css, open_tab }
-import ./page_helpers { click_pot, click_spot, open_book, small_book, spot_label }
+import ./book { Book }
+import ./helpers { pot }
+import ./page_helpers {
+  click_pot, click_spot, load_of, open_book, saved_book, small_book, spot_label,
+}
+import ./pots { Pot }
 
 with test_tabs
 
@@ -24,6 +29,38 @@ test "a height that was typed outlasts a change of form" {
   tab.type("Height in cm", "12")
   tab.click("Jar")
   expect tab.value("Height in cm") == "12"
+}
+
+fn edit_waiting(waiting: Pot) -> BrowserTab {
+  tab = open_book(Book { next_load: load_of([waiting]) }, address: "/load")
+  click_pot(tab, waiting.name)
+  tab.click("Edit")
+  tab
+}
+
+test "a bottle as tall as a maebyeong keeps its height through a slip of the form" {
+  tab = edit_waiting(Pot { ..pot(32, role: :valuable), form: :bottle })
+  for button in ["Maebyeong", "Bottle", "Save", "Recommend places"] { tab.click(button) }
+  expect listed(tab) == ["Pot 32 cm, too tall for every shelf"]
+}
+
+test "a test bowl that becomes a jar keeps its height, and is still a test" {
+  bowl = Pot { ..pot(8, role: :test), form: :bowl }
+  tab = edit_waiting(bowl)
+  for button in ["Test tile", "Jar", "Save"] { tab.click(button) }
+  expect saved_book(tab).next_load.pots.values() == [Pot { ..bowl, form: :jar }]
+}
+
+test "a new pot's role still follows its form once its height has been typed" {
+  tab = open_load()
+  tab.click("Add pots")
+  tab.click("Jar")
+  expect tab.value("Height in cm") == "20"
+  tab.click("Test tile")
+  expect (tab.value("Height in cm"), tab.value("Role")) == ("5", "test")
+  tab.type("Height in cm", "32")
+  for form in ["Maebyeong", "Bottle"] { tab.click(form) }
+  expect (tab.value("Height in cm"), tab.value("Role")) == ("32", "everyday")
 }
 
 test "a pot needs a real height, and a canceled one leaves nothing behind" {
