@@ -4,7 +4,7 @@ import ./helpers { pot }
 import ./page_helpers {
   click_pot, click_spot, load_of, open_book, saved_book, small_book, spot_label,
 }
-import ./pots { Pot }
+import ./pots { Form, Pot, Role }
 
 with test_tabs
 
@@ -61,6 +61,47 @@ test "a new pot's role still follows its form once its height has been typed" {
   tab.type("Height in cm", "32")
   for form in ["Maebyeong", "Bottle"] { tab.click(form) }
   expect (tab.value("Height in cm"), tab.value("Role")) == ("32", "everyday")
+}
+
+// Clicks every form and then the first again, so that each is both entered and left.
+fn try_every_form(tab: BrowserTab, height: Int? = none, role: Role? = none) {
+  for form in Form.all[..] + [Form.all[0]] {
+    tab.click(form.label)
+    expect tab.value("Height in cm") == "{height else form.usual_height}"
+    expect tab.value("Role") == (role else (if form == :tile { :test } else { :everyday })).name
+  }
+}
+
+// A height that's some form's usual one is the hardest kind to tell from a guess.
+test "a pot in the book keeps its height and its role through every form" {
+  index = each(0..7)
+  kept = Pot { ..pot(Form.all[index].usual_height, role: Role.all[index % 3]), form: :cup }
+  tab = edit_waiting(kept)
+  try_every_form(tab, height: kept.height, role: kept.role)
+  tab.click("Save")
+  expect saved_book(tab).next_load.pots.values() == [Pot { ..kept, form: Form.all[0] }]
+}
+
+test "a new pot's height and role follow every form, each until it has been set" {
+  index = each(0..7)
+  (height, role) = (Form.all[index].usual_height, Role.all[index % 3])
+  tab = open_load()
+  tab.click("Add pots")
+  try_every_form(tab)
+  if index % 2 == 0 {
+    tab.type("Height in cm", "{height}")
+    try_every_form(tab, height: height)
+  }
+
+  // A browser tells the page nothing when the role that's showing is picked again.
+  if tab.value("Role") == role.name { tab.click("Test tile") }
+  tab.type("Role", role.label)
+  if index % 2 == 1 {
+    try_every_form(tab, role: role)
+    tab.type("Height in cm", "{height}")
+  }
+
+  try_every_form(tab, height: height, role: role)
 }
 
 test "a pot needs a real height, and a canceled one leaves nothing behind" {
