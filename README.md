@@ -33,6 +33,10 @@ Deleting a firing asks first. The last 50 changes can be undone, until the page 
 
 If the saved book can't be read, the page warns, and **Your book** offers **Download the damaged book**, which gives its text exactly. The offer outlasts later changes, a new book, a restore and a reload. Only the latest damaged book is offered, and it's moved aside if it would keep a sound one from being saved.
 
+## Changing only what was chosen
+
+- **Choosing a form** never changes the height or the role of a pot that's already in the book. A new pot's height and role follow its form, each until you've set it yourself.
+
 ## Setting aside
 
 When the wood was wet or a glaze was mixed wrong, the results needn't count against the spots. **Set aside** is on a firing's page, in a fired pot's log, and for a glaze batch in its table and on its map. It asks for a reason, which can't be blank, and **Count again** takes the mark off.

@@ -24,10 +24,13 @@ pub view PotDialog(which: WhichLoad, subject: Subject, on.close) {
   var count: Count? = 1
   var problem: Text? = none
 
-  // A form brings its usual height and role, unless the person has already changed those.
+  // A new pot's height and role follow its form, each until the person has set it.
+  var is_height_set = subject is :existing(_)
+  var is_role_set = subject is :existing(_)
+
   fn choose_form(form: Form) {
-    if @height == @draft.form.usual_height { @height = form.usual_height }
-    if @draft.role == usual_role(@draft.form) { @draft.role = usual_role(form) }
+    if not @is_height_set { @height = form.usual_height }
+    if not @is_role_set { @draft.role = usual_role(form) }
     if @draft.name == @draft.form.label { @draft.name = "" }
     @draft.form = form
   }
@@ -66,11 +69,14 @@ pub view PotDialog(which: WhichLoad, subject: Subject, on.close) {
         "Name"
         <input autofocus maxlength="60" placeholder={@draft.form.label} value={edit @draft.name}/>
       </label>
-      <label>"Height in cm" <input required inputmode="numeric" value={edit @height}/></label>
+      <label>
+        "Height in cm"
+        <input required inputmode="numeric" value={edit @height} on.input={@is_height_set = true}/>
+      </label>
       <label>"Glaze batch" <BatchField batch={edit @draft.batch}/></label>
       <label>
         "Role"
-        <select value={edit @draft.role}>
+        <select value={edit @draft.role} on.change={@is_role_set = true}>
           for role in Role.all { <option value={role.name}>{role.label}</option> }
         </select>
       </label>
