@@ -1,0 +1,69 @@
+// A press that hardly moves isn't a drag, though the pointer may be over some other spot.
+import json
+import test_tabs { BrowserTab, css, open_blank_tab, role, wait }
+import ./book { Book }
+import ./helpers { daily_book, fired_pot, pot, run_of }
+import ./page_helpers { saved_book }
+import ./pots { Pot }
+
+with test_tabs
+
+type Pointer = finger | mouse
+
+// 1-A1 is proven, and 1-B1, which is behind it, has too much air. A valuable bottle is at 1-A1.
+fn bottle_book() -> Book {
+  var book = daily_book(run_of(3, :jade))
+  book.firings[0].load.add(fired_pot("1-B1", :straw))
+  book.next_load.add(Pot { ..pot(26, "1-A1", role: :valuable), form: :bottle })
+  book
+}
+
+fn open_on_tablet(book: Book) -> BrowserTab {
+  tab = open_blank_tab()
+  tab.add_touch_screen()
+  tab.resize(820, 1180)
+  tab.store(:local, "firing-book", json.encode(book))
+  tab.visit("/load")
+  wait(1s)
+  tab
+}
+
+fn spot(name: Str) -> Text { css("[data-spot='{name}']") }
+
+// Presses the pot at 1-A1, this far down its height, and lets go after moving by each offset.
+fn press(tab: BrowserTab, pointer: Pointer, down: F64, offsets: [(F64, F64)]) {
+  (target, figure) = (css(".kiln"), tab.bounding_box(css("[data-spot='1-A1'] .pot")))
+  kiln = tab.bounding_box(target)
+  x = (figure.x + figure.width / 2.0).round() - kiln.x
+  y = (figure.y + figure.height * down).round() - kiln.y
+  match pointer {
+    :finger => {
+      tab.finger_down(target, x, y)
+      wait(400ms)
+      for (right, lower) in offsets { tab.finger_move(target, x + right, y + lower) }
+      tab.finger_up()
+    }
+    :mouse => {
+      tab.point_at(target, x, y)
+      tab.pointer_down()
+      for (right, lower) in offsets { tab.point_at(target, x + right, y + lower) }
+      tab.pointer_up()
+    }
+  }
+
+  wait(1s)
+}
+
+test "a slow tap or a slipped click on a tall pot's upper half leaves it where it is" {
+  (pointer, slip) = each((Pointer.finger, 1.0), (Pointer.mouse, 7.0))
+  tab = open_on_tablet(bottle_book())
+  press(tab, pointer, 0.3, [(slip, 0.0)])
+  expect tab.texts(css(".pot-name small")) == ["26 cm, 1-A1"]
+  expect saved_book(tab) == bottle_book() and tab.count(role(:img, "Placed by hand")) == 0
+
+  tab.drag(css(".spot .pot"), spot("1-B2"))
+  wait(1s)
+  tab.click("Recommend places")
+  expect tab.texts(css(".pot-name small")) == ["26 cm, 1-B2"]
+  expect tab.count(role(:img, "Placed by hand")) == 1
+}
