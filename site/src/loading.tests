@@ -46,7 +46,11 @@ fn press(tab: BrowserTab, pointer: Pointer, down: F64, offsets: [(F64, F64)]) {
     :mouse => {
       tab.point_at(target, x, y)
       tab.pointer_down()
-      for (right, lower) in offsets { tab.point_at(target, x + right, y + lower) }
+      for (right, lower) in offsets {
+        // A mouse's first move only lifts the pot, and it takes another to aim it.
+        for share in [0.9, 1.0] { tab.point_at(target, x + share * right, y + share * lower) }
+      }
+
       tab.pointer_up()
     }
   }
@@ -66,4 +70,42 @@ test "a slow tap or a slipped click on a tall pot's upper half leaves it where i
   tab.click("Recommend places")
   expect tab.texts(css(".pot-name small")) == ["26 cm, 1-B2"]
   expect tab.count(role(:img, "Placed by hand")) == 1
+}
+
+// The last goes far away, and comes back.
+const slips: List<List<(F64, F64)>> = [
+  [],
+  [(0.0, -1.0)],
+  [(10.0, 0.0)],
+  [(0.0, -10.0)],
+  [(-6.0, -8.0)],
+  [(0.0, 10.0)],
+  [(150.0, 0.0), (-8.0, 6.0)],
+]
+
+test "no press that ends within 10 pixels of its start changes the book, or says anything" {
+  set_time_limit(120s)
+  pointer = each(Pointer.finger, Pointer.mouse)
+  var book = bottle_book()
+  if each(false, true) { book.next_load.add(pot(5, "1-B1")) }
+  tab = open_on_tablet(book)
+  for down in [0.1, 0.4, 0.9] {
+    for offsets in slips {
+      press(tab, pointer, down, offsets)
+      expect saved_book(tab) == book and tab.is_disabled("Undo")
+      expect tab.count(css("dialog, .carried, [data-kind]")) == 0
+    }
+  }
+}
+
+test "a press that ends any farther away is a drag, to the spot that's under it" {
+  pointer = each(Pointer.finger, Pointer.mouse)
+  offset = each((11.0, 0.0), (8.0, -7.0))
+  var book = bottle_book()
+  is_taken = each(false, true)
+  if is_taken { book.next_load.add(pot(5, "1-B1")) }
+  tab = open_on_tablet(book)
+  press(tab, pointer, 0.4, [offset])
+  expect tab.texts(css(".pot-name small"))[0] == "26 cm, {if is_taken { "1-A1" } else { "1-B1" }}"
+  expect tab.count(css("[data-kind]", showing: "That spot already has a pot.")) == Int(is_taken)
 }
