@@ -36,6 +36,7 @@ If the saved book can't be read, the page warns, and **Your book** offers **Down
 ## Changing only what was chosen
 
 - **Choosing a form** never changes the height or the role of a pot that's already in the book. A new pot's height and role follow its form, each until you've set it yourself.
+- **A press on a pot that ends within 10 pixels of where it began** isn't a drag. It moves nothing, marks nothing as placed by hand, and complains of nothing.
 
 ## Setting aside
 

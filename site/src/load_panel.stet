@@ -73,7 +73,7 @@ pub view PotList(
   verdicts: Map<Spot, Verdict>,
   held: PotId?,
   on.hold: PotId,
-  on.press: (PotId, EventHandle),
+  on.press: (PotId, PointerEvent),
 ) {
   <div class="load-list">
     if load.pots.is_empty() {
@@ -88,7 +88,7 @@ pub view PotList(
               class="plain pot-row"
               aria-pressed={held == id}
               on.click={on.hold(id)}
-              on.pointerdown={on.press((id, event.handle))}
+              on.pointerdown={on.press((id, event))}
             >
               <PotFigure pot={pot}/>
               <span class="pot-name">

@@ -1,5 +1,5 @@
 // The kiln as it's being loaded. A pot is moved by dragging it, or by choosing it and then a spot.
-import extra/sortable/dragging
+import extra/sortable/dragging { Point }
 import ./evidence { Reading, reading_at, recent_samples, verdict_of }
 import ./glaze
 import ./kiln { Spot }
@@ -11,9 +11,13 @@ import ./pot_dialog { Subject }
 import ./pot_figure { PotFigure, StandingPot }
 import ./studio
 
+// A hand can slip this many pixels without meaning to drag.
+const max_slip = 10.0
+
 pub view Loading(load: Load, on.edit: Subject) {
   var held_id: PotId? = none
   var aimed_at: Spot? = none
+  var pressed_at = Point { x: 0.0, y: 0.0 }
   live held = load.pots.get(try @held_id)
   live samples = recent_samples(studio.book)
   live readings = Map.of(load.kiln.spots(), spot => (spot, reading_at(@samples, spot)))
@@ -31,8 +35,15 @@ pub view Loading(load: Load, on.edit: Subject) {
 
   fn release() { (@held_id, @aimed_at) = (none, none) }
 
+  fn press(id: PotId, down: PointerEvent) {
+    if @drag.begin(id, down.handle) { @pressed_at = Point { x: down.client_x, y: down.client_y } }
+  }
+
+  // A pot rises over the row behind it, so a press may be over another spot from the start.
   fn aim() {
-    @aimed_at = spot_under(load.kiln, @drag.pointer.x, @drag.pointer.y)
+    (x, y) = (@drag.pointer.x, @drag.pointer.y)
+    is_drag = (x - @pressed_at.x).hypot(y - @pressed_at.y) > max_slip
+    @aimed_at = if is_drag { spot_under(load.kiln, x, y) } else { none }
   }
 
   fn drop() {
@@ -70,7 +81,7 @@ pub view Loading(load: Load, on.edit: Subject) {
           is_too_low={@held is some(pot) and not load.kiln.fits(pot.height, spot)}
         />
         if load.pot_at(spot) is some(id) {
-          <StandingPot pot={load.pots[id]} on.pointerdown={@drag.begin(id, event.handle)}/>
+          <StandingPot pot={load.pots[id]} on.pointerdown={press(id, event)}/>
         }
         <Caution verdict={@verdicts[spot]}/>
       }
@@ -88,7 +99,7 @@ pub view Loading(load: Load, on.edit: Subject) {
         verdicts={@verdicts}
         held={@held_id}
         on.hold={hold(value)}
-        on.press={@drag.begin(value.0, value.1)}
+        on.press={press(value.0, value.1)}
       />
     </aside>
     if @drag.is_lifted and @held is some(pot) {
