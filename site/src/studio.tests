@@ -1,5 +1,7 @@
+import json
 import test_tabs { BrowserTab, css, open_tab }
-import ./page_helpers { click_spot, open_book, small_book, spot_label }
+import ./helpers { daily_book }
+import ./page_helpers { click_spot, open_book, saved_book, small_book, spot_label }
 
 with test_tabs
 
@@ -53,4 +55,49 @@ test "the page warns whenever a reload would lose work, and stops once it's save
 
     expect would_outlast_a_reload(tab) or is_warned(tab)
   }
+}
+
+fn add_pot(tab: BrowserTab, name: Str) {
+  tab.click("Add pots")
+  tab.type("Name", name)
+  tab.click("Add")
+}
+
+fn names_in(book: Book) -> List<Text> { book.next_load.pots.values().map(pot => pot.name) }
+
+fn backup_of(tab: BrowserTab) -> Book {
+  tab.click("Your book")
+  tab.click("Download a backup")
+  tab.click("Close")
+  json.decode<Book>(tab.downloads().last()?.text() else "")
+}
+
+// Gives two tabs on an empty book. The first couldn't save Oak, though there's room now.
+fn tabs_with_unsaved_oak() -> (BrowserTab, BrowserTab) {
+  first = open_book(daily_book([]), address: "/load")
+  second = open_tab("/load")
+  first.set_storage_full(true)
+  add_pot(first, "Oak")
+  first.set_storage_full(false)
+  expect is_warned(first)
+  (first, second)
+}
+
+test "another tab's change ends Undo in a tab with unsaved work, which keeps that work" {
+  (first, second) = tabs_with_unsaved_oak()
+  add_pot(second, "Willow")
+  expect first.is_disabled("Undo") and first.is_disabled("Redo") and is_warned(first)
+  expect names_in(backup_of(first)) == ["Oak"]
+  expect open_tab("/load").texts(css(".pot-name")) == ["Willow 8 cm, on the bench"]
+}
+
+test "unsaved work can be undone and redone while another tab has only looked" {
+  (first, second) = tabs_with_unsaved_oak()
+  second.reload()
+  first.hide()
+  first.show()
+  first.click("Undo")
+  expect first.count(css(".pot-name")) == 0 and not is_warned(first)
+  first.click("Redo")
+  expect names_in(saved_book(second)) == ["Oak"]
 }
