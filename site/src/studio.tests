@@ -1,7 +1,8 @@
 import json
 import test_tabs { BrowserTab, css, open_tab }
-import ./helpers { daily_book }
+import ./helpers { daily_book, pot }
 import ./page_helpers { click_spot, open_book, saved_book, small_book, spot_label }
+import ./pots { Pot }
 
 with test_tabs
 
@@ -100,4 +101,30 @@ test "unsaved work can be undone and redone while another tab has only looked" {
   expect first.count(css(".pot-name")) == 0 and not is_warned(first)
   first.click("Redo")
   expect names_in(saved_book(second)) == ["Oak"]
+}
+
+// A tab that was frozen hasn't heard of the other's save, and its buttons are as they were.
+test "Undo and Redo never erase what another tab has saved, and take back only later changes" {
+  (has_unsaved_work, is_heard) = (each(false, true), each(true, false))
+  presses = each("Undo", "Redo", "Add Undo Undo", "Add Undo Redo Redo")
+  tab = open_book(daily_book([]), address: "/load")
+  tab.set_storage_full(has_unsaved_work)
+  for name in ["Oak", "Ash"] { add_pot(tab, name) }
+  tab.click("Undo")
+  tab.set_storage_full(false)
+
+  var theirs = saved_book(tab)
+  theirs.next_load.add(Pot { ..pot(5), name: "Willow" })
+  tab.store(:local, "firing-book", json.encode(theirs), is_heard: is_heard)
+  for button in presses.split(' ') {
+    if button == "Add" { add_pot(tab, "Pine") } else if tab.is_enabled(button) { tab.click(button) }
+    has_pine = button == "Add" or (button == "Redo" and presses != "Redo")
+    pine: List<Text> = if has_pine { ["Pine"] } else { [] }
+    (kept, shown) = (names_in(saved_book(tab)), names_in(backup_of(tab)))
+    if has_unsaved_work {
+      expect kept == ["Willow"] and shown == ["Oak"] + pine and is_warned(tab)
+    } else {
+      expect kept == ["Oak", "Willow"] + pine and shown == kept and not is_warned(tab)
+    }
+  }
 }
