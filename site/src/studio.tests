@@ -128,3 +128,18 @@ test "Undo and Redo never erase what another tab has saved, and take back only l
     }
   }
 }
+
+test "unsaved work that's taken back by hand gives Undo no way to erase another tab's" {
+  first = open_book(small_book(), address: "/firings/2")
+  second = open_tab("/load")
+  click_spot(first, "1-A1")
+  first.set_storage_full(true)
+  first.click("Gray")
+  first.set_storage_full(false)
+  add_pot(second, "Willow")
+  first.click("Jade")
+  expect names_in(backup_of(first)) == ["Willow"] and not is_warned(first)
+  expect first.is_disabled("Undo") and first.is_disabled("Redo")
+  for button in ["Olive", "Undo"] { first.click(button) }
+  expect names_in(saved_book(second)) == ["Willow"] and first.is_disabled("Undo")
+}
