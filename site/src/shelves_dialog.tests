@@ -1,6 +1,6 @@
-import test_tabs { css }
+import test_tabs { css, open_tab }
 import ./book { Book }
-import ./helpers { pot }
+import ./helpers { daily_book, pot }
 import ./kiln { Kiln }
 import ./made_up { made_up_book }
 import ./page_helpers { load_of, open_book, small_book, spot_label }
@@ -45,6 +45,26 @@ test "a past firing's shelves have to hold its pots" {
   expect tab.is_disabled("Remove the top shelf")
   tab.click("Save")
   expect tab.texts(css(".shelf-name")) == ["Shelf 1 5 cm"] and tab.count(css(".spot .pot")) == 2
+}
+
+test "saving one shelf keeps another tab's change to the other, and a tall piece then waits" {
+  var book = daily_book([pot(5, "1-A1")])
+  book.next_load.add(pot(26, role: :valuable))
+  address = each("/load", "/firings/1")
+  first_shelf = each("20", "28")
+  first = open_book(book, address: address)
+  second = open_tab(address)
+  for tab in [first, second] { tab.click("Shelves") }
+  second.type("Shelf 1 takes", "20")
+  second.click("Save")
+  if first_shelf == "28" { first.type("Shelf 1 takes", "28") }
+  first.type("Shelf 2 takes", "15")
+  first.click("Save")
+  expect second.texts(css(".shelf-name")) == ["Shelf 2 15 cm", "Shelf 1 {first_shelf} cm"]
+  if address == "/load" and first_shelf == "20" {
+    first.click("Recommend places")
+    expect first.texts(css(".pot-name small")) == ["26 cm, too tall for every shelf"]
+  }
 }
 
 // Gives what the page says of the past: the first repair's comparison, and the map before it.
