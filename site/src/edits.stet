@@ -1,6 +1,6 @@
 // A form can stay open while another tab changes the book, so it saves only what was changed in it.
 // `opened` is what the form began with, `typed` is what it holds, and `current` is the book's.
-import ./kiln { Kiln }
+import ./kiln { Kiln, max_shelves }
 import ./pots { Fault, Pot }
 
 pub fn merged<T: Equal + Copy>(opened: T, typed: T, current: T) -> T {
@@ -26,6 +26,16 @@ pub fn merged_pot(opened: Pot, typed: Pot, current: Pot) -> Pot {
 }
 
 pub fn merged_kiln(opened: Kiln, typed: Kiln, current: Kiln) -> Kiln {
+  // A shelf that was changed, added or removed in the form is as the form has it. Any other is as
+  // the book has it.
+  claim every shelf in 0..max_shelves {
+    if typed.headrooms.get(shelf) == opened.headrooms.get(shelf) {
+      result.headrooms.get(shelf) == current.headrooms.get(shelf)
+    } else {
+      result.headrooms.get(shelf) == typed.headrooms.get(shelf)
+    }
+  }
+
   Kiln {
     headrooms: merged(opened.headrooms, typed.headrooms, current.headrooms),
     rows: merged(opened.rows, typed.rows, current.rows),
