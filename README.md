@@ -38,6 +38,7 @@ If the saved book can't be read, the page warns, and **Your book** offers **Down
 - **Choosing a form** never changes the height or the role of a pot that's already in the book. A new pot's height and role follow its form, each until you've set it yourself.
 - **A press on a pot that ends within 10 pixels of where it began** isn't a drag. It moves nothing, marks nothing as placed by hand, and complains of nothing.
 - **Undo and Redo end once another tab changes the book,** even in a tab with unsaved work. That tab goes on warning, and its backup still has that work. The changes that it makes afterward can be undone, and aren't saved either.
+- **The Shelves form saves only the shelves that were changed in it,** in a past firing too. If another tab has added or removed a shelf meanwhile, it refuses a change to the shelves' heights or number, and says why.
 
 ## Setting aside
 

@@ -1,6 +1,6 @@
 // A form can stay open while another tab changes the book, so it saves only what was changed in it.
 // `opened` is what the form began with, `typed` is what it holds, and `current` is the book's.
-import ./kiln { Kiln, max_shelves }
+import ./kiln { Centimeters, Kiln, max_shelves }
 import ./pots { Fault, Pot }
 
 pub fn merged<T: Equal + Copy>(opened: T, typed: T, current: T) -> T {
@@ -25,22 +25,42 @@ pub fn merged_pot(opened: Pot, typed: Pot, current: Pot) -> Pot {
   pot
 }
 
-pub fn merged_kiln(opened: Kiln, typed: Kiln, current: Kiln) -> Kiln {
+// Gives none if the form changed a shelf, and the book has gained or lost one meanwhile.
+pub fn merged_kiln(opened: Kiln, typed: Kiln, current: Kiln) -> Kiln? {
+  claim (result is none)
+    == (typed.headrooms != opened.headrooms and current.headrooms.size != opened.headrooms.size)
+
   // A shelf that was changed, added or removed in the form is as the form has it. Any other is as
   // the book has it.
-  claim every shelf in 0..max_shelves {
-    if typed.headrooms.get(shelf) == opened.headrooms.get(shelf) {
-      result.headrooms.get(shelf) == current.headrooms.get(shelf)
-    } else {
-      result.headrooms.get(shelf) == typed.headrooms.get(shelf)
+  claim if result is some(kiln) {
+    every shelf in 0..max_shelves {
+      if typed.headrooms.get(shelf) == opened.headrooms.get(shelf) {
+        kiln.headrooms.get(shelf) == current.headrooms.get(shelf)
+      } else {
+        kiln.headrooms.get(shelf) == typed.headrooms.get(shelf)
+      }
     }
   }
 
   Kiln {
-    headrooms: merged(opened.headrooms, typed.headrooms, current.headrooms),
+    headrooms: try merged_headrooms(opened.headrooms, typed.headrooms, current.headrooms),
     rows: merged(opened.rows, typed.rows, current.rows),
     columns: merged(opened.columns, typed.columns, current.columns),
   }
+}
+
+fn merged_headrooms(
+  opened: [Centimeters],
+  typed: [Centimeters],
+  current: [Centimeters],
+) -> List<Centimeters>? {
+  if typed == opened { return current }
+  if current.size != opened.size { return none }
+  List.filled_by(typed.size, shelf => if shelf < opened.size {
+    merged(opened[shelf], typed[shelf], current[shelf])
+  } else {
+    typed[shelf]
+  })
 }
 
 test "if nothing else has changed, all that was typed is saved" (opened: Pot, typed: Pot) {

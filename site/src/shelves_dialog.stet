@@ -80,24 +80,20 @@ pub view ShelvesButton(on.click) {
 pub view ShelvesDialog(which: WhichLoad, load: Load, on.close) {
   var opened = load.kiln
   var draft = KilnDraft(load.kiln)
-  live to_save = @draft.finished().map(typed => merged_kiln(@opened, typed, load.kiln))
-  live displaced = @to_save.map(kiln => load.pots.count((_, pot) => is_displaced(pot, kiln))) else 0
-
-  // A fired pot has no bench to go back to, so a past firing's shelves have to hold all of its
-  // pots.
-  live is_refused = which is :fired(_) and @displaced > 0
+  live to_save = merged_kiln(@opened, try @draft.finished(), load.kiln)
+  live displaced = @to_save.map(kiln => displaced_count(load, kiln)) else 0
 
   fn submit() {
-    if @is_refused { return }
-    restack(which, @to_save else return)
-    on.close()
+    if restack(which, @opened, @draft.finished() else return) { on.close() }
   }
 
   <FormDialog
     title="Shelves"
     accept="Save"
     problem={
-      if @is_refused {
+      if @draft.finished() is not none and @to_save is none {
+        "Another tab has added or removed a shelf. Cancel, and open Shelves again."
+      } else if which is :fired(_) and @displaced > 0 {
         "{words.pot_count(@displaced)} of this firing wouldn't fit these shelves."
       } else {
         none
@@ -122,6 +118,19 @@ pub view ShelvesDialog(which: WhichLoad, load: Load, on.close) {
   </FormDialog>
 }
 
-fn restack(which: WhichLoad, kiln: Kiln) {
-  studio.change(book => if edit book.load(which) is some(load) { load.restack(kiln) })
+fn displaced_count(load: Load, kiln: Kiln) -> Int {
+  load.pots.count((_, pot) => is_displaced(pot, kiln))
+}
+
+// Returns false if it's refused. It goes by the latest book, which may be newer than what's drawn.
+fn restack(which: WhichLoad, opened: Kiln, typed: Kiln) -> Bool {
+  studio.change(book => {
+    edit load = book.load(which) else return false
+    kiln = merged_kiln(opened, typed, load.kiln) else return false
+
+    // A fired pot has no bench to go back to, so a past firing's shelves have to hold all its pots.
+    if which is :fired(_) and displaced_count(load, kiln) > 0 { return false }
+    load.restack(kiln)
+    true
+  })
 }

@@ -1,9 +1,10 @@
-import test_tabs { css, open_tab }
-import ./book { Book }
+import json
+import test_tabs { BrowserTab, css, open_tab }
+import ./book { Book, WhichLoad }
 import ./helpers { daily_book, pot }
-import ./kiln { Kiln }
+import ./kiln { Centimeters, Kiln }
 import ./made_up { made_up_book }
-import ./page_helpers { load_of, open_book, small_book, spot_label }
+import ./page_helpers { load_of, open_book, saved_book, small_book, spot_label }
 
 with test_tabs
 
@@ -65,6 +66,45 @@ test "saving one shelf keeps another tab's change to the other, and a tall piece
     first.click("Recommend places")
     expect first.texts(css(".pot-name small")) == ["26 cm, too tall for every shelf"]
   }
+}
+
+// Opens the form on shelves of 30 and 10 cm, and then saves others, as another tab would.
+fn open_outdated(which: WhichLoad, headrooms: List<Centimeters>, is_heard: Bool) -> BrowserTab {
+  var book = small_book()
+  tab = open_book(book, address: if which is :next { "/load" } else { "/firings/1" })
+  tab.click("Shelves")
+  if edit book.load(which) is some(load) { load.restack(Kiln { ..load.kiln, headrooms }) }
+  tab.store(:local, "firing-book", json.encode(book), is_heard: is_heard)
+  tab
+}
+
+fn saved_heights(tab: BrowserTab, which: WhichLoad) -> List<Centimeters> {
+  saved_book(tab).load(which)?.kiln.headrooms else []
+}
+
+test "adding or removing a shelf keeps another tab's change, even one that wasn't heard of" {
+  which = each(WhichLoad.next, WhichLoad.fired(1))
+  is_added = each(true, false)
+  tab = open_outdated(which, [20, 9], each(true, false))
+  tab.click(if is_added { "Add a shelf" } else { "Remove the top shelf" })
+  tab.click("Save")
+  expected: List<Centimeters> = if is_added { [20, 9, 15] } else { [20] }
+  expect saved_heights(tab, which) == expected and tab.count(css("dialog")) == 0
+}
+
+test "once another tab has added or removed a shelf, a change of height is refused" {
+  which = each(WhichLoad.next, WhichLoad.fired(1))
+  theirs: List<Centimeters> = if each(true, false) { [30, 10, 8] } else { [30] }
+  tab = open_outdated(which, theirs, each(true, false))
+  tab.type("Shelf 2 takes", "12")
+  tab.click("Save")
+  expect tab.is_visible("Another tab has added or removed a shelf. Cancel, and open Shelves again.")
+  expect saved_heights(tab, which) == theirs
+
+  tab.type("Shelf 2 takes", "10")
+  tab.type("Rows from door to back", "3")
+  tab.click("Save")
+  expect saved_heights(tab, which) == theirs and tab.count(css(".spot")) == 12 * theirs.size
 }
 
 // Gives what the page says of the past: the first repair's comparison, and the map before it.
