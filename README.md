@@ -19,6 +19,14 @@ The owner has settled each of these.
 - **Valuable pieces choose first,** even if a tall pot then waits.
 - **A backup's dates aren't checked.** A repair in 2999 leaves every spot unknown until it's corrected.
 - **A batch keeps its first spelling.** "Oak ash" joins a batch that was first typed as "oAK ash".
+- **A valuable piece may be recommended a fault-prone spot ahead of a promising one.**
+- **A tab with unsaved work can't merge it with another tab's.** Download a backup from it to keep that work.
+- **A pot's fault is either "Before" or "In firing",** so a new crack replaces the mark of an old one.
+- **A form stays open when another tab restores a backup,** and then saves into the restored book.
+- **An added shelf starts at 15 cm,** even if one of another height was just removed.
+- **N needs a Latin keyboard layout.** The button **Next pot** does the same job.
+
+One bug from REVIEWS.md is still open: a pot that's dragged onto the page's menu goes to any spot that's hidden under it.
 
 ## Using it
 
@@ -39,6 +47,11 @@ If the saved book can't be read, the page warns, and **Your book** offers **Down
 - **A press on a pot that ends within 10 pixels of where it began** isn't a drag. It moves nothing, marks nothing as placed by hand, and complains of nothing.
 - **Undo and Redo end once another tab changes the book,** even in a tab with unsaved work. That tab goes on warning, and its backup still has that work. The changes that it makes afterward can be undone, and aren't saved either.
 - **The Shelves form saves only the shelves that were changed in it,** in a past firing too. If another tab has added or removed a shelf meanwhile, it refuses a change to the shelves' heights or number, and says why.
+
+Two rules must always hold:
+
+- A pot's or a shelf's measured height changes only when someone changes it.
+- Undo and Redo never erase what another tab has saved.
 
 ## Setting aside
 
@@ -88,7 +101,7 @@ Two rules must always hold:
 - **A pot is logged,** and is evidence, once it has a color or a fault from the firing. One with no color counts in the weight of evidence, in the share of faults, among its spot's own pots (never as a good one) and in the totals. It's left out of every color figure, so a known spot may have "no color", which the map draws as a dash.
 - **A proven spot** has given at least two green pots with no fault from the firing, and those are at least three in four of its own. Its pooled color is 70 or more, and its pooled faults are 25% or less, once both are rounded as they're shown.
 - **A promising spot** has such color and faults, and isn't thin, but its own pots' record falls short.
-- **Either is slipping instead,** and counts as proven or promising nowhere, while neither of its own two latest logged pots is green and free of faults from the firing. That takes two pots of its own. Those are the pots of the map's period and batch, by the firing's date, and on one day the firing that was added later is later. A valuable piece that could have a promising spot isn't recommended a slipping one.
+- **Either is slipping instead,** and counts as proven or promising nowhere, while neither of its own two latest logged pots is green and free of faults from the firing. That takes two pots of its own, from the map's period and batch, by the firing's date, and on one day the firing that was added later is later. A valuable piece that could have a promising spot isn't recommended a slipping one. This must always hold: a spot is never called proven or promising when its own two latest pots both came out badly.
 - **Every repair starts a fresh map,** and a firing on the same day counts as after it. Earlier firings can't prove a spot, and only give the recommendation a first guess. The forms refuse a date in the future.
 - **A spot has changed** if it moved by at least 20 points and two standard errors, and isn't thin on either side. Its color is compared by its colored pots alone. The pattern has shifted if a tenth of the compared spots have.
 - **When room is short,** valuable pieces choose first, then tests, and then everyday ware. Of two equally good spots, a valuable piece takes the one with less headroom. Recommendations pool all glaze batches.
@@ -100,13 +113,14 @@ The rules in bold are proved for every book, except where a line says that a par
 
 All the proofs share these gaps:
 
-- **They go by what's in the book.** That the forms put in what you meant, such as a pot's or a shelf's height, is only tested. So is keeping the book: saving, Undo, backups and two tabs at once.
+- **They go by what's in the book.** That the forms put in what you meant, such as a pot's or a shelf's height, is only tested. So is keeping the book: saving, Undo, backups and two tabs at once, but for the merging of shelves below.
 - **They stop short of the screen.** That a screen draws the answers, and asks about the right pots, period, batch, repair and spots, is only tested.
 - **They say nothing of a step that crashes,** as on a number that's too large.
 
 Loading and firing:
 
 - **No pot is on a shelf too low for it, and no spot has two pots.** That holds for the next load and for every past firing, however they're changed. A pot that fits an empty spot is never refused it. (loads.stet)
+- **Merging the Shelves form with the book changes only the shelves that were changed, added or removed in the form.** It's refused exactly when there are some, and the book's number of shelves has changed meanwhile. That the form merges with the latest book, and saves the result, is only tested. (edits.stet)
 - **Firing a load loses nothing.** Each placed pot goes into the new firing just as it was, the others stay on the bench, and earlier firings are left alone. A load can be fired exactly when one of its pots has a spot. (book.stet)
 - **Firing a pot again adds exactly one pot to the bench, and changes nothing else in the book.** The new pot is as described above, and is refused only if the old one has gone. It moves no map's figures and no repair's comparison, is no evidence until it's logged, and brings no fault against its next spot. (book.stet, refiring.stet)
 - **The step that deletes a firing runs only after a yes.** That "Delete" uses that step, and what it asks, are only tested. Starting a new book, restoring a backup and Undo can also take firings away, and this proof doesn't cover them. (app.stet)
@@ -143,6 +157,7 @@ These are only tested too:
 - That each figure against usual is what setting that firing or batch aside would show on a plain map (plain_map.tests), and that each logged pot is either on its map or listed apart (marks.tests).
 - The marks on slipping and fault-prone spots, and that a batch's name stays in sight with its button on a tablet.
 - That the next load's shelves change no earlier map and no repair's finding.
+- That choosing a form keeps a height and a role that were set, that a short press moves nothing, and that Undo and Redo never erase what another tab has saved. A browser can still lose one of two saves that tabs make at the same instant.
 - The forms, the log's keys, dragging, Undo, two tabs at once, backups, the rescue of a damaged book, and the warning of unsaved work.
 
 These are checked as the page runs, and the checks are tested:
