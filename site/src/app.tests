@@ -1,10 +1,10 @@
 import test_tabs { css, open_tab }
 import ./book { Book }
-import ./helpers { day, fired_pot, pot }
+import ./helpers { day, fired_pot, load_of, pot }
 import ./kiln { Kiln }
 import ./loads { Load }
 import ./marks { Target, set_mark }
-import ./page_helpers { click_spot, load_of, open_book, set_aside, small_book, spot_label }
+import ./page_helpers { click_spot, open_book, set_aside, small_book, spot_label }
 import ./pots { Pot, Reason, Role, Shade }
 
 with test_tabs

@@ -1,7 +1,7 @@
 import test_tabs { BrowserTab, css, open_tab }
 import ./book { Book }
-import ./helpers { day, pot }
-import ./page_helpers { click_spot, load_of, open_book, small_book, spot_label }
+import ./helpers { day, load_of, pot }
+import ./page_helpers { click_spot, open_book, small_book, spot_label }
 
 with test_tabs
 

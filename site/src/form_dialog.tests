@@ -2,9 +2,9 @@
 import json
 import test_tabs { BrowserTab, css }
 import ./book { Book }
-import ./helpers { at, day, pot }
+import ./helpers { at, day, load_of, pot }
 import ./kiln { Kiln }
-import ./page_helpers { click_spot, load_of, open_book, small_book }
+import ./page_helpers { click_spot, open_book, small_book }
 import ./pots { Pot }
 
 with test_tabs
@@ -39,7 +39,7 @@ fn change_the_rest(edit book: Book, target: Target) {
 
   book.batches_set_aside["C"] = "Dull"
   changed.mark(:crawl, :before)
-  kiln = Kiln { headrooms: [30, 10], rows: 3, columns: 5 }
+  kiln = Kiln { headrooms: [30, 12], rows: 3, columns: 5 }
   match target {
     :waiting_pot => book.next_load.update(1, changed)
     :fired_pot => {
@@ -59,9 +59,9 @@ fn change_one_part(edit book: Book, target: Target) {
     :fired_pot => book.firings[1].load.update(1, Pot { ..book.firings[1].load.pots[1], name: "25" })
     :firing => book.firings[1].note = "25"
     :repair => book.repairs[0].note = "25"
-    :next_shelves => book.next_load.restack(Kiln { ..book.next_load.kiln, headrooms: [25, 10] })
+    :next_shelves => book.next_load.restack(Kiln { ..book.next_load.kiln, headrooms: [25, 12] })
     :fired_shelves =>
-      book.firings[1].load.restack(Kiln { ..book.firings[1].load.kiln, headrooms: [25, 10] })
+      book.firings[1].load.restack(Kiln { ..book.firings[1].load.kiln, headrooms: [25, 12] })
   }
 }
 

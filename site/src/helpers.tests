@@ -17,7 +17,7 @@ pub fn pot(height: Centimeters, spot: Str? = none, role: Role = :everyday) -> Po
 }
 
 // The bottom shelf is tall, and the top one is low.
-pub fn small_kiln() -> Kiln { Kiln { headrooms: [30, 10], rows: 2, columns: 4 } }
+pub fn small_kiln() -> Kiln { Kiln { headrooms: [30, 12], rows: 2, columns: 4 } }
 
 pub fn day(text: Str) -> Date { Date.parse(text) else panic("not a date") }
 
@@ -38,14 +38,20 @@ pub fn cracked_pot(spot: Str, shade: Shade?, origin: Origin = :firing) -> Pot {
   cracked
 }
 
+pub fn load_of(pots: [Pot]) -> Load {
+  var load = Load(small_kiln())
+  for pot in pots {
+    load.add(pot) catch _ { panic("the test's pots don't fit") }
+  }
+
+  load
+}
+
 // Fires each pot alone, a day after the one before, from Jan 1, 2020 on.
 pub fn daily_book(pots: [Pot]) -> Book {
-  kiln = Kiln { headrooms: [30, 12], rows: 2, columns: 4 }
-  var book = Book(kiln)
+  var book = Book(small_kiln())
   for index, alone in pots {
-    var load = Load(kiln)
-    load.add(alone) catch _ { panic("the test's pot doesn't fit") }
-    book.add_firing(day("2020-01-{(index + 1).zero_pad(2)}"), "", load)
+    book.add_firing(day("2020-01-{(index + 1).zero_pad(2)}"), "", load_of([alone]))
   }
 
   book

@@ -1,8 +1,8 @@
 import test_tabs { BrowserTab, css, wait }
 import ./book { Book }
-import ./helpers { cracked_pot, daily_book, day, fired_pot, pot, run_of, small_kiln }
+import ./helpers { cracked_pot, daily_book, day, fired_pot, load_of, pot, run_of, small_kiln }
 import ./marks { set_mark }
-import ./page_helpers { load_of, open_book, set_aside, small_book }
+import ./page_helpers { open_book, set_aside, small_book }
 
 with test_tabs
 

@@ -1,8 +1,8 @@
 import test_tabs { BrowserTab, css, open_tab, wait }
 import ./book { Book }
-import ./helpers { daily_book, pot, run_of }
+import ./helpers { daily_book, load_of, pot, run_of }
 import ./marks { set_mark }
-import ./page_helpers { click_pot, click_spot, load_of, open_book, small_book, spot_label }
+import ./page_helpers { click_pot, click_spot, open_book, small_book, spot_label }
 import ./pots { Pot }
 
 with test_tabs
@@ -44,7 +44,7 @@ test "a shelf that's too low is dimmed, and refuses the pot" {
   click_pot(tab, "Vase")
   expect tab.count(css(".too-low")) == 8 and tab.count(css("[aria-label='Shelf 2'] .too-low")) == 8
   click_spot(tab, "2-A1")
-  expect tab.is_visible("That shelf is too low. It takes pots up to 10 cm.")
+  expect tab.is_visible("That shelf is too low. It takes pots up to 12 cm.")
   expect places(tab)[0] == "25 cm, on the bench" and tab.is_disabled("Undo")
 }
 
@@ -120,7 +120,7 @@ test "a drag onto a low shelf or a taken spot, or one that's given up, moves not
   before = places(tab)
   vase = css(".pot-row", showing: "Vase")
   tab.drag(vase, spot("2-A2"))
-  expect tab.is_visible("That shelf is too low. It takes pots up to 10 cm.")
+  expect tab.is_visible("That shelf is too low. It takes pots up to 12 cm.")
   tab.drag(vase, spot("1-A4"))
   expect tab.is_visible("That spot already has a pot.")
   tab.drag(vase, css("h1"))

@@ -3,11 +3,11 @@ import ./helpers { at, pot, small_kiln }
 
 test "a pot fits a shelf of its own height, and no lower" {
   var load = Load(small_kiln())
-  expect load.add(pot(11, "2-A1")) fails Refusal.too_low(10)
-  expect load.add(pot(10, "3-A1")) fails Refusal.no_such_spot
-  id = load.add(pot(10, "2-A1"))
-  expect load.update(id, pot(11, "2-A1")) fails Refusal.too_low(10)
-  expect load.pots[id].height == 10
+  expect load.add(pot(13, "2-A1")) fails Refusal.too_low(12)
+  expect load.add(pot(12, "3-A1")) fails Refusal.no_such_spot
+  id = load.add(pot(12, "2-A1"))
+  expect load.update(id, pot(13, "2-A1")) fails Refusal.too_low(12)
+  expect load.pots[id].height == 12
 }
 
 test "a spot takes one pot, and is free again once that has moved" {

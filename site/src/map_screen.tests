@@ -1,8 +1,8 @@
 import test_tabs { css, open_tab }
 import ./book { Book }
-import ./helpers { cracked_pot, daily_book, day, fired_pot, pot, run_of, small_kiln }
+import ./helpers { cracked_pot, daily_book, day, fired_pot, load_of, pot, run_of, small_kiln }
 import ./marks { set_mark }
-import ./page_helpers { click_spot, load_of, open_book, shelf_figures, small_book, spot_label }
+import ./page_helpers { click_spot, open_book, shelf_figures, small_book, spot_label }
 import ./pots { Pot }
 
 with test_tabs
@@ -212,7 +212,7 @@ test "a spot's latest pots go by their firings' dates, and not by when they were
 
 test "a set-aside firing's shelves are drawn only if its period has no other firing" {
   var book = small_book()
-  book.firings[1].load.restack(Kiln { headrooms: [30, 10, 10], rows: 2, columns: 4 })
+  book.firings[1].load.restack(Kiln { headrooms: [30, 12, 12], rows: 2, columns: 4 })
   book.add_repair(day("2020-07-01"), "")
   book.next_load.restack(Kiln { headrooms: [30], rows: 1, columns: 1 })
   for (firing, spots) in [(2, 16), (1, 24)] {

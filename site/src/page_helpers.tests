@@ -2,8 +2,7 @@
 import json
 import test_tabs { BrowserTab, css, open_blank_tab }
 import ./book { Book }
-import ./helpers { day, fired_pot, small_kiln }
-import ./loads { Load }
+import ./helpers { day, fired_pot, load_of, small_kiln }
 import ./pots { Pot }
 
 pub fn open_book(book: Book, address: Str = "/") -> BrowserTab {
@@ -15,15 +14,6 @@ pub fn open_book(book: Book, address: Str = "/") -> BrowserTab {
 
 pub fn saved_book(tab: BrowserTab) -> Book {
   json.decode<Book>(tab.stored(:local, "firing-book") else "")
-}
-
-pub fn load_of(pots: [Pot]) -> Load {
-  var load = Load(small_kiln())
-  for pot in pots {
-    load.add(pot) catch _ { panic("the test's pots don't fit") }
-  }
-
-  load
 }
 
 // Two firings. 1-A1 gave jade twice, once on a pot that came in cracked. 1-A2 gave straw once,

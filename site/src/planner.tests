@@ -33,7 +33,7 @@ test "of several proven spots, a valuable piece gets the greenest" {
 
 test "a valuable piece that's too tall for the proven spot gets the best one that it fits" {
   book = book_with([fired_pot("2-A4", :jade), fired_pot("1-A1", :straw)])
-  expect places(book, [pot(11, role: :valuable)]) == ["1-A4"]
+  expect places(book, [pot(13, role: :valuable)]) == ["1-A4"]
   expect places(book, [pot(31, role: :valuable)]) == ["bench"]
 }
 

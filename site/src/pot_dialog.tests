@@ -1,9 +1,7 @@
 import test_tabs { BrowserTab, css, open_tab }
 import ./book { Book }
-import ./helpers { pot }
-import ./page_helpers {
-  click_pot, click_spot, load_of, open_book, saved_book, small_book, spot_label,
-}
+import ./helpers { load_of, pot }
+import ./page_helpers { click_pot, click_spot, open_book, saved_book, small_book, spot_label }
 import ./pots { Form, Pot, Role }
 
 with test_tabs
@@ -122,18 +120,18 @@ test "a pot needs a real height, and a canceled one leaves nothing behind" {
 test "a pot can't be added to a low shelf, or grow past the one that it's on" {
   tab = open_load()
   click_spot(tab, "2-A1")
-  tab.type("Height in cm", "11")
+  tab.type("Height in cm", "13")
   tab.click("Add")
-  expect tab.is_visible("That shelf is too low. It takes pots up to 10 cm.")
-  tab.type("Height in cm", "10")
+  expect tab.is_visible("That shelf is too low. It takes pots up to 12 cm.")
+  tab.type("Height in cm", "12")
   tab.click("Crack")
   tab.click("Add")
   click_pot(tab, "Bowl")
   tab.click("Edit")
-  tab.type("Height in cm", "11")
+  tab.type("Height in cm", "13")
   tab.click("Save")
-  expect tab.is_visible("That shelf is too low. It takes pots up to 10 cm.")
-  expect listed(tab) == ["Bowl 10 cm, 2-A1 (has crack)"]
+  expect tab.is_visible("That shelf is too low. It takes pots up to 12 cm.")
+  expect listed(tab) == ["Bowl 12 cm, 2-A1 (has crack)"]
 }
 
 test "a removed pot frees its spot, and Undo brings it back" {

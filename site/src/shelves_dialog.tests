@@ -1,10 +1,10 @@
 import json
 import test_tabs { BrowserTab, css, open_tab }
 import ./book { Book, WhichLoad }
-import ./helpers { daily_book, pot }
+import ./helpers { daily_book, load_of, pot }
 import ./kiln { Centimeters, Kiln }
 import ./made_up { made_up_book }
-import ./page_helpers { load_of, open_book, saved_book, small_book, spot_label }
+import ./page_helpers { open_book, saved_book, small_book, spot_label }
 
 with test_tabs
 
@@ -17,7 +17,7 @@ test "lowering a shelf warns, and sends back the pot that no longer fits" {
   tab.click("Save")
   expect tab.texts(css(".pot-name small")) == ["25 cm, too tall for every shelf", "20 cm, 1-A2"]
   tab.visit("/firings/1")
-  expect tab.texts(css(".shelf-name")) == ["Shelf 2 10 cm", "Shelf 1 30 cm"]
+  expect tab.texts(css(".shelf-name")) == ["Shelf 2 12 cm", "Shelf 1 30 cm"]
 }
 
 test "a larger kiln keeps its evidence, and a shelf needs a height" {
@@ -68,7 +68,7 @@ test "saving one shelf keeps another tab's change to the other, and a tall piece
   }
 }
 
-// Opens the form on shelves of 30 and 10 cm, and then saves others, as another tab would.
+// Opens the form on shelves of 30 and 12 cm, and then saves others, as another tab would.
 fn open_outdated(which: WhichLoad, headrooms: List<Centimeters>, is_heard: Bool) -> BrowserTab {
   var book = small_book()
   tab = open_book(book, address: if which is :next { "/load" } else { "/firings/1" })
@@ -94,14 +94,14 @@ test "adding or removing a shelf keeps another tab's change, even one that wasn'
 
 test "once another tab has added or removed a shelf, a change of height is refused" {
   which = each(WhichLoad.next, WhichLoad.fired(1))
-  theirs: List<Centimeters> = if each(true, false) { [30, 10, 8] } else { [30] }
+  theirs: List<Centimeters> = if each(true, false) { [30, 12, 8] } else { [30] }
   tab = open_outdated(which, theirs, each(true, false))
-  tab.type("Shelf 2 takes", "12")
+  tab.type("Shelf 2 takes", "14")
   tab.click("Save")
   expect tab.is_visible("Another tab has added or removed a shelf. Cancel, and open Shelves again.")
   expect saved_heights(tab, which) == theirs
 
-  tab.type("Shelf 2 takes", "10")
+  tab.type("Shelf 2 takes", "12")
   tab.type("Rows from door to back", "3")
   tab.click("Save")
   expect saved_heights(tab, which) == theirs and tab.count(css(".spot")) == 12 * theirs.size

@@ -1,7 +1,7 @@
 import test_tabs { BrowserTab, css }
 import ./book { Book }
-import ./helpers { day, fired_pot, small_kiln }
-import ./page_helpers { click_spot, load_of, map_label_at, open_book, set_aside }
+import ./helpers { day, fired_pot, load_of, small_kiln }
+import ./page_helpers { click_spot, map_label_at, open_book, set_aside }
 import ./pots { Pot, Shade }
 
 with test_tabs
