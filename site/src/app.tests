@@ -4,7 +4,7 @@ import ./helpers { day, fired_pot, load_of, pot }
 import ./kiln { Kiln }
 import ./loads { Load }
 import ./marks { Target, set_mark }
-import ./page_helpers { click_spot, open_book, set_aside, small_book, spot_label }
+import ./page_helpers { click_spot, figures, open_book, set_aside, small_book, spot_label }
 import ./pots { Pot, Reason, Role, Shade }
 
 with test_tabs
@@ -95,14 +95,14 @@ test "years of firings in the largest kiln are mapped, planned and logged" {
   expect tab.is_visible("Pooled from 7,680 pots in 40 firings")
   tab.click("Next load")
   tab.click("Recommend places")
-  expect tab.texts(css(".figures dd"))[1] == "72/72"
+  expect figures(tab)[1] == "72/72"
   tab.visit("/firings/40")
   click_spot(tab, "1-A1")
   tab.click("Olive")
   expect spot_label(tab, "1-A1") == "1-A1: Pot. Olive"
   tab.click("Fire again")
   tab.click("Next load")
-  expect tab.texts(css(".figures dd"))[0].ends_with("/193")
+  expect figures(tab)[0].ends_with("/193")
 }
 
 test "years of firings on each side of a repair are compared" {
@@ -117,7 +117,7 @@ test "years of firings on each side of a repair are compared" {
   }
 
   tab = open_book(book, address: "/repairs")
-  expect tab.texts(css(".figures dd")) == ["192", "0", "0", "0"]
+  expect figures(tab) == ["192", "0", "0", "0"]
 }
 
 test "a hundred full firings of the largest kiln are judged against usual, and set aside" {

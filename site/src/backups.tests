@@ -1,6 +1,6 @@
-import test_tabs { css, open_blank_tab, open_tab }
+import test_tabs { css, open_tab }
 import ./helpers { day }
-import ./page_helpers { offer_backup, open_book, small_book }
+import ./page_helpers { offer_backup, open_book, open_text, small_book }
 
 with test_tabs
 
@@ -69,8 +69,6 @@ test "a backup in which two repairs share an id is refused" {
 }
 
 test "a saved book that can't be read is reported" {
-  tab = open_blank_tab()
-  tab.store(:local, "firing-book", "scribbles")
-  tab.visit("/")
+  tab = open_text("scribbles")
   expect tab.has_text(css("main > .alert"), "couldn't be read")
 }

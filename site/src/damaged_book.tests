@@ -1,6 +1,6 @@
 import json
-import test_tabs { BrowserTab, becomes_true, css, open_blank_tab, open_tab, wait }
-import ./page_helpers { offer_backup, open_book, small_book }
+import test_tabs { BrowserTab, becomes_true, css, open_tab, wait }
+import ./page_helpers { offer_backup, open_book, open_text, small_book, store_text, stored_key }
 
 with test_tabs
 
@@ -9,13 +9,6 @@ const offer = "Download the damaged book"
 fn cut_short() -> Text {
   whole = json.encode(small_book()).replace("Windy", "바람")
   whole[..whole.size - 9]
-}
-
-fn open_damaged(text: Str) -> BrowserTab {
-  tab = open_blank_tab()
-  tab.store(:local, "firing-book", text)
-  tab.visit("/")
-  tab
 }
 
 // Gives what "Your book" offers as the damaged book, if anything.
@@ -41,7 +34,7 @@ fn add_a_pot(tab: BrowserTab) {
 }
 
 test "a damaged book can be downloaded, even after a new book, a change and a reload" {
-  tab = open_damaged(cut_short())
+  tab = open_text(cut_short())
   expect tab.has_text(css("main > .alert"), offer) and rescued(tab) == cut_short()
   start_a_new_book(tab)
   add_a_pot(tab)
@@ -72,13 +65,13 @@ test "whatever is done next, the latest damaged book is on offer, just as it was
 
   // Earlier texts come round again.
   texts: List<Text> = [cut_short(), "", " scribbles\r\n"]
-  tab = open_damaged(texts[0])
+  tab = open_text(texts[0])
   var damages = 0, is_full = false
   for step in Step.all.flat_map(second => [first, second]) {
     match step {
       :damage => if not is_full {
         damages += 1
-        tab.store(:local, "firing-book", texts[damages % 3])
+        store_text(tab, texts[damages % 3])
       }
       :change => add_a_pot(tab)
       :change_elsewhere => {
@@ -104,7 +97,7 @@ test "after a dozen damaged books, and then the first again, it's the last that'
   set_time_limit(120s)
   tab = open_book(small_book())
   for number in 0..=12 {
-    tab.store(:local, "firing-book", "scribbles {number % 12}")
+    store_text(tab, "scribbles {number % 12}")
     add_a_pot(tab)
     expect rescued(tab) == "scribbles {number % 12}"
   }
@@ -113,7 +106,7 @@ test "after a dozen damaged books, and then the first again, it's the last that'
 test "a damaged book that was set aside before there was an offer can be downloaded too" {
   tab = open_book(small_book())
   for suffix in ["", ".9", ".10"] {
-    tab.store(:local, "firing-book.unread{suffix}", "text{suffix}")
+    tab.store(:local, "{stored_key}.unread{suffix}", "text{suffix}")
   }
 
   tab.reload()
@@ -126,7 +119,7 @@ test "a large damaged book is kept, and doesn't keep a large backup from being s
   damaged = "x".repeat(each(5_000_000, 2_400_000))
   var book = small_book()
   book.firings[0].note = "n".repeat(3_000_000)
-  tab = open_damaged(damaged)
+  tab = open_text(damaged)
   restore(tab, json.encode(book))
   expect becomes_true(5s, () => not tab.screen().contains("couldn't be saved"))
   expect tab.is_enabled("Undo")

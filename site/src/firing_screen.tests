@@ -1,7 +1,7 @@
 import test_tabs { BrowserTab, css, open_tab }
 import ./book { Book }
 import ./helpers { day, load_of, pot }
-import ./page_helpers { click_spot, open_book, small_book, spot_label }
+import ./page_helpers { click_spot, figures, open_book, places, small_book, spot_label }
 
 with test_tabs
 
@@ -15,15 +15,13 @@ fn open_fresh_firing() -> BrowserTab {
   tab
 }
 
-fn figures(tab: BrowserTab) -> List<Text> { tab.texts(css(".figures dd")) }
-
 test "firing a load opens its log, and nothing reaches the map until it's logged" {
   tab = open_fresh_firing()
   expect tab.texts(css("h1")) == ["Firing of Jul 1, 2020"] and figures(tab) == ["0/3", "–", "0"]
   tab.click("Map")
   expect spot_label(tab, "1-A4") == "1-A4: Unknown"
   tab.click("Next load")
-  expect tab.texts(css(".pot-name small")) == ["9 cm, on the bench"]
+  expect places(tab) == ["9 cm, on the bench"]
   expect tab.is_disabled("Fire this load")
 }
 

@@ -1,10 +1,9 @@
 // Each form that edits something stays open while another tab changes that same thing.
-import json
 import test_tabs { BrowserTab, css }
 import ./book { Book }
 import ./helpers { at, day, load_of, pot }
 import ./kiln { Kiln }
-import ./page_helpers { click_spot, open_book, small_book }
+import ./page_helpers { click_spot, open_book, saved_book, small_book, store_book }
 import ./pots { Pot }
 
 with test_tabs
@@ -78,11 +77,11 @@ test "a form saves what was typed in it, and keeps all else that another tab has
   var book = first_book()
   change_the_rest(edit book, target)
   if is_typed_here { tab.type(field_of(target), "25") } else { change_one_part(edit book, target) }
-  tab.store(:local, "firing-book", json.encode(book))
+  store_book(tab, book)
   tab.click("Save")
   change_one_part(edit book, target)
   expect tab.count(css("dialog")) == 0
-  expect json.decode<Book>(tab.stored(:local, "firing-book") else "") == book
+  expect saved_book(tab) == book
 }
 
 test "each of a firing's forms says which day is meant" {

@@ -1,12 +1,50 @@
-// A press that hardly moves isn't a drag, though the pointer may be over some other spot.
-import json
+// Dragging a pot, and the presses that are too short to be a drag.
 import test_tabs { BrowserTab, css, open_blank_tab, role, wait }
 import ./book { Book }
 import ./helpers { daily_book, fired_pot, pot, run_of }
-import ./page_helpers { saved_book }
+import ./page_helpers { figures, open_bench, places, saved_book, spot_button, store_book }
 import ./pots { Pot }
 
 with test_tabs
+
+test "a pot is dragged from the list to a spot, and on to another" {
+  tab = open_bench()
+  tab.resize(1300, 900)
+  tab.drag(css(".pot-row", showing: "Vase"), spot_button("1-B2"))
+  expect places(tab)[0] == "25 cm, 1-B2"
+  wait(1s)
+  tab.drag(css(".spot .pot"), spot_button("1-A4"))
+  expect places(tab)[0] == "25 cm, 1-A4" and tab.count(css("dialog, .carried, .panel h2")) == 0
+}
+
+test "a pot that was dragged stays there when places are recommended" {
+  tab = open_bench()
+  tab.resize(1300, 900)
+  tab.drag(css(".pot-row", showing: "Vase"), spot_button("1-B2"))
+  wait(1s)
+  tab.click("Recommend places")
+  expect places(tab)[0] == "25 cm, 1-B2" and figures(tab)[0] == "3/4"
+}
+
+test "a drag onto a low shelf or a taken spot, or one that's given up, moves nothing" {
+  tab = open_bench()
+  tab.resize(1300, 900)
+  tab.click("Recommend places")
+  before = places(tab)
+  vase = css(".pot-row", showing: "Vase")
+  tab.drag(vase, spot_button("2-A2"))
+  expect tab.is_visible("That shelf is too low. It takes pots up to 12 cm.")
+  tab.drag(vase, spot_button("1-A4"))
+  expect tab.is_visible("That spot already has a pot.")
+  tab.drag(vase, css("h1"))
+  tab.point_at(vase, 20.0, 10.0)
+  tab.pointer_down()
+  tab.point_at(spot_button("1-B3"), 30.0, 10.0)
+  expect tab.count(css(".carried")) == 1
+  tab.press("escape")
+  tab.pointer_up()
+  expect places(tab) == before and tab.count(css("dialog, .carried")) == 0
+}
 
 type Pointer = finger | mouse
 
@@ -22,13 +60,11 @@ fn open_on_tablet(book: Book) -> BrowserTab {
   tab = open_blank_tab()
   tab.add_touch_screen()
   tab.resize(820, 1180)
-  tab.store(:local, "firing-book", json.encode(book))
+  store_book(tab, book)
   tab.visit("/load")
   wait(1s)
   tab
 }
-
-fn spot(name: Str) -> Text { css("[data-spot='{name}']") }
 
 // Presses the pot at 1-A1, this far down its height, and lets go after moving by each offset.
 fn press(tab: BrowserTab, pointer: Pointer, down: F64, offsets: [(F64, F64)]) {
@@ -62,13 +98,13 @@ test "a slow tap or a slipped click on a tall pot's upper half leaves it where i
   (pointer, slip) = each((Pointer.finger, 1.0), (Pointer.mouse, 7.0))
   tab = open_on_tablet(bottle_book())
   press(tab, pointer, 0.3, [(slip, 0.0)])
-  expect tab.texts(css(".pot-name small")) == ["26 cm, 1-A1"]
+  expect places(tab) == ["26 cm, 1-A1"]
   expect saved_book(tab) == bottle_book() and tab.count(role(:img, "Placed by hand")) == 0
 
-  tab.drag(css(".spot .pot"), spot("1-B2"))
+  tab.drag(css(".spot .pot"), spot_button("1-B2"))
   wait(1s)
   tab.click("Recommend places")
-  expect tab.texts(css(".pot-name small")) == ["26 cm, 1-B2"]
+  expect places(tab) == ["26 cm, 1-B2"]
   expect tab.count(role(:img, "Placed by hand")) == 1
 }
 
@@ -106,6 +142,6 @@ test "a press that ends any farther away is a drag, to the spot that's under it"
   if is_taken { book.next_load.add(pot(5, "1-B1")) }
   tab = open_on_tablet(book)
   press(tab, pointer, 0.4, [offset])
-  expect tab.texts(css(".pot-name small"))[0] == "26 cm, {if is_taken { "1-A1" } else { "1-B1" }}"
+  expect places(tab)[0] == "26 cm, {if is_taken { "1-A1" } else { "1-B1" }}"
   expect tab.count(css("[data-kind]", showing: "That spot already has a pot.")) == Int(is_taken)
 }

@@ -2,7 +2,9 @@ import test_tabs { css, open_tab }
 import ./book { Book }
 import ./helpers { cracked_pot, daily_book, day, fired_pot, load_of, pot, run_of, small_kiln }
 import ./marks { set_mark }
-import ./page_helpers { click_spot, open_book, shelf_figures, small_book, spot_label }
+import ./page_helpers {
+  click_spot, figures, open_book, shelf_figures, small_book, spot_button, spot_label,
+}
 import ./pots { Pot }
 
 with test_tabs
@@ -38,9 +40,9 @@ test "a spot is drawn in the mixed color of its pots" {
 
 test "the arrow keys move among the spots, and on to the next shelf" {
   tab = open_book(small_book())
-  tab.focus(css("[data-spot='1-A1']"))
+  tab.focus(spot_button("1-A1"))
   for key in ["left", "right", "up", "up"] { tab.press(key) }
-  expect tab.is_focused(css("[data-spot='2-A2']"))
+  expect tab.is_focused(spot_button("2-A2"))
 }
 
 test "a spot's panel gives its figures, and the pots behind them" {
@@ -49,7 +51,7 @@ test "a spot's panel gives its figures, and the pots behind them" {
     == ["1 proven", "0 slipping", "0 prone to faults", "7 thin", "? 8 unknown"]
   expect tab.texts(css(".best-spots button")) == ["1-A1"]
   tab.click("1-A1")
-  expect tab.texts(css(".figures dd")) == ["87", "14%", "2", "1"]
+  expect figures(tab) == ["87", "14%", "2", "1"]
   expect tab.texts(css(".shade-shares")) == ["Jade 86% · Straw 14%"]
   expect tab.texts(css(".witnesses li")) == [
     "Jade Pot at 1-A1, Jun 1, 2020 ×6",
@@ -102,7 +104,7 @@ test "pots that cracked in the firing count against their spot, though they have
   expect spot_label(tab, "1-A1") == "1-A1: Prone to faults, color 100, faults 60%"
   expect spot_label(tab, "1-A2") == "1-A2: Thin evidence, color 100, faults 60%"
   click_spot(tab, "1-A1")
-  expect tab.texts(css(".figures dd")) == ["100", "60%", "5", "0"]
+  expect figures(tab) == ["100", "60%", "5", "0"]
   expect tab.texts(css(".shade-shares")) == ["Jade 100%"]
   expect tab.attribute(css("[data-spot='1-A1'] .disc"), "style")?.contains("rgb(92 184 160)")
     == true
@@ -124,10 +126,10 @@ test "a spot whose only pot cracked and has no color is known, and says that it 
   expect spot_label(tab, "1-A3") == "1-A3: Unknown"
   expect shelf_figures(tab, 1) == "– – ? ? – – ? ?" and tab.count(css(".spot .unknown")) == 11
   click_spot(tab, "1-A1")
-  expect tab.texts(css(".figures dd")) == ["no color", "100%", "1", "0"]
+  expect figures(tab) == ["no color", "100%", "1", "0"]
   expect tab.texts(css(".witnesses li")) == ["No color, crack Pot at 1-A1, Jan 1, 2020 ×6"]
   tab.visit("/firings/1")
-  expect tab.texts(css(".figures dd")) == ["1/1", "–", "1"]
+  expect figures(tab) == ["1/1", "–", "1"]
 }
 
 test "a spot that has gone bad is slipping, and counts as proven nowhere" {
@@ -145,7 +147,7 @@ test "a spot that has gone bad is slipping, and counts as proven nowhere" {
   )
   tab.click("Next load")
   expect tab.texts(css(".pot-row .verdict")) == ["Slipping"]
-  expect tab.texts(css(".figures dd"))[1] == "0/1"
+  expect figures(tab)[1] == "0/1"
 }
 
 test "a slipping spot keeps its warning as it gets worse, until its color earns another" {

@@ -1,10 +1,10 @@
-import json
 import test_tabs { BrowserTab, css, open_tab }
 import ./book { Book }
 import ./helpers { at, cracked_pot, daily_book, pot, run_of }
 import ./marks { set_mark }
 import ./page_helpers {
-  click_spot, map_label_at, offer_backup, open_book, saved_book, set_aside, small_book, spot_label,
+  click_spot, figures, map_label_at, offer_backup, open_book, saved_book, set_aside, small_book,
+  spot_label, store_book,
 }
 import ./pots { Pot }
 
@@ -37,7 +37,7 @@ test "a firing stays set aside through a reload and a backup, until it's counted
   offer_backup(other, backup)
   other.click("Replace")
   expect other.is_visible("This firing is set aside: Wet wood")
-  expect other.texts(css(".figures dd")) == ["1/1", "10", "1"]
+  expect figures(other) == ["1/1", "10", "1"]
   expect other.is_visible("These totals include 1 pot set aside.")
   expect map_label_at(other, "1-A1") == "1-A1: Proven, color 100, faults 0%"
   expect other.is_visible("Pooled from 2 pots in 2 firings. 1 pot is set aside.")
@@ -111,7 +111,7 @@ test "the question isn't put about a pot that another tab has moved into the cho
   expect tab.count(css("dialog")) == 1
   book.firings[0].load.move(1, at("1-B1"))
   book.firings[0].load.move(2, at("1-A1"))
-  tab.store(:local, "firing-book", json.encode(book))
+  store_book(tab, book)
   expect tab.texts(css(".panel h2")) == ["Runny jar"] and tab.count(css("dialog")) == 0
 }
 

@@ -2,18 +2,34 @@
 import json
 import test_tabs { BrowserTab, css, open_blank_tab }
 import ./book { Book }
-import ./helpers { day, fired_pot, load_of, small_kiln }
+import ./helpers { day, fired_pot, load_of, pot, small_kiln }
 import ./pots { Pot }
 
-pub fn open_book(book: Book, address: Str = "/") -> BrowserTab {
+// This isn't taken from studio.stet, since a change of key there would lose everyone's book.
+pub const stored_key = "firing-book"
+
+// Puts text in the book's place, as another tab would. A frozen tab doesn't hear of it.
+pub fn store_text(tab: BrowserTab, text: Str, is_heard: Bool = true) {
+  tab.store(:local, stored_key, text, is_heard: is_heard)
+}
+
+pub fn store_book(tab: BrowserTab, book: Book, is_heard: Bool = true) {
+  store_text(tab, json.encode(book), is_heard: is_heard)
+}
+
+pub fn saved_book(tab: BrowserTab) -> Book {
+  json.decode<Book>(tab.stored(:local, stored_key) else "")
+}
+
+pub fn open_text(text: Str, address: Str = "/") -> BrowserTab {
   tab = open_blank_tab()
-  tab.store(:local, "firing-book", json.encode(book))
+  store_text(tab, text)
   tab.visit(address)
   tab
 }
 
-pub fn saved_book(tab: BrowserTab) -> Book {
-  json.decode<Book>(tab.stored(:local, "firing-book") else "")
+pub fn open_book(book: Book, address: Str = "/") -> BrowserTab {
+  open_text(json.encode(book), address: address)
 }
 
 // Two firings. 1-A1 gave jade twice, once on a pot that came in cracked. 1-A2 gave straw once,
@@ -29,11 +45,16 @@ pub fn small_book() -> Book {
   book
 }
 
-pub fn click_spot(tab: BrowserTab, name: Str) { tab.click(css("[data-spot='{name}']")) }
+pub fn spot_button(name: Str) -> Text { css("[data-spot='{name}']") }
+
+pub fn click_spot(tab: BrowserTab, name: Str) { tab.click(spot_button(name)) }
 
 pub fn spot_label(tab: BrowserTab, name: Str) -> Text {
-  tab.attribute(css("[data-spot='{name}']"), "aria-label") else ""
+  tab.attribute(spot_button(name), "aria-label") else ""
 }
+
+// Gives the row of figures in the screen's panel.
+pub fn figures(tab: BrowserTab) -> List<Text> { tab.texts(css(".figures dd")) }
 
 // Gives what's written on a shelf's spots as they're drawn, with the back row first.
 pub fn shelf_figures(tab: BrowserTab, shelf: Int) -> Text {
@@ -58,3 +79,18 @@ pub fn map_label_at(tab: BrowserTab, name: Str) -> Text {
   tab.click("Map")
   spot_label(tab, name)
 }
+
+// Opens the small book on a bench of four pots, of which the urn fits no shelf.
+pub fn open_bench() -> BrowserTab {
+  next_load = load_of([
+    Pot { ..pot(8), name: "Bowl" },
+    Pot { ..pot(25, role: :valuable), name: "Vase" },
+    Pot { ..pot(5, role: :test), name: "Tile" },
+    Pot { ..pot(31), name: "Urn" },
+  ])
+
+  open_book(Book { ..small_book(), next_load }, address: "/load")
+}
+
+// Gives the height and the place of each pot in the next load's list.
+pub fn places(tab: BrowserTab) -> List<Text> { tab.texts(css(".pot-name small")) }

@@ -3,7 +3,9 @@ import ./book { Book }
 import ./helpers { cracked_pot, daily_book, fired_pot, pot, run_of }
 import ./kiln { Kiln }
 import ./marks { Target, set_mark }
-import ./page_helpers { click_pot, click_spot, map_label_at, open_book, saved_book, spot_label }
+import ./page_helpers {
+  click_pot, click_spot, figures, map_label_at, open_book, saved_book, spot_label,
+}
 import ./pots { Pot }
 
 with test_tabs
@@ -15,8 +17,6 @@ fn fire_last_again(book: Book) -> BrowserTab {
   tab.click("Fire again")
   tab
 }
-
-fn figures(tab: BrowserTab) -> List<Text> { tab.texts(css(".figures dd")) }
 
 fn next_load_rows(tab: BrowserTab) -> List<Text> {
   tab.click("Next load")

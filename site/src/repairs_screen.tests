@@ -2,7 +2,7 @@ import test_tabs { BrowserTab, css, open_tab }
 import ./book { Book }
 import ./helpers { cracked_pot, daily_book, day, fired_pot, load_of, run_of, small_kiln }
 import ./marks { set_mark }
-import ./page_helpers { click_spot, open_book, shelf_figures, small_book, spot_label }
+import ./page_helpers { click_spot, figures, open_book, shelf_figures, small_book, spot_label }
 
 with test_tabs
 
@@ -26,14 +26,14 @@ test "the shift is drawn and counted, for color and for faults" {
   tab = open_repaired()
   expect tab.texts(css(".panel h2")) == ["The pattern shifted"]
   expect tab.texts(css(".compared")) == ["Color in 3 firings before “New door”, and 3 after."]
-  expect tab.texts(css(".figures dd")) == ["1", "1", "1", "13"]
+  expect figures(tab) == ["1", "1", "1", "13"]
   expect shelf_figures(tab, 1) == "? ? ? −55 +90 ? ? ?"
     and shelf_figures(tab, 2) == "? = ? ? ? ? ? ?"
   expect tab.texts(css(".better")) == ["+90"]
   click_spot(tab, "1-B4")
   expect tab.texts(css(".panel .alert")) == ["1-B4: Worse. Color went from 100 to 45"]
   tab.click("Faults")
-  expect tab.texts(css(".figures dd")) == ["0", "1", "2", "13"]
+  expect figures(tab) == ["0", "1", "2", "13"]
   expect tab.texts(css(".worse")) == ["+100"]
 }
 
@@ -85,7 +85,7 @@ test "a repair's shift is still reported after the next load is stacked narrower
   tab.click("Save")
   tab.click("Repairs")
   expect tab.texts(css(".panel h2")) == ["The pattern shifted"]
-  expect tab.texts(css(".figures dd")) == ["9", "9", "42", "12"]
+  expect figures(tab) == ["9", "9", "42", "12"]
 }
 
 test "cracked pots with no color show a repair's harm, but say nothing of its color" {

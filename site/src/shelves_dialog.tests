@@ -1,10 +1,9 @@
-import json
 import test_tabs { BrowserTab, css, open_tab }
 import ./book { Book, WhichLoad }
 import ./helpers { daily_book, load_of, pot }
 import ./kiln { Centimeters, Kiln }
 import ./made_up { made_up_book }
-import ./page_helpers { open_book, saved_book, small_book, spot_label }
+import ./page_helpers { open_book, places, saved_book, small_book, spot_label, store_book }
 
 with test_tabs
 
@@ -15,7 +14,7 @@ test "lowering a shelf warns, and sends back the pot that no longer fits" {
   tab.type("Shelf 1 takes", "20")
   expect tab.is_visible("1 pot will go back to the bench.")
   tab.click("Save")
-  expect tab.texts(css(".pot-name small")) == ["25 cm, too tall for every shelf", "20 cm, 1-A2"]
+  expect places(tab) == ["25 cm, too tall for every shelf", "20 cm, 1-A2"]
   tab.visit("/firings/1")
   expect tab.texts(css(".shelf-name")) == ["Shelf 2 12 cm", "Shelf 1 30 cm"]
 }
@@ -64,7 +63,7 @@ test "saving one shelf keeps another tab's change to the other, and a tall piece
   expect second.texts(css(".shelf-name")) == ["Shelf 2 15 cm", "Shelf 1 {first_shelf} cm"]
   if address == "/load" and first_shelf == "20" {
     first.click("Recommend places")
-    expect first.texts(css(".pot-name small")) == ["26 cm, too tall for every shelf"]
+    expect places(first) == ["26 cm, too tall for every shelf"]
   }
 }
 
@@ -74,7 +73,7 @@ fn open_outdated(which: WhichLoad, headrooms: List<Centimeters>, is_heard: Bool)
   tab = open_book(book, address: if which is :next { "/load" } else { "/firings/1" })
   tab.click("Shelves")
   if edit book.load(which) is some(load) { load.restack(Kiln { ..load.kiln, headrooms }) }
-  tab.store(:local, "firing-book", json.encode(book), is_heard: is_heard)
+  store_book(tab, book, is_heard: is_heard)
   tab
 }
 

@@ -1,7 +1,7 @@
 import json
 import test_tabs { BrowserTab, css, open_tab }
 import ./helpers { daily_book, pot }
-import ./page_helpers { click_spot, open_book, saved_book, small_book, spot_label }
+import ./page_helpers { click_spot, open_book, saved_book, small_book, spot_label, store_book }
 import ./pots { Pot }
 
 with test_tabs
@@ -115,7 +115,7 @@ test "Undo and Redo never erase what another tab has saved, and take back only l
 
   var theirs = saved_book(tab)
   theirs.next_load.add(Pot { ..pot(5), name: "Willow" })
-  tab.store(:local, "firing-book", json.encode(theirs), is_heard: is_heard)
+  store_book(tab, theirs, is_heard: is_heard)
   for button in presses.split(' ') {
     if button == "Add" { add_pot(tab, "Pine") } else if tab.is_enabled(button) { tab.click(button) }
     has_pine = button == "Add" or (button == "Redo" and presses != "Redo")

@@ -17,23 +17,23 @@ fn shelf_book(firings: [(Int, Shade, Str)]) -> Book {
   book
 }
 
-fn figures(tab: BrowserTab) -> List<Text> { tab.texts(css(".against-usual")) }
+fn against_usual(tab: BrowserTab) -> List<Text> { tab.texts(css(".against-usual")) }
 
 test "a dull firing and its batch are both suspect, and count until one is set aside" {
   book = shelf_book([(8, :jade, "A"), (8, :jade, "A"), (8, :jade, "A"), (8, :olive, "B")])
   tab = open_book(book, address: "/firings")
-  expect figures(tab) == ["−55 Suspect", "+18", "+18", "+18"]
+  expect against_usual(tab) == ["−55 Suspect", "+18", "+18", "+18"]
   tab.click("By glaze batch")
-  expect figures(tab) == ["+55", "−55 Suspect"]
+  expect against_usual(tab) == ["+55", "−55 Suspect"]
   expect map_label_at(tab, "1-A1") == "1-A1: Proven, color 86, faults 0%"
   tab.visit("/firings/4")
-  expect figures(tab) == ["−55 Suspect"]
+  expect against_usual(tab) == ["−55 Suspect"]
   set_aside(tab, "this firing", "Wet wood")
-  expect figures(tab) == ["−55"]
+  expect against_usual(tab) == ["−55"]
   tab.click("Firings")
-  expect figures(tab) == ["−55", "0", "0", "0"]
+  expect against_usual(tab) == ["−55", "0", "0", "0"]
   tab.click("By glaze batch")
-  expect figures(tab) == ["–", "–"]
+  expect against_usual(tab) == ["–", "–"]
 }
 
 test "a firing is suspect from −20 down, and has no figure with fewer than six pots" {
@@ -41,15 +41,15 @@ test "a firing is suspect from −20 down, and has no figure with fewer than six
     shelf_book([(8, :jade, "A"), (8, :jade, "A"), (6, :green, "A")]),
     address: "/firings/3",
   )
-  expect figures(tab) == ["−20 Suspect"]
+  expect against_usual(tab) == ["−20 Suspect"]
   click_spot(tab, "1-A1")
   tab.click("Jade")
   tab.click("Close")
-  expect figures(tab) == ["−17"]
+  expect against_usual(tab) == ["−17"]
   click_spot(tab, "1-A1")
   set_aside(tab, "this pot", "Glazed too thin")
   tab.click("Close")
-  expect figures(tab) == ["–"]
+  expect against_usual(tab) == ["–"]
 }
 
 test "a batch that's set aside keeps its figure but isn't suspect, and no batch has neither" {
@@ -58,7 +58,7 @@ test "a batch that's set aside keeps its figure but isn't suspect, and no batch 
     address: "/firings",
   )
   tab.click("By glaze batch")
-  expect figures(tab) == ["–", "−55 Suspect"]
+  expect against_usual(tab) == ["–", "−55 Suspect"]
   set_aside(tab, "batch B", "Dull")
-  expect figures(tab) == ["–", "−55"]
+  expect against_usual(tab) == ["–", "−55"]
 }
