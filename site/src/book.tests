@@ -1,4 +1,4 @@
-import ./helpers { at, daily_book, day, fired_pot, pot, small_kiln }
+import ./helpers { at, cracked_pot, daily_book, day, pot, run_of, small_kiln }
 import ./pots { Pot }
 
 test "firing takes the placed pots, and leaves those on the bench" {
@@ -12,8 +12,8 @@ test "firing takes the placed pots, and leaves those on the bench" {
 
 test "a fired pot keeps its spot, its batch and the faults that it came in with" {
   var book = Book(small_kiln())
-  var flawed = Pot { ..pot(20, "1-B3", role: :valuable), batch: "Oak ash" }
-  flawed.mark(:crack, :before)
+  cracked = cracked_pot("1-B3", none, origin: :before)
+  flawed = Pot { ..cracked, height: 20, role: :valuable, batch: "Oak ash" }
   book.next_load.add(flawed)
   id = book.fire(day("2026-05-01"), "") else panic("a pot has a spot")
   expect book.firing(id)?.load.pots.values() == [flawed]
@@ -48,8 +48,8 @@ test "a pot that's fired again keeps what it is and its faults, and nothing else
 }
 
 test "a pot that has gone, alone or with its firing, isn't fired again" {
-  var book = daily_book([fired_pot("1-A1", :straw)])
+  var book = daily_book(run_of(1, :straw))
   expect book.fire_again(1, 2) fails Refusal.no_such_pot
   expect book.fire_again(2, 1) fails Refusal.no_such_pot
-  expect book == daily_book([fired_pot("1-A1", :straw)])
+  expect book == daily_book(run_of(1, :straw))
 }

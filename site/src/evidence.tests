@@ -1,5 +1,4 @@
-import ./helpers { at, day, fired_pot, pot, sample, small_kiln }
-import ./loads { Load }
+import ./helpers { at, cracked_pot, day, fired_pot, load_of, pot, sample, small_kiln }
 
 fn reading(samples: [Sample], spot: Str) -> Reading {
   reading_at(samples, at(spot)) else panic("the spot is unknown")
@@ -31,13 +30,9 @@ test "nearer pots count for more" {
 }
 
 test "a fault from before the firing, an unlogged pot and another batch are left out" {
-  var load = Load(small_kiln())
-  var flawed = fired_pot("1-A1", :jade)
-  flawed.mark(:crack, :before)
+  var flawed = cracked_pot("1-A1", :jade, origin: :before)
   flawed.mark(:run, :firing)
-  load.add(flawed)
-  load.add(pot(5, "1-A2"))
-  load.add(Pot { ..fired_pot("1-A3", :gray), batch: "B" })
+  load = load_of([flawed, pot(5, "1-A2"), Pot { ..fired_pot("1-A3", :gray), batch: "B" }])
   firings = [Firing { id: 1, date: day("2026-05-01"), note: "", load }]
   expect samples_of(firings).map(it => it.shade) == [:jade, :gray]
   expect samples_of(firings, batch: "A") == [sample("1-A1", :jade, [:run])]

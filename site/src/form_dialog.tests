@@ -1,7 +1,7 @@
 // Each form that edits something stays open while another tab changes that same thing.
 import test_tabs { BrowserTab, css }
 import ./book { Book }
-import ./helpers { at, day, load_of, pot }
+import ./helpers { day, load_of, pot }
 import ./kiln { Kiln }
 import ./page_helpers { click_spot, open_book, saved_book, small_book, store_book }
 import ./pots { Pot }

@@ -38,8 +38,8 @@ pub fn cracked_pot(spot: Str, shade: Shade?, origin: Origin = :firing) -> Pot {
   cracked
 }
 
-pub fn load_of(pots: [Pot]) -> Load {
-  var load = Load(small_kiln())
+pub fn load_of(pots: [Pot], kiln: Kiln = small_kiln()) -> Load {
+  var load = Load(kiln)
   for pot in pots {
     load.add(pot) catch _ { panic("the test's pots don't fit") }
   }

@@ -1,5 +1,5 @@
 import json
-import ./helpers { at, pot, small_kiln }
+import ./helpers { at, load_of, pot, small_kiln }
 
 test "a pot fits a shelf of its own height, and no lower" {
   var load = Load(small_kiln())
@@ -23,16 +23,13 @@ test "a spot takes one pot, and is free again once that has moved" {
 }
 
 test "lowering a shelf sends back only the pots that no longer fit" {
-  var load = Load(small_kiln())
-  for each_pot in [pot(25, "1-A1"), pot(20, "1-A2"), pot(5, "2-A1")] { load.add(each_pot) }
+  var load = load_of([pot(25, "1-A1"), pot(20, "1-A2"), pot(5, "2-A1")])
   load.restack(Kiln { headrooms: [20], rows: 2, columns: 4 })
   expect load.pots.values().map(it => it.spot) == [none, some(at("1-A2")), none]
 }
 
 test "a saved load that breaks a rule can't be read" {
-  var load = Load(small_kiln())
-  load.add(pot(25, "1-A1"))
-  load.add(pot(5, "1-A2"))
+  load = load_of([pot(25, "1-A1"), pot(5, "1-A2")])
   saved = json.encode(load)
   expect json.try_decode<Load>(saved) == load
   expect json.try_decode<Load>(saved.replace(`"height":25`, `"height":31`)) is none

@@ -5,7 +5,6 @@ import ./marks { set_mark }
 import ./page_helpers {
   click_spot, figures, open_book, shelf_figures, small_book, spot_button, spot_label,
 }
-import ./pots { Pot }
 
 with test_tabs
 
@@ -99,8 +98,7 @@ test "a spot that a repair made unknown isn't said never to have been fired in" 
 }
 
 test "pots that cracked in the firing count against their spot, though they have no color" {
-  jades = List.filled(2, fired_pot("1-A1", :jade))
-  tab = open_book(daily_book(jades + List.filled(3, cracked_pot("1-A1", none))))
+  tab = open_book(daily_book(run_of(2, :jade) + List.filled(3, cracked_pot("1-A1", none))))
   expect spot_label(tab, "1-A1") == "1-A1: Prone to faults, color 100, faults 60%"
   expect spot_label(tab, "1-A2") == "1-A2: Thin evidence, color 100, faults 60%"
   click_spot(tab, "1-A1")
@@ -133,7 +131,7 @@ test "a spot whose only pot cracked and has no color is known, and says that it 
 }
 
 test "a spot that has gone bad is slipping, and counts as proven nowhere" {
-  pots = List.filled(12, fired_pot("1-A1", :jade)) + List.filled(4, cracked_pot("1-A1", :straw))
+  pots = run_of(12, :jade) + List.filled(4, cracked_pot("1-A1", :straw))
   var book = daily_book(pots)
   book.next_load.add(pot(5, "1-A1", role: :valuable))
   tab = open_book(book)
@@ -185,28 +183,26 @@ test "a spot whose only two pots cracked is slipping among good neighbors, and h
 }
 
 test "a spot slips by the pots of the map's batch, and one good pot brings it back" {
-  (jade, olive) = (fired_pot("1-A1", :jade), Pot { ..fired_pot("1-A1", :olive), batch: "B" })
-  pots = List.filled(6, jade) + [olive, olive]
+  pots = run_of(6, :jade) + run_of(2, :olive, batch: "B")
   tab = open_book(daily_book(pots))
   expect spot_label(tab, "1-A1") == "1-A1: Slipping, color 86, faults 0%"
   tab.type("Glaze batch", "A")
   expect spot_label(tab, "1-A1") == "1-A1: Proven, color 100, faults 0%"
-  expect spot_label(open_book(daily_book(pots + [jade])), "1-A1")
+  expect spot_label(open_book(daily_book(pots + run_of(1, :jade))), "1-A1")
     == "1-A1: Proven, color 88, faults 0%"
 }
 
 test "of two firings on one day, the one that was added later is later" {
   (jade, olive) = (fired_pot("1-A1", :jade), fired_pot("1-A1", :olive))
   for (same_day, verdict) in [([jade, olive], "Slipping"), ([olive, jade], "Proven")] {
-    var book = daily_book(List.filled(5, jade) + same_day + [olive])
+    var book = daily_book(run_of(5, :jade) + same_day + [olive])
     book.firings[6].date = book.firings[5].date
     expect spot_label(open_book(book), "1-A1") == "1-A1: {verdict}, color 86, faults 0%"
   }
 }
 
 test "a spot's latest pots go by their firings' dates, and not by when they were logged" {
-  var book =
-    daily_book(List.filled(2, cracked_pot("1-A1", none)) + List.filled(6, fired_pot("1-A1", :jade)))
+  var book = daily_book(List.filled(2, cracked_pot("1-A1", none)) + run_of(6, :jade))
   expect spot_label(open_book(book), "1-A1") == "1-A1: Proven, color 100, faults 25%"
   for edit firing in book.firings[..2] { firing.date = day("2020-02-01") }
   expect spot_label(open_book(book), "1-A1") == "1-A1: Slipping, color 100, faults 25%"

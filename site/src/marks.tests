@@ -1,6 +1,6 @@
 import json
 import ./evidence { left_out_of, samples_in }
-import ./helpers { daily_book, day, fired_pot, pot }
+import ./helpers { daily_book, day, pot, run_of }
 import ./made_up { made_up_book, marked_book }
 import ./planner { recommend }
 import ./prospects { prospects_of }
@@ -10,7 +10,7 @@ const targets: List<Target> = [
   :firing(1), :firing(2), :batch("A"), :batch("B"), :pot(1, 1), :pot(2, 1),
 ]
 
-fn two_firings() -> Book { daily_book(List.filled(2, fired_pot("1-A1", :jade))) }
+fn two_firings() -> Book { daily_book(run_of(2, :jade)) }
 
 test "marks are independent, are saved, and leave the book as it was once they're off" (
   steps: List<(u8, Reason?)>,
@@ -47,7 +47,7 @@ test "a book from before there were marks opens with nothing set aside" {
     `{"next_load":{KILN,"pots":[],"next_id":1},"firings":[FIRING],"repairs":[],"is_example":false}`
   book =
     json.decode<Book>(text.replace("FIRING", firing).replace("KILN", kiln).replace("JADE", jade))
-  expect book == daily_book([fired_pot("1-A1", :jade)])
+  expect book == daily_book(run_of(1, :jade))
   expect targets.all(target => mark_on(book, target) is none)
 }
 

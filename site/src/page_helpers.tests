@@ -2,7 +2,7 @@
 import json
 import test_tabs { BrowserTab, css, open_blank_tab }
 import ./book { Book }
-import ./helpers { day, fired_pot, load_of, pot, small_kiln }
+import ./helpers { cracked_pot, day, fired_pot, load_of, pot, small_kiln }
 import ./pots { Pot }
 
 // This isn't taken from studio.stet, since a change of key there would lose everyone's book.
@@ -35,8 +35,7 @@ pub fn open_book(book: Book, address: Str = "/") -> BrowserTab {
 // Two firings. 1-A1 gave jade twice, once on a pot that came in cracked. 1-A2 gave straw once,
 // in batch B, with a glaze run.
 pub fn small_book() -> Book {
-  var flawed = Pot { ..fired_pot("1-A1", :jade), name: "Flawed jar" }
-  flawed.mark(:crack, :before)
+  flawed = Pot { ..cracked_pot("1-A1", :jade, origin: :before), name: "Flawed jar" }
   var runny = Pot { ..fired_pot("1-A2", :straw), name: "Runny jar", batch: "B" }
   runny.mark(:run, :firing)
   var book = Book(small_kiln())

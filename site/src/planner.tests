@@ -1,14 +1,14 @@
 import ./book { Book }
-import ./helpers { at, cracked_pot, daily_book, day, fired_pot, pot, run_of, small_kiln }
+import ./helpers { cracked_pot, daily_book, day, fired_pot, load_of, pot, run_of, small_kiln }
 import ./kiln { Kiln }
 import ./made_up { made_up_book }
+import ./pots { Origin }
 import ./prospects { prospects_of }
 
 // Gives a book in which these pots have been fired twice, on May 1 and 2.
 fn book_with(fired: [Pot], kiln: Kiln = small_kiln()) -> Book {
   var book = Book(kiln)
-  var load = Load(kiln)
-  for each_pot in fired { load.add(each_pot) }
+  load = load_of(fired, kiln: kiln)
   for date in ["2026-05-01", "2026-05-02"] { book.add_firing(day(date), "", load) }
   book
 }
@@ -88,23 +88,20 @@ test "after a repair nothing is proven, but a spot that used to be good is still
 
 test "after several repairs, the first guess comes from the last firings and not the first" {
   var book = book_with([fired_pot("1-B4", :jade)])
-  var load = Load(small_kiln())
-  load.add(fired_pot("1-A2", :green))
-  book.add_firing(day("2026-07-01"), "", load)
+  book.add_firing(day("2026-07-01"), "", load_of([fired_pot("1-A2", :green)]))
   for date in ["2026-06-01", "2026-08-01", "2026-09-01"] { book.add_repair(day(date), "") }
   expect places(book, [pot(5, role: :valuable)]) == ["1-A2"]
 }
 
 test "a spot that harms its pots ranks below a duller one that doesn't" {
-  var cracked = fired_pot("1-A1", :jade)
-  cracked.mark(:crack, :firing)
-  expect places(book_with([cracked, fired_pot("1-B4", :green)]), [pot(20)]) == ["1-B4"]
-  cracked.mark(:crack, :before)
-  expect places(book_with([cracked, fired_pot("1-B4", :green)]), [pot(20)]) == ["1-A1"]
+  for (origin, place) in [(Origin.firing, "1-B4"), (Origin.before, "1-A1")] {
+    book = book_with([cracked_pot("1-A1", :jade, origin: origin), fired_pot("1-B4", :green)])
+    expect places(book, [pot(20)]) == [place]
+  }
 }
 
 test "a valuable piece takes a promising spot before one that has gone bad" {
-  pots = List.filled(12, fired_pot("1-A1", :jade)) + List.filled(4, cracked_pot("1-A1", :straw))
+  pots = run_of(12, :jade) + List.filled(4, cracked_pot("1-A1", :straw))
   expect places(daily_book(pots), [pot(5, role: :valuable)])[0] is "1-A2" | "1-B1" | "1-B2" | "2-A1"
 }
 
@@ -114,7 +111,7 @@ test "a valuable piece still avoids a slipping spot once that has got worse" {
 }
 
 test "a valuable piece takes a spot that has gone bad only once the promising ones are held" {
-  pots = List.filled(12, fired_pot("1-A1", :jade)) + List.filled(4, cracked_pot("1-A1", :straw))
+  pots = run_of(12, :jade) + List.filled(4, cracked_pot("1-A1", :straw))
   expect places(daily_book(pots), List.filled(4, pot(20, role: :valuable)))
     == ["1-A2", "1-B1", "1-B2", "1-A1"]
 }

@@ -9,8 +9,7 @@ with test_tabs
 // With the new door, 1-A1 went from straw to jade but began to crack, and 1-B4 went the other way.
 fn open_repaired() -> BrowserTab {
   var book = Book(small_kiln())
-  var cracked = fired_pot("1-A1", :jade)
-  cracked.mark(:crack, :firing)
+  cracked = cracked_pot("1-A1", :jade)
   before = load_of([fired_pot("1-A1", :straw), fired_pot("1-B4", :jade), fired_pot("2-B2", :gray)])
   after = load_of([cracked, fired_pot("1-B4", :olive), fired_pot("2-B2", :gray)])
   for number in 1..=3 {
@@ -89,8 +88,7 @@ test "a repair's shift is still reported after the next load is stacked narrower
 }
 
 test "cracked pots with no color show a repair's harm, but say nothing of its color" {
-  jades = List.filled(4, fired_pot("1-A1", :jade))
-  var book = daily_book(jades + List.filled(4, cracked_pot("1-A1", none)))
+  var book = daily_book(run_of(4, :jade) + List.filled(4, cracked_pot("1-A1", none)))
   book.add_repair(day("2020-01-05"), "")
   tab = open_book(book, address: "/repairs")
   expect spot_label(tab, "1-A1") == "1-A1: Too little evidence to compare"

@@ -122,8 +122,15 @@ fn past_screens(book: Book) -> List<Text> {
 }
 
 test "the past is shown whole, and just the same however the next load is stacked" {
-  var book = made_up_book(each(33, 47, 108, 120))
+  // Each of these books has firings on both sides of its first repair. In 47 and 108, the earlier
+  // firings don't all have the same spots, so their map has to join their shelves.
+  seed = each(33, 47, 108, 120)
+  var book = made_up_book(u32(seed))
   book.repairs.truncate(1)
+  expect book.fired_periods() == [0, 1]
+  stackings = Set.of(book.firings_in(0).map(firing => firing.load.kiln.spots()))
+  expect (stackings.size > 1) == (seed is 47 | 108)
+
   as_it_was = past_screens(book)
   smallest = Kiln { headrooms: [5], rows: 1, columns: 1 }
   for kiln in [smallest, Kiln { headrooms: [9, 9, 9, 9], rows: 3, columns: 6 }] {

@@ -1,4 +1,4 @@
-import ./helpers { at, cracked_pot, daily_book, day, fired_pot, sample, small_kiln }
+import ./helpers { at, cracked_pot, daily_book, day, run_of, sample, small_kiln }
 import ./loads { Load }
 import ./pots { Shade }
 
@@ -95,9 +95,7 @@ test "color is compared by the colored pots alone, once they aren't thin on eith
     (1, none),
     (2, some(Change { before: 100, after: 10, trend: :worse })),
   ] {
-    jades = List.filled(2, fired_pot("1-A1", :jade))
-    firings =
-      daily_book(jades + broken + broken + List.filled(straws, fired_pot("1-A1", :straw))).firings
+    firings = daily_book(run_of(2, :jade) + broken + broken + run_of(straws, :straw)).firings
     comparison = Comparison { before: firings[..6], after: firings[6..] }
     expect comparison.changes([at("1-A1")], :color).get(at("1-A1")) == expected
   }
