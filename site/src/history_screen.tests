@@ -72,6 +72,17 @@ test "a pot with no color is logged and harmed in the tables, if its fault is fr
   expect tab.texts(css("tbody tr > :nth-child(5)")) == ["Not logged", "No color", "Soft green"]
 }
 
+test "the table of pots has a swatch of each pot's color, and none for a pot without one" {
+  pots = run_of(1, :jade) + [cracked_pot("1-A1", none)] + run_of(1, :gray)
+  tab = open_book(daily_book(pots), address: "/firings?ledger=pots")
+  for (row, rgb) in [(1, "rgb(158 162 168)"), (3, "rgb(92 184 160)")] {
+    style = tab.attribute(css("tbody tr:nth-child({row}) .swatch"), "style") else ""
+    expect style.contains(rgb)
+  }
+
+  expect tab.count(css("tbody .swatch")) == 2
+}
+
 fn reasons(tab: BrowserTab) -> List<Text> { tab.texts(css("tbody .reasons")) }
 
 test "the totals, tables and timeline keep every pot, and show what's set aside" {

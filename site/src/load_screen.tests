@@ -24,6 +24,12 @@ test "the example's valuable pieces all get proven spots, and its tiles go in th
   tab = open_tab("/load")
   tab.click("Recommend places")
   expect figures(tab) == ["21/21", "4/4", "4/4"]
+  expect tab.texts(css(".pot-row"))[..4] == [
+    "Crane maebyeong 32 cm, 1-C3 Proven",
+    "Willow bottle 26 cm, 2-C3 Proven",
+    "Melon teapot 14 cm, 3-A3 Proven",
+    "Lotus jar 20 cm, 2-B3 Proven",
+  ]
 }
 
 test "a shelf that's too low is dimmed, and refuses the pot" {

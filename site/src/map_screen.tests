@@ -5,6 +5,7 @@ import ./marks { set_mark }
 import ./page_helpers {
   click_spot, figures, open_book, shelf_figures, small_book, spot_button, spot_label,
 }
+import ./pots { Shade }
 
 with test_tabs
 
@@ -86,6 +87,50 @@ test "the best spots are the proven ones, with the greenest first" {
   load = load_of([fired_pot("1-A1", :green), fired_pot("1-B4", :jade), fired_pot("2-B2", :gray)])
   for date in ["2020-01-01", "2020-02-01"] { book.add_firing(day(date), "", load) }
   expect open_book(book).texts(css(".best-spots button")) == ["1-B4", "1-A1"]
+}
+
+test "just five best spots are listed, and equally good ones keep the kiln's order" {
+  var book = Book(small_kiln())
+  load = load_of(small_kiln().spots()[..8].map(spot => fired_pot(spot.name(), :jade)))
+  for date in ["2020-01-01", "2020-01-02"] { book.add_firing(day(date), "", load) }
+  tab = open_book(book)
+  expect tab.texts(css(".tally li"))[0] == "8 proven"
+  expect tab.texts(css(".best-spots button")) == ["1-A1", "1-A2", "1-A3", "1-A4", "1-B1"]
+}
+
+test "a tie between air and cold is blamed on air" {
+  (grays, verdict) = each((1, "Too much air"), (2, "Too cool"))
+  tab = open_book(daily_book(run_of(1, :olive) + run_of(grays, :gray)))
+  expect spot_label(tab, "1-A1") == "1-A1: {verdict}, color 45, faults 0%"
+}
+
+test "a period between two repairs is on offer only while it has a firing" {
+  var book = daily_book([])
+  for (date, shade) in [
+    ("2020-01-01", Shade.jade),
+    ("2020-01-03", :olive),
+    ("2020-01-05", :straw),
+  ] {
+    book.add_firing(day(date), "", load_of(run_of(1, shade)))
+  }
+
+  for date in ["2020-01-02", "2020-01-04"] { book.add_repair(day(date), "") }
+  periods: List<Text> = [
+    "Since the repair of Jan 4, 2020",
+    "Jan 2, 2020 to Jan 4, 2020",
+    "Before the repair of Jan 2, 2020",
+  ]
+  offered = css("[aria-label=Period] option")
+  tab = open_book(book)
+  expect tab.texts(offered) == periods
+  tab.type("Period", periods[1])
+  expect spot_label(tab, "1-A1") == "1-A1: Thin evidence, color 45, faults 0%"
+
+  other = open_tab("/firings/2")
+  other.click("Delete")
+  other.click(css("dialog button", text: "Delete"))
+  expect tab.texts(offered) == [periods[0], periods[2]] and tab.value("Period") == "2"
+  expect spot_label(tab, "1-A1") == "1-A1: Thin evidence, color 10, faults 0%"
 }
 
 test "a spot that a repair made unknown isn't said never to have been fired in" {

@@ -1,7 +1,9 @@
 import test_tabs { BrowserTab, css, open_tab }
 import ./book { Book }
-import ./helpers { load_of, pot }
-import ./page_helpers { click_pot, click_spot, open_book, saved_book, small_book, spot_label }
+import ./helpers { daily_book, load_of, pot }
+import ./page_helpers {
+  click_pot, click_spot, figures, open_book, saved_book, small_book, spot_label,
+}
 import ./pots { Form, Pot, Role }
 
 with test_tabs
@@ -19,6 +21,36 @@ test "several pots are added at once, with their form's usual height and role" {
   tab.click("Add")
   expect listed(tab) == ["Test tile 1 5 cm, on the bench", "Test tile 2 5 cm, on the bench"]
   expect tab.texts(css(".load-list h3")) == ["Test"]
+}
+
+test "from 1 to 60 pots are added at once, as one step to undo" {
+  tab = open_book(daily_book([]), address: "/load")
+  tab.click("Add pots")
+  for count in ["0", "61"] {
+    tab.type("How many", count)
+    tab.click("Add")
+    expect tab.count(css("dialog")) == 1 and listed(tab).is_empty()
+  }
+
+  tab.type("How many", "60")
+  tab.click("Add")
+  expect listed(tab) == List.filled_by(60, index => "Bowl {index + 1} 8 cm, on the bench")
+  tab.click("Recommend places")
+  expect figures(tab)[0] == "16/60" and tab.is_visible("There's no room for 44 pots.")
+  for _ in 0..2 { tab.click("Undo") }
+  expect listed(tab).is_empty()
+}
+
+test "a pot with no name of its own is called by its form, even once that has changed" {
+  (typed, first_name, second_name) = each(("", "Bowl", "Jar"), ("Willow", "Willow", "Willow"))
+  tab = open_book(daily_book([]), address: "/load")
+  tab.click("Add pots")
+  tab.type("Name", typed)
+  tab.click("Add")
+  expect listed(tab) == ["{first_name} 8 cm, on the bench"]
+  click_pot(tab, first_name)
+  for button in ["Edit", "Jar", "Save"] { tab.click(button) }
+  expect listed(tab) == ["{second_name} 8 cm, on the bench"]
 }
 
 test "a height that was typed outlasts a change of form" {

@@ -1,9 +1,9 @@
 import test_tabs { BrowserTab, css, open_tab }
 import ./book { Book, WhichLoad }
-import ./helpers { daily_book, load_of, pot }
+import ./helpers { daily_book, load_of, pot, run_of }
 import ./kiln { Centimeters, Kiln }
 import ./made_up { made_up_book }
-import ./page_helpers { open_book, places, saved_book, small_book, spot_label, store_book }
+import ./page_helpers { click_spot, open_book, places, saved_book, small_book, spot_label, store_book }
 
 with test_tabs
 
@@ -45,6 +45,21 @@ test "a past firing's shelves have to hold its pots" {
   expect tab.is_disabled("Remove the top shelf")
   tab.click("Save")
   expect tab.texts(css(".shelf-name")) == ["Shelf 1 5 cm"] and tab.count(css(".spot .pot")) == 2
+}
+
+test "a past firing's shelves have to hold a pot that another tab adds while the form is open" {
+  first = open_book(daily_book(run_of(1, :jade)), address: "/firings/1")
+  first.click("Shelves")
+  first.type("Shelf 1 takes", "20")
+  second = open_tab("/firings/1")
+  click_spot(second, "1-A2")
+  for button in ["Bottle", "Add"] { second.click(button) }
+  first.click("Save")
+  expect first.is_visible("1 pot of this firing wouldn't fit these shelves.")
+  expect saved_heights(first, :fired(1)) == [30, 12]
+  first.type("Shelf 1 takes", "26")
+  first.click("Save")
+  expect saved_heights(first, :fired(1)) == [26, 12] and first.count(css(".spot .pot")) == 2
 }
 
 test "saving one shelf keeps another tab's change to the other, and a tall piece then waits" {

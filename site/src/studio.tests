@@ -143,3 +143,13 @@ test "unsaved work that's taken back by hand gives Undo no way to erase another 
   for button in ["Olive", "Undo"] { first.click(button) }
   expect names_in(saved_book(second)) == ["Willow"] and first.is_disabled("Undo")
 }
+
+test "the last 50 changes can be undone and redone, and no more" {
+  set_time_limit(120s)
+  tab = open_book(daily_book([]), address: "/load")
+  for number in 1..=51 { add_pot(tab, "Cup {number}") }
+  for (button, pots) in [("Undo", 1), ("Redo", 51)] {
+    for _ in 0..50 { tab.click(button) }
+    expect tab.count(css(".pot-row")) == pots and tab.is_disabled(button)
+  }
+}
