@@ -3,7 +3,9 @@ import ./book { Book, WhichLoad }
 import ./helpers { daily_book, load_of, pot, run_of }
 import ./kiln { Centimeters, Kiln }
 import ./made_up { made_up_book }
-import ./page_helpers { click_spot, open_book, places, saved_book, small_book, spot_label, store_book }
+import ./page_helpers {
+  click_spot, open_book, places, saved_book, small_book, spot_label, store_book,
+}
 
 with test_tabs
 

@@ -1,10 +1,10 @@
-// README.md's rules for judging a spot, as the claims of other files state them. The numbers are
-// written out, and none of the code is called, so that one slip can't change both.
+// README.md's rules, as the claims of other files state them. The numbers are written out, and none
+// of the code is called but `Kiln.fits`, which has its own claim, so one slip can't change both.
 import time { Date }
 import ./book { Book, Firing, FiringId }
 import ./evidence { Sample }
-import ./kiln { Spot }
-import ./loads { PotId }
+import ./kiln { Centimeters, Kiln, Spot }
+import ./loads { Load, PotId }
 import ./pots { Fault, Pot, Shade }
 import ./shifts { Change, Measure }
 
@@ -340,4 +340,52 @@ pub spec fn is_fair_report(
     and is_rounded(change.after, points_near(later, spot, measure), b.weight)
     and (change.trend == :better) == (gain >= 20 and is_two_standard_errors(gain, a, b))
     and (change.trend == :worse) == (gain <= -20 and is_two_standard_errors(-gain, a, b))
+}
+
+// What a recommendation is held to.
+
+pub spec fn is_by_hand(pot: Pot) -> Bool { pot.is_pinned and pot.spot is not none }
+
+// Valuable pieces go ahead of tests, and tests ahead of everyday ware. Within a role, a pot doesn't
+// give way to a shorter one.
+pub spec fn may_go_ahead(pot: Pot, of: Pot) -> Bool {
+  if pot.role == of.role {
+    pot.height >= of.height
+  } else {
+    pot.role == :valuable or of.role == :everyday
+  }
+}
+
+// A pot could have any spot that it fits, unless another was placed there by hand, or may go ahead
+// of it.
+pub spec fn could_have(before: Load, after: Load, id: PotId, spot: Spot) -> Bool {
+  pot = before.pots.get(id) else return false
+  not is_by_hand(pot)
+    and before.kiln.fits(pot.height, spot)
+    and (every other_id, other in after.pots {
+      if other.spot == spot and other_id != id {
+        before.pots.has(other_id)
+          and not is_by_hand(before.pots[other_id])
+          and not may_go_ahead(other, pot)
+      }
+    })
+}
+
+// Some everyday pot that's to be placed fits the one spot, and is too tall for the other.
+pub spec fn is_left_for_taller(before: Load, passed: Spot, taken: Spot) -> Bool {
+  any _, pot in before.pots {
+    pot.role == :everyday
+      and not is_by_hand(pot)
+      and fits_only(before.kiln, pot.height, passed, taken)
+  }
+}
+
+pub spec fn fits_only(kiln: Kiln, height: Centimeters, spot: Spot, and_not: Spot) -> Bool {
+  kiln.fits(height, spot) and not kiln.fits(height, and_not)
+}
+
+pub spec fn has_test_near(load: Load, besides: PotId?, spot: Spot) -> Bool {
+  any id, pot in load.pots {
+    besides != id and pot.role == :test and pot.spot is some(stands) and is_near(stands, spot)
+  }
 }

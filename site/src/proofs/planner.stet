@@ -1,218 +1,214 @@
-// The lemmas that planner.stet's proofs use.
+// The proof that `arrange` keeps `recommend`'s promises. Each pot gets its due at its own turn, and
+// later turns can't take that away. `first` is always the load as it was before recommending.
 part of planner
 
-// The spot was open as the pot's round began, and none of that round that's as tall has taken it.
-spec fn was_left_for(start: Load, load: Load, id: PotId, spot: Spot) -> Bool {
-  pot = start.pots.get(id) else return false
-  is_open(start, pot.height, spot)
-    and (every other_id, other in load.pots {
-      other.spot != spot or other_id == id or other.role != pot.role or other.height < pot.height
+// The shelves and the pots are as they were, and so is each place that was chosen by hand.
+spec fn is_rearranged(first: Load, load: Load) -> Bool {
+  load.kiln == first.kiln
+    and (every id: PotId { load.pots.has(id) == first.pots.has(id) })
+    and (every id, pot in first.pots {
+      identical(load.pots[id], Pot { ..pot, spot: load.pots[id].spot })
+        and (if is_by_hand(pot) { load.pots[id].spot == pot.spot })
     })
 }
 
-spec fn had_its_pick(start: Load, load: Load, id: PotId, prospects: [Prospect]) -> Bool {
-  load.pots.has(id) and every it in prospects {
-    if was_left_for(start, load, id, it.spot) { is_content(load.pots[id], it, prospects) }
+// These are `recommend`'s claims about one pot's place, as they read for a list of prospects.
+spec fn has_its_due(first: Load, load: Load, id: PotId, prospects: [Prospect]) -> Bool {
+  load.pots.has(id) and every other in prospects {
+    if could_have(first, load, id, other.spot) {
+      any own in prospects {
+        load.pots[id].spot == own.spot and is_as_good(first, load, id, own, other)
+      }
+    }
   }
 }
 
-spec fn is_earlier(role: Role, than: Role) -> Bool {
-  role != than and (role == :valuable or than == :everyday)
+// The pot has no reason to want the other spot in place of its own.
+spec fn is_as_good(first: Load, load: Load, id: PotId, own: Prospect, other: Prospect) -> Bool {
+  pot = load.pots.get(id) else return false
+  match pot.role {
+    :valuable => is_as_safe(own, other)
+    :test => is_left_for_taller(first, other.spot, own.spot)
+      or is_less_known(own, other, has_test_near(load, id, other.spot))
+    :everyday => true
+  }
 }
 
-spec fn has_same_pots(before: Load, after: Load) -> Bool {
-  after.kiln == before.kiln
-    and (every id: PotId { after.pots.has(id) == before.pots.has(id) })
-    and (every id, pot in before.pots {
-      identical(after.pots[id], Pot { ..pot, spot: after.pots[id].spot })
-    })
+spec fn is_as_safe(own: Prospect, other: Prospect) -> Bool {
+  (other.verdict != :proven or own.verdict == :proven)
+    and (other.verdict != :promising or own.verdict != :slipping)
 }
 
-// A round goes from `start` to `end`. If each of its pots had its pick then, it still has in
-// `last`.
-proof fn round_stands(
-  role: Role,
+spec fn is_less_known(own: Prospect, other: Prospect, is_other_tested: Bool) -> Bool {
+  own.verdict == :unknown
+    or (other.verdict != :unknown and (own.weight <= other.weight or is_other_tested))
+}
+
+spec fn is_open(load: Load, height: Centimeters, spot: Spot) -> Bool {
+  load.kiln.fits(height, spot) and (every _, other in load.pots { other.spot != spot })
+}
+
+// The pick is an open spot if there is one. A test may pass over a less known spot, for the sake of
+// a waiting pot that wouldn't fit the one that it picks.
+spec fn is_good_pick(load: Load, id: PotId, pick: Prospect?, prospects: [Prospect]) -> Bool {
+  pot = load.pots.get(id) else return false
+  own = pick else return every it in prospects { not is_open(load, pot.height, it.spot) }
+  prospects.has(own) and is_open(load, pot.height, own.spot) and every other in prospects {
+    if is_open(load, pot.height, other.spot) {
+      (pot.role != :valuable or is_as_safe(own, other))
+        and (pot.role != :test
+          or is_less_known(own, other, has_test_near(load, none, other.spot))
+          or any _, it in load.pots {
+            it.spot is none and fits_only(load.kiln, it.height, other.spot, own.spot)
+          })
+    }
+  }
+}
+
+// No pot is in the queue twice, and each may go ahead of all that are behind it.
+spec fn is_in_turn(load: Load, queue: [PotId]) -> Bool {
+  (every id in queue { load.pots.has(id) }) and every j in 0..queue.size {
+    every i in 0..j {
+      queue[i] != queue[j] and may_go_ahead(load.pots[queue[i]], load.pots[queue[j]])
+    }
+  }
+}
+
+// The first `done` pots of the queue have their due, and the rest are still on the bench.
+spec fn is_partway(
   first: Load,
-  start: Load,
-  end: Load,
-  last: Load,
+  load: Load,
+  queue: [PotId],
+  done: Int,
+  prospects: [Prospect],
+) -> Bool {
+  0 <= done <= queue.size
+    and is_rearranged(first, load)
+    and is_in_turn(first, queue)
+    and (every id, pot in first.pots { queue.has(id) == not is_by_hand(pot) })
+    and (every i in 0..done { has_its_due(first, load, queue[i], prospects) })
+    and (every i in done..queue.size { load.pots[queue[i]].spot is none })
+}
+
+// One waiting pot goes to the spot that was picked for it, if any, and no other pot moves.
+spec fn is_turn(before: Load, after: Load, id: PotId, pick: Prospect?) -> Bool {
+  before.pots.has(id)
+    and before.pots[id].spot is none
+    and after.kiln == before.kiln
+    and (every other_id: PotId { after.pots.has(other_id) == before.pots.has(other_id) })
+    and identical(after.pots[id], Pot { ..before.pots[id], spot: pick?.spot })
+    and (every other_id, other in before.pots {
+      other_id == id or identical(after.pots[other_id], other)
+    })
+}
+
+proof fn turn_is_fair(
+  first: Load,
+  before: Load,
+  after: Load,
+  queue: [PotId],
+  done: Int,
+  pick: Prospect?,
   prospects: [Prospect],
 ) {
-  require has_same_pots(first, start), has_same_pots(first, end), has_same_pots(first, last)
-  require every id, pot in first.pots {
-    (start.pots[id].spot is none or start.pots[id].spot == last.pots[id].spot)
-      and (start.pots[id].spot is none or is_by_hand(pot) or is_earlier(pot.role, role))
-      and (pot.role != role or end.pots[id].spot == last.pots[id].spot)
-      and (not is_by_hand(pot) or start.pots[id].spot is not none)
-  }
+  require is_partway(first, before, queue, done, prospects), done < queue.size
+  require is_good_pick(before, queue[done], pick, prospects),
+    is_turn(before, after, queue[done], pick)
+  claim is_partway(first, after, queue, done + 1, prospects)
 
-  require every id, pot in start.pots {
-    if pot.spot is none and pot.role == role { had_its_pick(start, end, id, prospects) }
-  }
-
-  claim every id, pot in last.pots {
-    every it in prospects {
-      if pot.role == role and could_have(first, last, id, it.spot) {
-        is_content(pot, it, prospects)
-      }
+  id = queue[done]
+  prove every other_id, other in before.pots {
+    if other.spot is not none {
+      is_by_hand(first.pots[other_id]) or may_go_ahead(other, before.pots[id])
     }
   }
 
-  prove every id, pot in last.pots {
-    every spot: Spot {
-      if pot.role == role and could_have(first, last, id, spot) {
-        was_left_for(start, end, id, spot)
-      }
+  prove every other_id, other in before.pots {
+    if other.spot is none
+        and other.role != :everyday
+        and other.height > before.pots[id].height
+        and before.pots[id].role == :test {
+      has_its_due(first, before, other_id, prospects)
     }
   }
-}
 
-spec fn is_tested(load: Load, spot: Spot) -> Bool {
-  any _, pot in load.pots {
-    pot.role == :test and pot.spot is some(stands) and is_near(stands, spot)
+  gets_its_due(first, before, after, id, pick, prospects)
+  prove every i in 0..done { has_its_due(first, after, queue[i], prospects) } by {
+    keeps_its_due(first, before, after, queue[i], id, pick, prospects)
   }
 }
 
-spec fn has_taller_waiting(load: Load, passed: Spot, taken: Spot) -> Bool {
-  any _, pot in load.pots {
-    pot.spot is none and fits_only(load.kiln, pot.height, passed, taken)
-  }
-}
-
-spec fn has_taller_ware(start: Load, passed: Spot, taken: Spot) -> Bool {
-  any _, pot in start.pots {
-    pot.spot is none and pot.role != :test and fits_only(start.kiln, pot.height, passed, taken)
-  }
-}
-
-spec fn tests_a_gap(start: Load, load: Load, id: PotId, prospects: [Prospect]) -> Bool {
-  opaque
-  load.pots.has(id) and every it in prospects {
-    if was_left_for(start, load, id, it.spot) {
-      load.pots[id].spot is some(own)
-        and (has_taller_ware(start, it.spot, own) or teaches_as_much(load, id, own, it, prospects))
-    }
-  }
-}
-
-// Placing other pots takes nothing from a test that has had its turn.
-proof fn stays_in_its_gap(
-  role: Role,
-  start: Load,
+// Every pot in the kiln was placed by hand or may go ahead of this one, so the spots that it could
+// have are the open ones that it picked from.
+proof fn gets_its_due(
+  first: Load,
   before: Load,
   after: Load,
   id: PotId,
+  pick: Prospect?,
   prospects: [Prospect],
 ) {
-  require tests_a_gap(start, before, id, prospects), has_only_placed(role, before, after)
-  require before.pots.has(id), after.pots[id].spot == before.pots[id].spot
-  claim tests_a_gap(start, after, id, prospects)
+  require is_rearranged(first, before), is_turn(before, after, id, pick)
+  require is_good_pick(before, id, pick, prospects)
 
-  prove every spot: Spot {
-    if was_left_for(start, after, id, spot) { was_left_for(start, before, id, spot) }
-  }
-}
-
-// A test's turn takes the load from `before` to `after`.
-proof fn goes_in_a_gap(
-  start: Load,
-  before: Load,
-  after: Load,
-  id: PotId,
-  best: Prospect?,
-  prospects: [Prospect],
-) {
-  require has_only_placed(:test, start, before), has_only_placed(:test, before, after)
-  require start.pots.has(id), start.pots[id].role == :test, before.pots[id].spot is none
-
-  spec height = start.pots[id].height
+  spec pot = before.pots[id]
 
   require every other_id, other in before.pots {
-    other.spot == start.pots[other_id].spot or (other.role == :test and other.height >= height)
+    if other.spot is not none { is_by_hand(first.pots[other_id]) or may_go_ahead(other, pot) }
   }
 
-  require every _, other in before.pots {
-    if other.role == :test and other.spot is none and other.height > height {
-      is_settled(before, other, prospects)
+  require every other_id, other in before.pots {
+    if pot.role == :test
+        and other.spot is none
+        and other.role != :everyday
+        and other.height > pot.height {
+      has_its_due(first, before, other_id, prospects)
     }
   }
 
-  require every it in prospects {
-    if is_open(before, height, it.spot) {
-      best is some(own)
-        and prospects.has(own)
-        and after.pots[id].spot == own.spot
-        and (has_taller_waiting(before, it.spot, own.spot)
-          or is_less_known(own, it, is_tested(before, it.spot)))
-    }
-  }
+  claim has_its_due(first, after, id, prospects)
 
-  claim tests_a_gap(start, after, id, prospects)
-
-  unfold tests_a_gap(start, after, id, prospects)
   prove every spot: Spot {
-    if was_left_for(start, after, id, spot) { is_open(before, height, spot) }
+    if could_have(first, after, id, spot) { is_open(before, pot.height, spot) }
   }
 
   prove every spot: Spot {
-    if is_tested(before, spot) { has_test_near(after, id, spot) }
+    if has_test_near(before, none, spot) { has_test_near(after, id, spot) }
   }
 
+  // A taller pot that a test makes way for is everyday ware, since any other would have had the
+  // spot.
   prove every it in prospects {
-    if is_open(before, height, it.spot)
-        and best is some(own)
-        and has_taller_waiting(before, it.spot, own.spot) {
-      has_taller_ware(start, it.spot, own.spot)
+    every _, other in before.pots {
+      if pot.role == :test
+          and other.spot is none
+          and other.height > pot.height
+          and is_open(before, other.height, it.spot) {
+        other.role == :everyday
+      }
     }
   }
 }
 
-// The taller pot that a test made way for is everyday ware, since no valuable piece was left
-// waiting for an open spot.
-proof fn gaps_stand(first: Load, start: Load, end: Load, last: Load, prospects: [Prospect]) {
-  require has_same_pots(first, start), has_same_pots(first, last)
-  require has_only_placed(:test, start, end), has_only_placed(:everyday, end, last)
-  require every id, pot in first.pots {
-    (start.pots[id].spot is none or is_by_hand(pot) or pot.role == :valuable)
-      and (not is_by_hand(pot) or start.pots[id].spot is not none)
+proof fn keeps_its_due(
+  first: Load,
+  before: Load,
+  after: Load,
+  id: PotId,
+  later: PotId,
+  pick: Prospect?,
+  prospects: [Prospect],
+) {
+  require has_its_due(first, before, id, prospects),
+    is_turn(before, after, later, pick),
+    later != id
+  claim has_its_due(first, after, id, prospects)
+
+  prove every spot: Spot {
+    if could_have(first, after, id, spot) { could_have(first, before, id, spot) }
   }
 
-  require every _, pot in start.pots {
-    if pot.spot is none and pot.role == :valuable { is_settled(start, pot, prospects) }
-  }
-
-  require every id, pot in start.pots {
-    if pot.spot is none and pot.role == :test { tests_a_gap(start, end, id, prospects) }
-  }
-
-  claim every id, pot in last.pots {
-    every it in prospects {
-      if pot.role == :test and could_have(first, last, id, it.spot) and pot.spot is some(own) {
-        is_left_for_taller(first, it.spot, own) or teaches_as_much(last, id, own, it, prospects)
-      }
-    }
-  }
-
-  prove every id, pot in start.pots {
-    if pot.spot is none and pot.role == :test { tests_a_gap(start, last, id, prospects) }
-  } by {
-    stays_in_its_gap(:everyday, start, end, last, id, prospects)
-  }
-
-  prove every id, pot in last.pots {
-    every spot: Spot {
-      if pot.role == :test and could_have(first, last, id, spot) {
-        start.pots[id].spot is none and was_left_for(start, last, id, spot)
-      }
-    }
-  }
-
-  prove every it in prospects {
-    every own: Spot {
-      if (every _, other in start.pots { other.spot != it.spot })
-          and has_taller_ware(start, it.spot, own) {
-        is_left_for_taller(first, it.spot, own)
-      }
-    }
+  prove every spot: Spot {
+    if has_test_near(before, id, spot) { has_test_near(after, id, spot) }
   }
 }
