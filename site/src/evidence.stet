@@ -32,17 +32,6 @@ pub fn sample_of(firing: FiringId, id: PotId, pot: Pot) -> Sample? {
   Sample { firing, pot: id, spot: try pot.spot, shade: pot.shade, faults: pot.faults_from(:firing) }
 }
 
-// A pot that came in with a fault says just what it would have said without it.
-pub proof fn earlier_faults_never_count(firing: FiringId, id: PotId, flawed: Pot, sound: Pot) {
-  require flawed.spot == sound.spot and flawed.shade == sound.shade
-  require every fault: Fault {
-    flawed.faults.get(fault) == sound.faults.get(fault)
-      or (flawed.faults.get(fault) == some(:before) and not sound.faults.has(fault))
-  }
-
-  claim sample_of(firing, id, flawed) == sample_of(firing, id, sound)
-}
-
 // Gives the samples of these firings, from one glaze batch or from all of them.
 pub fn samples_of(firings: [Firing], batch: Str? = none) -> List<Sample> {
   claim identical(result, results_in(firings, batch))

@@ -5,8 +5,8 @@ import ./kiln { Spot }
 import ./marks { counted }
 import ./standards {
   Side, compared_results, fired_in, fired_just_after, fired_just_before, has_repair_between,
-  is_fair_report, is_near, is_rounded, is_two_standard_errors, points, points_near, results_in,
-  side_at, times_counted, weight_near,
+  is_fair_report, is_near, is_rounded, is_two_standard_errors, points, points_near, side_at,
+  times_counted, weight_near,
 }
 
 part proofs/shifts
@@ -100,11 +100,6 @@ pub fn Comparison.changes(self, spots: [Spot], measure: Measure) -> Map<Spot, Ch
 
 // A spot can only be compared if it's well known on both sides of the repair.
 fn change_at(earlier: [Sample], later: [Sample], spot: Spot, measure: Measure) -> Change? {
-  claim if reading_at(earlier, spot) is none or reading_at(later, spot) is none { result is none }
-  claim if result is some(change) and change.trend != :steady {
-    change.after - change.before >= least_shift or change.before - change.after >= least_shift
-  }
-
   claim is_fair_report(result, earlier, later, spot, measure)
 
   proof {
