@@ -5,10 +5,10 @@ import ./loads { PotId }
 import ./marks { Mark, counted, marks_over }
 import ./pots { Fault, Pot, Shade, Trouble }
 import ./standards {
-  came_out_well, color_near, colored_weight_near, is_fair_color, was_logged, deserves_promising,
-  deserves_proven, deserves_slipping, ends_badly, has_good_figures, has_good_record, faults_near,
-  fired_in, fired_since_repair, result_of, results_in, results_of, good_count, good_pots_at,
-  harm_near, harm_to, has_pot_near, is_near, is_rounded, times_counted, weight_near,
+  came_out_well, color_near, colored_weight_near, deserves_promising, deserves_proven,
+  deserves_slipping, ends_badly, faults_near, fired_in, fired_since_repair, good_count,
+  good_pots_at, harm_near, harm_to, has_good_record, has_pot_near, is_fair_color, is_near,
+  is_rounded, result_of, results_in, times_counted, was_logged, weight_near,
 }
 
 part proofs/evidence
@@ -166,10 +166,12 @@ pub fn Reading.shade_percent(self, shade: Shade) -> Int {
 pub fn Reading.own(self) -> List<Sample> { @nearby.filter(sample => sample.spot == @spot) }
 
 // Knowledge is thin until it weighs as much as two pots in the very spot.
+pub fn is_thin_weight(weight: Int) -> Bool { weight < 2 * own_weight }
+
 pub fn Reading.is_thin(self) -> Bool {
   claim result == (weight_near(@nearby, @spot) < 12)
 
-  @weight() < 2 * own_weight
+  is_thin_weight(@weight())
 }
 
 pub const green_score = 70
@@ -181,28 +183,13 @@ pub fn Sample.is_good(self) -> Bool {
 
 fn Reading.is_green(self) -> Bool { @score() is some(score) and score >= green_score }
 
-// Good neighbors aren't enough to prove a spot. It needs a record of its own as well.
-fn Reading.has_done_well(self) -> Bool {
-  claim result == (has_good_record(@nearby, @spot) and has_good_figures(@nearby, @spot))
-
-  own = @nearby.count(it => it.spot == @spot)
-  good = @nearby.count(it => it.spot == @spot and it.is_good())
-  has_own_record = good >= 2 and 4 * good >= 3 * own
-  has_own_record and @is_green() and @fault_percent() <= tolerable_fault_percent
-}
-
-// However good its record and its neighbors are, a spot isn't trusted just after two poor pots.
-fn Reading.has_gone_bad(self) -> Bool {
-  claim result == ends_badly(@nearby, @spot)
-
-  @own() is [.., previous, latest] and not previous.is_good() and not latest.is_good()
-}
-
-pub fn Reading.is_proven(self) -> Bool {
-  claim if result { @nearby.count(it => it.spot == @spot and it.is_good()) >= 2 }
-  claim result == deserves_proven(@nearby, @spot)
-
-  @has_done_well() and not @has_gone_bad()
+// How much of the missing green one trouble accounts for.
+fn Reading.loss_to(self, trouble: Trouble) -> Int {
+  @pooled(sample => if sample.shade is some(shade) and shade.trouble == trouble {
+    100 - shade.score
+  } else {
+    0
+  })
 }
 
 pub table Verdict | label: Str        | advice: Str {
@@ -226,14 +213,29 @@ pub fn verdict_of(found: read Reading?) -> Verdict {
   reading = found else return :unknown
   prove weight_near(reading.nearby, reading.spot) >= 6 * good_count(reading.nearby, reading.spot)
   prove weight_near(reading.nearby, reading.spot) >= 6 * reading.own().size
-  if reading.is_proven() { return :proven }
   if reading.is_thin() { return :thin }
   if reading.fault_percent() > tolerable_fault_percent { return :faulty }
-  if reading.is_green() {
-    return if reading.has_gone_bad() { :slipping } else { :promising }
+  if not reading.is_green() {
+    return if reading.loss_to(:air) >= reading.loss_to(:cold) { :airy } else { :cool }
   }
 
-  if reading.loss_to(:air) >= reading.loss_to(:cold) { :airy } else { :cool }
+  // It's green and sound around here, so the spot's own pots decide the rest.
+  own = reading.own()
+  prove own.count(it => it.is_good()) == good_count(reading.nearby, reading.spot)
+  prove has_done_well(own) == has_good_record(reading.nearby, reading.spot)
+  prove has_gone_bad(own) == ends_badly(reading.nearby, reading.spot)
+  if has_gone_bad(own) { :slipping } else if has_done_well(own) { :proven } else { :promising }
+}
+
+// However good its record and its neighbors are, a spot isn't trusted just after two poor pots.
+fn has_gone_bad(own: [Sample]) -> Bool {
+  own is [.., previous, latest] and not previous.is_good() and not latest.is_good()
+}
+
+// Good neighbors aren't enough to prove a spot. It needs a record of its own as well.
+fn has_done_well(own: [Sample]) -> Bool {
+  good = own.count(it => it.is_good())
+  good >= 2 and 4 * good >= 3 * own.size
 }
 
 // Leaving out the distant pots changes nothing, so these hold of all that's being pooled.
@@ -279,13 +281,4 @@ pub proof fn every_fault_counts(book: Book, period: Period, batch: Str?, spot: S
 
   verdicts_are_deserved(samples_in(book, period, batch: batch), spot)
   faults_are_harmed_pots(fired_in(counted(book, batch: batch), period), batch, spot)
-}
-
-// How much of the missing green one trouble accounts for.
-fn Reading.loss_to(self, trouble: Trouble) -> Int {
-  @pooled(sample => if sample.shade is some(shade) and shade.trouble == trouble {
-    100 - shade.score
-  } else {
-    0
-  })
 }

@@ -5,7 +5,10 @@ import ./evidence {
 }
 import ./kiln { Spot }
 import ./marks { counted }
-import ./standards { deserves_promising, deserves_proven, deserves_slipping, fired_since_repair, is_near, is_promising_now, is_proven_now, is_slipping_now, is_unknown_now, weight_near, weight_now }
+import ./standards {
+  deserves_promising, deserves_proven, deserves_slipping, fired_since_repair, is_near,
+  is_promising_now, is_proven_now, is_slipping_now, is_unknown_now, weight_near, weight_now,
+}
 
 // `weight` is how much is known of the spot, and `promise` is how well a pot should do there.
 pub data Prospect { spot: Spot, verdict: Verdict, weight: Int, promise: Int }

@@ -103,10 +103,11 @@ fn merit(proven: Reading) -> Int {
 
 pub view KilnSummary(kiln: Kiln, samples: [Sample], on.pick: Spot) {
   live readings = kiln.spots().filter_map(spot => reading_at(samples, spot))
-  live proven = @readings.filter(it => it.is_proven()).sorted_by(it => -merit(it))
-  live slipping_count = @readings.count(it => verdict_of(it) == :slipping)
-  live faulty_count = @readings.count(it => verdict_of(it) == :faulty)
-  live thin_count = @readings.count(it => it.is_thin())
+  live verdicts = Map.of(@readings, it => (it.spot, verdict_of(it)))
+  live proven = @readings.filter(it => @verdicts[it.spot] == :proven).sorted_by(it => -merit(it))
+  live slipping_count = @verdicts.values().count(it => it == :slipping)
+  live faulty_count = @verdicts.values().count(it => it == :faulty)
+  live thin_count = @verdicts.values().count(it => it == :thin)
 
   <aside class="card stack panel" aria-label="Summary">
     <h2>"Reading the map"</h2>

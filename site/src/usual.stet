@@ -1,7 +1,7 @@
 // "Against usual": how a firing's or a batch's colors compare with what the same spots give without
 // it. Drawing a map for each one would be slow, so its own share is taken off its period's totals.
 import ./book { Book, Firing, FiringId, Period }
-import ./evidence { Sample, nearness, own_weight, rounded_mean, sample_of, samples_of }
+import ./evidence { Sample, is_thin_weight, nearness, rounded_mean, sample_of, samples_of }
 import ./kiln { Spot, max_columns, max_rows, max_shelves }
 import ./marks { Scope, counted, marks_over }
 import ./pots { Pot }
@@ -135,7 +135,7 @@ fn gaps_of(own: [Sample], map: Pools, is_on_map: Bool) -> List<Int> {
 fn usual_color(spot: Spot, map: Pools, share: Pools) -> Int? {
   (all, own) = (pool_at(map, spot), pool_at(share, spot))
   weight = all.weight - own.weight
-  if weight < 2 * own_weight { return none }
+  if is_thin_weight(weight) { return none }
   rounded_mean(all.points - own.points, weight)
 }
 
