@@ -35,14 +35,14 @@ test "periods go by date and not by the order of logging, and a repair's own day
 test "a pot that's fired again keeps what it is and its faults, and nothing else of its firing" {
   plain = Pot { name: "Willow", form: :bottle, height: 26, role: :valuable, batch: "Oak ash" }
   var fired = Pot { ..plain, spot: at("1-B2"), is_pinned: true, shade: :milky, set_aside: "Thin" }
-  fired.mark(:crack, :firing)
-  fired.mark(:warp, :before)
+  fired.set_fault(:crack, :firing)
+  fired.set_fault(:warp, :before)
   var book = daily_book([fired])
   id = book.fire_again(1, 1)
 
   var waiting = copy plain
-  waiting.mark(:crack, :before)
-  waiting.mark(:warp, :before)
+  waiting.set_fault(:crack, :before)
+  waiting.set_fault(:warp, :before)
   expect book.next_load.pots.values() == [waiting] and book.next_load.pots.has(id)
   expect book.firings == daily_book([fired]).firings
 }

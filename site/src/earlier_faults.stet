@@ -1,5 +1,5 @@
 // Faults from before the firing never count against a position. So two books that differ only in
-// their marks of "Before" have the same maps, shifts, totals and recommendations.
+// such faults have the same maps, shifts, totals and recommendations.
 import ./book { Book, Firing, Period, Repair, order_of, sorted_by_position }
 import ./evidence { Sample, samples_in }
 import ./kiln { Spot }
@@ -96,7 +96,7 @@ pub fn recommended(book: Book) -> Load {
   planned.next_load
 }
 
-// This is about the fired pots' marks. That those of the waiting pots don't matter is only tested.
+// This is about the fired pots' faults. That those of the waiting pots don't matter is only tested.
 pub proof fn recommendations_are_the_same(a: Book, b: Book) {
   require are_alike_books(a, b)
   claim identical(prospects_of(a), prospects_of(b))

@@ -1,11 +1,11 @@
 import ./made_up { made_up_book }
 
-// Marks every fault that the firing didn't cause as present before it.
+// Gives each pot every fault that the firing didn't cause, as one from before.
 fn spoil(edit load: Load) {
   for id, pot in copy load.pots {
     var flawed = copy pot
     for fault in Fault.all {
-      if not pot.faults.has(fault) { flawed.mark(fault, :before) }
+      if not pot.faults.has(fault) { flawed.set_fault(fault, :before) }
     }
 
     load.update(id, flawed)

@@ -19,7 +19,7 @@ pub fn merged_pot(opened: Pot, typed: Pot, current: Pot) -> Pot {
 
   for fault in Fault.all {
     origin = typed.faults.get(fault)
-    if origin != opened.faults.get(fault) { pot.mark(fault, origin) }
+    if origin != opened.faults.get(fault) { pot.set_fault(fault, origin) }
   }
 
   pot

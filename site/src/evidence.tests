@@ -31,7 +31,7 @@ test "nearer pots count for more" {
 
 test "a fault from before the firing, an unlogged pot and another batch are left out" {
   var flawed = cracked_pot("1-A1", :jade, origin: :before)
-  flawed.mark(:run, :firing)
+  flawed.set_fault(:run, :firing)
   load = load_of([flawed, pot(5, "1-A2"), Pot { ..fired_pot("1-A3", :gray), batch: "B" }])
   firings = [Firing { id: 1, date: day("2026-05-01"), note: "", load }]
   expect samples_of(firings).map(it => it.shade) == [:jade, :gray]

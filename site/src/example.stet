@@ -50,8 +50,8 @@ fn fired_load(edit rng: Rng, index: Int, repairs: Int) -> Load {
     var pot = Pot { name: form.label, form, height: form.usual_height, role, batch, spot }
     heat = heat_at(spot, repairs) + 0.07 * rng.normal()
     pot.shade = shade_for(heat, air_at(spot, repairs) + 0.09 * rng.normal())
-    if fault_for(edit rng, spot, repairs) is some(fault) { pot.mark(fault, :firing) }
-    if rng.chance(0.04) { pot.mark(:crack, :before) }
+    if fault_for(edit rng, spot, repairs) is some(fault) { pot.set_fault(fault, :firing) }
+    if rng.chance(0.04) { pot.set_fault(:crack, :before) }
     add(edit load, pot)
   }
 

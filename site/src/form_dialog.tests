@@ -37,12 +37,12 @@ fn change_the_rest(edit book: Book, target: Target) {
   var changed = Pot { ..pot(9, "2-B2", role: :valuable), form: :cup, batch: "C", is_pinned: true }
 
   book.batches_set_aside["C"] = "Dull"
-  changed.mark(:crawl, :before)
+  changed.set_fault(:crawl, :before)
   kiln = Kiln { headrooms: [30, 12], rows: 3, columns: 5 }
   match target {
     :waiting_pot => book.next_load.update(1, changed)
     :fired_pot => {
-      changed.mark(:warp, :firing)
+      changed.set_fault(:warp, :firing)
       book.firings[1].load.update(1, Pot { ..changed, shade: :straw, set_aside: "Thin" })
     }
     :firing => (book.firings[1].date, book.firings[1].set_aside) = (day("2020-05-02"), "Wet")

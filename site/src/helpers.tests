@@ -34,7 +34,7 @@ pub fn run_of(count: Int, shade: Shade, batch: Str = "A") -> List<Pot> {
 
 pub fn cracked_pot(spot: Str, shade: Shade?, origin: Origin = :firing) -> Pot {
   var cracked = Pot { ..pot(5, spot), shade }
-  cracked.mark(:crack, origin)
+  cracked.set_fault(:crack, origin)
   cracked
 }
 

@@ -107,12 +107,12 @@ test "a load that another tab has just fired isn't fired again" {
 
 test "a slipping spot has the map's mark, with or without a pot, and goes by the pots that count" {
   var book = daily_book(run_of(6, :jade) + run_of(2, :olive))
-  mark = css("[data-spot='1-A1'] [data-caution=slipping] svg")
+  caution = css("[data-spot='1-A1'] [data-caution=slipping] svg")
   tab = open_book(book, address: "/load")
-  expect tab.is_visible(mark) and tab.count(css(".caution")) == 1
+  expect tab.is_visible(caution) and tab.count(css(".caution")) == 1
   click_spot(tab, "1-A1")
   tab.click("Add")
-  expect spot_label(tab, "1-A1") == "1-A1: Bowl. Slipping" and tab.is_visible(mark)
+  expect spot_label(tab, "1-A1") == "1-A1: Bowl. Slipping" and tab.is_visible(caution)
   set_mark(edit book, :firing(8), "Wet wood")
   expect open_book(book, address: "/load").count(css(".caution")) == 0
 }

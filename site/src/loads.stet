@@ -181,7 +181,7 @@ pub fn Load.restack(edit self, kiln: Kiln) {
 }
 
 // The pots that had a spot are in `placed`, and the others in `bench`. Each is just as it was, with
-// its spot, its batch and its marks, and neither load has any other pot or other shelves.
+// its spot, its batch and its faults, and neither load has any other pot or other shelves.
 pub spec fn is_split(whole: Load, placed: Load, bench: Load) -> Bool {
   placed.kiln == whole.kiln
     and bench.kiln == whole.kiln

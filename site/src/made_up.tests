@@ -96,9 +96,9 @@ fn any_result(edit rng: Rng, is_poor: Bool) -> Pot {
     batch: if rng.chance(0.7) { "A" } else { "B" },
   }
 
-  if rng.chance(0.2) { fired.mark(one_of(edit rng, Fault.all), :before) }
+  if rng.chance(0.2) { fired.set_fault(one_of(edit rng, Fault.all), :before) }
   if rng.chance(if is_poor { 0.5 } else { 0.05 }) {
-    fired.mark(one_of(edit rng, Fault.all), :firing)
+    fired.set_fault(one_of(edit rng, Fault.all), :firing)
   }
 
   fired

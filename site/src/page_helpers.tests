@@ -37,7 +37,7 @@ pub fn open_book(book: Book, address: Str = "/") -> BrowserTab {
 pub fn small_book() -> Book {
   flawed = Pot { ..cracked_pot("1-A1", :jade, origin: :before), name: "Flawed jar" }
   var runny = Pot { ..fired_pot("1-A2", :straw), name: "Runny jar", batch: "B" }
-  runny.mark(:run, :firing)
+  runny.set_fault(:run, :firing)
   var book = Book(small_kiln())
   book.add_firing(day("2020-05-01"), "", load_of([flawed, runny]))
   book.add_firing(day("2020-06-01"), "Windy", load_of([fired_pot("1-A1", :jade)]))

@@ -110,7 +110,7 @@ view EarlierFaults(edit pot: Pot) {
         <input
           type="checkbox"
           checked={@pot.faults.has(fault)}
-          on.change={@pot.mark(fault, if checked { :before } else { none })}
+          on.change={@pot.set_fault(fault, if checked { :before } else { none })}
         />
         {fault.label}
       </label>

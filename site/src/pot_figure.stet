@@ -42,7 +42,7 @@ pub view PotFigure(pot: Pot) {
   </svg>
 }
 
-// A pot on a shelf, with a mark if it's valuable and another if the firing harmed it.
+// A pot on a shelf, with a sign if it's valuable and another if the firing harmed it.
 pub view StandingPot(pot: Pot, ...span) {
   <span class="standing" class.valuable={pot.role == :valuable} ...>
     <PotFigure pot={pot}/>

@@ -25,8 +25,8 @@ pub fn set_shade(firing: FiringId, id: PotId, shade: Shade?) {
   change_pot(firing, id, pot => pot.shade = shade)
 }
 
-fn mark(firing: FiringId, id: PotId, fault: Fault, origin: Origin?) {
-  change_pot(firing, id, pot => pot.mark(fault, origin))
+fn set_fault(firing: FiringId, id: PotId, fault: Fault, origin: Origin?) {
+  change_pot(firing, id, pot => pot.set_fault(fault, origin))
 }
 
 fn move_to(firing: FiringId, id: PotId, spot: Spot) {
@@ -104,7 +104,7 @@ pub view PotLog(
             aria-label="{fault.label}: {answer}"
             aria-pressed={pot.faults.get(fault) == origin}
             data-origin={origin}
-            on.click={mark(firing, id, fault, origin)}
+            on.click={set_fault(firing, id, fault, origin)}
           >
             {answer}
           </button>

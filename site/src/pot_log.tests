@@ -77,7 +77,7 @@ test "a pot that was placed by hand last time is recommended a place afresh" {
 
 test "renaming the pot on the bench, or deleting its firing, leaves the other entry alone" {
   var warped = fired_pot("1-A1", :olive)
-  warped.mark(:warp, :before)
+  warped.set_fault(:warp, :before)
   tab = fire_last_again(daily_book([warped]))
   expect next_load_rows(tab) == ["Pot 5 cm, on the bench (has warping)"]
   click_pot(tab, "Pot")

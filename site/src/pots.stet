@@ -63,14 +63,14 @@ pub data Pot {
   shade: Shade? = none,
   faults: Map<Fault, Origin> = Map(),
 
-  // This is the pot's own mark. Its firing's or its batch's may cover it as well.
+  // This is the pot's own reason. Its firing or its batch may be set aside as well.
   set_aside: Reason? = none,
 }
 
 pub Pot is Json
 
-// Marking a fault with none takes it off the pot.
-pub fn Pot.mark(edit self, fault: Fault, origin: Origin?) {
+// With no origin, this takes the fault off the pot.
+pub fn Pot.set_fault(edit self, fault: Fault, origin: Origin?) {
   claim @faults.get(fault) == origin
   claim every other: Fault {
     other == fault or @faults.get(other) == (old @faults).get(other)

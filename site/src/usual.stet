@@ -13,9 +13,9 @@ const suspect_figure = -20
 // Gives the figure of each firing that has one.
 pub fn firings_against_usual(book: Book) -> Map<FiringId, Int> {
   var figures = Map<FiringId, Int>()
-  for period, map in maps_of(book, book.fired_periods()) {
+  for period, totals in totals_by_period(book, book.fired_periods()) {
     for firing in book.firings_in(period) {
-      if firing_against(map, book, firing) is some(figure) { figures[firing.id] = figure }
+      if firing_against(totals, book, firing) is some(figure) { figures[firing.id] = figure }
     }
   }
 
@@ -24,21 +24,21 @@ pub fn firings_against_usual(book: Book) -> Map<FiringId, Int> {
 
 pub fn firing_against_usual(book: Book, firing: Firing) -> Int? {
   period = book.period_of(firing.date)
-  firing_against(maps_of(book, [period])[period], book, firing)
+  firing_against(totals_by_period(book, [period])[period], book, firing)
 }
 
-fn firing_against(map: Pools, book: Book, firing: Firing) -> Int? {
+fn firing_against(totals: Pools, book: Book, firing: Firing) -> Int? {
   own = firing.load.pots.filter_map((id, pot) => judged(:firing, book, firing, id, pot))
-  figure_of(gaps_of(own, map, is_on_map: firing.set_aside is none))
+  figure_of(gaps_of(own, totals, is_in_totals: firing.set_aside is none))
 }
 
 // Gives the figure of each named batch that has one.
 pub fn batches_against_usual(book: Book) -> Map<Text, Int> {
   var gaps = Map<Text, List<Int>>()
-  for period, map in maps_of(book, book.fired_periods()) {
+  for period, totals in totals_by_period(book, book.fired_periods()) {
     for batch, own in samples_by_batch(book, period) {
-      is_on_map = not book.batches_set_aside.has(batch)
-      gaps.get_or_insert(batch, []).append(gaps_of(own, map, is_on_map))
+      is_in_totals = not book.batches_set_aside.has(batch)
+      gaps.get_or_insert(batch, []).append(gaps_of(own, totals, is_in_totals))
     }
   }
 
@@ -68,7 +68,8 @@ fn judged(scope: Scope, book: Book, firing: Firing, id: Int, pot: Pot) -> Sample
 data Pool { weight: Int = 0, points: Int = 0 }
 type Pools = Map<Spot, Pool>
 
-fn maps_of(book: Book, periods: [Period]) -> Map<Period, Pools> {
+// Pools all the pots that count, for each of these periods.
+fn totals_by_period(book: Book, periods: [Period]) -> Map<Period, Pools> {
   counting = counted(book)
   Map.of(periods, period => (period, pools_of(samples_of(counting.firings_in(period)))))
 }
@@ -127,13 +128,13 @@ fn spots_near(center: Spot) -> List<Spot> {
 }
 
 // Gives each pot's score minus its usual color, for those that have both.
-fn gaps_of(own: [Sample], map: Pools, is_on_map: Bool) -> List<Int> {
-  share = if is_on_map { pools_of(own) } else { Map() }
-  own.filter_map(sample => (try sample.shade).score - (try usual_color(sample.spot, map, share)))
+fn gaps_of(own: [Sample], totals: Pools, is_in_totals: Bool) -> List<Int> {
+  share = if is_in_totals { pools_of(own) } else { Map() }
+  own.filter_map(sample => (try sample.shade).score - (try usual_color(sample.spot, totals, share)))
 }
 
-fn usual_color(spot: Spot, map: Pools, share: Pools) -> Int? {
-  (all, own) = (pool_at(map, spot), pool_at(share, spot))
+fn usual_color(spot: Spot, totals: Pools, share: Pools) -> Int? {
+  (all, own) = (pool_at(totals, spot), pool_at(share, spot))
   weight = all.weight - own.weight
   if is_thin_weight(weight) { return none }
   rounded_mean(all.points - own.points, weight)
@@ -142,9 +143,9 @@ fn usual_color(spot: Spot, map: Pools, share: Pools) -> Int? {
 // Taking a share off the totals gives just the color that a map of the other pots would show.
 pub proof fn usual_goes_by_the_others(all: [Sample], own: [Sample], others: [Sample], spot: Spot) {
   require is_permutation(all, own + others)
-  claim if pools_of(all) returns map
+  claim if pools_of(all) returns totals
       and pools_of(own) returns share
-      and usual_color(spot, map, share) returns usual {
+      and usual_color(spot, totals, share) returns usual {
     if colored_weight_near(others, spot) < 12 {
       usual is none
     } else {
