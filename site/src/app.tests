@@ -3,9 +3,9 @@ import ./book { Book }
 import ./helpers { day, fired_pot, load_of, pot }
 import ./kiln { Kiln }
 import ./loads { Load }
-import ./marks { Target, set_mark }
-import ./page_helpers { click_spot, figures, open_book, set_aside, small_book, spot_label }
+import ./page_helpers { click_spot, figures, open_book, set_aside_for, small_book, spot_label }
 import ./pots { Pot, Reason, Role, Shade }
+import ./set_aside { Target, set_mark }
 
 with test_tabs
 
@@ -134,7 +134,7 @@ test "a hundred full firings of the largest kiln are judged against usual, and s
   expect tab.texts(css(".against-usual"))[..2] == ["−55 Suspect", "+1"]
   tab.click("By glaze batch")
   expect tab.texts(css(".against-usual")) == ["+55", "−55 Suspect"]
-  set_aside(tab, "batch A", "Runny")
+  set_aside_for(tab, "batch A", "Runny")
   tab.click("Map")
   expect tab.is_visible("Pooled from 192 pots in 1 firing. 19,008 pots are set aside.")
 }

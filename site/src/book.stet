@@ -1,10 +1,10 @@
 // The firing book: the load being prepared, the past firings, and the repairs between them.
 import json { Json }
 import time { Date }
+import ./claims/standards { by_date, fired_in, is_refired }
 import ./kiln { Kiln, Spot }
 import ./loads { Load, PotId, Refusal, has_one_more, is_split }
 import ./pots { Reason }
-import ./standards { by_date, fired_in, is_refired }
 
 part proofs/book
 

@@ -1,15 +1,15 @@
 // Pools the pots that were fired near a spot into a reading of that spot.
 import ./book { Book, Firing, FiringId, Period }
-import ./kiln { Spot }
-import ./loads { PotId }
-import ./marks { Mark, counted, marks_over }
-import ./pots { Fault, Pot, Shade, Trouble }
-import ./standards {
+import ./claims/standards {
   came_out_well, color_near, colored_weight_near, deserves_promising, deserves_proven,
   deserves_slipping, ends_badly, faults_near, fired_in, fired_since_repair, good_count,
   good_pots_at, harm_near, harm_to, has_good_record, has_pot_near, is_fair_color, is_near,
   is_rounded, result_of, results_in, times_counted, was_logged, weight_near,
 }
+import ./kiln { Spot }
+import ./loads { PotId }
+import ./pots { Fault, Pot, Shade, Trouble }
+import ./set_aside { Mark, counted, marks_over }
 
 part proofs/evidence
 

@@ -12,12 +12,12 @@ import ./entry_dialog { Entry, EntryDialog }
 import ./frame { Frame }
 import ./kiln { Spot }
 import ./kiln_view { KilnView }
-import ./mark_button { MarkButton }
-import ./marks { is_set_aside, marks_over, set_aside_count }
 import ./pot_dialog { PotDialog, Subject }
 import ./pot_figure { StandingPot }
 import ./pot_log { PotLog, set_shade }
 import ./pots { Shade }
+import ./set_aside { is_set_aside, marks_over, set_aside_count }
+import ./set_aside_button { SetAsideButton }
 import ./shelves_dialog { ShelvesButton, ShelvesDialog }
 import ./studio
 import ./swatches { ShadeBar, Swatch }
@@ -71,7 +71,7 @@ view FiringHeader(firing: Firing) {
       <button class="ghost" on.click={@is_editing = true}>
         <Icon name={icons.pencil}/>"Date and note"
       </button>
-      <MarkButton class="ghost" target={:firing(firing.id)} name="this firing"/>
+      <SetAsideButton class="ghost" target={:firing(firing.id)} name="this firing"/>
       <button class="ghost" on.click={@is_deleting = true}>
         <Icon name={icons.trash_2}/>"Delete"
       </button>

@@ -6,7 +6,7 @@ import ./entry_dialog { Entry, EntryDialog }
 import ./frame { Frame }
 import ./ledgers { BatchTable, FiringTable, PotTable }
 import ./loads { Load }
-import ./marks { set_aside_count }
+import ./set_aside { set_aside_count }
 import ./studio
 import ./timeline { Timeline }
 import ./words

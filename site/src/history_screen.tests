@@ -1,8 +1,8 @@
 import test_tabs { BrowserTab, css, wait }
 import ./book { Book }
 import ./helpers { cracked_pot, daily_book, day, fired_pot, load_of, pot, run_of, small_kiln }
-import ./marks { set_mark }
-import ./page_helpers { open_book, set_aside, small_book }
+import ./page_helpers { open_book, set_aside_for, small_book }
+import ./set_aside { set_mark }
 
 with test_tabs
 
@@ -107,7 +107,7 @@ test "a batch is set aside from its row, but the pots with no batch can't be" {
   tab = open_book(daily_book(pots), address: "/firings")
   tab.click("By glaze batch")
   expect tab.texts(css("tbody tr > :last-child")) == ["", "Set aside", "Set aside"]
-  set_aside(tab, "batch No batch", "Dull")
+  set_aside_for(tab, "batch No batch", "Dull")
   expect reasons(tab) == ["", "", "Dull"]
   expect tab.is_visible("3 pots in 3 firings, with 1 pot set aside")
   tab.click("Count again: batch No batch")

@@ -4,9 +4,9 @@ import locale
 import time { Date }
 import extra/data_table { Column, DataTable, actions_column, column }
 import ./book { Book, Firing }
-import ./mark_button { BatchMarkButton }
-import ./marks { is_set_aside, mark_on, marks_over, set_aside_count }
 import ./pots { Pot, Reason, Shade }
+import ./set_aside { is_set_aside, mark_on, marks_over, set_aside_count }
+import ./set_aside_button { BatchSetAsideButton }
 import ./swatches { ShadeBar, Swatch }
 import ./tally { Tally }
 import ./usual { batches_against_usual, firings_against_usual }
@@ -211,7 +211,7 @@ pub view BatchTable(book: Book) {
           figure={row.against_usual}
           is_set_aside={book.batches_set_aside.has(row.batch)}
         />
-        "actions" => <BatchMarkButton batch={row.batch}/>
+        "actions" => <BatchSetAsideButton batch={row.batch}/>
         else => "{@table.cell_text(row, field)}"
       }
     }

@@ -1,9 +1,9 @@
 import test_tabs { css, open_tab }
 import ./helpers { daily_book, run_of }
-import ./marks { set_mark }
 import ./page_helpers {
   click_pot, click_spot, figures, open_bench, open_book, places, spot_button, spot_label,
 }
+import ./set_aside { set_mark }
 
 with test_tabs
 

@@ -7,9 +7,9 @@ import ./evidence { Verdict }
 import ./helpers { day, pot }
 import ./kiln { Centimeters, Kiln, Spot }
 import ./loads { Load }
-import ./marks { set_mark }
 import ./pots { Fault, Pot, Role, Shade }
 import ./prospects { prospects_of }
+import ./set_aside { set_mark }
 
 const heights: List<Centimeters> = [5, 10, 20, 30]
 

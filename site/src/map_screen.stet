@@ -5,7 +5,7 @@ import ./frame { Frame }
 import ./kiln { Kiln, Spot }
 import ./kiln_view { KilnView }
 import ./lenses { Caution, Lens, SpotDisc }
-import ./mark_button { BatchMarkButton }
+import ./set_aside_button { BatchSetAsideButton }
 import ./spot_panel { KilnSummary, SpotPanel }
 import ./studio
 import ./words
@@ -58,7 +58,7 @@ pub view MapScreen() at "/" in Frame {
         <option value="">"All glaze batches"</option>
         for batch in @batches { <option value={batch}>{batch}</option> }
       </select>
-      if @batch is some(batch) { <BatchMarkButton batch={batch}/> }
+      if @batch is some(batch) { <BatchSetAsideButton batch={batch}/> }
     </div>
   </header>
   if @batch is some(batch) and studio.book.batches_set_aside.get(batch) is some(reason) {

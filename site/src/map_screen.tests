@@ -1,11 +1,11 @@
 import test_tabs { css, open_tab }
 import ./book { Book }
 import ./helpers { cracked_pot, daily_book, day, fired_pot, load_of, pot, run_of, small_kiln }
-import ./marks { set_mark }
 import ./page_helpers {
   click_spot, figures, open_book, shelf_figures, small_book, spot_button, spot_label,
 }
 import ./pots { Shade }
+import ./set_aside { set_mark }
 
 with test_tabs
 

@@ -68,7 +68,7 @@ pub fn offer_backup(tab: BrowserTab, text: Str) {
 }
 
 // `name` is what the button calls its target, such as "this firing".
-pub fn set_aside(tab: BrowserTab, name: Str, reason: Str) {
+pub fn set_aside_for(tab: BrowserTab, name: Str, reason: Str) {
   tab.click("Set aside: {name}")
   tab.type("Reason", reason)
   tab.click(css("dialog button", text: "Set aside"))

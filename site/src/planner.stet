@@ -3,17 +3,17 @@
 // The pots that weren't placed by hand form a queue. Each in turn takes the open spot that best
 // suits its role, and isn't moved again. `recommend` says what's promised, and `arrange` does it.
 import ./book { Book }
+import ./claims/standards {
+  could_have, fits_only, has_test_near, is_by_hand, is_left_for_taller, is_promising_now,
+  is_proven_now, is_slipping_now, is_unknown_now, may_go_ahead, weight_now,
+}
 import ./crowding { crowding_by_shelf }
 import ./evidence { nearness }
 import ./kiln { Centimeters, Kiln, Spot }
 import ./loads { Load, PotId }
-import ./marks { counted }
 import ./pots { Pot, Role }
 import ./prospects { Prospect, prospects_of }
-import ./standards {
-  could_have, fits_only, has_test_near, is_by_hand, is_left_for_taller, is_promising_now,
-  is_proven_now, is_slipping_now, is_unknown_now, may_go_ahead, weight_now,
-}
+import ./set_aside { counted }
 
 part proofs/planner
 
@@ -94,6 +94,13 @@ pub fn recommend(edit book: Book) {
 
   prospects = prospects_of(book)
   arrange(edit book.next_load, prospects)
+}
+
+// Gives the load that `recommend` would make, for the claims that compare two books.
+pub fn recommended(book: Book) -> Load {
+  var planned = copy book
+  recommend(edit planned)
+  planned.next_load
 }
 
 fn arrange(edit load: Load, prospects: [Prospect]) {

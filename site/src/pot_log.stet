@@ -3,10 +3,10 @@ import widgets/toasts
 import ./book { FiringId }
 import ./kiln { Spot }
 import ./loads { Load, PotId, Refusal }
-import ./mark_button { MarkButton }
-import ./marks { Mark }
 import ./pot_dialog { remove_pot }
 import ./pots { Fault, Origin, Pot, Shade }
+import ./set_aside { Mark }
+import ./set_aside_button { SetAsideButton }
 import ./studio
 import ./swatches { Swatch }
 import ./words
@@ -120,7 +120,7 @@ pub view PotLog(
   }
   <div class="row">
     <button class="ghost small" on.click={on.edit()}>"Edit"</button>
-    <MarkButton class="ghost small" target={:pot(firing, id)} name="this pot"/>
+    <SetAsideButton class="ghost small" target={:pot(firing, id)} name="this pot"/>
     <button class="ghost small" on.click={remove_pot(:fired(firing), id)}>"Remove"</button>
     <span class="muted end">"{pot.height} cm, {words.batch_name(pot.batch)}"</span>
   </div>

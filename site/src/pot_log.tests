@@ -2,11 +2,11 @@ import test_tabs { BrowserTab, css, open_tab, wait }
 import ./book { Book }
 import ./helpers { cracked_pot, daily_book, fired_pot, pot, run_of }
 import ./kiln { Kiln }
-import ./marks { Target, set_mark }
 import ./page_helpers {
   click_pot, click_spot, figures, map_label_at, open_book, saved_book, spot_label,
 }
 import ./pots { Pot }
+import ./set_aside { Target, set_mark }
 
 with test_tabs
 

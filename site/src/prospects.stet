@@ -1,14 +1,14 @@
 // What the book leads one to expect of each spot in the next firing.
 import ./book { Book }
+import ./claims/standards {
+  deserves_promising, deserves_proven, deserves_slipping, fired_since_repair, is_near,
+  is_promising_now, is_proven_now, is_slipping_now, is_unknown_now, weight_near, weight_now,
+}
 import ./evidence {
   Sample, Verdict, own_weight, reading_at, recent_samples, samples_in, verdict_of,
 }
 import ./kiln { Spot }
-import ./marks { counted }
-import ./standards {
-  deserves_promising, deserves_proven, deserves_slipping, fired_since_repair, is_near,
-  is_promising_now, is_proven_now, is_slipping_now, is_unknown_now, weight_near, weight_now,
-}
+import ./set_aside { counted }
 
 // `weight` is how much is known of the spot, and `promise` is how well a pot should do there.
 pub data Prospect { spot: Spot, verdict: Verdict, weight: Int, promise: Int }

@@ -1,8 +1,8 @@
 import test_tabs { BrowserTab, css, open_tab }
 import ./book { Book }
 import ./helpers { cracked_pot, daily_book, day, fired_pot, load_of, run_of, small_kiln }
-import ./marks { set_mark }
 import ./page_helpers { click_spot, figures, open_book, shelf_figures, small_book, spot_label }
+import ./set_aside { set_mark }
 
 with test_tabs
 

@@ -1,79 +1,94 @@
-// The harms that setting aside must never do: let a set-aside result move anything, or lose one.
-import ./book { Book, Firing, Period, Repair }
-import ./earlier_faults { recommended }
-import ./evidence { samples_in }
-import ./loads { PotId, has_same_frame }
-import ./marks { Target, counted, mark_on, set_mark }
+// The rules of setting aside. A mark is the reason that was given for setting aside a firing, a
+// glaze batch or one fired pot, and a pot counts only while no mark covers it.
+import ./book { Book, Firing, FiringId }
+import ./claims/standards { is_unmarked, is_what_counts }
+import ./loads { PotId }
 import ./pots { Pot, Reason }
-import ./prospects { prospects_of }
-import ./shifts { around }
-import ./standards { is_unmarked }
 
-part proofs/set_aside
+pub type BatchName = Text where it.size > 0
 
-// Each pot is the same in both, or is set aside in both.
-spec fn agree_on_pots(
-  book: Book,
-  a: [MapEntry<PotId, Pot>],
-  b: [MapEntry<PotId, Pot>],
-  batch: Str?,
-) -> Bool {
-  a.size == b.size
-    and (every i in 0..a.size {
-      identical(a[i], b[i])
-        or (not is_unmarked(book, a[i].value, batch) and not is_unmarked(book, b[i].value, batch))
-    })
+pub type Target = firing(FiringId) | batch(BatchName) | pot(firing: FiringId, id: PotId)
+
+// Gives the target's own mark, and not any other that covers it.
+pub fn mark_on(book: Book, target: Target) -> Reason? {
+  match target {
+    :firing(id) => (try book.firing(id)).set_aside
+    :batch(name) => book.batches_set_aside.get(name)
+    :pot(firing, id) => (try (try book.firing(firing)).load.pots.get(id)).set_aside
+  }
 }
 
-// A firing that's set aside in both may differ in anything, even its date and its shelves.
-spec fn agree_on_firing(book: Book, a: Firing, b: Firing, batch: Str?) -> Bool {
-  (a.set_aside is not none and b.set_aside is not none)
-    or (identical(b, Firing { ..a, load: b.load })
-      and has_same_frame(a.load, b.load)
-      and agree_on_pots(book, a.load.pots.entry_list(), b.load.pots.entry_list(), batch))
+spec fn is_in_book(book: Book, target: Target) -> Bool {
+  match target {
+    :firing(id) => book.firing(id) is not none
+    :batch(_) => true
+    :pot(firing, id) => book.firing(firing) is some(found) and found.load.pots.has(id)
+  }
 }
 
-spec fn agree_on_firings(book: Book, a: [Firing], b: [Firing], batch: Str?) -> Bool {
-  a.size == b.size and (every i in 0..a.size { agree_on_firing(book, a[i], b[i], batch) })
-}
-
-spec fn differ_only_aside(a: Book, b: Book, batch: Str?) -> Bool {
-  identical(b, Book { ..a, firings: b.firings })
-    and agree_on_firings(a, a.firings, b.firings, batch)
-}
-
-pub proof fn no_map_moves(a: Book, b: Book, period: Period, batch: Str?) {
-  require differ_only_aside(a, b, batch)
-  claim identical(samples_in(a, period, batch: batch), samples_in(b, period, batch: batch))
-
-  the_same_counts(a, b, batch)
-}
-
-pub proof fn no_comparison_moves(a: Book, b: Book, repair: Repair) {
-  require differ_only_aside(a, b, none)
-  claim identical(around(a, repair), around(b, repair))
-
-  the_same_counts(a, b, none)
-}
-
-pub proof fn no_recommendation_moves(a: Book, b: Book) {
-  require differ_only_aside(a, b, none)
-  claim identical(prospects_of(a), prospects_of(b))
-  claim if recommended(a) returns first and recommended(b) returns second {
-    identical(first, second)
+// With no reason, this takes the mark off. A firing or a pot that has gone is left alone.
+pub fn set_mark(edit book: Book, target: Target, reason: Reason?) {
+  claim mark_on(book, target) == (if is_in_book(old book, target) { reason } else { none })
+  claim every other: Target {
+    other == target or mark_on(book, other) == mark_on(old book, other)
   }
 
-  the_same_counts(a, b, none)
+  match target {
+    :firing(id) => if edit book.firing(id) is some(firing) { firing.set_aside = reason }
+    :batch(name) => if reason is some(given) {
+      book.batches_set_aside[name] = given
+    } else {
+      book.batches_set_aside.retain((other, _) => other != name)
+    }
+    :pot(firing_id, id) => if edit book.firing(firing_id) is some(firing) {
+      pot = firing.load.pots.get(id) else return
+      firing.load.update(id, Pot { ..pot, set_aside: reason }) catch _ { panic("it hasn't moved") }
+    }
+  }
 }
 
-// Every figure is worked out from the book, and counting again gives back the very same book.
-pub fn counting_again_loses_nothing(book: Book, target: Target, reason: Reason) -> ProofOnly<Bool> {
-  require mark_on(book, target) is none
-  claim result
+pub table Scope | label: Str {
+  firing        | "Firing"
+  batch         | "Batch"
+  pot           | "Pot"
+}
 
-  proof maps_go_by_entries()
-  var changed = copy book
-  set_mark(edit changed, target, reason)
-  set_mark(edit changed, target, none)
-  proof_only(identical(changed, book))
+pub data Mark { scope: Scope, reason: Reason }
+
+// Lists the marks that keep a fired pot off the map of one batch, or of all of them.
+pub fn marks_over(book: Book, firing: Firing, pot: Pot, batch: Str? = none) -> List<Mark> {
+  claim (result.size == 0) == (firing.set_aside is none and is_unmarked(book, pot, batch))
+
+  var marks = List<Mark>()
+  if firing.set_aside is some(reason) { marks.push(Mark { scope: :firing, reason }) }
+  if batch != pot.batch and book.batches_set_aside.get(pot.batch) is some(reason) {
+    marks.push(Mark { scope: :batch, reason })
+  }
+
+  if pot.set_aside is some(reason) { marks.push(Mark { scope: :pot, reason }) }
+  marks
+}
+
+pub fn is_set_aside(book: Book, firing: Firing, pot: Pot) -> Bool {
+  not marks_over(book, firing, pot).is_empty()
+}
+
+pub fn set_aside_count(book: Book, firing: Firing) -> Int {
+  firing.load.pots.count((_, pot) => is_set_aside(book, firing, pot))
+}
+
+// Gives the book as it would be if the set-aside firings were deleted, and the other set-aside pots
+// removed. A batch's own map passes that batch, whose mark is then ignored.
+pub fn counted(book: Book, batch: Str? = none) -> Book {
+  claim is_what_counts(result, book, batch)
+
+  firings = book.firings.filter(firing => firing.set_aside is none).map(firing => Firing {
+    ..firing,
+    load: firing.load.filter(
+      pot => pot.set_aside is none
+        and (batch == pot.batch or not book.batches_set_aside.has(pot.batch))
+    ),
+  })
+
+  Book { ..book, firings }
 }

@@ -1,13 +1,13 @@
 // Compares the kiln before and after a repair, spot by spot.
 import ./book { Book, Firing, Repair }
-import ./evidence { Reading, Sample, nearness, reading_at, samples_of }
-import ./kiln { Spot }
-import ./marks { counted }
-import ./standards {
+import ./claims/standards {
   Side, compared_results, fired_in, fired_just_after, fired_just_before, has_repair_between,
   is_fair_report, is_near, is_rounded, is_two_standard_errors, points, points_near, side_at,
   times_counted, weight_near,
 }
+import ./evidence { Reading, Sample, nearness, reading_at, samples_of }
+import ./kiln { Spot }
+import ./set_aside { counted }
 
 part proofs/shifts
 

@@ -5,9 +5,9 @@ import ./glaze
 import ./kiln { Kiln, Spot }
 import ./kiln_view { Disc, UnknownDisc }
 import ./lenses { Caution }
-import ./marks { Mark }
 import ./pot_figure { PotFigure }
 import ./pots { Shade }
+import ./set_aside { Mark }
 import ./studio
 import ./swatches { ShadeBar, ShadeLegend }
 import ./words

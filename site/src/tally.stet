@@ -1,7 +1,7 @@
 // Plain totals for a group of pots, such as a firing or a glaze batch.
+import ./claims/standards { color_points, is_rounded, was_harmed, was_logged }
 import ./evidence { rounded_mean }
 import ./pots { Pot, Shade }
-import ./standards { color_points, is_rounded, was_harmed, was_logged }
 
 pub data Tally { pots: Int, logged: Int, shades: List<Shade>, harmed: Int }
 

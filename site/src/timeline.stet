@@ -2,7 +2,7 @@
 import icons { Icon }
 import locale
 import ./book { Book, Firing }
-import ./marks { set_aside_count }
+import ./set_aside { set_aside_count }
 import ./swatches { ShadeBar }
 import ./tally { Tally }
 import ./words

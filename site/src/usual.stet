@@ -1,11 +1,11 @@
 // "Against usual": how a firing's or a batch's colors compare with what the same spots give without
 // it. Drawing a map for each one would be slow, so its own share is taken off its period's totals.
 import ./book { Book, Firing, FiringId, Period }
+import ./claims/standards { color_near, colored_weight_near, is_fair_color, is_near, is_rounded }
 import ./evidence { Sample, is_thin_weight, nearness, rounded_mean, sample_of, samples_of }
 import ./kiln { Spot, max_columns, max_rows, max_shelves }
-import ./marks { Scope, counted, marks_over }
 import ./pots { Pot }
-import ./standards { color_near, colored_weight_near, is_fair_color, is_near, is_rounded }
+import ./set_aside { Scope, counted, marks_over }
 
 const fewest_pots = 6
 const suspect_figure = -20

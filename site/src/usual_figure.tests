@@ -1,7 +1,7 @@
 import test_tabs { BrowserTab, css }
 import ./book { Book }
 import ./helpers { day, fired_pot, load_of, small_kiln }
-import ./page_helpers { click_spot, map_label_at, open_book, set_aside }
+import ./page_helpers { click_spot, map_label_at, open_book, set_aside_for }
 import ./pots { Pot, Shade }
 
 with test_tabs
@@ -28,7 +28,7 @@ test "a dull firing and its batch are both suspect, and count until one is set a
   expect map_label_at(tab, "1-A1") == "1-A1: Proven, color 86, faults 0%"
   tab.visit("/firings/4")
   expect against_usual(tab) == ["−55 Suspect"]
-  set_aside(tab, "this firing", "Wet wood")
+  set_aside_for(tab, "this firing", "Wet wood")
   expect against_usual(tab) == ["−55"]
   tab.click("Firings")
   expect against_usual(tab) == ["−55", "0", "0", "0"]
@@ -47,7 +47,7 @@ test "a firing is suspect from −20 down, and has no figure with fewer than six
   tab.click("Close")
   expect against_usual(tab) == ["−17"]
   click_spot(tab, "1-A1")
-  set_aside(tab, "this pot", "Glazed too thin")
+  set_aside_for(tab, "this pot", "Glazed too thin")
   tab.click("Close")
   expect against_usual(tab) == ["–"]
 }
@@ -59,6 +59,6 @@ test "a batch that's set aside keeps its figure but isn't suspect, and no batch 
   )
   tab.click("By glaze batch")
   expect against_usual(tab) == ["–", "−55 Suspect"]
-  set_aside(tab, "batch B", "Dull")
+  set_aside_for(tab, "batch B", "Dull")
   expect against_usual(tab) == ["–", "−55"]
 }

@@ -3,8 +3,8 @@ import locale
 import unicode
 import ./book { Book, Period, Repair }
 import ./loads { Refusal }
-import ./marks { Mark }
 import ./pots { Origin, Pot }
+import ./set_aside { Mark }
 
 pub fn pot_count(count: Int) -> Text { count.with_noun("pot", "pots") }
 

@@ -1,8 +1,8 @@
 // Sets something aside, or counts it again. No other part of the page changes a mark.
 import unicode
 import ./form_dialog { FormDialog }
-import ./marks { BatchName, Target, mark_on, set_mark }
 import ./pots { Reason }
+import ./set_aside { BatchName, Target, mark_on, set_mark }
 import ./studio
 
 fn save_mark(target: Target, reason: Reason?) {
@@ -10,7 +10,7 @@ fn save_mark(target: Target, reason: Reason?) {
 }
 
 // `name` is what the page calls the target, such as "this firing".
-pub view MarkButton(target: Target, name: Str, ...button) {
+pub view SetAsideButton(target: Target, name: Str, ...button) {
   var is_asking = false
   live is_marked = mark_on(studio.book, target) is not none
   live label = if @is_marked { "Count again" } else { "Set aside" }
@@ -35,9 +35,9 @@ pub view MarkButton(target: Target, name: Str, ...button) {
 }
 
 // "No batch" has no button, as it can't be set aside.
-pub view BatchMarkButton(batch: Str) {
+pub view BatchSetAsideButton(batch: Str) {
   if BatchName.of(batch) is some(name) {
-    <MarkButton class="small" target={:batch(name)} name="batch {name}"/>
+    <SetAsideButton class="small" target={:batch(name)} name="batch {name}"/>
   }
 }
 

@@ -1,12 +1,12 @@
 // README.md's rules, as the claims of other files state them. The numbers are written out, and none
 // of the code is called but `Kiln.fits`, which has its own claim, so one slip can't change both.
 import time { Date }
-import ./book { Book, Firing, FiringId }
-import ./evidence { Sample }
-import ./kiln { Centimeters, Kiln, Spot }
-import ./loads { Load, PotId }
-import ./pots { Fault, Pot, Shade }
-import ./shifts { Change, Measure }
+import ../book { Book, Firing, FiringId }
+import ../evidence { Sample }
+import ../kiln { Centimeters, Kiln, Spot }
+import ../loads { Load, PotId }
+import ../pots { Fault, Pot, Shade }
+import ../shifts { Change, Measure }
 
 // Firings on one day stay in the order in which they were added.
 pub spec fn by_date(book: Book) -> List<Firing> { book.firings.sorted_by(firing => firing.date) }

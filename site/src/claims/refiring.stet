@@ -1,11 +1,11 @@
 // The harms that firing a pot again must never do: move a finding, or blame the pot's next spot for
 // what happened in its last.
-import ./book { Book, FiringId, Period, Repair }
-import ./evidence { sample_of, samples_in }
-import ./kiln { Spot }
-import ./loads { PotId }
-import ./pots { Pot, Shade }
-import ./shifts { around }
+import ../book { Book, FiringId, Period, Repair }
+import ../evidence { sample_of, samples_in }
+import ../kiln { Spot }
+import ../loads { PotId }
+import ../pots { Pot, Shade }
+import ../shifts { around }
 
 fn after_firing_again(book: Book, firing: FiringId, id: PotId) -> Book {
   var changed = copy book

@@ -1,4 +1,4 @@
-import ./made_up { made_up_book }
+import ../made_up { made_up_book }
 
 // Gives each pot every fault that the firing didn't cause, as one from before.
 fn spoil(edit load: Load) {

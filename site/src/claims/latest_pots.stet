@@ -1,11 +1,11 @@
 // A spot is never called proven or promising when its own two latest logged pots both came out
 // badly. This goes by the book's own pots and dates, and not by any list that has been sorted or
 // pooled.
-import ./book { Book, Firing, Period, order_of, sorted_by_position }
-import ./evidence { Sample, reading_at, samples_in, verdict_of }
-import ./kiln { Spot }
-import ./marks { counted }
-import ./pots { Pot }
+import ../book { Book, Firing, Period, order_of, sorted_by_position }
+import ../evidence { Sample, reading_at, samples_in, verdict_of }
+import ../kiln { Spot }
+import ../pots { Pot }
+import ../set_aside { counted }
 import ./standards {
   by_date, came_out_well, ends_badly, fired_in, in_period, is_good_result, results_in, results_of,
   was_logged,

@@ -1,12 +1,12 @@
 import test_tabs { BrowserTab, css, open_tab }
 import ./book { Book }
 import ./helpers { at, cracked_pot, daily_book, pot, run_of }
-import ./marks { set_mark }
 import ./page_helpers {
-  click_spot, figures, map_label_at, offer_backup, open_book, saved_book, set_aside, small_book,
+  click_spot, figures, map_label_at, offer_backup, open_book, saved_book, set_aside_for, small_book,
   spot_label, store_book,
 }
 import ./pots { Pot }
+import ./set_aside { set_mark }
 
 with test_tabs
 
@@ -14,7 +14,7 @@ fn wet_wood_book() -> Book { daily_book(run_of(2, :jade) + [cracked_pot("1-A1", 
 
 test "a blank reason is refused" {
   tab = open_book(wet_wood_book(), address: "/firings/3")
-  set_aside(tab, "this firing", each("", "   ", "\u{3000}\u{a0}"))
+  set_aside_for(tab, "this firing", each("", "   ", "\u{3000}\u{a0}"))
   expect tab.has_text(css("dialog [role=alert]"), "Give a reason")
   tab.click("Cancel")
   expect saved_book(tab) == wet_wood_book() and tab.is_disabled("Undo")
@@ -26,7 +26,7 @@ test "a firing stays set aside through a reload and a backup, until it's counted
   expect spot_label(tab, "1-A1") == first_reading
   expect tab.is_visible(css("[data-spot='1-A1'] [data-caution=faulty]"))
   tab.visit("/firings/3")
-  set_aside(tab, "this firing", " Wet wood ")
+  set_aside_for(tab, "this firing", " Wet wood ")
   tab.reload()
   tab.click("Your book")
   tab.click("Download a backup")
@@ -54,7 +54,7 @@ test "a firing stays set aside through a reload and a backup, until it's counted
 test "a pot is set aside by itself, and that can be undone" {
   tab = open_book(daily_book(run_of(1, :jade)), address: "/firings/1")
   click_spot(tab, "1-A1")
-  set_aside(tab, "this pot", "Glazed too thin")
+  set_aside_for(tab, "this pot", "Glazed too thin")
   expect spot_label(tab, "1-A1") == "1-A1: Pot. Jade. Set aside"
   expect tab.count(css(".spot .set-aside")) == 1
   tab.click("Map")
@@ -73,8 +73,8 @@ test "a pot is set aside by itself, and that can be undone" {
 test "a set-aside pot can be logged, moved and edited, and keeps each of its marks" {
   tab = open_book(small_book(), address: "/firings/2")
   click_spot(tab, "1-A1")
-  set_aside(tab, "this pot", "Glazed too thin")
-  set_aside(tab, "this firing", "Wet wood")
+  set_aside_for(tab, "this pot", "Glazed too thin")
+  set_aside_for(tab, "this firing", "Wet wood")
   tab.press("3")
   tab.click("Crack: In firing")
   tab.type("Spot", "1-B4")
@@ -97,7 +97,7 @@ test "a reason is saved beside another tab's changes" {
   other = open_tab("/firings/2")
   click_spot(other, "1-A1")
   other.click("Gray")
-  set_aside(other, "this firing", "Wet wood")
+  set_aside_for(other, "this firing", "Wet wood")
   tab.click(css("dialog button", text: "Set aside"))
   expect spot_label(other, "1-A1") == "1-A1: Pot. Gray. Set aside"
   expect other.texts(css(".panel .alert")) == ["Set aside. Firing: Wet wood · Pot: Glazed too thin"]
@@ -129,7 +129,7 @@ test "a set-aside batch shows on its own map alone, and covers a pot that joins 
   expect spot_label(tab, "1-A1") == "1-A1: Slipping, color 86, faults 0%"
   tab.type("Glaze batch", "B")
   expect tab.count(css("main > .alert")) == 0
-  set_aside(tab, "batch B", "Dull")
+  set_aside_for(tab, "batch B", "Dull")
   expect spot_label(tab, "1-A1") == "1-A1: Too much air, color 45, faults 0%"
   expect tab.has_text(css("main > .alert"), "it doesn't guide the loading. The reason: Dull")
   expect label_on_map_of(tab, "All glaze batches") == "1-A1: Proven, color 100, faults 0%"
@@ -157,10 +157,10 @@ test "a batch's mark and a firing's come off one at a time" {
     daily_book(run_of(2, :jade) + run_of(2, :olive, batch: "B")),
     address: "/firings/4",
   )
-  set_aside(tab, "this firing", "Wet wood")
+  set_aside_for(tab, "this firing", "Wet wood")
   tab.click("Map")
   tab.type("Glaze batch", "B")
-  set_aside(tab, "batch B", "Dull")
+  set_aside_for(tab, "batch B", "Dull")
   expect label_on_map_of(tab, "All glaze batches") == "1-A1: Proven, color 100, faults 0%"
   expect label_on_map_of(tab, "B") == "1-A1: Thin evidence, color 45, faults 0%"
   tab.click("Count again: batch B")

@@ -1,19 +1,19 @@
 // Faults from before the firing never count against a position. So two books that differ only in
 // such faults have the same maps, shifts, totals and recommendations.
-import ./book { Book, Firing, Period, Repair, order_of, sorted_by_position }
-import ./evidence { Sample, samples_in }
-import ./kiln { Spot }
-import ./loads { Load, PotId }
-import ./marks { counted }
-import ./planner
-import ./pots { Fault, Pot }
-import ./prospects { prospects_of }
-import ./shifts { Change, Measure, around }
+import ../book { Book, Firing, Period, Repair, order_of, sorted_by_position }
+import ../evidence { Sample, samples_in }
+import ../kiln { Spot }
+import ../loads { Load, PotId }
+import ../planner { recommended }
+import ../pots { Fault, Pot }
+import ../prospects { prospects_of }
+import ../set_aside { counted }
+import ../shifts { Change, Measure, around }
+import ../tally { Tally }
 import ./standards {
   compared_results, is_fair_report, is_unmarked, is_what_counts, result_of, results_in, results_of,
   was_harmed, was_logged,
 }
-import ./tally { Tally }
 
 part proofs/earlier_faults
 
@@ -88,12 +88,6 @@ pub proof fn shifts_are_the_same(
       }
     }
   }
-}
-
-pub fn recommended(book: Book) -> Load {
-  var planned = copy book
-  planner.recommend(edit planned)
-  planned.next_load
 }
 
 // This is about the fired pots' faults. That those of the waiting pots don't matter is only tested.
