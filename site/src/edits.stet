@@ -1,6 +1,8 @@
 // A form can stay open while another tab changes the book, so it saves only what was changed in it.
 // `opened` is what the form began with, `typed` is what it holds, and `current` is the book's.
+import ./book { WhichLoad }
 import ./kiln { Centimeters, Kiln, max_shelves }
+import ./loads { Load, is_displaced }
 import ./pots { Fault, Pot }
 
 pub fn merged<T: Equal + Copy>(opened: T, typed: T, current: T) -> T {
@@ -23,6 +25,20 @@ pub fn merged_pot(opened: Pot, typed: Pot, current: Pot) -> Pot {
   }
 
   pot
+}
+
+// What saving the Shelves form would come to.
+pub type Restacking =
+  | allowed(kiln: Kiln, to_bench: Int)
+  | shelf_added_or_removed
+  | would_not_fit(pots: Int)
+
+// A fired pot has no bench to go back to, so a past firing's shelves have to hold all its pots.
+pub fn restacking(which: WhichLoad, load: Load, opened: Kiln, typed: Kiln) -> Restacking {
+  kiln = merged_kiln(opened, typed, load.kiln) else return :shelf_added_or_removed
+  displaced = load.pots.count((_, pot) => is_displaced(pot, kiln))
+  if which is :fired(_) and displaced > 0 { return :would_not_fit(displaced) }
+  :allowed(kiln, displaced)
 }
 
 // Gives none if the form changed a shelf, and the book has gained or lost one meanwhile.

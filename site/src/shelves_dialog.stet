@@ -1,10 +1,10 @@
 // Describes the kiln's shelves, for the next load or as they were in a past firing.
 import icons { Icon }
 import ./book { WhichLoad }
-import ./edits { merged_kiln }
+import ./edits { Restacking, restacking }
 import ./form_dialog { FormDialog }
 import ./kiln { Centimeters, ColumnCount, Kiln, RowCount, max_columns, max_rows, max_shelves }
-import ./loads { Load, is_displaced }
+import ./loads { Load }
 import ./studio
 import ./words
 
@@ -80,25 +80,17 @@ pub view ShelvesButton(on.click) {
 pub view ShelvesDialog(which: WhichLoad, load: Load, on.close) {
   var opened = load.kiln
   var draft = KilnDraft(load.kiln)
-  live to_save = merged_kiln(@opened, try @draft.finished(), load.kiln)
-  live displaced = @to_save.map(kiln => displaced_count(load, kiln)) else 0
+  live outcome = @draft.finished().map(typed => restacking(which, load, @opened, typed))
 
   fn submit() {
-    if restack(which, @opened, @draft.finished() else return) { on.close() }
+    typed = @draft.finished() else return
+    if restack(which, @opened, typed) is some(:allowed(_, _)) { on.close() }
   }
 
   <FormDialog
     title="Shelves"
     accept="Save"
-    problem={
-      if @draft.finished() is not none and @to_save is none {
-        "Another tab has added or removed a shelf. Cancel, and open Shelves again."
-      } else if which is :fired(_) and @displaced > 0 {
-        "{words.pot_count(@displaced)} of this firing wouldn't fit these shelves."
-      } else {
-        none
-      }
-    }
+    problem={problem_with(@outcome)}
     on.submit={submit()}
     on.close={on.close()}
   >
@@ -110,27 +102,30 @@ pub view ShelvesDialog(which: WhichLoad, load: Load, on.close) {
       }
     </p>
     <KilnFields draft={edit @draft}/>
-    if which is :next and @displaced > 0 {
+    if @outcome is some(:allowed(_, to_bench)) and to_bench > 0 {
       <p class="alert warning" role="status">
-        "{words.pot_count(@displaced)} will go back to the bench."
+        "{words.pot_count(to_bench)} will go back to the bench."
       </p>
     }
   </FormDialog>
 }
 
-fn displaced_count(load: Load, kiln: Kiln) -> Int {
-  load.pots.count((_, pot) => is_displaced(pot, kiln))
+fn problem_with(outcome: Restacking?) -> Text? {
+  match try outcome {
+    :allowed(_, _) => none
+    :shelf_added_or_removed =>
+      "Another tab has added or removed a shelf. Cancel, and open Shelves again."
+    :would_not_fit(pots) => "{words.pot_count(pots)} of this firing wouldn't fit these shelves."
+  }
 }
 
-// Returns false if it's refused. It goes by the latest book, which may be newer than what's drawn.
-fn restack(which: WhichLoad, opened: Kiln, typed: Kiln) -> Bool {
+// This goes by the latest book, which may be newer than what's drawn. It gives none if the firing
+// has gone.
+fn restack(which: WhichLoad, opened: Kiln, typed: Kiln) -> Restacking? {
   studio.change(book => {
-    edit load = book.load(which) else return false
-    kiln = merged_kiln(opened, typed, load.kiln) else return false
-
-    // A fired pot has no bench to go back to, so a past firing's shelves have to hold all its pots.
-    if which is :fired(_) and displaced_count(load, kiln) > 0 { return false }
-    load.restack(kiln)
-    true
+    edit load = book.load(which) else return none
+    outcome = restacking(which, load, opened, typed)
+    if outcome is :allowed(kiln, _) { load.restack(kiln) }
+    some(outcome)
   })
 }
