@@ -6,10 +6,10 @@ import ./claims/standards {
   good_pots_at, harm_near, harm_to, has_good_record, has_pot_near, is_fair_color, is_near,
   is_rounded, result_of, results_in, times_counted, was_logged, weight_near,
 }
-import ./kiln { Spot }
+import ./kiln { Kiln, Spot }
 import ./loads { PotId }
 import ./pots { Fault, Pot, Shade, Trouble }
-import ./set_aside { Mark, counted, marks_over }
+import ./set_aside { Mark, counted, is_counted, marks_over }
 
 part proofs/evidence
 
@@ -52,6 +52,15 @@ pub fn samples_in(book: Book, period: Period, batch: Str? = none) -> List<Sample
   claim identical(result, results_in(fired_in(counted(book, batch: batch), period), batch))
 
   samples_of(counted(book, batch: batch).firings_in(period), batch: batch)
+}
+
+// Gives the shelves that a period's map is drawn on. The current map has the next load's. On an
+// earlier one, a set-aside firing has no say, unless its period has no other to draw.
+pub fn kiln_in(book: Book, period: Period) -> Kiln {
+  if period == book.latest_period() { return book.next_load.kiln }
+  firings = book.firings_in(period)
+  counting = firings.filter(firing => is_counted(firing))
+  book.kiln_for(if counting.is_empty() { firings } else { counting })
 }
 
 pub data LeftOut { sample: Sample, marks: List<Mark> }

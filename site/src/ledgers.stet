@@ -4,11 +4,11 @@ import locale
 import time { Date }
 import extra/data_table { Column, DataTable, actions_column, column }
 import ./book { Book, Firing }
-import ./pots { Pot, Reason, Shade }
-import ./set_aside { is_set_aside, mark_on, marks_over, set_aside_count }
+import ./pots { Reason, Shade }
+import ./set_aside { mark_on, marks_over, set_aside_by_batch, set_aside_count }
 import ./set_aside_button { BatchSetAsideButton }
 import ./swatches { ShadeBar, Swatch }
-import ./tally { Tally }
+import ./tally { Tally, tallies_by_batch }
 import ./usual { batches_against_usual, firings_against_usual }
 import ./usual_figure { UsualFigure, usual_meaning }
 import ./words
@@ -91,6 +91,7 @@ data PotRow {
   spot: Text,
   batch: Text,
   color: Text,
+  shade: Shade?,
   harm: Text,
   earlier: Text,
   set_aside: Text,
@@ -107,6 +108,7 @@ fn pot_rows(book: Book, firing: Firing) -> List<PotRow> {
     spot: pot.spot?.name() else "",
     batch: words.batch_name(pot.batch),
     color: words.color_name(pot),
+    shade: pot.shade,
     harm: words.fault_names(pot, :firing),
     earlier: words.fault_names(pot, :before),
     set_aside: words.reasons(marks_over(book, firing, pot)),
@@ -133,7 +135,7 @@ pub view PotTable(book: Book) {
         "name" => <a class="row-link" href="/firings/{row.firing}">{row.name}</a>
         "date" => "{locale.date(row.date)}"
         "color" => <span>
-          if Shade.all.first_where(it => it.label == row.color) is some(shade) {
+          if row.shade is some(shade) {
             <Swatch shade={shade}/>" "
           }
           {row.color}
@@ -155,27 +157,6 @@ data BatchRow {
 }
 
 BatchRow is fields.Fields
-
-fn tallies_by_batch(book: Book) -> Map<Text, Tally> {
-  var groups = Map<Text, List<Pot>>()
-  for firing in book.firings_by_date() {
-    for _, pot in firing.load.pots { groups.get_or_insert(pot.batch, []).push(pot) }
-  }
-
-  for batch, _ in book.batches_set_aside { _ = groups.get_or_insert(batch, []) }
-  Map.of(groups.keys(), batch => (batch, Tally(groups[batch])))
-}
-
-fn set_aside_by_batch(book: Book) -> Map<Text, Int> {
-  var counts = Map<Text, Int>()
-  for firing in book.firings {
-    for _, pot in firing.load.pots {
-      if is_set_aside(book, firing, pot) { counts.increment(pot.batch) }
-    }
-  }
-
-  counts
-}
 
 pub view BatchTable(book: Book) {
   live columns = [

@@ -1,8 +1,8 @@
 // The map of the kiln, through a choice of lenses.
 import ./book { Book, Period }
-import ./evidence { Reading, Verdict, left_out_of, reading_at, samples_in, verdict_of }
+import ./evidence { Reading, Verdict, kiln_in, left_out_of, reading_at, samples_in, verdict_of }
 import ./frame { Frame }
-import ./kiln { Kiln, Spot }
+import ./kiln { Spot }
 import ./kiln_view { KilnView }
 import ./lenses { Caution, Lens, SpotDisc }
 import ./set_aside_button { BatchSetAsideButton }
@@ -30,7 +30,7 @@ pub view MapScreen() at "/" in Frame {
   live samples = samples_in(studio.book, @period, batch: @batch)
   live left_out = left_out_of(studio.book, @period, batch: @batch)
   live firing_count = Set.of(@samples.map(sample => sample.firing)).size
-  live kiln = kiln_of(studio.book, @period)
+  live kiln = kiln_in(studio.book, @period)
 
   <title>"Map · Celadon Firing Book"</title>
   <header>
@@ -109,14 +109,6 @@ pub view MapScreen() at "/" in Frame {
 // The present is always on offer, even if the kiln hasn't been fired since its last repair.
 fn periods_to_offer(book: Book) -> List<Period> {
   book.fired_periods().filter(period => period != book.latest_period()) + [book.latest_period()]
-}
-
-// A set-aside firing has no say in the shelves, unless its period has no other to draw.
-fn kiln_of(book: Book, period: Period) -> Kiln {
-  if period == book.latest_period() { return book.next_load.kiln }
-  firings = book.firings_in(period)
-  counting = firings.filter(firing => firing.set_aside is none)
-  book.kiln_for(if counting.is_empty() { firings } else { counting })
 }
 
 fn describe(found: Reading?) -> Text {

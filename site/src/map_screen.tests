@@ -1,6 +1,7 @@
 import test_tabs { css, open_tab }
 import ./book { Book }
 import ./helpers { cracked_pot, daily_book, day, fired_pot, load_of, pot, run_of, small_kiln }
+import ./kiln { Kiln }
 import ./page_helpers {
   click_spot, figures, open_book, shelf_figures, small_book, spot_button, spot_label,
 }

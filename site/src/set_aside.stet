@@ -77,12 +77,26 @@ pub fn set_aside_count(book: Book, firing: Firing) -> Int {
   firing.load.pots.count((_, pot) => is_set_aside(book, firing, pot))
 }
 
+pub fn set_aside_by_batch(book: Book) -> Map<Text, Int> {
+  var counts = Map<Text, Int>()
+  for firing in book.firings {
+    for _, pot in firing.load.pots {
+      if is_set_aside(book, firing, pot) { counts.increment(pot.batch) }
+    }
+  }
+
+  counts
+}
+
+// A firing counts even if each of its pots is set aside by some other mark.
+pub fn is_counted(firing: Firing) -> Bool { firing.set_aside is none }
+
 // Gives the book as it would be if the set-aside firings were deleted, and the other set-aside pots
 // removed. A batch's own map passes that batch, whose mark is then ignored.
 pub fn counted(book: Book, batch: Str? = none) -> Book {
   claim is_what_counts(result, book, batch)
 
-  firings = book.firings.filter(firing => firing.set_aside is none).map(firing => Firing {
+  firings = book.firings.filter(firing => is_counted(firing)).map(firing => Firing {
     ..firing,
     load: firing.load.filter(
       pot => pot.set_aside is none

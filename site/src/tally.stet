@@ -1,4 +1,5 @@
 // Plain totals for a group of pots, such as a firing or a glaze batch.
+import ./book { Book }
 import ./claims/standards { color_points, is_rounded, was_harmed, was_logged }
 import ./evidence { rounded_mean }
 import ./pots { Pot, Shade }
@@ -29,4 +30,15 @@ pub fn Tally.score(self) -> Int? {
 
   if @shades.is_empty() { return none }
   rounded_mean(@shades.sum(shade => Int(shade.score)), @shades.size)
+}
+
+// Totals the fired pots of each batch. One that's set aside is listed even if it has none.
+pub fn tallies_by_batch(book: Book) -> Map<Text, Tally> {
+  var groups = Map<Text, List<Pot>>()
+  for firing in book.firings_by_date() {
+    for _, pot in firing.load.pots { groups.get_or_insert(pot.batch, []).push(pot) }
+  }
+
+  for batch, _ in book.batches_set_aside { _ = groups.get_or_insert(batch, []) }
+  Map.of(groups.keys(), batch => (batch, Tally(groups[batch])))
 }

@@ -5,7 +5,7 @@ import ./claims/standards { color_near, colored_weight_near, is_fair_color, is_n
 import ./evidence { Sample, is_thin_weight, nearness, rounded_mean, sample_of, samples_of }
 import ./kiln { Spot, max_columns, max_rows, max_shelves }
 import ./pots { Pot }
-import ./set_aside { Scope, counted, marks_over }
+import ./set_aside { Scope, counted, is_counted, marks_over }
 
 const fewest_pots = 6
 const suspect_figure = -20
@@ -29,7 +29,7 @@ pub fn firing_against_usual(book: Book, firing: Firing) -> Int? {
 
 fn firing_against(totals: Pools, book: Book, firing: Firing) -> Int? {
   own = firing.load.pots.filter_map((id, pot) => judged(:firing, book, firing, id, pot))
-  figure_of(gaps_of(own, totals, is_in_totals: firing.set_aside is none))
+  figure_of(gaps_of(own, totals, is_in_totals: is_counted(firing)))
 }
 
 // Gives the figure of each named batch that has one.
