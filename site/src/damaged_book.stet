@@ -3,8 +3,6 @@
 // Its text stays in the book's slot until the next save, when the slot copies it to a key of its
 // own. If room runs short, it goes on to the browser's files, which hold far more.
 import browser
-import json
-import ./book { Book }
 import ./studio { book_key }
 
 const file_key = "damaged-firing-book.json"
@@ -15,15 +13,8 @@ fn copy_keys() -> List<Text> {
   keys.sorted_by(key => key.size)
 }
 
-// The text is read afresh, since another tab may just have saved a sound book over it.
-fn text_in_slot() -> Text? {
-  if not studio.is_unreadable { return none }
-  text = try Storage.get(:local, book_key)
-  if json.try_decode<Book>(text) is none { text } else { none }
-}
-
 fn local_text() -> Text? {
-  text_in_slot() else Storage.get(:local, try copy_keys().last())
+  studio.damaged_text() else Storage.get(:local, try copy_keys().last())
 }
 
 pub fn find() -> File? {
@@ -35,7 +26,7 @@ pub fn find() -> File? {
 task drop_older_copies {
   run while studio.is_unreadable
 
-  latest = text_in_slot() else return
+  latest = studio.damaged_text() else return
   for key in copy_keys() {
     if Storage.get(:local, key) != latest { _ = Storage.set(:local, key, none) }
   }
@@ -48,8 +39,6 @@ task make_room {
   text = local_text() else return
   is_kept = await Storage.set_file(file_key, File([text], file_key))
   if not is_kept or local_text() != text { return }
-  unsaved = copy studio.book
   for key in copy_keys() { _ = Storage.set(:local, key, none) }
-  if text_in_slot() is not none { _ = Storage.set(:local, book_key, none) }
-  studio.save_again(unsaved)
+  studio.save_over_damaged()
 }

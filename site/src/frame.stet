@@ -33,10 +33,10 @@ pub view Frame(children: view()) {
         </Section>
       </nav>
       <div class="row tools">
-        <Tool label="Undo" disabled={not studio.can_undo} on.click={studio.step_back()}>
+        <Tool label="Undo" disabled={not studio.can_undo} on.click={studio.step(:undo)}>
           <Icon name={icons.undo_2}/>
         </Tool>
-        <Tool label="Redo" disabled={not studio.can_redo} on.click={studio.step_forward()}>
+        <Tool label="Redo" disabled={not studio.can_redo} on.click={studio.step(:redo)}>
           <Icon name={icons.redo_2}/>
         </Tool>
         <Tool label="Your book" on.click={@question = :backups}>

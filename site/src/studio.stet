@@ -1,4 +1,13 @@
-// The book as it's kept in this browser. Every change goes through here, and can be undone.
+// The book as it's kept in this browser, and Undo. No other file writes to the book's key.
+//
+// Every tab shares the saved book. A step of Undo is a whole earlier book, so once another tab has
+// saved, taking one would erase that tab's work. Hence one rule: another tab's change ends Undo.
+//
+// The slot reports each book that it takes from another tab, and that's usually all it needs. But
+// it takes none in a tab that was frozen, nor while it holds unsaved work, so `catch_up` looks at
+// the stored text for it. It can also take one in the middle of a change: if that change cancels
+// the unsaved work, the other tab's book comes in. So the step that's under way ends with the rest.
+import json
 import storage
 import extra/undo
 import ./book { Book, WhichLoad }
@@ -9,12 +18,15 @@ pub const book_key = "firing-book"
 const undo_steps = 50
 
 var history = undo.History<Book>.new(max_steps: undo_steps)
-var times_outdated = 0
+
+// The book from before the change that's being saved, which joins the history if it's still here
+// then.
+var step_under_way: Book? = none
 
 // What the browser held when this tab last looked or saved.
 var known_text = stored_text()
 
-live saved = storage.slot(book_key, example.example_book(), on.outside_change: drop_history())
+live saved = storage.slot(book_key, example.example_book(), on.outside_change: end_undo())
 live other_tabs = storage.watch(book_key, on.outside_change: catch_up())
 
 pub live book = @saved.value
@@ -25,18 +37,17 @@ pub live can_redo = @history.can_redo()
 
 fn stored_text() -> Text? { Storage.get(:local, book_key) }
 
-// Undoing after another tab's change would erase that tab's work.
-fn drop_history() {
+fn end_undo() {
   @history.clear()
-  @times_outdated += 1
+  @step_under_way = none
 }
 
-// A slot with unsaved work reports no other tab's change, and a frozen tab hears of none.
+// This runs when another tab writes, and before each change, Undo or Redo.
 fn catch_up() {
   text = stored_text()
   if text == @known_text { return }
   @known_text = text
-  drop_history()
+  end_undo()
   @saved.read_again()
 }
 
@@ -47,13 +58,12 @@ fn save<R: Owned, E>(make_change: pure fn(edit Book) -> R fails E) -> R fails E 
   answer
 }
 
+// Makes a change to the latest book, as one step to undo.
 pub fn change<R: Owned, E>(make_change: pure fn(edit Book) -> R fails E) -> R fails E {
   catch_up()
-  (before, times) = (copy @book, @times_outdated)
+  @step_under_way = copy @book
   answer = save(make_change)
-
-  // A change that cancels the unsaved work lets another tab's book in, and `before` lacks its work.
-  if @book != before and @times_outdated == times { @history.record(before) }
+  if @step_under_way.take() is some(before) and before != @book { @history.record(before) }
   answer
 }
 
@@ -66,19 +76,33 @@ pub fn change_load(which: WhichLoad, make_change: pure fn(edit Load) fails Refus
 
 pub fn replace_book(other: Book) { change(book => book = other) }
 
-pub fn save_again(unsaved: Book) {
+pub type Direction = undo | redo
+
+pub fn step(direction: Direction) {
+  catch_up()
+  var restored = copy @book
+  has_stepped = match direction {
+    :undo => @history.undo(edit restored)
+    :redo => @history.redo(edit restored)
+  }
+
+  if has_stepped { save(book => book = copy restored) }
+}
+
+// Gives the text that's in the book's place, if it isn't a book. It's read afresh, since another
+// tab may just have saved a sound book over it.
+pub fn damaged_text() -> Text? {
+  if not @is_unreadable { return none }
+  text = try stored_text()
+  if json.try_decode<Book>(text) is none { text } else { none }
+}
+
+// Tries a failed save again, and gives up any damaged text for the room, so keep that elsewhere
+// first. This alone needs `set`, since `change` would take the removal of that text for another
+// tab's change, and save nothing.
+pub fn save_over_damaged() {
+  unsaved = copy @book
+  if damaged_text() is not none { _ = Storage.set(:local, book_key, none) }
   @saved.set(unsaved)
   @known_text = stored_text()
-}
-
-pub fn step_back() {
-  catch_up()
-  var restored = copy @book
-  if @history.undo(edit restored) { save(book => book = copy restored) }
-}
-
-pub fn step_forward() {
-  catch_up()
-  var restored = copy @book
-  if @history.redo(edit restored) { save(book => book = copy restored) }
 }
