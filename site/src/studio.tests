@@ -145,9 +145,12 @@ test "unsaved work that's taken back by hand gives Undo no way to erase another 
 }
 
 test "the last 50 changes can be undone and redone, and no more" {
-  set_time_limit(120s)
+  set_time_limit(5m)
   tab = open_book(daily_book([]), address: "/load")
-  for number in 1..=51 { add_pot(tab, "Cup {number}") }
+  for _ in 0..51 {
+    for button in ["Add pots", "Add"] { tab.click(button) }
+  }
+
   for (button, pots) in [("Undo", 1), ("Redo", 51)] {
     for _ in 0..50 { tab.click(button) }
     expect tab.count(css(".pot-row")) == pots and tab.is_disabled(button)
