@@ -204,6 +204,7 @@ proof fn keeps_its_due(
     later != id
   claim has_its_due(first, after, id, prospects)
 
+  // A later pot can only take away spots that this one could have, and bring a test nearer to them.
   prove every spot: Spot {
     if could_have(first, after, id, spot) { could_have(first, before, id, spot) }
   }
