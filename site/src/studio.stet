@@ -6,7 +6,7 @@
 // The slot reports each book that it takes from another tab, and that's usually all it needs. But
 // it takes none in a tab that was frozen, nor while it holds unsaved work, so `catch_up` looks at
 // the stored text for it. It can also take one in the middle of a change: if that change cancels
-// the unsaved work, the other tab's book comes in. So the step that's under way ends with the rest.
+// the unsaved work, the other tab's book comes in. That change then makes no step of Undo.
 import json
 import storage
 import extra/undo
@@ -19,9 +19,8 @@ const undo_steps = 50
 
 var history = undo.History<Book>.new(max_steps: undo_steps)
 
-// The book from before the change that's being saved, which joins the history if it's still here
-// then.
-var step_under_way: Book? = none
+// Whether another tab's book has come in since this tab's latest change began.
+var is_overtaken = false
 
 // What the browser held when this tab last looked or saved.
 var known_text = stored_text()
@@ -39,7 +38,7 @@ fn stored_text() -> Text? { Storage.get(:local, book_key) }
 
 fn end_undo() {
   @history.clear()
-  @step_under_way = none
+  @is_overtaken = true
 }
 
 // This runs when another tab writes, and before each change, Undo or Redo.
@@ -61,9 +60,10 @@ fn save<R: Owned, E>(make_change: pure fn(edit Book) -> R fails E) -> R fails E 
 // Makes a change to the latest book, as one step to undo.
 pub fn change<R: Owned, E>(make_change: pure fn(edit Book) -> R fails E) -> R fails E {
   catch_up()
-  @step_under_way = copy @book
+  before = copy @book
+  @is_overtaken = false
   answer = save(make_change)
-  if @step_under_way.take() is some(before) and before != @book { @history.record(before) }
+  if not @is_overtaken and @book != before { @history.record(before) }
   answer
 }
 
